@@ -1,0 +1,18 @@
+// The clock on the station's wall, which keeps the time of mainland Chile.
+import time
+import tzdata
+import zone { LocalTime, Zone }
+
+fn station_zone() -> Zone {
+  tzdata.load("America/Santiago") else panic("the zone database has Santiago")
+}
+
+pub fn today(now: Moment) -> time.Date { station_zone().to_local(now).date }
+
+// When the clocks change, a reading can stand for two instants. This takes the earlier one, so that
+// nothing that has really happened is refused for being in the future.
+pub fn moment_of(date: time.Date, time_of_day: time.TimeOfDay) -> Moment {
+  match station_zone().to_moment(LocalTime { date, time: time_of_day }) {
+    :unique(moment) | :ambiguous(moment, _) | :skipped(moment, _) => moment
+  }
+}

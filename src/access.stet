@@ -1,7 +1,35 @@
 // Who may see what. Queries and mutations get their rows from these functions, and don't test the
 // user themselves.
+import calls
 import server/backend { User }
+import server/private_rows { Private }
+import ./roles { Role }
 import ./state { Callout, State }
 
+// A caller who is in the company. Only `viewer` makes one, so a query can't skip the test.
+pub check Viewer { pub readonly id: Text, pub readonly is_captain: Bool }
+
+pub fn viewer(user: User) -> Viewer {
+  claim succeeds == (user.role >= Role.volunteer.rank())
+  claim if succeeds {
+    result.id == user.id and result.is_captain == (user.role >= Role.captain.rank())
+  }
+
+  if user.role < Role.volunteer.rank() {
+    fail calls.forbidden("You've joined. Now ask your captain to let you in.")
+  }
+
+  Viewer { id: user.id, is_captain: user.role >= Role.captain.rank() }
+}
+
+// ## Callouts
+// These have the addresses of people's emergencies, so only the company may read them.
+
+pub fn open_callout(_viewer: Viewer, stored: Private<Callout>) -> Callout {
+  stored.read(private_rows.read_as(stored.owner)) else panic("it's read as its owner")
+}
+
 // Every callout, with its id.
-pub fn callouts(db: State, _user: User) -> List<(Text, Callout)> { db.callouts.all().to_list() }
+pub fn callouts(db: State, asker: Viewer) -> List<(Text, Callout)> {
+  db.callouts.all().map(row => (row.key(), open_callout(asker, row.value())))
+}

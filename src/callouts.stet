@@ -1,6 +1,7 @@
 // The company's callouts, which the captain records after they've happened.
 import calls
 import server/backend { Staff, Tx, User }
+import server/private_rows { Private }
 import ../share/callout { Details }
 import ./access
 import ./state { Callout, State }
@@ -10,8 +11,8 @@ pub data Summary { key id: Text, details: Details }
 
 // Gives the latest alarm first.
 export query list(user: User, db: State) -> List<Summary> {
-  var summaries =
-    access.callouts(db, user).map(((id, callout)) => { Summary { id, details: callout.details } })
+  var summaries = access.callouts(db, access.viewer(user))
+    .map(((id, callout)) => { Summary { id, details: callout.details } })
 
   summaries.sort_by(summary => (summary.details.date, summary.details.time))
   summaries.reversed()
@@ -24,6 +25,6 @@ export mutation record(_: Staff, edit db: State, edit tx: Tx, details: Details) 
   }
 
   id = tx.new_id()
-  db.callouts.insert(id, Callout { details, recorded: tx.now })
+  db.callouts.insert(id, Private(state.company, Callout { details, recorded: tx.now }))
   id
 }

@@ -2,8 +2,9 @@
 import test_tabs { css }
 import time
 import server/scenarios { anonymous, kill, start }
-import ./account { joined, signed_in }
+import ./account { signed_in }
 import ./main { play }
+import ./people { invited }
 
 // `when` is written as in "2027-02-10 14:30".
 pub fn alarm(when: Str, place: Str = "") -> Details {
@@ -17,7 +18,7 @@ pub fn alarm(when: Str, place: Str = "") -> Details {
 
 test "a callout is recorded once, even if it's sent again after a restart" with scenarios {
   play(() => {
-    captain = signed_in("admin")
+    captain = signed_in("captain")
     same_call = captain.with_header("idempotency-key", "k1")
     id = same_call.send(Server.callouts.record(alarm("2027-02-10 14:30")))
     kill()
@@ -29,7 +30,7 @@ test "a callout is recorded once, even if it's sent again after a restart" with 
 
 test "a callout can't be later than the station's clock" with scenarios {
   play(() => {
-    captain = signed_in("admin")
+    captain = signed_in("captain")
     _ = captain.send(Server.callouts.record(alarm("2027-03-01 06:00")))
     expect captain.send(Server.callouts.record(alarm("2027-03-01 06:30"))) fails e
       and e.message.contains("hasn't come yet")
@@ -39,14 +40,14 @@ test "a callout can't be later than the station's clock" with scenarios {
 test "a volunteer can't record a callout, and a visitor can't list them" with scenarios {
   play(() => {
     recording = Server.callouts.record(alarm("2027-02-10 14:30"))
-    expect joined("ana").send(recording) fails e and e.kind is :forbidden
+    expect invited("Ana").0.send(recording) fails e and e.kind is :forbidden
     expect anonymous().send(Server.callouts.list()) fails e and e.kind is :signed_out
   })
 }
 
 test "callouts are listed by their alarms, latest first" with scenarios, test_tabs {
   play(() => {
-    captain = signed_in("admin")
+    captain = signed_in("captain")
     _ = captain.send(Server.callouts.record(alarm("2027-02-10 14:30", "Plaza")))
     _ = captain.send(Server.callouts.record(alarm("2027-02-11 03:00", "Port")))
     _ = captain.send(Server.callouts.record(alarm("2027-02-10 09:00", "Market")))

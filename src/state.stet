@@ -1,6 +1,7 @@
 // What the server saves, and the rules that it follows. Rows are held in memory, and each change is
 // synced to a log on disk before the reply is sent.
 import server/members
+import server/private_rows { Private }
 import server/saved_state
 import server/store
 import ../share/callout { Details }
@@ -11,12 +12,15 @@ import ./station_clock
 pub type UserName = Text
   where not it.is_blank() and it.char_count() <= 100, "Enter a name of up to 100 characters."
 
+// The owner of the private rows that belong to no one person.
+pub const company = "company"
+
 pub data Callout { details: Details, recorded: Moment }
 
 pub type State {
   // By user id. Show these to others, and not email addresses.
   pub names: store.Table<Text, UserName> = store.Table(),
-  pub callouts: store.Table<Text, Callout> = store.Table(),  // by id
+  pub callouts: store.Table<Text, Private<Callout>> = store.Table(),  // by id
 }
 
 pub State is store.Tables
@@ -28,16 +32,14 @@ pub const store_options: saved_state.Options = saved_state.Options {
   members: members.Options {
     token_transport: :cookie,
     names: :confirmed_emails,
-    // So that an admin who leaves can be removed by another. Any admin can then demote or disable
-    // the rest, so say that in your README.
-    top_role: Role.admin.rank(),
+    top_role: Role.captain.rank(),  // so that a captain who leaves can be removed by another
   },
 }
 
 pub State is saved_state.Stored {
   keeps_members = true
   keeps_jobs = true
-  staff_role = Role.staff.rank()  // The lowest rank for an export that takes `Staff`.
+  staff_role = Role.captain.rank()  // The lowest rank for an export that takes `Staff`.
 
   // This runs after every change, whichever mutation, job or sign-up made it. If a rule is broken,
   // nothing is saved. state.tests breaks each one on purpose.
@@ -46,22 +48,22 @@ pub State is saved_state.Stored {
 
     only_own_name = names.all_changes(before.names, (member_id, _, _) => member_id == tx.user_id)
     tx.guard_rule(
-      "only staff can set someone else's name",
-      only_own_name or tx.role >= Role.staff.rank(),
+      "only a captain can set someone else's name",
+      only_own_name or tx.role >= Role.captain.rank(),
     )
 
     callouts_unchanged = callouts.all_changes(before.callouts, (_, _, _) => false)
     kept_callouts = tx.keeps_rule(
-      "only staff record, correct or delete a callout",
-      tx.role >= Role.staff.rank() or callouts_unchanged,
+      "only a captain records, corrects or deletes a callout",
+      tx.role >= Role.captain.rank() or callouts_unchanged,
     )
     proved require kept_callouts
 
     now = tx.now
     have_happened = callouts.all_new_values(
       before.callouts,
-      callout => callout.details,
-      details => station_clock.moment_of(details.date, details.time) <= now,
+      stored => stored.read(private_rows.read_as(stored.owner))?.details,
+      details => details is some(alarm) and station_clock.moment_of(alarm.date, alarm.time) <= now,
     )
     kept_have_happened = tx.keeps_rule("a callout has already happened", have_happened)
     proved require kept_have_happened

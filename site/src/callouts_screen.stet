@@ -1,28 +1,21 @@
 // The list of callouts.
-import messages
+import messages { translate }
 import ../../src/callouts
-import ./layout { Layout }
+import ./layout { Shell }
 import ./words
 
-view CalloutsScreen() at "/" in Layout {
+view CalloutsScreen() at "/" in Shell {
   live summaries = await Server.callouts.list()
 
-  <header>
-    <h1>{say(:title)}</h1>
-    <button on.click={Server.sign_out("/")}>{say(:sign_out)}</button>
-  </header>
-  <ul class="list">
-    for summary in @summaries {
-      <li>
-        <div>{words.kind_name(summary.details.kind)} <small>{summary.details.place}</small></div>
-      </li>
-    }
-  </ul>
+  <title>{translate("Callouts")}</title>
+  <main class="flow">
+    <h1>{translate("Callouts")}</h1>
+    <ul class="list">
+      for summary in @summaries {
+        <li>
+          <div>{words.kind_name(summary.details.kind)} <small>{summary.details.place}</small></div>
+        </li>
+      }
+    </ul>
+  </main>
 }
-
-table Say  | text: Literal? {
-  title    | `Callouts`
-  sign_out | `Sign out`
-}
-
-Say is translated

@@ -1,18 +1,81 @@
 // What the screens share.
+import avatar { Avatar }
+import icons { Icon }
+import messages { translate }
+import router
+import widgets/dialog
+import widgets/toasts
+import widgets/tooltips
+import ../../src/account
 import ./sign_in { SignInAgain }
 
 // Goes around every screen.
 pub view Layout(children: view()) {
-  <title>"Full Crew"</title>
+  <title>{translate("Full Crew")}</title>
   if Server.session_ended { <SignInAgain/> }
 
-  // Put any header in here too. An invisible screen keeps its typing and its scroll position.
-  <div class.signed-out={Server.session_ended}>
-    <main class="flow narrow">children()</main>
-  </div>
+  // An invisible screen keeps its typing and its scroll position.
+  <div class.signed-out={Server.session_ended}>children()</div>
+  <dialog.ConfirmDialog/>
+  <toasts.ToastList/>
+  <tooltips.Tooltips delay={80ms} popup_class="lines"/>
 
   // The last title wins, and the screen's may be private.
-  if Server.session_ended { <title>"Sign in again"</title> }
+  if Server.session_ended { <title>{translate("Sign in again")}</title> }
+}
+
+// Goes around the screens that a visitor may see.
+pub view Doorway(children: view()) in Layout {
+  <main class="doorway">
+    <header>
+      <Icon name={icons.siren}/>
+      <p class="name">{translate("Full Crew")}</p>
+      <p>
+        {translate(
+          "A driver, a leader and two more. See when the truck could have left, and who it was waiting for."
+        )}
+      </p>
+    </header>
+    <div class="stack">children()</div>
+  </main>
+}
+
+// Goes around the screens that need an account.
+pub view Shell(children: view()) in Layout {
+  live me = await Server.account.me()
+
+  // Shows what the rest of the company has done meanwhile.
+  task live { await Server.follow_changes() }
+
+  <div class="shell">
+    <header>
+      <a class="brand" href="/"><Icon name={icons.siren}/>{translate("Full Crew")}</a>
+      if @me.role is not :waiting {
+        <nav>
+          <a href="/" aria-current={current_if("")}>
+            <Icon name={icons.flame}/>
+            {translate("Callouts")}
+          </a>
+          if @me.role is :captain {
+            <a href="/people" aria-current={current_if("people")}>
+              <Icon name={icons.key_round}/>
+              {translate("Accounts")}
+            </a>
+          }
+        </nav>
+      }
+      <a class="row end own-account" href="/account" aria-label={translate("Your account")}>
+        <span class="wide-only">{@me.name}</span>
+        <Avatar name={@me.name}/>
+      </a>
+    </header>
+    children()
+  </div>
+}
+
+// The `aria-current` of the link to the screens whose paths begin with `section`.
+fn current_if(section: Str) -> Literal? {
+  if (router.segments().first() else "") == section { "page" } else { none }
 }
 
 // An input and its label. If what's typed is refused, Stet puts the reason after the label, inside

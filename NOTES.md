@@ -24,3 +24,7 @@
 9. A callout can't be deleted once anyone has answered it.
 10. Nobody records a callout that hasn't happened yet, or reports an arrival that hasn't.
 11. Nobody outside the company sees its callouts, its answers or its members.
+
+## Other rules
+- Two callouts can't have the same date and time, so that one alarm isn't recorded twice.
+- A callout's date and time are those on the station's clock, and look the same on every device.

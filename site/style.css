@@ -6,6 +6,8 @@
 .brand svg { color: var(--primary-text) }
 .own-account { color: var(--muted-foreground); text-decoration: none; flex-wrap: nowrap }
 
+.two-lines small { display: block; color: var(--muted-foreground) }
+
 /* A tooltip may have several lines. */
 .lines { white-space: pre-line }
 

@@ -1,12 +1,12 @@
 // Who may see what. Queries and mutations get their rows from these functions, and don't test the
 // user themselves.
 import calls
-import server/backend { User }
+import server/backend { Staff, User }
 import server/private_rows { Private }
 import ./roles { Role }
 import ./state { Callout, State }
 
-// A caller who is in the company. Only `viewer` makes one, so a query can't skip the test.
+// A caller who is in the company. Only this file can make one, so a query can't skip the test.
 pub check Viewer { pub readonly id: Text, pub readonly is_captain: Bool }
 
 pub fn viewer(user: User) -> Viewer {
@@ -22,6 +22,8 @@ pub fn viewer(user: User) -> Viewer {
   Viewer { id: user.id, is_captain: user.role >= Role.captain.rank() }
 }
 
+pub fn as_captain(captain: Staff) -> Viewer { Viewer { id: captain.id, is_captain: true } }
+
 // ## Callouts
 // These have the addresses of people's emergencies, so only the company may read them.
 
@@ -29,7 +31,16 @@ pub fn open_callout(_viewer: Viewer, stored: Private<Callout>) -> Callout {
   stored.read(private_rows.read_as(stored.owner)) else panic("it's read as its owner")
 }
 
-// Every callout, with its id.
+pub fn callout(db: State, asker: Viewer, id: Str) -> Callout {
+  stored = db.callouts.get(id)
+    else fail calls.not_found("There's no such callout. It may have been deleted.")
+  open_callout(asker, stored)
+}
+
+// Every callout with its id, latest first.
 pub fn callouts(db: State, asker: Viewer) -> List<(Text, Callout)> {
-  db.callouts.all().map(row => (row.key(), open_callout(asker, row.value())))
+  db.callouts
+    .all_by(it => it.alarm)
+    .reversed()
+    .map(row => (row.key(), open_callout(asker, row.value())))
 }

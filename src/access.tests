@@ -2,8 +2,9 @@ import server/access_test { Customer }
 import server/scenarios { anonymous }
 import server/two_worlds
 import ./account { joined, signed_in }
+import ./callouts { alarm }
 import ./main { play }
-import ./people { invited }
+import ./people { id_of, invited }
 
 // This fails if a user can see or change what's another's, or use what's only for a captain. It
 // finds each export by itself, and the list says what the company shares on purpose.
@@ -45,10 +46,16 @@ fn set_up_users(name: Str) -> Customer {
   expect signed_out.post("/_calls/sign_out", "").status() == 204
   (leaver, leaver_id) = invited("left-{name}", :captain)
   captain.send(Server.people.set_disabled(leaver_id, true))
+  _ = captain.send(Server.callouts.record(alarm("2027-02-{name.size + 10} 14:30", name)))
+  captain.send(Server.people.invite("typo-{name}", "typo-{name}@example.com"))
+  captain.send(Server.people.withdraw(id_of(captain, "typo-{name}")))
   Customer {
     people: [volunteer],
     staff: [copy captain],  // They may see every user's data.
-    staff_only: ["/_calls/people/*", "/_calls/callouts/record"],
+    staff_only: [
+      "/_calls/people/*", "/_calls/callouts/record", "/_calls/callouts/correct",
+      "/_calls/callouts/delete",
+    ],
     refused: [
       (signed_out, "/_calls/account/me"),
       (stranger, only_for_the_company),

@@ -1,5 +1,5 @@
 // The company's callouts, which the captain records after they've happened.
-import calls
+import calls { Edit, Seen }
 import server/backend { Staff, Tx, User }
 import server/private_rows { Private }
 import ../share/callout { Details }
@@ -7,24 +7,65 @@ import ./access
 import ./state { Callout, State }
 import ./station_clock
 
+// What the captain has recorded, which is also what a decision to delete it rests on.
+pub data Entry { key id: Text, details: Details }
+
 pub data Summary { key id: Text, details: Details }
+
+pub data FullCallout { entry: Entry, may_correct: Bool, may_delete: Bool }
 
 // Gives the latest alarm first.
 export query list(user: User, db: State) -> List<Summary> {
-  var summaries = access.callouts(db, access.viewer(user))
-    .map(((id, callout)) => { Summary { id, details: callout.details } })
+  access.callouts(db, access.viewer(user))
+    .map(((id, callout)) => Summary { id, details: callout.details })
+}
 
-  summaries.sort_by(summary => (summary.details.date, summary.details.time))
-  summaries.reversed()
+export query one(user: User, db: State, id: Text) -> FullCallout {
+  viewer = access.viewer(user)
+  FullCallout {
+    entry: Entry { id, details: access.callout(db, viewer, id).details },
+    may_correct: viewer.is_captain,
+    may_delete: viewer.is_captain,
+  }
 }
 
 // Returns the new callout's id.
 export mutation record(_: Staff, edit db: State, edit tx: Tx, details: Details) -> Text {
-  if station_clock.moment_of(details.date, details.time) > tx.now {
+  id = tx.new_id()
+  save(edit db, id, Callout { details, recorded: tx.now }, tx.now)
+  id
+}
+
+export mutation correct(
+  captain: Staff,
+  edit db: State,
+  edit tx: Tx,
+  id: Text,
+  change: Edit<Details>,
+) -> Details {
+  saved = access.callout(db, access.as_captain(captain), id)
+  details = change.over(saved.details)
+  save(edit db, id, Callout { ..saved, details }, tx.now)
+  details
+}
+
+export mutation delete(captain: Staff, edit db: State, seen: Seen<Entry>) {
+  id = seen.value.id
+  if not db.callouts.has(id) { return }
+  saved = access.callout(db, access.as_captain(captain), id)
+  seen.check_unchanged(Entry { id, details: saved.details })
+  db.callouts.remove(id)
+}
+
+fn save(edit db: State, id: Str, callout: Callout, now: Moment) {
+  if station_clock.moment_of(callout.details.date, callout.details.time) > now {
     fail calls.invalid("That time hasn't come yet. Record a callout after it has happened.")
   }
 
-  id = tx.new_id()
-  db.callouts.insert(id, Private(state.company, Callout { details, recorded: tx.now }))
-  id
+  same_minute = db.callouts.find(it => it.alarm, state.alarm_key(callout.details))
+  if same_minute is some((other_id, _)) and other_id != id {
+    fail calls.invalid("There's already a callout at that date and time.")
+  }
+
+  db.callouts.put(id, Private(state.company, callout))
 }

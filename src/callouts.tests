@@ -1,4 +1,5 @@
 // A scene starts on Monday 1 March 2027, just after 06:00 by the station's clock.
+import tasks
 import test_tabs { css }
 import time
 import server/scenarios { anonymous, kill, start }
@@ -14,6 +15,11 @@ pub fn alarm(when: Str, place: Str = "") -> Details {
     kind: :building_fire,
     place,
   }
+}
+
+// Has the captain record a callout, and returns its id.
+pub fn recorded(when: Str, place: Str = "") -> Text {
+  signed_in("captain").send(Server.callouts.record(alarm(when, place)))
 }
 
 test "a callout is recorded once, even if it's sent again after a restart" with scenarios {
@@ -37,20 +43,94 @@ test "a callout can't be later than the station's clock" with scenarios {
   })
 }
 
-test "a volunteer can't record a callout, and a visitor can't list them" with scenarios {
+test "of two captains who record the same alarm at once, one is told that it's there"
+    with scenarios {
   play(() => {
-    recording = Server.callouts.record(alarm("2027-02-10 14:30"))
-    expect invited("Ana").0.send(recording) fails e and e.kind is :forbidden
-    expect anonymous().send(Server.callouts.list()) fails e and e.kind is :signed_out
+    simulate(only: [], () => {
+      captains = [signed_in("captain"), invited("Ana", :captain).0]
+      recording = Server.callouts.record(alarm("2027-02-10 14:30"))
+      replies = tasks.map_index(2, i => captains[i].post_call(recording))
+      expect replies.count(reply => reply.status() == 200) == 1
+      expect replies.count(reply => reply.contains("There's already a callout")) == 1
+    })
+  })
+}
+
+test "a correction can't move a callout onto another, or into the future" with scenarios {
+  play(() => {
+    (captain, fire) = (signed_in("captain"), alarm("2027-02-10 14:30"))
+    (id, _) = (recorded("2027-02-10 14:30"), recorded("2027-02-11 09:00"))
+    for when in ["2027-02-11 09:00", "2027-03-02 09:00"] {
+      moving = Server.callouts.correct(id, Edit.of(fire, alarm(when)))
+      expect captain.send(moving) fails e and e.kind is :invalid
+    }
+  })
+}
+
+test "a screen that's out of date can't correct or delete a callout" with scenarios {
+  play(() => {
+    (captain, id) = (signed_in("captain"), recorded("2027-02-10 14:30"))
+    seen = captain.send(Server.callouts.one(id)).entry
+    _ = captain.send(Server.callouts.correct(id, Edit.of(seen.details, alarm("2027-02-10 15:30"))))
+
+    correcting = Server.callouts.correct(id, Edit.of(seen.details, alarm("2027-02-10 16:30")))
+    expect captain.send(correcting) fails e and e.code == "changed_elsewhere"
+    expect captain.send(Server.callouts.delete(Seen.of(seen))) fails e
+      and e.code == "changed_elsewhere"
+  })
+}
+
+test "a volunteer isn't offered the captain's buttons, and can't use their calls"
+    with scenarios, test_tabs {
+  play(() => {
+    ((ana, _), id) = (invited("Ana"), recorded("2027-02-10 14:30"))
+    tab = ana.open_tab("/callouts/{id}")
+    expect not tab.is_visible("Correct") and not tab.is_visible("Delete")
+    tab.click("Callouts")
+    expect not tab.is_visible("Record a callout")
+
+    (seen, other) = (ana.send(Server.callouts.one(id)).entry, alarm("2027-02-11 14:30"))
+    expect ana.send(Server.callouts.record(other)) fails e and e.kind is :forbidden
+    expect ana.send(Server.callouts.correct(id, Edit.of(seen.details, other))) fails e
+      and e.kind is :forbidden
+    expect ana.send(Server.callouts.delete(Seen.of(seen))) fails e and e.kind is :forbidden
+    expect anonymous().send(Server.callouts.one(id)) fails e and e.kind is :signed_out
+  })
+}
+
+test "the captain records a callout, corrects it and deletes it" with scenarios, test_tabs {
+  play(() => {
+    tab = signed_in("captain").open_tab("/")
+    tab.click("Record a callout")
+    expect tab.value("Date") == "2027-03-01"
+    tab.type("Time of the alarm", "14:30")
+    tab.type("Kind", "road_accident")
+    tab.type("Place", "Ruta 5")
+    tab.click("Record")
+    expect tab.has_text(css("dialog"), "That time hasn't come yet.")
+    tab.type("Date", "2027-02-10")
+    tab.click("Record")
+    expect tab.texts(css("hgroup > *")) == ["Road accident · Ruta 5", "Wed, Feb 10, 2027 · 14:30"]
+
+    tab.click("Correct")
+    tab.type("Time of the alarm", "02:30")
+    tab.click("Save")
+    expect tab.is_visible("Wed, Feb 10, 2027 · 02:30")
+
+    tab.click("Delete")
+    tab.click(css("dialog button", text: "Delete"))
+    expect tab.is_visible("No callouts have been recorded yet.")
   })
 }
 
 test "callouts are listed by their alarms, latest first" with scenarios, test_tabs {
   play(() => {
-    captain = signed_in("captain")
-    _ = captain.send(Server.callouts.record(alarm("2027-02-10 14:30", "Plaza")))
-    _ = captain.send(Server.callouts.record(alarm("2027-02-11 03:00", "Port")))
-    _ = captain.send(Server.callouts.record(alarm("2027-02-10 09:00", "Market")))
-    expect captain.open_tab("/").texts(css("li small")) == ["Port", "Plaza", "Market"]
+    _ = recorded("2027-02-10 14:30", "Plaza")
+    _ = recorded("2027-02-11 03:00", "Port")
+    _ = recorded("2027-02-10 09:00", "Market")
+    tab = signed_in("captain").open_tab("/")
+    expect tab.texts(css("td small")) == ["Port", "Plaza", "Market"]
+    tab.click("Wed, Feb 10, 2027 · 09:00")
+    expect tab.texts(css("h1")) == ["Building fire · Market"]
   })
 }

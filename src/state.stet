@@ -17,10 +17,21 @@ pub const company = "company"
 
 pub data Callout { details: Details, recorded: Moment }
 
+pub data CalloutIndexes { alarm: store.Index<Moment> }
+
+pub CalloutIndexes is store.Indexes<Text, Private<Callout>> {
+  fn add_keys(edit self, _id: Text, stored: Private<Callout>) {
+    @alarm.add_unique(alarm_key(stored.read_for_index(@alarm).details))
+  }
+}
+
+// The station's date and time as one value that sorts. It isn't the real instant.
+pub fn alarm_key(details: Details) -> Moment { details.date.at(details.time) }
+
 pub type State {
   // By user id. Show these to others, and not email addresses.
   pub names: store.Table<Text, UserName> = store.Table(),
-  pub callouts: store.Table<Text, Private<Callout>> = store.Table(),  // by id
+  pub callouts: store.Table<Text, Private<Callout>, store.InMemory, CalloutIndexes> = store.Table(),
 }
 
 pub State is store.Tables

@@ -1,6 +1,8 @@
 // How the app's own terms are put to a reader, on every screen.
+import locale
 import messages { translate }
-import ../../share/callout { Kind }
+import time
+import ../../share/callout { Details, Kind }
 
 pub fn kind_name(kind: Kind) -> Text {
   match kind {
@@ -12,4 +14,20 @@ pub fn kind_name(kind: Kind) -> Text {
     :gas_or_chemicals => translate("Gas or chemicals")
     :other => translate("Other emergency")
   }
+}
+
+// Firefighters read the clock in 24 hours, whatever their language.
+pub fn clock(time_of_day: time.TimeOfDay) -> Text {
+  "{time_of_day.hour.zero_pad(2)}:{time_of_day.minute.zero_pad(2)}"
+}
+
+// As in "Wed, Feb 10, 2027 · 14:30".
+pub fn when(details: Details) -> Text {
+  "{locale.date(details.date, :short_weekday)}, {locale.date(details.date)} · {clock(details.time)}"
+}
+
+// As in "Building fire · Av. Prat 120".
+pub fn what(details: Details) -> Text {
+  kind = kind_name(details.kind)
+  if details.place.is_blank() { kind } else { "{kind} · {details.place}" }
 }

@@ -1,0 +1,45 @@
+// One callout.
+import calls
+import messages { translate }
+import router
+import widgets/dialog
+import ../../src/callouts { Entry }
+import ./callout_forms { CorrectDialog }
+import ./layout { Shell }
+import ./words
+
+view CalloutScreen(id: Text) at "/callouts/{id}" in Shell {
+  live callout = await Server.callouts.one(id)
+  live details = @callout.entry.details
+  var is_correcting = false
+
+  <title>{words.what(@details)}</title>
+  <main class="flow">
+    <header>
+      <hgroup><h1>{words.what(@details)}</h1><p>{words.when(@details)}</p></hgroup>
+      if @callout.may_correct {
+        <button on.click={@is_correcting = true}>{translate("Correct")}</button>
+      }
+      if @callout.may_delete { <DeleteButton entry={@callout.entry}/> }
+    </header>
+  </main>
+  if @is_correcting {
+    <CorrectDialog entry={@callout.entry} on.close={@is_correcting = false}/>
+  }
+}
+
+view DeleteButton(entry: Entry) {
+  live decision = calls.deciding_on(entry)
+
+  <button
+    on.click={
+      question = translate("Delete this callout?")
+      if await dialog.confirm(question, accept: translate("Delete"), is_destructive: true) {
+        await Server.callouts.delete(@decision.seen)
+        router.replace("/")
+      }
+    }
+  >
+    {translate("Delete")}
+  </button>
+}

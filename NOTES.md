@@ -28,3 +28,5 @@
 ## Other rules
 - Two callouts can't have the same date and time, so that one alarm isn't recorded twice.
 - A callout's date and time are those on the station's clock, and look the same on every device.
+- A qualification counts for whole days, from its first through its last. Either may be in the future.
+- Someone whose account is disabled leaves the roster, and their arrivals stay.

@@ -6,6 +6,7 @@
 .brand svg { color: var(--primary-text) }
 .own-account { color: var(--muted-foreground); text-decoration: none; flex-wrap: nowrap }
 
+.person { display: inline-flex; align-items: center; gap: 0.6rem }
 .two-lines small { display: block; color: var(--muted-foreground) }
 
 /* A tooltip may have several lines. */

@@ -2,7 +2,9 @@
 // user themselves.
 import calls
 import server/backend { Staff, User }
+import server/members { Members }
 import server/private_rows { Private }
+import ../share/qualifications { History }
 import ./roles { Role }
 import ./state { Callout, State }
 
@@ -23,6 +25,19 @@ pub fn viewer(user: User) -> Viewer {
 }
 
 pub fn as_captain(captain: Staff) -> Viewer { Viewer { id: captain.id, is_captain: true } }
+
+// ## People
+
+// The ids of those who are in the company now.
+pub fn volunteer_ids(accounts: Members, _viewer: Viewer) -> List<Text> {
+  accounts.list().items
+    .filter(it => it.role >= Role.volunteer.rank() and not it.disabled)
+    .map(it => it.id)
+}
+
+pub fn history(db: State, _viewer: Viewer, id: Str) -> History {
+  db.records.get(id)?.history else History {}
+}
 
 // ## Callouts
 // These have the addresses of people's emergencies, so only the company may read them.

@@ -14,6 +14,7 @@ test "each route keeps users apart" with scenarios {
     :shared("/_calls/account/join"),
     :shared("/_calls/reset/*"),
     :shared("/_calls/callouts/*"),
+    :shared("/_calls/roster/*"),
   ])
 }
 
@@ -53,8 +54,8 @@ fn set_up_users(name: Str) -> Customer {
     people: [volunteer],
     staff: [copy captain],  // They may see every user's data.
     staff_only: [
-      "/_calls/people/*", "/_calls/callouts/record", "/_calls/callouts/correct",
-      "/_calls/callouts/delete",
+      "/_calls/people/*", "/_calls/roster/set_qualifications", "/_calls/callouts/record",
+      "/_calls/callouts/correct", "/_calls/callouts/delete",
     ],
     refused: [
       (signed_out, "/_calls/account/me"),

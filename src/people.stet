@@ -69,6 +69,7 @@ Invitation is backend.Change {
 export mutation withdraw(captain: Staff, edit db: State, edit tx: Tx, id: Text) {
   members.withdraw_invitation(edit tx, id, members.as_staff(captain), database)
   db.names.remove(id)
+  db.records.remove(id)
 }
 
 // Making someone a volunteer is how they're let in.

@@ -5,12 +5,15 @@ import server/private_rows { Private }
 import server/saved_state
 import server/store
 import ../share/callout { Details }
+import ../share/qualifications { History }
 import ./roles { Role }
 import ./station_clock
 
 // A form shows the message that follows each `where`.
 pub type UserName = Text
   where not it.is_blank() and it.char_count() <= 100, "Enter a name of up to 100 characters."
+
+pub data ServiceRecord { history: History }
 
 // The owner of the private rows that belong to no one person.
 pub const company = "company"
@@ -31,6 +34,7 @@ pub fn alarm_key(details: Details) -> Moment { details.date.at(details.time) }
 pub type State {
   // By user id. Show these to others, and not email addresses.
   pub names: store.Table<Text, UserName> = store.Table(),
+  pub records: store.Table<Text, ServiceRecord> = store.Table(),  // by user id
   pub callouts: store.Table<Text, Private<Callout>, store.InMemory, CalloutIndexes> = store.Table(),
 }
 
@@ -55,18 +59,21 @@ pub State is saved_state.Stored {
   // This runs after every change, whichever mutation, job or sign-up made it. If a rule is broken,
   // nothing is saved. state.tests breaks each one on purpose.
   fn rules(before: State, after: State, edit tx: saved_state.Tx) {
-    State { names, callouts } = after
+    State { names, records, callouts } = after
+    is_captain = tx.role >= Role.captain.rank()
 
     only_own_name = names.all_changes(before.names, (member_id, _, _) => member_id == tx.user_id)
-    tx.guard_rule(
-      "only a captain can set someone else's name",
-      only_own_name or tx.role >= Role.captain.rank(),
-    )
+    tx.guard_rule("only a captain can set someone else's name", only_own_name or is_captain)
+
+    records_unchanged = records.all_changes(before.records, (_, _, _) => false)
+    kept_records =
+      tx.keeps_rule("only a captain says who is qualified", is_captain or records_unchanged)
+    proved require kept_records
 
     callouts_unchanged = callouts.all_changes(before.callouts, (_, _, _) => false)
     kept_callouts = tx.keeps_rule(
       "only a captain records, corrects or deletes a callout",
-      tx.role >= Role.captain.rank() or callouts_unchanged,
+      is_captain or callouts_unchanged,
     )
     proved require kept_callouts
 

@@ -1,6 +1,7 @@
 // These tests break each rule in `State.rules` on purpose. The mutations never do, so nothing else
 // would notice if a rule were weakened or removed.
 
+import ../share/qualifications { period }
 import ./callouts { alarm }
 
 // The edits are made at noon on 1 March 2027, by the station's clock.
@@ -24,6 +25,12 @@ test "only a captain can set someone else's name" {
   expect is_allowed("ann", current => current.names.put("ann", "Ann"))
   expect not is_allowed("bo", current => current.names.put("ann", "Ann"))
   expect is_allowed("bo", Role.captain.rank(), current => current.names.put("ann", "Ann"))
+}
+
+test "only a captain says who is qualified" {
+  driving = ServiceRecord { history: History { periods: [period(:driver, "2020-01-01")] } }
+  expect is_allowed("cap", Role.captain.rank(), current => current.records.put("bo", driving))
+  expect not is_allowed("bo", Role.volunteer.rank(), it => it.records.put("bo", driving))
 }
 
 test "only a captain records, corrects or deletes a callout" {

@@ -6,9 +6,9 @@ import site
 import ../../src/account
 import ./layout { Doorway }
 import ./account_screen
-import ./callout_forms
 import ./callout_screen
 import ./callouts_screen
+import ./company_screen
 import ./people_screen
 import ./reset_screens
 import ./sign_in { SignInForm }

@@ -56,6 +56,10 @@ pub view Shell(children: view()) in Layout {
             <Icon name={icons.flame}/>
             {translate("Callouts")}
           </a>
+          <a href="/company" aria-current={current_if("company")}>
+            <Icon name={icons.users}/>
+            {translate("Company")}
+          </a>
           if @me.role is :captain {
             <a href="/people" aria-current={current_if("people")}>
               <Icon name={icons.key_round}/>

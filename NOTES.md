@@ -30,3 +30,5 @@
 - A callout's date and time are those on the station's clock, and look the same on every device.
 - A qualification counts for whole days, from its first through its last. Either may be in the future.
 - Someone whose account is disabled leaves the roster, and their arrivals stay.
+- A volunteer can answer that they didn't go. To the other volunteers that looks the same as no answer.
+- An arrival is a whole number of minutes, from 0 for someone who was at the station, up to a day.

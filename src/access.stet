@@ -6,7 +6,7 @@ import server/members { Members }
 import server/private_rows { Private }
 import ../share/qualifications { History }
 import ./roles { Role }
-import ./state { Callout, State }
+import ./state { Answer, Callout, State }
 
 // A caller who is in the company. Only this file can make one, so a query can't skip the test.
 pub check Viewer { pub readonly id: Text, pub readonly is_captain: Bool }
@@ -43,7 +43,7 @@ pub fn history(db: State, _viewer: Viewer, id: Str) -> History {
 // These have the addresses of people's emergencies, so only the company may read them.
 
 pub fn open_callout(_viewer: Viewer, stored: Private<Callout>) -> Callout {
-  stored.read(private_rows.read_as(stored.owner)) else panic("it's read as its owner")
+  stored.read(private_rows.read_as(state.company)) else panic("every callout is the company's")
 }
 
 pub fn callout(db: State, asker: Viewer, id: Str) -> Callout {
@@ -58,4 +58,24 @@ pub fn callouts(db: State, asker: Viewer) -> List<(Text, Callout)> {
     .all_by(it => it.alarm)
     .reversed()
     .map(row => (row.key(), open_callout(asker, row.value())))
+}
+
+// ## Answers
+// The whole company sees who arrived and when. That someone didn't go is between them and the
+// captain, so to anyone else it looks as if they haven't answered.
+
+pub fn open_answer(asker: Viewer, stored: Private<Answer>) -> Answer? {
+  claim if result is some(shown) and shown.arrival is none {
+    asker.is_captain or stored.owner == asker.id
+  }
+
+  saved = try stored.read(private_rows.read_as(stored.owner))
+  if saved.arrival is none and not asker.is_captain and stored.owner != asker.id { return none }
+  saved
+}
+
+pub fn own_answer(db: State, asker: Viewer, callout_id: Str) -> Answer? {
+  stored = try db.answers.get((callout_id, asker.id))
+  if stored.owner != asker.id { panic("an answer is saved under its owner's id") }
+  open_answer(asker, stored)
 }

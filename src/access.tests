@@ -1,8 +1,10 @@
+import calls { Seen }
 import server/access_test { Customer }
 import server/scenarios { anonymous }
 import server/two_worlds
 import ./account { joined, signed_in }
-import ./callouts { alarm }
+import ./answers { question, report_as }
+import ./callouts { alarm, recorded }
 import ./main { play }
 import ./people { id_of, invited }
 
@@ -15,6 +17,7 @@ test "each route keeps users apart" with scenarios {
     :shared("/_calls/reset/*"),
     :shared("/_calls/callouts/*"),
     :shared("/_calls/roster/*"),
+    :shared("/_calls/answers/*"),
   ])
 }
 
@@ -30,6 +33,25 @@ test "only a captain can tell what a member's email address is" with scenarios {
       () => captain.post_call(Server.people.invite("Ann", "ann@example.com")),
       () => captain.post_call(Server.people.invite("Ann", "amy@example.com")),
     )
+  })
+}
+
+test "only a captain can tell that someone said they didn't go" with scenarios {
+  set_time_limit(5m)
+  two_worlds.run(play, worlds => {
+    ((ana, _), (bo, _), id) = (invited("Ana"), invited("Bo"), recorded("2027-02-10 14:30"))
+    saying_absent = Server.answers.say_absent(question(ana, id))
+    _ = worlds.secretly(
+      owner: ana,
+      outsiders: [bo, joined("Mal"), anonymous()],
+      () => ana.post_call(saying_absent),
+    )
+
+    report_as(bo, id, 4)
+    bo.send(Server.answers.accept_record(Seen.of(bo.send(Server.answers.one(id)))))
+    bo.send(Server.answers.say_absent(question(bo, id)))
+    bo.send(Server.answers.withdraw(question(bo, id)))
+    _ = bo.post_call(Server.callouts.delete(Seen.of(question(bo, id).value.entry)))
   })
 }
 

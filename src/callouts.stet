@@ -25,7 +25,7 @@ export query one(user: User, db: State, id: Text) -> FullCallout {
   FullCallout {
     entry: Entry { id, details: access.callout(db, viewer, id).details },
     may_correct: viewer.is_captain,
-    may_delete: viewer.is_captain,
+    may_delete: viewer.is_captain and db.answers.count_under(id) == 0,
   }
 }
 
@@ -54,11 +54,15 @@ export mutation delete(captain: Staff, edit db: State, seen: Seen<Entry>) {
   if not db.callouts.has(id) { return }
   saved = access.callout(db, access.as_captain(captain), id)
   seen.check_unchanged(Entry { id, details: saved.details })
+  if db.answers.count_under(id) > 0 {
+    fail calls.invalid("Someone has answered this callout, so it stays. You can still correct it.")
+  }
+
   db.callouts.remove(id)
 }
 
 fn save(edit db: State, id: Str, callout: Callout, now: Moment) {
-  if station_clock.moment_of(callout.details.date, callout.details.time) > now {
+  if not station_clock.has_passed(callout.details, 0, now) {
     fail calls.invalid("That time hasn't come yet. Record a callout after it has happened.")
   }
 

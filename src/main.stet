@@ -19,7 +19,11 @@ import ./state { database }
 
 // Only the rules, and these functions that take a member of the company, can look inside a private
 // row. This doesn't cover a copy of what's in one.
-claim never uses private_rows.read_as except [access.open_callout, state.State.rules]
+claim never uses private_rows.read_as except [
+  access.open_answer,
+  access.open_callout,
+  state.State.rules,
+]
 
 fn main() {
   system.private_file_modes()  // so that this machine's other users can't read what it saves

@@ -6,6 +6,7 @@ import server/saved_state
 import server/store
 import ../share/callout { Details }
 import ../share/qualifications { History }
+import ./crew { Arrival }
 import ./roles { Role }
 import ./station_clock
 
@@ -31,11 +32,17 @@ pub CalloutIndexes is store.Indexes<Text, Private<Callout>> {
 // The station's date and time as one value that sorts. It isn't the real instant.
 pub fn alarm_key(details: Details) -> Moment { details.date.at(details.time) }
 
+// There's no arrival if the volunteer said that they didn't go.
+pub data Answer { arrival: Arrival? }
+
 pub type State {
   // By user id. Show these to others, and not email addresses.
   pub names: store.Table<Text, UserName> = store.Table(),
   pub records: store.Table<Text, ServiceRecord> = store.Table(),  // by user id
   pub callouts: store.Table<Text, Private<Callout>, store.InMemory, CalloutIndexes> = store.Table(),
+
+  // By callout id and user id, so nobody has two answers for a callout. Each is its volunteer's.
+  pub answers: store.Table<(Text, Text), Private<Answer>> = store.Table(),
 }
 
 pub State is store.Tables
@@ -59,7 +66,7 @@ pub State is saved_state.Stored {
   // This runs after every change, whichever mutation, job or sign-up made it. If a rule is broken,
   // nothing is saved. state.tests breaks each one on purpose.
   fn rules(before: State, after: State, edit tx: saved_state.Tx) {
-    State { names, records, callouts } = after
+    State { names, records, callouts, answers } = after
     is_captain = tx.role >= Role.captain.rank()
 
     only_own_name = names.all_changes(before.names, (member_id, _, _) => member_id == tx.user_id)
@@ -80,10 +87,69 @@ pub State is saved_state.Stored {
     now = tx.now
     have_happened = callouts.all_new_values(
       before.callouts,
-      stored => stored.read(private_rows.read_as(stored.owner))?.details,
-      details => details is some(alarm) and station_clock.moment_of(alarm.date, alarm.time) <= now,
+      stored => stored.read(private_rows.read_as(company))?.details,
+      details => details is some(alarm) and station_clock.has_passed(alarm, 0, now),
     )
     kept_have_happened = tx.keeps_rule("a callout has already happened", have_happened)
     proved require kept_have_happened
+
+    only_own_answers = answers.all_changes(before.answers, ((_, user_id), _, stored) => {
+      user_id == tx.user_id and (stored?.owner else user_id) == user_id
+    })
+
+    kept_own_answers = tx.keeps_rule("nobody answers for anyone else", only_own_answers)
+    proved require kept_own_answers
+
+    answers_unchanged = answers.all_changes(before.answers, (_, _, _) => false)
+    kept_only_volunteers = tx.keeps_rule(
+      "only someone in the company answers",
+      tx.role >= Role.volunteer.rank() or answers_unchanged,
+    )
+    proved require kept_only_volunteers
+
+    have_right_qualifications = answers.all_changes(
+      before.answers,
+      ((id, user_id), was, is_now) => {
+        own = private_rows.read_as(user_id)
+        given = is_now?.read(own)?.arrival?.qualifications else return true
+        day = callouts.get(id)?.read(private_rows.read_as(company))?.details.date else return false
+        history = records.get(user_id)?.history else History {}
+        given == history.held_on(day) or was?.read(own)?.arrival?.qualifications == given
+      },
+    )
+    kept_qualifications = tx.keeps_rule(
+      "an arrival gets the qualifications of the callout's day, or keeps those that it has",
+      have_right_qualifications,
+    )
+    proved require kept_qualifications
+
+    have_arrived = answers.all_changes(before.answers, ((id, user_id), was, is_now) => {
+      own = private_rows.read_as(user_id)
+      minutes = is_now?.read(own)?.arrival?.minutes else return true
+      details = callouts.get(id)?.read(private_rows.read_as(company))?.details else return false
+      was?.read(own)?.arrival?.minutes == minutes or station_clock.has_passed(details, minutes, now)
+    })
+
+    kept_have_arrived = tx.keeps_rule("an arrival has already happened", have_arrived)
+    proved require kept_have_arrived
+  }
+
+  // These run after every change too, and a new release tests them on the rows that it starts with.
+  fn invariants(before: State, after: State, edit checks: saved_state.Checks) {
+    State { callouts, answers, .. } = after
+
+    have_callouts = answers.all_changes(
+      before.answers,
+      ((id, _), _, stored) => stored is none or callouts.has(id),
+    )
+    kept_have_callouts = checks.keeps_rule("an answer's callout exists", have_callouts)
+    proved require kept_have_callouts
+
+    answered_stay = callouts.all_changes(before.callouts, (id, _, stored) => {
+      stored is not none or answers.count_under(id) == 0
+    })
+
+    kept_answered_stay = checks.keeps_rule("a callout that has answers stays", answered_stay)
+    proved require kept_answered_stay
   }
 }

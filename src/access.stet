@@ -5,6 +5,7 @@ import server/backend { Staff, User }
 import server/members { Members }
 import server/private_rows { Private }
 import ../share/qualifications { History }
+import ./crew { Arrival }
 import ./roles { Role }
 import ./state { Answer, Callout, State }
 
@@ -78,4 +79,16 @@ pub fn own_answer(db: State, asker: Viewer, callout_id: Str) -> Answer? {
   stored = try db.answers.get((callout_id, asker.id))
   if stored.owner != asker.id { panic("an answer is saved under its owner's id") }
   open_answer(asker, stored)
+}
+
+// Everyone who arrived at a callout, with their user id. Nobody is there twice.
+pub fn arrivals(db: State, asker: Viewer, callout_id: Str) -> List<(Text, Arrival)> {
+  var found = List<(Text, Arrival)>()
+  for row in db.answers.all().under(callout_id) {
+    if open_answer(asker, row.value())?.arrival is some(arrival) {
+      found.push((row.key().1, arrival))
+    }
+  }
+
+  found
 }

@@ -4,26 +4,32 @@ import server/backend { Staff, Tx, User }
 import server/private_rows { Private }
 import ../share/callout { Details }
 import ./access
+import ./attendance { Attendance, Verdict }
 import ./state { Callout, State }
 import ./station_clock
 
 // What the captain has recorded, which is also what a decision to delete it rests on.
 pub data Entry { key id: Text, details: Details }
 
-pub data Summary { key id: Text, details: Details }
+pub data Summary { key id: Text, details: Details, verdict: Verdict }
 
-pub data FullCallout { entry: Entry, may_correct: Bool, may_delete: Bool }
+pub data FullCallout { entry: Entry, attendance: Attendance, may_correct: Bool, may_delete: Bool }
 
-// Gives the latest alarm first.
+// Gives every callout, whether or not it had a crew, latest first.
 export query list(user: User, db: State) -> List<Summary> {
-  access.callouts(db, access.viewer(user))
-    .map(((id, callout)) => Summary { id, details: callout.details })
+  viewer = access.viewer(user)
+  access.callouts(db, viewer).map(((id, callout)) => Summary {
+    id,
+    details: callout.details,
+    verdict: attendance.verdict(db, viewer, id),
+  })
 }
 
 export query one(user: User, db: State, id: Text) -> FullCallout {
   viewer = access.viewer(user)
   FullCallout {
     entry: Entry { id, details: access.callout(db, viewer, id).details },
+    attendance: attendance.in_full(db, viewer, id),
     may_correct: viewer.is_captain,
     may_delete: viewer.is_captain and db.answers.count_under(id) == 0,
   }

@@ -110,7 +110,8 @@ test "the captain records a callout, corrects it and deletes it" with scenarios,
     expect tab.has_text(css("dialog"), "That time hasn't come yet.")
     tab.type("Date", "2027-02-10")
     tab.click("Record")
-    expect tab.texts(css("hgroup > *")) == ["Road accident · Ruta 5", "Wed, Feb 10, 2027 · 14:30"]
+    expect tab.texts(css("header hgroup > *"))
+      == ["Road accident · Ruta 5", "Wed, Feb 10, 2027 · 14:30"]
 
     tab.click("Correct")
     tab.type("Time of the alarm", "02:30")

@@ -1,15 +1,19 @@
-// One callout.
+// One callout: when its crew was complete, who came, and the reader's own answer.
 import calls
 import messages { translate }
 import router
 import widgets/dialog
+import ../../src/answers
 import ../../src/callouts { Entry }
+import ./answer_form { AnswerPanel }
 import ./callout_forms { CorrectDialog }
+import ./crew_views { Timeline, VerdictCard }
 import ./layout { Shell }
 import ./words
 
 view CalloutScreen(id: Text) at "/callouts/{id}" in Shell {
   live callout = await Server.callouts.one(id)
+  live own_answer = await Server.answers.one(id)
   live details = @callout.entry.details
   var is_correcting = false
 
@@ -22,6 +26,21 @@ view CalloutScreen(id: Text) at "/callouts/{id}" in Shell {
       }
       if @callout.may_delete { <DeleteButton entry={@callout.entry}/> }
     </header>
+    <div class="with-aside">
+      <VerdictCard attendance={@callout.attendance} details={@details}/>
+      <aside class="stack">
+        <div class="card stack">
+          <h2>{translate("Your answer")}</h2>
+          <AnswerPanel answer={@own_answer}/>
+        </div>
+      </aside>
+      if @callout.attendance.verdict.turnout > 0 {
+        <section class="card stack">
+          <h2>{translate("Arrivals")}</h2>
+          <Timeline attendance={@callout.attendance}/>
+        </section>
+      }
+    </div>
   </main>
   if @is_correcting {
     <CorrectDialog entry={@callout.entry} on.close={@is_correcting = false}/>

@@ -5,11 +5,21 @@ import extra/data_table { DataTable, FilterOption, column }
 import ../../share/callout { Kind }
 import ../../src/callouts { Summary }
 import ./callout_forms { RecordButton }
+import ./causes { Cause, CauseLabel, cause_name, cause_of }
 import ./layout { Shell }
 import ./words
 
 // The table sorts and searches by these fields, and its cells draw them in words.
-data LogRow { id: Text, alarm: Moment, when: Text, kind: Kind, place: Text }
+data LogRow {
+  id: Text,
+  alarm: Moment,
+  when: Text,
+  kind: Kind,
+  place: Text,
+  minute: Int?,
+  cause: Cause,
+  turnout: Int,
+}
 
 LogRow is fields.Fields
 
@@ -21,16 +31,23 @@ fn LogRow.new(summary: Summary) -> LogRow {
     when: words.when(details),
     kind: details.kind,
     place: details.place,
+    minute: summary.verdict.minute,
+    cause: cause_of(summary.verdict),
+    turnout: summary.verdict.turnout,
   }
 }
 
 fn log_columns() -> List<data_table.Column> {
   kinds = Kind.all.map(kind => FilterOption { value: kind.name, label: words.kind_name(kind) })
+  causes = Cause.all.map(cause => FilterOption { value: cause.name, label: cause_name(cause) })
   [
     column("alarm", translate("Alarm"), also_shows: ["when"]),
     column("kind", translate("Emergency"), options: kinds, cell_class: "wrap", also_shows: [
       "place",
     ]),
+    column("turnout", translate("Came"), searchable: false),
+    column("minute", translate("Full crew in"), searchable: false),
+    column("cause", translate("Waiting for"), options: causes),
   ]
 }
 
@@ -56,6 +73,10 @@ view CalloutsScreen() at "/" in Shell {
 view LogCell(row: LogRow, field: Str) {
   match field {
     "alarm" => <a class="row-link" href="/callouts/{row.id}">{row.when}</a>
-    else => <div class="two-lines">{words.kind_name(row.kind)} <small>{row.place}</small></div>
+    "kind" => <div class="two-lines">{words.kind_name(row.kind)} <small>{row.place}</small></div>
+    "turnout" => "{row.turnout}"
+    "minute" if row.minute is some(minute) => <strong>{words.minutes(minute)}</strong>
+    "minute" => <span class="badge danger">{translate("No full crew")}</span>
+    else => <CauseLabel cause={row.cause}/>
   }
 }

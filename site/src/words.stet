@@ -3,6 +3,7 @@ import locale
 import messages { translate }
 import time
 import ../../share/callout { Details, Kind }
+import ../../src/attendance { Verdict }
 
 pub fn kind_name(kind: Kind) -> Text {
   match kind {
@@ -31,3 +32,15 @@ pub fn what(details: Details) -> Text {
   kind = kind_name(details.kind)
   if details.place.is_blank() { kind } else { "{kind} · {details.place}" }
 }
+
+pub fn minutes(count: Int) -> Text { "{count} min" }
+
+pub fn headline(verdict: Verdict) -> Text {
+  if verdict.minute is some(minute) { say(:complete(minute)) } else { translate("No full crew") }
+}
+
+table Say                | text: Literal? {
+  complete(minutes: Int) | `{minutes, plural, =0 {Full crew at once} one {Full crew in # minute} other {Full crew in # minutes}}`
+}
+
+Say is translated

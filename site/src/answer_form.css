@@ -1,0 +1,1 @@
+.own-reply { font-size: 1.1rem; font-weight: 600 }

@@ -1,0 +1,85 @@
+// What happened at one callout: the verdict, the four who could have left, and everyone's arrival.
+import messages { translate }
+import ../../share/callout { Details }
+import ../../share/qualifications { Qualifications }
+import ../../src/attendance { Attendance, Attendee, Seat }
+import ./causes { Mark, cause_of, explain }
+import ./words
+
+pub view VerdictCard(attendance: Attendance, details: Details) {
+  live verdict = attendance.verdict
+  live cause = cause_of(@verdict)
+
+  <section class="card stack verdict cause-{@cause.name}">
+    <hgroup>
+      <h2>{words.headline(@verdict)}</h2>
+      <p><Mark cause={@cause}/>{explain(@cause)}</p>
+    </hgroup>
+    if @verdict.minute is some(minute) {
+      <p>{say(:could_leave(words.clock(details.time.plus(1m * minute))))}</p>
+      <ol class="seats">
+        for seat in Seat.all key seat {
+          for rider in attendance.attendees if rider.seat == seat {
+            <li><small>{seat_name(seat)}</small><strong>{rider.name}</strong></li>
+          }
+        }
+      </ol>
+    } else if @verdict.turnout > 0 {
+      <p>{say(:turnout(@verdict.turnout))}</p>
+    }
+  </section>
+}
+
+fn seat_name(seat: Seat) -> Text {
+  match seat {
+    :driver => translate("Driver")
+    :leader => translate("Leader")
+    :other => translate("Firefighter")
+  }
+}
+
+// A bar for each person, as long as they took, and a line where the crew was complete.
+pub view Timeline(attendance: Attendance) {
+  live longest = max(attendance.attendees.last()?.arrival.minutes else 0, 1)
+
+  <ol class="timeline">
+    for attendee in attendance.attendees {
+      <li class.rides={attendee.seat is not none}>
+        <div class="who">
+          <span class="name">{attendee.name}</span>
+          <Badges held={attendee.arrival.qualifications}/>
+        </div>
+        <div class="track">
+          <div class="bar" style.width="{attendee.arrival.minutes * 100 / @longest}%"></div>
+          if attendance.verdict.minute is some(minute) {
+            <div class="complete" style.left="{minute * 100 / @longest}%"></div>
+          }
+        </div>
+        <span class="number">{words.minutes(attendee.arrival.minutes)}</span>
+      </li>
+    }
+  </ol>
+  if attendance.verdict.minute is not none {
+    <p class="muted">
+      {translate(
+        "The dashed line is when the crew was complete, and the strong bars are its four people."
+      )}
+    </p>
+  }
+}
+
+view Badges(held: Qualifications) {
+  if held.can_drive {
+    <span class="badge skill cause-driver">{translate("Driver")}</span>
+  }
+  if held.can_lead {
+    <span class="badge skill cause-leader">{translate("Leader")}</span>
+  }
+}
+
+table Say                 | text: Literal? {
+  could_leave(time: Text) | `It could have left at {time}, with:`
+  turnout(count: Int)     | `{count, plural, one {# person has} other {# people have}} reported arriving. A crew is four.`
+}
+
+Say is translated

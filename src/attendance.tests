@@ -1,0 +1,170 @@
+import calls { Seen }
+import test_tabs { css, in_row }
+import server/scenarios { TestClient, becomes_true, kill, start, wait }
+import ../share/qualifications { period }
+import ./answers { report_as }
+import ./callouts { recorded }
+import ./main { play }
+import ./people { invited }
+import ./roster { qualify }
+
+pub const minutes_field = "Minutes from the alarm to the station"
+
+// Ana drives and leads, Dan drives, Lia leads, and Bo and Cy do neither.
+pub data Company {
+  ana: TestClient,
+  dan: TestClient,
+  lia: TestClient,
+  bo: TestClient,
+  cy: TestClient,
+}
+
+pub fn small_company() -> Company {
+  ((ana, ana_id), (dan, dan_id), (lia, lia_id)) = (invited("Ana"), invited("Dan"), invited("Lia"))
+  qualify(ana_id, [period(:driver, "2020-01-01"), period(:leader, "2020-01-01")])
+  qualify(dan_id, [period(:driver, "2020-01-01")])
+  qualify(lia_id, [period(:leader, "2020-01-01")])
+  Company { ana, dan, lia, bo: invited("Bo").0, cy: invited("Cy").0 }
+}
+
+// Records a callout, and has those in `turnout` report. It's written as in "Ana:3 Bo:5".
+pub fn Company.attends(self, when: Str, turnout: Str) -> Text {
+  id = recorded(when)
+  for word in turnout.words() {
+    (name, minutes) = word.cut(':')
+    volunteer = match name {
+      "Ana" => @ana
+      "Dan" => @dan
+      "Lia" => @lia
+      "Bo" => @bo
+      else => @cy
+    }
+
+    report_as(volunteer, id, minutes?.to_int() else panic("no minutes"))
+  }
+
+  id
+}
+
+test "a callout shows its first crew, and everyone's arrival" with scenarios, test_tabs {
+  play(() => {
+    company = small_company()
+    id = company.attends("2027-02-10 23:55", "Lia:20 Dan:9 Bo:2 Ana:1 Cy:5")
+    tab = company.bo.open_tab("/callouts/{id}")
+    expect tab.texts(css(".verdict h2")) == ["Full crew in 9 minutes"]
+    expect tab.has_text(css(".verdict"), "waiting for a second driver or leader")
+    expect tab.is_visible("It could have left at 00:04, with:")
+    expect tab.texts(css(".seats small")) == ["Driver", "Leader", "Firefighter", "Firefighter"]
+    expect tab.texts(css(".seats strong")) == ["Dan", "Ana", "Bo", "Cy"]
+
+    expect tab.texts(css(".timeline .name")) == ["Ana", "Bo", "Cy", "Dan", "Lia"]
+    expect tab.texts(css(".timeline .number")) == ["1 min", "2 min", "5 min", "9 min", "20 min"]
+    expect tab.texts(css(".timeline .badge")) == ["Driver", "Leader", "Driver", "Leader"]
+    expect tab.texts(css(".rides .name")) == ["Ana", "Bo", "Cy", "Dan"]
+    expect tab.attribute(in_row("Cy", css(".bar")), "style")?.contains("25%") == true
+    expect tab.attribute(in_row("Cy", css(".complete")), "style")?.contains("45%") == true
+  })
+}
+
+test "the verdict follows other people's reports, and one's own" with scenarios, test_tabs {
+  play(() => {
+    company = small_company()
+    id = company.attends("2027-02-10 14:30", "")
+    tab = company.cy.open_tab("/callouts/{id}")
+    expect tab.is_visible("No full crew") and tab.is_visible("Nobody has reported arriving.")
+
+    report_as(company.lia, id, 3)
+    report_as(company.bo, id, 4)
+    expect becomes_true(
+      15s,
+      () => tab.is_visible("2 people have reported arriving. A crew is four."),
+    )
+    expect tab.is_visible("The truck was waiting for a driver.")
+
+    report_as(company.dan, id, 6)
+    tab.type(minutes_field, "8")
+    tab.click("Report")
+    expect tab.is_visible("You took 8 minutes.") and tab.is_visible("Full crew in 8 minutes")
+    expect tab.has_text(css(".verdict"), "waiting for more hands")
+
+    tab.click("Change")
+    expect tab.value(minutes_field) == "8"
+    tab.type(minutes_field, "5")
+    tab.click("Report")
+    expect tab.is_visible("Full crew in 6 minutes")
+    expect tab.is_visible("The truck was waiting for a driver.")
+
+    tab.click("Change")
+    tab.click("I didn't go")
+    expect tab.is_visible("You didn't go.") and tab.is_visible("No full crew")
+    tab.click("Withdraw")
+    expect tab.value(minutes_field) == ""
+  })
+}
+
+test "a mistake in the minutes is explained" with scenarios, test_tabs {
+  play(() => {
+    tab = invited("Ana").0.open_tab("/callouts/{recorded("2027-03-01 05:50")}")
+    tab.type(minutes_field, "-3")
+    tab.click("Report")
+    expect tab.is_visible("Enter whole minutes, from 0 to 1,440.")
+    tab.type(minutes_field, "30")
+    tab.click("Report")
+    expect tab.is_visible("It hasn't been that long since the alarm.")
+  })
+}
+
+test "a report is saved once, whatever the network does" with scenarios, test_tabs {
+  play(() => {
+    tab = invited("Ana").0.open_tab("/callouts/{recorded("2027-02-10 14:30")}")
+    tab.type(minutes_field, "7")
+    tab.set_network(each(:lost_request(1), :lost_reply(1), :repeat(5s)))
+    tab.click("Report")
+    wait(45s)
+    expect tab.is_visible("You took 7 minutes.") and tab.texts(css(".timeline .name")) == ["Ana"]
+    expect not tab.has_text(css("body"), "changed")
+  })
+}
+
+test "a new record changes an old verdict only when its volunteer accepts it"
+    with scenarios, test_tabs {
+  play(() => {
+    company = small_company()
+    id = company.attends("2027-02-10 14:30", "Lia:1 Bo:2 Cy:3 Dan:9")
+    bo_id = company.bo.send(Server.callouts.one(id)).attendance.attendees[1].id
+    qualify(bo_id, [period(:driver, "2019-05-01")])
+    kill()
+    start([])
+
+    tab = company.bo.open_tab("/callouts/{id}")
+    expect tab.is_visible("The truck was waiting for a driver.")
+    expect tab.has_text(
+      css(".alert"),
+      "as neither a driver nor a leader, but the captain's record now has you as a driver",
+    )
+    tab.click("Update my arrival")
+    expect tab.has_text(css(".verdict"), "waiting for more hands") and tab.count(css(".alert")) == 0
+  })
+}
+
+test "the log gives each callout's turnout, time and cause" with scenarios, test_tabs {
+  play(() => {
+    company = small_company()
+    _ = company.attends("2027-02-10 14:30", "Lia:7 Dan:2 Bo:3 Cy:4 Ana:12")
+    _ = company.attends("2027-02-11 03:00", "Lia:7 Bo:3")
+    tab = company.bo.open_tab("/")
+    expect tab.texts(css("tbody td:nth-child(n+3)"))
+      == ["2", "No full crew", "A driver", "5", "7 min", "A leader"]
+  })
+}
+
+test "a callout that someone has answered can't be deleted" with scenarios, test_tabs {
+  play(() => {
+    ((ana, _), id) = (invited("Ana", :captain), recorded("2027-02-10 14:30"))
+    tab = ana.open_tab("/callouts/{id}")
+    tab.click("I didn't go")
+    expect tab.is_visible("Correct") and not tab.is_visible("Delete")
+    seen = Seen.of(ana.send(Server.callouts.one(id)).entry)
+    expect ana.send(Server.callouts.delete(seen)) fails e and e.message.contains("so it stays")
+  })
+}

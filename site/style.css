@@ -3,7 +3,7 @@
 /* Fire-engine red. The build works out the page's other colors from it. */
 @palette { color: #b91c1c; gray: warm }
 
-.brand svg { color: var(--primary-text) }
+.list > li { align-items: center }
 .own-account { color: var(--muted-foreground); text-decoration: none; flex-wrap: nowrap }
 
 .person { display: inline-flex; align-items: center; gap: 0.6rem }

@@ -49,10 +49,10 @@ test "the captain qualifies a driver, and later ends that" with scenarios, test_
     expect tab.texts(css(".period")) == ["Since May 4, 2026"]
 
     tab.click("Edit Ana's qualifications")
-    tab.type("Last day", "2026-05-03")
+    tab.type("Last day, if any", "2026-05-03")
     tab.click("Save")
     expect tab.has_text(css("dialog"), "A qualification can't end before it begins.")
-    tab.type("Last day", "2026-12-31")
+    tab.type("Last day, if any", "2026-12-31")
     tab.click("Save")
     expect tab.texts(css(".period")) == ["May 4, 2026 to Dec 31, 2026"]
   })

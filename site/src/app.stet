@@ -4,7 +4,7 @@ import calls { CallError }
 import messages { translate }
 import site
 import ../../src/account
-import ./layout { Doorway }
+import ./layout { Doorway, Layout }
 import ./account_screen
 import ./callout_screen
 import ./callouts_screen
@@ -18,12 +18,12 @@ const config = site.Config {}
 
 // This takes a screen's place if there's no such address, or if a query that the screen awaits is
 // refused.
-view ErrorPage(error: CallError) at else in Doorway {
+view ErrorPage(error: CallError) at else in Layout {
   // If a session has just ended, the layout is already offering a sign-in.
   if error.kind is :signed_out and not Server.session_ended {
-    <SignInForm/>
+    <Doorway><SignInForm/></Doorway>
   } else {
-    <Refusal error={error}/>
+    <Doorway><Refusal error={error}/></Doorway>
   }
 }
 

@@ -24,8 +24,8 @@ pub view Layout(children: view()) {
   if Server.session_ended { <title>{translate("Sign in again")}</title> }
 }
 
-// Goes around the screens that a visitor may see.
-pub view Doorway(children: view()) in Layout {
+// The frame of the screens that a visitor may see.
+pub view Doorway(children: view()) {
   <main class="doorway">
     <header>
       <Icon name={icons.siren}/>

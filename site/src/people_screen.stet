@@ -23,11 +23,11 @@ view PeopleScreen() at "/people" in Shell {
         )}
       </p>
     </hgroup>
-    <div class="columns">
-      <ul class="list wide">
+    <div class="with-aside">
+      <ul class="list">
         for person in newcomers_first(@everyone) { <PersonRow person={person}/> }
       </ul>
-      <div><InvitationForm/></div>
+      <aside><InvitationForm/></aside>
     </div>
   </main>
 }

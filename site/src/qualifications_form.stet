@@ -67,7 +67,7 @@ view PeriodFields(edit period: Draft<Period>, on.remove) {
     </legend>
     <div class="days">
       <Field label={translate("First day")} type="date" value={edit @period.from} required/>
-      <Field label={translate("Last day")} type="date" value={edit @period.until}/>
+      <Field label={translate("Last day, if any")} type="date" value={edit @period.until}/>
       <button
         type="button"
         class="ghost icon"

@@ -5,7 +5,7 @@ import server/backend { Staff, User }
 import server/members { Members }
 import server/private_rows { Private }
 import ../share/qualifications { History }
-import ./crew { Arrival }
+import ../share/crew { Arrival }
 import ./roles { Role }
 import ./state { Answer, Callout, State }
 

@@ -7,7 +7,7 @@ import ../share/qualifications { Qualifications }
 import ./access
 import ./access { Viewer }
 import ./callouts { Entry }
-import ./crew { Arrival, Minutes }
+import ../share/crew { Arrival, Minutes }
 import ./state { Answer, State }
 import ./station_clock
 

@@ -2,11 +2,9 @@
 import ./access
 import ./access { Viewer }
 import ./account
-import ./crew { Arrival, Crew, Lack, Minutes, Outcome }
+import ../share/crew { Arrival, Crew, Outcome }
+import ../share/summary { Verdict }
 import ./state { State }
-
-// `minute` is none if there was never a full crew. `turnout` counts everyone who came.
-pub data Verdict { minute: Minutes?, lack: Lack, turnout: Size }
 
 pub type Seat = driver | leader | other
 

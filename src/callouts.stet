@@ -1,24 +1,40 @@
 // The company's callouts, which the captain records after they've happened.
 import calls { Edit, Seen }
-import server/backend { Staff, Tx, User }
+import server/backend { Now, Staff, Tx, User }
 import server/private_rows { Private }
 import ../share/callout { Details }
+import ../share/summary { Summary }
 import ./access
-import ./attendance { Attendance, Verdict }
+import ./access { Viewer }
+import ./attendance { Attendance }
 import ./state { Callout, State }
 import ./station_clock
 
 // What the captain has recorded, which is also what a decision to delete it rests on.
 pub data Entry { key id: Text, details: Details }
 
-pub data Summary { key id: Text, details: Details, verdict: Verdict }
-
 pub data FullCallout { entry: Entry, attendance: Attendance, may_correct: Bool, may_delete: Bool }
 
-// Gives every callout, whether or not it had a crew, latest first.
-export query list(user: User, db: State) -> List<Summary> {
+// How far back to look.
+pub type Span = three_months | twelve_months | all_time
+
+// The callouts of a span with their ids, latest first.
+pub fn within(db: State, viewer: Viewer, span: Span, now: Moment) -> List<(Text, Callout)> {
+  today = station_clock.today(now)
+  first_day = match span {
+    :three_months => today.plus_months(-3)
+    :twelve_months => today.plus_months(-12)
+    :all_time => none
+  }
+
+  access.callouts(db, viewer)
+    .filter(((_, it)) => first_day is not some(day) or it.details.date >= day)
+}
+
+// Gives each callout, whether or not it had a crew.
+export query list(user: User, db: State, now: Now, span: Span = :all_time) -> List<Summary> {
   viewer = access.viewer(user)
-  access.callouts(db, viewer).map(((id, callout)) => Summary {
+  within(db, viewer, span, now).map(((id, callout)) => Summary {
     id,
     details: callout.details,
     verdict: attendance.verdict(db, viewer, id),

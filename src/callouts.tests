@@ -100,7 +100,7 @@ test "a volunteer isn't offered the captain's buttons, and can't use their calls
 
 test "the captain records a callout, corrects it and deletes it" with scenarios, test_tabs {
   play(() => {
-    tab = signed_in("captain").open_tab("/")
+    tab = signed_in("captain").open_tab("/callouts")
     tab.click("Record a callout")
     expect tab.value("Date") == "2027-03-01"
     tab.type("Time of the alarm", "14:30")
@@ -129,7 +129,7 @@ test "callouts are listed by their alarms, latest first" with scenarios, test_ta
     _ = recorded("2027-02-10 14:30", "Plaza")
     _ = recorded("2027-02-11 03:00", "Port")
     _ = recorded("2027-02-10 09:00", "Market")
-    tab = signed_in("captain").open_tab("/")
+    tab = signed_in("captain").open_tab("/callouts")
     expect tab.texts(css("td small")) == ["Port", "Plaza", "Market"]
     tab.click("Wed, Feb 10, 2027 · 09:00")
     expect tab.texts(css("h1")) == ["Building fire · Market"]

@@ -24,7 +24,7 @@ pub fn id_of(captain: TestClient, name: Str) -> Text {
 
 test "a newcomer sees nothing until the captain lets them in" with scenarios, test_tabs {
   play(() => {
-    tab = open_tab("/")
+    tab = open_tab("/callouts")
     join_by_form(tab, "Ana")
     expect tab.is_visible("You've joined. Now ask your captain to let you in.")
     expect not tab.is_visible("Callouts")

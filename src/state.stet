@@ -6,7 +6,7 @@ import server/saved_state
 import server/store
 import ../share/callout { Details }
 import ../share/qualifications { History }
-import ./crew { Arrival }
+import ../share/crew { Arrival }
 import ./roles { Role }
 import ./station_clock
 

@@ -2,13 +2,14 @@
 // here.
 import calls { CallError }
 import messages { translate }
+import router
 import site
-import ../../src/account
 import ./layout { Doorway, Layout }
 import ./account_screen
 import ./callout_screen
 import ./callouts_screen
 import ./company_screen
+import ./overview_screen
 import ./people_screen
 import ./reset_screens
 import ./sign_in { SignInForm }
@@ -23,25 +24,11 @@ view ErrorPage(error: CallError) at else in Layout {
   if error.kind is :signed_out and not Server.session_ended {
     <Doorway><SignInForm/></Doorway>
   } else {
-    <Doorway><Refusal error={error}/></Doorway>
+    <main class="flow narrow">
+      <div class="empty">
+        <h1>{error.message}</h1>
+        if router.segments().size > 0 { <a class="button" href="/">{translate("Go to the chart")}</a> }
+      </div>
+    </main>
   }
-}
-
-view Refusal(error: CallError) {
-  live me = Server.account.me()
-
-  // Someone who is waiting to be let in goes straight on when that happens.
-  task live { await Server.follow_changes() }
-
-  <div class="card stack">
-    <h1>{error.message}</h1>
-    <div class="row">
-      if @me?.role == :waiting {
-        <a class="button" href="/account">{translate("Your account")}</a>
-        <button on.click={Server.sign_out("/")}>{translate("Sign out")}</button>
-      } else {
-        <a class="button" href="/">{translate("Go to the start")}</a>
-      }
-    </div>
-  </div>
 }

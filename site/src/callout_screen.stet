@@ -55,7 +55,7 @@ view DeleteButton(entry: Entry) {
       question = translate("Delete this callout?")
       if await dialog.confirm(question, accept: translate("Delete"), is_destructive: true) {
         await Server.callouts.delete(@decision.seen)
-        router.replace("/")
+        router.replace("/callouts")
       }
     }
   >

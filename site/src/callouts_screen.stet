@@ -3,7 +3,8 @@ import fields
 import messages { translate }
 import extra/data_table { DataTable, FilterOption, column }
 import ../../share/callout { Kind }
-import ../../src/callouts { Summary }
+import ../../share/summary { Summary }
+import ../../src/callouts
 import ./callout_forms { RecordButton }
 import ./causes { Cause, CauseLabel, cause_name, cause_of }
 import ./layout { Shell }
@@ -51,7 +52,7 @@ fn log_columns() -> List<data_table.Column> {
   ]
 }
 
-view CalloutsScreen() at "/" in Shell {
+view CalloutsScreen() at "/callouts" in Shell {
   live summaries = await Server.callouts.list()
   live rows = @summaries.map(summary => LogRow(summary))
   live columns = log_columns()

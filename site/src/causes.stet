@@ -1,7 +1,7 @@
 // What a callout's color stands for. Each cause also has a shape, for those who can't tell the
 // colors apart, and style.css gives it both.
 import messages { translate }
-import ../../src/attendance { Verdict }
+import ../../share/summary { Verdict }
 
 // The kinds that a crew can lack, and one more for a callout that has no arrivals to go by.
 pub type Cause =

@@ -50,9 +50,15 @@ pub view Shell(children: view()) in Layout {
   <div class="shell">
     <header>
       <a class="brand" href="/"><Icon name={icons.siren}/>{translate("Full Crew")}</a>
-      if @me.role is not :waiting {
+      if @me.role is :waiting {
+        <button class="ghost" on.click={Server.sign_out("/")}>{translate("Sign out")}</button>
+      } else {
         <nav>
           <a href="/" aria-current={current_if("")}>
+            <Icon name={icons.chart_scatter}/>
+            {translate("Chart")}
+          </a>
+          <a href="/callouts" aria-current={current_if("callouts")}>
             <Icon name={icons.flame}/>
             {translate("Callouts")}
           </a>

@@ -18,11 +18,22 @@ view ForgotPassword() at "/forgot-password" in Layout {
       }
     >
       <h1>{translate("Forgot your password?")}</h1>
-      <Field label={translate("Email")} name="email" type="email" required autocomplete="email" autofocus/>
+      <Field
+        label={translate("Email")}
+        name="email"
+        type="email"
+        required
+        autocomplete="email"
+        autofocus
+      />
       <button class="primary">{translate("Send a link")}</button>
       <p role="status">
         if @is_sent {
-          {translate("If that address has an account, a link is on its way. We send at most one every ten minutes. If your invitation has expired, ask to be invited again.")}
+          {
+            translate(
+              "If that address has an account, a link is on its way. We send at most one every ten minutes. If your invitation has expired, ask to be invited again."
+            )
+          }
         }
       </p>
       <a href="/">{translate("Back")}</a>
@@ -40,7 +51,9 @@ view ChoosePassword() at "/reset" in Layout {
     if @is_set and router.fragment().is_empty() {
       <p role="status">{translate("Your password has been set.")}</p>
       // Someone else may be signed in on this browser.
-      <button class="primary" autofocus on.click={Server.sign_out("/")}>{translate("Sign in with it")}</button>
+      <button class="primary" autofocus on.click={Server.sign_out("/")}>
+        {translate("Sign in with it")}
+      </button>
     } else {
       <form
         class="card"
@@ -50,7 +63,13 @@ view ChoosePassword() at "/reset" in Layout {
           router.replace("/reset")
         }
       >
-        <Field label={translate("Password")} name="password" type="password" required autocomplete="new-password"/>
+        <Field
+          label={translate("Password")}
+          name="password"
+          type="password"
+          required
+          autocomplete="new-password"
+        />
         <button class="primary">{translate("Set password")}</button>
         <a href="/forgot-password">{translate("Get a new link")}</a>
       </form>

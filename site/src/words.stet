@@ -3,7 +3,7 @@ import locale
 import messages { translate }
 import time
 import ../../share/callout { Details, Kind }
-import ../../src/attendance { Verdict }
+import ../../share/summary { Verdict }
 
 pub fn kind_name(kind: Kind) -> Text {
   match kind {

@@ -1,6 +1,6 @@
 // When a full crew could have left, and who it was waiting for. Everything here works on one
 // callout's arrivals, in any order, and knows each person by their position in that list.
-import ../share/qualifications { Qualifications }
+import ./qualifications { Qualifications }
 
 const minutes_in_a_day = 1440
 

@@ -1,0 +1,1 @@
+.first-steps { display: grid; gap: 0.4rem; text-align: start }

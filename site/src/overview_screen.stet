@@ -1,0 +1,66 @@
+// The first screen, which charts the callouts over the week.
+import icons { Icon }
+import messages { translate }
+import router
+import ../../src/account
+import ../../src/callouts { Span }
+import ./callout_forms { RecordButton }
+import ./layout { Shell }
+import ./week_chart { WeekChart }
+
+view OverviewScreen(span: Span = :all_time) at "/" in Shell {
+  live summaries = await Server.callouts.list(span)
+
+  <main class="flow">
+    <header>
+      <h1>{translate("When could the truck leave?")}</h1>
+      <SpanChooser chosen={span}/>
+      <RecordButton/>
+    </header>
+    if @summaries.is_empty() {
+      <NothingYet span={span}/>
+    } else {
+      <section class="card stack">
+        <hgroup>
+          <h2>{translate("Minutes to a full crew, by weekday and time of day")}</h2>
+          <p>{translate("Each mark is a callout, and opens it. The night is shaded.")}</p>
+        </hgroup>
+        <WeekChart summaries={@summaries}/>
+      </section>
+    }
+  </main>
+}
+
+view SpanChooser(chosen: Span) {
+  <div class="segmented" role="group" aria-label={translate("Period")}>
+    for span in Span.all key span {
+      <button aria-pressed={span == chosen} on.click={router.replace("/?span={span.name}")}>
+        match span {
+          :three_months => "{translate("3 months")}"
+          :twelve_months => "{translate("12 months")}"
+          :all_time => "{translate("All time")}"
+        }
+      </button>
+    }
+  </div>
+}
+
+view NothingYet(span: Span) {
+  live me = Server.account.me()
+
+  <div class="empty">
+    <Icon name={icons.chart_scatter}/>
+    if span is not :all_time {
+      <p>{translate("There were no callouts in this period.")}</p>
+    } else if @me?.role == :captain {
+      <h2>{translate("Three steps to your first chart")}</h2>
+      <ol class="first-steps">
+        <li><a href="/people">{translate("Invite your volunteers.")}</a></li>
+        <li><a href="/company">{translate("Say who can drive or lead, and since when.")}</a></li>
+        <li>{translate("Record a past callout, and ask everyone how long they took.")}</li>
+      </ol>
+    } else {
+      <p>{translate("The chart will appear when your captain records a callout.")}</p>
+    }
+  </div>
+}

@@ -1,0 +1,60 @@
+// Where each callout goes on the chart of the week. Places are given in percent.
+import ../../share/summary { Summary }
+
+// The vertical axis, in minutes.
+pub table Scale | top: Int | step: Int {
+  ten           | 10       | 2
+  twenty        | 20       | 5
+  half_hour     | 30       | 5
+  hour          | 60       | 15
+  two_hours     | 120      | 30
+}
+
+// Up to one callout in twenty may be slower than the top, so that a few don't flatten the rest.
+pub fn scale_for(summaries: [Summary]) -> Scale {
+  minutes = summaries.filter_map(it => it.verdict.minute).sorted()
+  slowest = minutes.get(minutes.size - 1 - minutes.size / 20) else 0
+  Scale.all.first_where(scale => slowest <= scale.top) else :two_hours
+}
+
+// `up` is none for a callout that had no crew, which goes in the lane above the axis. `layer` lifts
+// a dot off those that it would hide.
+pub data Dot { summary: Summary, across: F64, up: F64?, layer: Int }
+
+// A dot is about as wide as this many minutes of the day.
+const dot_width = 120
+
+// Monday is 1. Gives a dot for each of that weekday's callouts, from midnight on.
+pub fn dots_on(weekday: Int, summaries: [Summary], scale: Scale) -> List<Dot> {
+  claim result.size == summaries.count(it => it.details.date.weekday() == weekday)
+
+  var dots = List<Dot>(), stacks = Map<Int?, List<Int>>()
+  for summary in summaries
+      .filter(it => it.details.date.weekday() == weekday)
+      .sorted_by(minute_of_day) {
+    height = summary.verdict.minute.map(minute => min(minute, scale.top))
+    dots.push(Dot {
+      summary,
+      across: F64(minute_of_day(summary)) * 100.0 / 1440.0,
+      up: height.map(minutes => F64(minutes) * 100.0 / F64(scale.top)),
+      layer: claim_layer(edit stacks.get_or_insert(height, []), minute_of_day(summary)),
+    })
+  }
+
+  dots
+}
+
+fn minute_of_day(summary: Summary) -> Int {
+  summary.details.time.hour * 60 + summary.details.time.minute
+}
+
+// `layers` has the time of the latest dot in each layer. Takes the lowest that has room.
+fn claim_layer(edit layers: List<Int>, minute: Int) -> Int {
+  if layers.find_where(latest => minute - latest >= dot_width) is some(free) {
+    layers[free] = minute
+    return free
+  }
+
+  layers.push(minute)
+  layers.size - 1
+}

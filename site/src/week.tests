@@ -1,0 +1,39 @@
+import time
+import ../../share/callout { Details }
+import ../../share/summary { Verdict }
+import ../../share/crew { Lack, Minutes }
+
+// A callout on Monday 1 March 2027.
+pub fn summary_at(clock: Str, minute: Minutes?, lack: Lack = :driver) -> Summary {
+  details = Details {
+    date: time.Date.of(2027, 3, 1) else never,
+    time: time.TimeOfDay.parse(clock) else panic("not a time"),
+    kind: :rescue,
+    place: "",
+  }
+
+  Summary { id: clock, details, verdict: Verdict { minute, lack, turnout: 4 } }
+}
+
+test "the axis fits every callout, unless it's one in twenty" {
+  expect scale_for([]).top == 10
+  expect scale_for([summary_at("10:00", 20), summary_at("11:00", none)]).top == 20
+  expect scale_for([summary_at("10:00", 3), summary_at("11:00", 21)]).top == 30
+  expect scale_for(List.filled(19, summary_at("10:00", 8)) + [summary_at("11:00", 90)]).top == 10
+}
+
+test "a callout that's slower than the top of the axis is drawn at the top" {
+  expect dots_on(1, [summary_at("10:00", 900)], :two_hours)[0].up == 100.0
+}
+
+test "dots that would hide each other are put in layers" {
+  summaries = [
+    summary_at("12:10", none),
+    summary_at("10:00", none),
+    summary_at("10:05", 4),
+    summary_at("10:30", none),
+    summary_at("10:40", 4),
+  ]
+
+  expect dots_on(1, summaries, :ten).map(dot => dot.layer) == [0, 0, 1, 1, 0]
+}

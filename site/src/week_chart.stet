@@ -1,0 +1,107 @@
+// The chart of the week: a panel for each weekday, with the time of day across and the minutes to a
+// full crew going up. Callouts that never had one are in a lane above.
+import locale
+import messages { translate }
+import ../../share/summary { Summary }
+import ./causes { Cause, Mark, cause_name, cause_of, explain }
+import ./week { Dot, Scale }
+import ./words
+
+pub view WeekChart(summaries: List<Summary>) {
+  var highlighted: Cause? = none
+  live scale = week.scale_for(summaries)
+  live is_capped = summaries.any(it => (it.verdict.minute else 0) > @scale.top)
+
+  // A cause that has left the legend can't be switched off there, so it stops counting.
+  live shown = if summaries.any(it => cause_of(it.verdict) == @highlighted) {
+    @highlighted
+  } else {
+    none
+  }
+
+  <Legend summaries={summaries} highlighted={@shown} on.pick={@highlighted = value}/>
+  <div class="week">
+    for weekday in 1..=7 {
+      <DayPanel
+        weekday={weekday}
+        dots={week.dots_on(weekday, summaries, @scale)}
+        scale={@scale}
+        is_capped={@is_capped}
+        highlighted={@shown}
+      />
+    }
+  </div>
+}
+
+view Legend(summaries: List<Summary>, highlighted: Cause?, on.pick: Cause?) {
+  <div class="legend" role="group" aria-label={translate("Waiting for")}>
+    <span class="muted">{translate("Waiting for")}</span>
+    for cause in Cause.all key cause {
+      count = summaries.count(it => cause_of(it.verdict) == cause)
+      if count == 0 { continue }
+      <button
+        class="ghost small"
+        aria-pressed={highlighted == cause}
+        on.click={on.pick(if highlighted == cause { none } else { cause })}
+      >
+        <Mark cause={cause}/>
+        <span>{cause_name(cause)}</span>
+        <strong>{count}</strong>
+      </button>
+    }
+  </div>
+}
+
+view DayPanel(weekday: Int, dots: List<Dot>, scale: Scale, is_capped: Bool, highlighted: Cause?) {
+  live lane = dots.filter(dot => dot.up is none)
+
+  <div class="day" role="group" aria-label={locale.weekday_name(weekday)}>
+    <h3>{locale.weekday_name(weekday)}</h3>
+    <div class="lane" style.--layers="{(@lane.map(dot => dot.layer).max() else 0) + 1}">
+      <span class="axis">{translate("No full crew")}</span>
+      for dot in @lane key dot.summary.id { <DotLink dot={dot} highlighted={highlighted}/> }
+    </div>
+    <div class="plot">
+      for minutes in 0..=scale.top by scale.step {
+        <div class="level" style.bottom="{F64(minutes * 100) / F64(scale.top)}%">
+          <span class="axis">
+            if is_capped and minutes == scale.top {
+              "{minutes}+ min"
+            } else {
+              {words.minutes(minutes)}
+            }
+          </span>
+        </div>
+      }
+      for dot in dots if dot.up is not none key dot.summary.id {
+        <DotLink dot={dot} highlighted={highlighted}/>
+      }
+    </div>
+    <div class="hours" aria-hidden="true">
+      for hour in 0..24 by 6 { <span>"{hour.zero_pad(2)}h"</span> }
+    </div>
+  </div>
+}
+
+view DotLink(dot: Dot, highlighted: Cause?) {
+  live cause = cause_of(dot.summary.verdict)
+  live lines = [
+    words.when(dot.summary.details),
+    words.what(dot.summary.details),
+    words.headline(dot.summary.verdict),
+    explain(@cause),
+  ]
+
+  <a
+    class="dot"
+    class.faded={highlighted is not none and highlighted != @cause}
+    href="/callouts/{dot.summary.id}"
+    aria-label={@lines.join(". ")}
+    data-tip={@lines.join("\n")}
+    style.--across="{dot.across.round_to(1)}%"
+    style.--up="{(dot.up else 0.0).round_to(1)}%"
+    style.--layer="{dot.layer}"
+  >
+    <Mark cause={@cause}/>
+  </a>
+}

@@ -33,3 +33,4 @@
 - A volunteer can answer that they didn't go. To the other volunteers that looks the same as no answer.
 - An arrival is a whole number of minutes, from 0 for someone who was at the station, up to a day.
 - Up to one callout in twenty may be slower than the top of the chart's axis, which goes no higher than two hours. It's drawn at the top, which then reads as "20+ min".
+- "Half had a crew within" counts a callout with no crew as the slowest. That includes one that nobody has answered yet.

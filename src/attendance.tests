@@ -237,6 +237,26 @@ test "the legend counts each cause and picks one out, within the period that's c
   })
 }
 
+test "the figures count the callouts that never had a crew" with scenarios, test_tabs {
+  play(() => {
+    company = small_company()
+    company.attends_six()
+    tab = company.bo.open_tab("/")
+
+    // In order, the times are 4, 5, 10, 15, never and never.
+    expect tab.texts(css(".stats dd")) == ["6", "10 min", "2 33%", "A driver"]
+
+    // These are Monday night, Wednesday morning and evening, and Sunday evening.
+    expect tab.texts(css(".blocks strong")) == ["Never", "15 min", "5 min", "4 min"]
+    expect tab.texts(css(".blocks small"))
+      == ["0 of 1 had a crew", "2 of 3 had a crew", "1 of 1 had a crew", "1 of 1 had a crew"]
+    wednesday = ".blocks tbody tr:nth-child(3)"
+    expect tab.attribute(css("{wednesday} td:nth-of-type(2) [role=img]"), "aria-label")
+      == "A driver"
+    expect tab.count(css("{wednesday} td:nth-of-type(4).cause-leader")) == 1
+  })
+}
+
 test "with no callouts, the captain is told how to begin" with scenarios, test_tabs {
   play(() => {
     expect signed_in("captain").open_tab("/").is_visible("Three steps to your first chart")

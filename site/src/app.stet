@@ -27,7 +27,9 @@ view ErrorPage(error: CallError) at else in Layout {
     <main class="flow narrow">
       <div class="empty">
         <h1>{error.message}</h1>
-        if router.segments().size > 0 { <a class="button" href="/">{translate("Go to the chart")}</a> }
+        if router.segments().size > 0 {
+          <a class="button" href="/">{translate("Go to the chart")}</a>
+        }
       </div>
     </main>
   }

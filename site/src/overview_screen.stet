@@ -5,6 +5,7 @@ import router
 import ../../src/account
 import ../../src/callouts { Span }
 import ./callout_forms { RecordButton }
+import ./figure_views { BlockGrid, Totals }
 import ./layout { Shell }
 import ./week_chart { WeekChart }
 
@@ -20,12 +21,22 @@ view OverviewScreen(span: Span = :all_time) at "/" in Shell {
     if @summaries.is_empty() {
       <NothingYet span={span}/>
     } else {
+      <Totals summaries={@summaries}/>
       <section class="card stack">
         <hgroup>
           <h2>{translate("Minutes to a full crew, by weekday and time of day")}</h2>
           <p>{translate("Each mark is a callout, and opens it. The night is shaded.")}</p>
         </hgroup>
         <WeekChart summaries={@summaries}/>
+      </section>
+      <section class="card stack">
+        <hgroup>
+          <h2>{translate("The strong and weak hours")}</h2>
+          <p>
+            {translate("The time within which half had a crew, and who was most often missing.")}
+          </p>
+        </hgroup>
+        <BlockGrid summaries={@summaries}/>
       </section>
     }
   </main>

@@ -1,0 +1,30 @@
+import ./week { summary_at }
+
+fn median_of(minutes: List<Minutes?>) -> Minutes? {
+  median(minutes.map(minute => summary_at("10:00", minute)))
+}
+
+test "callouts with no crew count as the slowest" {
+  expect median_of([9, 3, 5]) == 5
+  expect median_of([9, 3, 5, none, none]) == 9
+  expect median_of([4, none]) == 4
+  expect median_of([4, none, none]) is none
+}
+
+test "half had a crew by the median, and fewer than half before it" (minutes: List<Minutes?>) {
+  found = median_of(minutes)
+  by_then = minutes.count(it => it is some(minute) and minute <= (found else 1440))
+  if found is some(middle) {
+    expect by_then * 2 >= minutes.size
+    expect minutes.count(it => it is some(minute) and minute < middle) * 2 < minutes.size
+  } else {
+    expect minutes.is_empty() or by_then * 2 < minutes.size
+  }
+}
+
+test "causes that tie are all named, and having no wait isn't a cause" {
+  at_once = summary_at("01:00", 0, :nobody)
+  late = [summary_at("10:00", 5, :others), summary_at("11:00", none, :driver)]
+  expect main_causes([at_once, at_once] + late) == [:driver, :others]
+  expect main_causes([at_once]).is_empty()
+}

@@ -34,3 +34,4 @@
 - An arrival is a whole number of minutes, from 0 for someone who was at the station, up to a day.
 - Up to one callout in twenty may be slower than the top of the chart's axis, which goes no higher than two hours. It's drawn at the top, which then reads as "20+ min".
 - "Half had a crew within" counts a callout with no crew as the slowest. That includes one that nobody has answered yet.
+- A volunteer is reminded of a callout for 30 days from when it's recorded, and can answer it at any time.

@@ -9,6 +9,19 @@
 .person { display: inline-flex; align-items: center; gap: 0.6rem }
 .two-lines small { display: block; color: var(--muted-foreground) }
 
+/* How many things wait behind a link in the bar. */
+.count {
+  min-width: 1.15rem;
+  padding-inline: 0.3rem;
+  border-radius: 1rem;
+  color: var(--primary-foreground);
+  background: var(--primary);
+  font-size: 0.72rem;
+  font-weight: 600;
+  line-height: 1.15rem;
+  text-align: center;
+}
+
 /* A tooltip may have several lines. */
 .lines { white-space: pre-line }
 

@@ -1,7 +1,7 @@
 // A volunteer's own answers: how long they took to reach the station, or that they didn't go. No
 // call here takes a person's id, so none can be aimed at someone else.
 import calls { Seen }
-import server/backend { Tx, User }
+import server/backend { Now, Tx, User }
 import server/private_rows { Private }
 import ../share/qualifications { Qualifications }
 import ./access
@@ -23,6 +23,44 @@ pub data OwnAnswer { question: Question, saved: Qualifications?, recorded: Quali
 
 export query one(user: User, db: State, callout_id: Text) -> OwnAnswer {
   own_answer(db, access.viewer(user), callout_id)
+}
+
+// Each list has the latest callout first, and none is in two of them.
+pub data OwnAnswers {
+  unanswered: List<OwnAnswer> = [],
+  outdated: List<OwnAnswer> = [],  // The captain's record has changed since these were saved.
+  latest: List<OwnAnswer> = [],
+}
+
+// This runs from when a callout is recorded, so an old one that's entered today is asked about too.
+// Without a limit, a recruit would be asked about the company's whole history.
+const asking_time = 720h
+
+const latest_count = 12
+
+export query mine(user: User, db: State, now: Now) -> OwnAnswers {
+  sort_out(db, access.viewer(user), now)
+}
+
+export query count_to_do(user: User, db: State, now: Now) -> Int {
+  own = sort_out(db, access.viewer(user), now)
+  own.unanswered.size + own.outdated.size
+}
+
+fn sort_out(db: State, viewer: Viewer, now: Moment) -> OwnAnswers {
+  var own = OwnAnswers {}
+  for (id, callout) in access.callouts(db, viewer) {
+    answer = own_answer(db, viewer, id)
+    if answer.question.reply is :unanswered {
+      if now - callout.recorded <= asking_time { own.unanswered.push(answer) }
+    } else if answer.saved is some(saved) and saved != answer.recorded {
+      own.outdated.push(answer)
+    } else if own.latest.size < latest_count {
+      own.latest.push(answer)
+    }
+  }
+
+  own
 }
 
 fn own_answer(db: State, viewer: Viewer, callout_id: Str) -> OwnAnswer {

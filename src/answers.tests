@@ -1,8 +1,10 @@
 import calls { Edit }
 import tasks
+import test_tabs { css, in_row }
 import server/scenarios { TestClient, wait }
 import ../share/qualifications { period }
 import ./account { joined, signed_in }
+import ./attendance { minutes_field }
 import ./callouts { alarm, recorded }
 import ./main { play }
 import ./people { invited }
@@ -116,5 +118,54 @@ test "a report is saved, even if the server crashes or its disk fails" with scen
     _ = simulate(() => same_call.post_call(reporting))
     same_call.send(reporting)
     expect reply_of(ana, id) == :arrived(7)
+  })
+}
+
+// ## Through the page
+
+test "a volunteer works through the callouts that wait for them" with scenarios, test_tabs {
+  play(() => {
+    (ana, _) = invited("Ana")
+    (_, _) = (recorded("2027-02-10 14:30", "Plaza"), recorded("2027-02-12 09:00", "Port"))
+    report_as(signed_in("captain"), recorded("2027-02-11 09:00", "Market"), 3)
+    tab = ana.open_tab("/")
+    expect tab.is_visible("3 callouts need your answer.") and tab.texts(css("nav .count")) == ["3"]
+
+    tab.click("Answer now")
+    tab.type(in_row("Building fire · Plaza", minutes_field), "6")
+    tab.click(in_row("Building fire · Plaza", "Report"))
+    tab.click(in_row("Building fire · Port", "I didn't go"))
+    expect tab.texts(css("#unanswered h3")) == ["Building fire · Market"]
+    expect tab.texts(css("#latest .own-reply")) == ["You didn't go.", "You took 6 minutes."]
+    expect tab.texts(css("nav .count")) == ["1"]
+  })
+}
+
+test "a callout is asked about for 30 days from when it's recorded, and can be answered later"
+    with scenarios {
+  play(() => {
+    (_, id) = (invited("Ana"), recorded("2025-02-10 14:30"))
+    wait(719h)
+    expect signed_in("Ana").send(Server.answers.count_to_do()) == 1
+    wait(2h)
+    ana = signed_in("Ana")
+    expect ana.send(Server.answers.count_to_do()) == 0
+    report_as(ana, id, 5)
+  })
+}
+
+test "a volunteer accepts a corrected record for just the days that it covers"
+    with scenarios, test_tabs {
+  play(() => {
+    (ana, ana_id) = invited("Ana")
+    ids = ["2027-02-09 10:00", "2027-02-10 10:00", "2027-02-11 10:00"].map(when => recorded(when))
+    for id in ids { report_as(ana, id, 5) }
+    qualify(ana_id, [period(:driver, "2027-02-10")])
+
+    tab = ana.open_tab("/answers")
+    expect tab.count(css("#outdated li")) == 2 and tab.texts(css("nav .count")) == ["2"]
+    tab.click("Update them all")
+    expect tab.count(css("#outdated li")) == 0 and tab.count(css("#latest li")) == 3
+    expect ids.map(id => drove(ana, id)) == [false, true, true]
   })
 }

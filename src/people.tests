@@ -29,7 +29,10 @@ test "a newcomer sees nothing until the captain lets them in" with scenarios, te
     expect tab.is_visible("You've joined. Now ask your captain to let you in.")
     expect not tab.is_visible("Callouts")
 
-    signed_in("captain").open_tab("/people").click("Let Ana in")
+    office = signed_in("captain").open_tab("/people")
+    expect office.texts(css("nav [href='/people'] .count")) == ["1"]
+    office.click("Let Ana in")
+    expect office.count(css("nav .count")) == 0
     expect becomes_true(30s, () => tab.texts(css("h1")) == ["Callouts"])
   })
 }

@@ -6,6 +6,7 @@ import router
 import site
 import ./layout { Doorway, Layout }
 import ./account_screen
+import ./answers_screen
 import ./callout_screen
 import ./callouts_screen
 import ./company_screen

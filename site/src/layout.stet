@@ -7,6 +7,8 @@ import widgets/dialog
 import widgets/toasts
 import widgets/tooltips
 import ../../src/account
+import ../../src/answers
+import ../../src/people
 import ./sign_in { SignInAgain }
 
 // Goes around every screen.
@@ -53,26 +55,7 @@ pub view Shell(children: view()) in Layout {
       if @me.role is :waiting {
         <button class="ghost" on.click={Server.sign_out("/")}>{translate("Sign out")}</button>
       } else {
-        <nav>
-          <a href="/" aria-current={current_if("")}>
-            <Icon name={icons.chart_scatter}/>
-            {translate("Chart")}
-          </a>
-          <a href="/callouts" aria-current={current_if("callouts")}>
-            <Icon name={icons.flame}/>
-            {translate("Callouts")}
-          </a>
-          <a href="/company" aria-current={current_if("company")}>
-            <Icon name={icons.users}/>
-            {translate("Company")}
-          </a>
-          if @me.role is :captain {
-            <a href="/people" aria-current={current_if("people")}>
-              <Icon name={icons.key_round}/>
-              {translate("Accounts")}
-            </a>
-          }
-        </nav>
+        <Navigation is_captain={@me.role is :captain}/>
       }
       <a class="row end own-account" href="/account" aria-label={translate("Your account")}>
         <span class="wide-only">{@me.name}</span>
@@ -81,6 +64,42 @@ pub view Shell(children: view()) in Layout {
     </header>
     children()
   </div>
+}
+
+view Navigation(is_captain: Bool) {
+  live to_do = Server.answers.count_to_do()
+
+  <nav>
+    <a href="/" aria-current={current_if("")}>
+      <Icon name={icons.chart_scatter}/>{translate("Chart")}
+    </a>
+    <a href="/answers" aria-current={current_if("answers")}>
+      <Icon name={icons.timer}/>
+      {translate("Answers")}
+      <Count count={@to_do else 0}/>
+    </a>
+    <a href="/callouts" aria-current={current_if("callouts")}>
+      <Icon name={icons.flame}/>{translate("Callouts")}
+    </a>
+    <a href="/company" aria-current={current_if("company")}>
+      <Icon name={icons.users}/>{translate("Company")}
+    </a>
+    if is_captain { <AccountsLink/> }
+  </nav>
+}
+
+view AccountsLink() {
+  live everyone = Server.people.list()
+
+  <a href="/people" aria-current={current_if("people")}>
+    <Icon name={icons.key_round}/>
+    {translate("Accounts")}
+    <Count count={@everyone?.count(it => it.role is :waiting and not it.is_disabled) else 0}/>
+  </a>
+}
+
+view Count(count: Int) {
+  if count > 0 { <span class="count">{count}</span> }
 }
 
 // The `aria-current` of the link to the screens whose paths begin with `section`.

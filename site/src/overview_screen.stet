@@ -4,6 +4,7 @@ import messages { translate }
 import router
 import ../../src/account
 import ../../src/callouts { Span }
+import ./answers_screen { AnswersReminder }
 import ./callout_forms { RecordButton }
 import ./figure_views { BlockGrid, Totals }
 import ./layout { Shell }
@@ -18,6 +19,7 @@ view OverviewScreen(span: Span = :all_time) at "/" in Shell {
       <SpanChooser chosen={span}/>
       <RecordButton/>
     </header>
+    <AnswersReminder/>
     if @summaries.is_empty() {
       <NothingYet span={span}/>
     } else {

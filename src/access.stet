@@ -75,9 +75,9 @@ pub fn open_answer(asker: Viewer, stored: Private<Answer>) -> Answer? {
   saved
 }
 
-pub fn own_answer(db: State, asker: Viewer, callout_id: Str) -> Answer? {
-  stored = try db.answers.get((callout_id, asker.id))
-  if stored.owner != asker.id { panic("an answer is saved under its owner's id") }
+pub fn answer(db: State, asker: Viewer, callout_id: Str, user_id: Str) -> Answer? {
+  stored = try db.answers.get((callout_id, user_id))
+  if stored.owner != user_id { panic("an answer is saved under its owner's id") }
   open_answer(asker, stored)
 }
 

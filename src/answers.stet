@@ -65,7 +65,7 @@ fn sort_out(db: State, viewer: Viewer, now: Moment) -> OwnAnswers {
 
 fn own_answer(db: State, viewer: Viewer, callout_id: Str) -> OwnAnswer {
   details = access.callout(db, viewer, callout_id).details
-  answer = access.own_answer(db, viewer, callout_id)
+  answer = access.answer(db, viewer, callout_id, viewer.id)
   OwnAnswer {
     question: Question { entry: Entry { id: callout_id, details }, reply: reply_in(answer) },
     saved: answer?.arrival?.qualifications,

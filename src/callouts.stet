@@ -13,7 +13,7 @@ import ./station_clock
 // What the captain has recorded, which is also what a decision to delete it rests on.
 pub data Entry { key id: Text, details: Details }
 
-pub data FullCallout { entry: Entry, attendance: Attendance, may_correct: Bool, may_delete: Bool }
+pub data FullCallout { entry: Entry, attendance: Attendance, is_captain: Bool, may_delete: Bool }
 
 // How far back to look.
 pub type Span = three_months | twelve_months | all_time
@@ -46,7 +46,7 @@ export query one(user: User, db: State, id: Text) -> FullCallout {
   FullCallout {
     entry: Entry { id, details: access.callout(db, viewer, id).details },
     attendance: attendance.in_full(db, viewer, id),
-    may_correct: viewer.is_captain,
+    is_captain: viewer.is_captain,
     may_delete: viewer.is_captain and db.answers.count_under(id) == 0,
   }
 }

@@ -7,6 +7,7 @@ import ./answers
 import ./callouts
 import ./people
 import ./reset
+import ./roll_call
 import ./roster
 import ./state { database }
 
@@ -24,6 +25,7 @@ pub fn add(edit router: backend.Router) {
   callouts.add_routes(edit router)
   people.add_routes(edit router)
   reset.add_routes(edit router)
+  roll_call.add_routes(edit router)
   roster.add_routes(edit router)
   backend.add_sign_out(edit router, database)
   router.background(() => account_mail.send_codes(database))

@@ -9,6 +9,7 @@ import ./answer_form { AnswerPanel }
 import ./callout_forms { CorrectDialog }
 import ./crew_views { Timeline, VerdictCard }
 import ./layout { Shell }
+import ./roll_call_card { RollCallCard }
 import ./words
 
 view CalloutScreen(id: Text) at "/callouts/{id}" in Shell {
@@ -21,7 +22,7 @@ view CalloutScreen(id: Text) at "/callouts/{id}" in Shell {
   <main class="flow">
     <header>
       <hgroup><h1>{words.what(@details)}</h1><p>{words.when(@details)}</p></hgroup>
-      if @callout.may_correct {
+      if @callout.is_captain {
         <button on.click={@is_correcting = true}>{translate("Correct")}</button>
       }
       if @callout.may_delete { <DeleteButton entry={@callout.entry}/> }
@@ -33,6 +34,7 @@ view CalloutScreen(id: Text) at "/callouts/{id}" in Shell {
           <h2>{translate("Your answer")}</h2>
           <AnswerPanel answer={@own_answer}/>
         </div>
+        if @callout.is_captain { <RollCallCard callout_id={id}/> }
       </aside>
       if @callout.attendance.verdict.turnout > 0 {
         <section class="card stack">

@@ -31,7 +31,7 @@ pub view QualificationsDialog(volunteer: Volunteer, on.close) {
         <h2>{volunteer.name}</h2>
         <p>
           {translate(
-            "When a qualification ends, give it a last day and keep it here, since it still counts for earlier callouts."
+            "When a qualification ends, give it a last day and keep it here, since it still counts for earlier callouts. An arrival that's already reported changes only if its volunteer accepts the correction."
           )}
         </p>
       </hgroup>

@@ -1,0 +1,36 @@
+// Tells the captain whose answers a callout still lacks.
+import locale
+import messages { translate }
+import ../../src/roll_call
+
+pub view RollCallCard(callout_id: Text) {
+  live roll = Server.roll_call.of_callout(callout_id)
+
+  if @roll is some(roll) {
+    <div class="card stack">
+      <hgroup>
+        <h2>{translate("Roll call")}</h2>
+        <p>{translate("Only captains see this.")}</p>
+      </hgroup>
+      if roll.silent.is_empty() {
+        <p class="status success">{translate("Everyone has answered.")}</p>
+      }
+      <dl class="roll-call">
+        <Names label={translate("Haven't answered")} names={roll.silent}/>
+        <Names label={translate("Didn't go")} names={roll.absent}/>
+        <Names label={translate("Need to accept a corrected record")} names={roll.outdated}/>
+      </dl>
+    </div>
+  }
+}
+
+view Names(label: Str, names: List<Text>) {
+  if not names.is_empty() {
+    <div><dt>"{label} ({names.size})"</dt><dd>{in_order(names)}</dd></div>
+  }
+}
+
+fn in_order(take names: List<Text>) -> Text {
+  locale.sort_by(edit names, name => name)
+  locale.list(names)
+}

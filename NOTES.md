@@ -35,3 +35,4 @@
 - Up to one callout in twenty may be slower than the top of the chart's axis, which goes no higher than two hours. It's drawn at the top, which then reads as "20+ min".
 - "Half had a crew within" counts a callout with no crew as the slowest. That includes one that nobody has answered yet.
 - A volunteer is reminded of a callout for 30 days from when it's recorded, and can answer it at any time.
+- "Whom to train next" ranks by callouts that would have gained a crew, and then by minutes saved. It leaves out skills that someone holds today.

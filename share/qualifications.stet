@@ -29,6 +29,6 @@ pub fn History.held_on(self, day: time.Date) -> Qualifications {
   Qualifications { can_drive: @holds(:driver, day), can_lead: @holds(:leader, day) }
 }
 
-fn History.holds(self, skill: Skill, day: time.Date) -> Bool {
+pub fn History.holds(self, skill: Skill, day: time.Date) -> Bool {
   @periods.any(period => period.skill == skill and period.covers(day))
 }

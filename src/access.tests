@@ -76,8 +76,9 @@ fn set_up_users(name: Str) -> Customer {
     people: [volunteer],
     staff: [copy captain],  // They may see every user's data.
     staff_only: [
-      "/_calls/people/*", "/_calls/roll_call/*", "/_calls/roster/set_qualifications",
-      "/_calls/callouts/record", "/_calls/callouts/correct", "/_calls/callouts/delete",
+      "/_calls/people/*", "/_calls/training/*", "/_calls/roll_call/*",
+      "/_calls/roster/set_qualifications", "/_calls/callouts/record", "/_calls/callouts/correct",
+      "/_calls/callouts/delete",
     ],
     refused: [
       (signed_out, "/_calls/account/me"),

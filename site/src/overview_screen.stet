@@ -8,10 +8,13 @@ import ./answers_screen { AnswersReminder }
 import ./callout_forms { RecordButton }
 import ./figure_views { BlockGrid, Totals }
 import ./layout { Shell }
+import ./training_card { TrainingCard }
 import ./week_chart { WeekChart }
 
 view OverviewScreen(span: Span = :all_time) at "/" in Shell {
   live summaries = await Server.callouts.list(span)
+  live me = await Server.account.me()
+  live is_captain = @me.role is :captain
 
   <main class="flow">
     <header>
@@ -21,7 +24,7 @@ view OverviewScreen(span: Span = :all_time) at "/" in Shell {
     </header>
     <AnswersReminder/>
     if @summaries.is_empty() {
-      <NothingYet span={span}/>
+      <NothingYet span={span} is_captain={@is_captain}/>
     } else {
       <Totals summaries={@summaries}/>
       <section class="card stack">
@@ -31,15 +34,18 @@ view OverviewScreen(span: Span = :all_time) at "/" in Shell {
         </hgroup>
         <WeekChart summaries={@summaries}/>
       </section>
-      <section class="card stack">
-        <hgroup>
-          <h2>{translate("The strong and weak hours")}</h2>
-          <p>
-            {translate("The time within which half had a crew, and who was most often missing.")}
-          </p>
-        </hgroup>
-        <BlockGrid summaries={@summaries}/>
-      </section>
+      <div class="columns">
+        <section class="card stack wide">
+          <hgroup>
+            <h2>{translate("The strong and weak hours")}</h2>
+            <p>
+              {translate("The time within which half had a crew, and who was most often missing.")}
+            </p>
+          </hgroup>
+          <BlockGrid summaries={@summaries}/>
+        </section>
+        if @is_captain { <TrainingCard span={span}/> }
+      </div>
     }
   </main>
 }
@@ -58,14 +64,12 @@ view SpanChooser(chosen: Span) {
   </div>
 }
 
-view NothingYet(span: Span) {
-  live me = Server.account.me()
-
+view NothingYet(span: Span, is_captain: Bool) {
   <div class="empty">
     <Icon name={icons.chart_scatter}/>
     if span is not :all_time {
       <p>{translate("There were no callouts in this period.")}</p>
-    } else if @me?.role == :captain {
+    } else if is_captain {
       <h2>{translate("Three steps to your first chart")}</h2>
       <ol class="first-steps">
         <li><a href="/people">{translate("Invite your volunteers.")}</a></li>

@@ -9,6 +9,11 @@
 .person { display: inline-flex; align-items: center; gap: 0.6rem }
 .two-lines small { display: block; color: var(--muted-foreground) }
 
+/* On a tablet, the links are in the top bar and leave no room for names. */
+@media (48rem < width < 68rem) {
+  .unless-tight { display: none }
+}
+
 /* How many things wait behind a link in the bar. */
 .count {
   min-width: 1.15rem;
@@ -20,6 +25,11 @@
   font-weight: 600;
   line-height: 1.15rem;
   text-align: center;
+}
+
+@media (max-width: 48rem) {
+  nav a { position: relative }
+  nav .count { position: absolute; top: 0.15rem; left: calc(50% + 0.4rem) }
 }
 
 /* A tooltip may have several lines. */
@@ -63,7 +73,7 @@
   background: linear-gradient(160deg, #b91c1c, #6b1010);
 }
 .doorway > header svg { width: 3rem; height: 3rem }
-.doorway > header p { max-width: 26rem; font-size: 1.15rem }
+.doorway > header p { margin: 0; max-width: 26rem; font-size: 1.15rem }
 .doorway > header .name { font-size: 2.5rem; font-weight: 700; line-height: 1.1 }
 .doorway > div { width: min(100%, 27rem); margin: 0 auto auto; padding: 1.5rem }
 @media (min-width: 52rem) {

@@ -132,10 +132,10 @@ test "a volunteer works through the callouts that wait for them" with scenarios,
     expect tab.is_visible("3 callouts need your answer.") and tab.texts(css("nav .count")) == ["3"]
 
     tab.click("Answer now")
-    tab.type(in_row("Building fire · Plaza", minutes_field), "6")
-    tab.click(in_row("Building fire · Plaza", "Report"))
-    tab.click(in_row("Building fire · Port", "I didn't go"))
-    expect tab.texts(css("#unanswered h3")) == ["Building fire · Market"]
+    tab.type(in_row("Building fire: Plaza", minutes_field), "6")
+    tab.click(in_row("Building fire: Plaza", "Report"))
+    tab.click(in_row("Building fire: Port", "I didn't go"))
+    expect tab.texts(css("#unanswered h3")) == ["Building fire: Market"]
     expect tab.texts(css("#latest .own-reply")) == ["You didn't go.", "You took 6 minutes."]
     expect tab.texts(css("nav .count")) == ["1"]
   })

@@ -164,7 +164,7 @@ test "a callout that someone has answered can't be deleted" with scenarios, test
     ((ana, _), id) = (invited("Ana", :captain), recorded("2027-02-10 14:30"))
     tab = ana.open_tab("/callouts/{id}")
     tab.click("I didn't go")
-    expect tab.is_visible("Correct") and not tab.is_visible("Delete")
+    expect tab.is_visible("Edit") and not tab.is_visible("Delete")
     seen = Seen.of(ana.send(Server.callouts.one(id)).entry)
     expect ana.send(Server.callouts.delete(seen)) fails e and e.message.contains("so it stays")
   })
@@ -247,7 +247,7 @@ test "the figures count the callouts that never had a crew" with scenarios, test
     expect tab.texts(css(".stats dd")) == ["6", "10 min", "2 33%", "A driver"]
 
     // These are Monday night, Wednesday morning and evening, and Sunday evening.
-    expect tab.texts(css(".blocks strong")) == ["Never", "15 min", "5 min", "4 min"]
+    expect tab.texts(css(".blocks strong")) == ["Most had none", "15 min", "5 min", "4 min"]
     expect tab.texts(css(".blocks small"))
       == ["0 of 1 had a crew", "2 of 3 had a crew", "1 of 1 had a crew", "1 of 1 had a crew"]
     wednesday = ".blocks tbody tr:nth-child(3)"

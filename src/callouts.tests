@@ -85,7 +85,7 @@ test "a volunteer isn't offered the captain's buttons, and can't use their calls
   play(() => {
     ((ana, _), id) = (invited("Ana"), recorded("2027-02-10 14:30"))
     tab = ana.open_tab("/callouts/{id}")
-    expect not tab.is_visible("Correct") and not tab.is_visible("Delete")
+    expect not tab.is_visible("Edit") and not tab.is_visible("Delete")
     tab.click("Callouts")
     expect not tab.is_visible("Record a callout")
 
@@ -111,9 +111,9 @@ test "the captain records a callout, corrects it and deletes it" with scenarios,
     tab.type("Date", "2027-02-10")
     tab.click("Record")
     expect tab.texts(css("header hgroup > *"))
-      == ["Road accident · Ruta 5", "Wed, Feb 10, 2027 · 14:30"]
+      == ["Road accident: Ruta 5", "Wed, Feb 10, 2027 · 14:30"]
 
-    tab.click("Correct")
+    tab.click("Edit")
     tab.type("Time of the alarm", "02:30")
     tab.click("Save")
     expect tab.is_visible("Wed, Feb 10, 2027 · 02:30")
@@ -132,6 +132,6 @@ test "callouts are listed by their alarms, latest first" with scenarios, test_ta
     tab = signed_in("captain").open_tab("/callouts")
     expect tab.texts(css("td small")) == ["Port", "Plaza", "Market"]
     tab.click("Wed, Feb 10, 2027 · 09:00")
-    expect tab.texts(css("h1")) == ["Building fire · Market"]
+    expect tab.texts(css("h1")) == ["Building fire: Market"]
   })
 }

@@ -23,7 +23,7 @@ view CalloutScreen(id: Text) at "/callouts/{id}" in Shell {
     <header>
       <hgroup><h1>{words.what(@details)}</h1><p>{words.when(@details)}</p></hgroup>
       if @callout.is_captain {
-        <button on.click={@is_correcting = true}>{translate("Correct")}</button>
+        <button on.click={@is_correcting = true}>{translate("Edit")}</button>
       }
       if @callout.may_delete { <DeleteButton entry={@callout.entry}/> }
     </header>

@@ -1,4 +1,4 @@
-.stats dd small { font-size: 1rem; font-weight: 400; letter-spacing: 0; color: var(--muted-foreground) }
+.stats dd small { display: inline; font-size: 1rem; font-weight: 400; letter-spacing: 0; color: var(--muted-foreground) }
 .causes > span { display: flex; align-items: center; gap: 0.5rem; font-size: 1.4rem; line-height: 1.6 }
 .causes.tied > span { font-size: 1rem; line-height: 1.3 }
 

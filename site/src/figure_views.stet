@@ -34,7 +34,7 @@ fn median_text(summaries: [Summary]) -> Text {
   if figures.median(summaries) is some(minutes) {
     words.minutes(minutes)
   } else {
-    translate("Never")
+    translate("Most had none")
   }
 }
 
@@ -71,7 +71,7 @@ view Block(summaries: List<Summary>) {
   } else {
     <td class="cause-{@tint.name}">
       <div class="top">
-        <strong>{median_text(summaries)}</strong>
+        <strong class.danger={figures.median(summaries) is none}>{median_text(summaries)}</strong>
         for cause in @causes key cause {
           <span role="img" aria-label={cause_name(cause)} data-tip={cause_name(cause)}>
             <Mark cause={cause}/>

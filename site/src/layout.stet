@@ -51,14 +51,17 @@ pub view Shell(children: view()) in Layout {
 
   <div class="shell">
     <header>
-      <a class="brand" href="/"><Icon name={icons.siren}/>{translate("Full Crew")}</a>
+      <a class="brand" href="/" aria-label={translate("Full Crew")}>
+        <Icon name={icons.siren}/>
+        <span class="unless-tight">{translate("Full Crew")}</span>
+      </a>
       if @me.role is :waiting {
         <button class="ghost" on.click={Server.sign_out("/")}>{translate("Sign out")}</button>
       } else {
         <Navigation is_captain={@me.role is :captain}/>
       }
       <a class="row end own-account" href="/account" aria-label={translate("Your account")}>
-        <span class="wide-only">{@me.name}</span>
+        <span class="wide-only unless-tight">{@me.name}</span>
         <Avatar name={@me.name}/>
       </a>
     </header>

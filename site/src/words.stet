@@ -27,10 +27,10 @@ pub fn when(details: Details) -> Text {
   "{locale.date(details.date, :short_weekday)}, {locale.date(details.date)} · {clock(details.time)}"
 }
 
-// As in "Building fire · Av. Prat 120".
+// As in "Building fire: Av. Prat 120".
 pub fn what(details: Details) -> Text {
   kind = kind_name(details.kind)
-  if details.place.is_blank() { kind } else { "{kind} · {details.place}" }
+  if details.place.is_blank() { kind } else { "{kind}: {details.place}" }
 }
 
 pub fn minutes(count: Int) -> Text { "{count} min" }

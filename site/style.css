@@ -62,6 +62,8 @@
 .mark.cause-no_arrivals { border: 2px solid var(--cause); border-radius: 50%; background: var(--card) }
 .cause-label { display: inline-flex; align-items: center; gap: 0.5rem }
 
+.language { display: flex; align-items: center; justify-content: center; gap: 0.4rem; color: var(--muted-foreground) }
+
 /* Signing in */
 .doorway { display: grid; min-height: 100dvh; grid-template-rows: auto 1fr }
 .doorway > header {

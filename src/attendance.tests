@@ -257,6 +257,20 @@ test "the figures count the callouts that never had a crew" with scenarios, test
   })
 }
 
+test "a volunteer switches to Spanish, for refusals too" with scenarios, test_tabs {
+  play(() => {
+    company = small_company()
+    id = company.attends("2027-03-01 05:45", "Lia:1 Dan:9 Cy:3 Ana:2")
+    tab = company.bo.open_tab("/account")
+    tab.click("Español")
+    tab.visit("/callouts/{id}")
+    expect tab.is_visible("Dotación completa en 9 minutos")
+    tab.type("Minutos desde la alarma hasta el cuartel", "50")
+    tab.click("Informar")
+    expect tab.is_visible("No ha pasado tanto tiempo desde la alarma.")
+  })
+}
+
 test "with no callouts, the captain is told how to begin" with scenarios, test_tabs {
   play(() => {
     expect signed_in("captain").open_tab("/").is_visible("Three steps to your first chart")

@@ -3,7 +3,7 @@ import editing { Draft }
 import messages { translate }
 import widgets/toasts
 import ../../src/account
-import ./layout { Field, Shell }
+import ./layout { Field, LanguageLink, Shell }
 
 view AccountScreen() at "/account" in Shell {
   live me = await Server.account.me()
@@ -17,6 +17,7 @@ view AccountScreen() at "/account" in Shell {
     </header>
     <NameForm name={@me.name}/>
     <PasswordForm/>
+    <LanguageLink/>
   </main>
 }
 

@@ -13,6 +13,7 @@ view AnswersScreen() at "/answers" in Shell {
   action accept_all() {
     skip if running
 
+    // allow(unchecked-edit): the button asks for whatever the captain's record says now.
     for answer in copy @mine.outdated { await Server.answers.accept_record(Seen.of(answer)) }
   }
 

@@ -1,6 +1,7 @@
 // What the screens share.
 import avatar { Avatar }
 import icons { Icon }
+import locale
 import messages { translate }
 import router
 import widgets/dialog
@@ -38,7 +39,7 @@ pub view Doorway(children: view()) {
         )}
       </p>
     </header>
-    <div class="stack">children()</div>
+    <div class="stack">children() <LanguageLink/></div>
   </main>
 }
 
@@ -108,6 +109,19 @@ view Count(count: Int) {
 // The `aria-current` of the link to the screens whose paths begin with `section`.
 fn current_if(section: Str) -> Literal? {
   if (router.segments().first() else "") == section { "page" } else { none }
+}
+
+// A browser that prefers Spanish gets it without asking, and the device remembers a switch.
+// The link keeps the fragment, which holds an invitation's code.
+pub view LanguageLink() {
+  <p class="language">
+    <Icon name={icons.languages}/>
+    if locale.language().starts_with("es") {
+      <a href="?lang=en#{router.fragment()}" lang="en">"English"</a>
+    } else {
+      <a href="?lang=es#{router.fragment()}" lang="es">"Español"</a>
+    }
+  </p>
 }
 
 // An input and its label. If what's typed is refused, Stet puts the reason after the label, inside

@@ -13,8 +13,9 @@
 
 /* The night, from 20:00 to 08:00, is shaded. */
 .plot {
+  --night: light-dark(var(--muted), rgb(0 0 0 / 35%));
   height: 19rem;
-  background: linear-gradient(to right, var(--muted) 33.3%, transparent 33.3% 83.3%, var(--muted) 83.3%);
+  background: linear-gradient(to right, var(--night) 33.3%, transparent 33.3% 83.3%, var(--night) 83.3%);
 }
 .level { position: absolute; inset-inline: 0; border-top: 1px solid var(--border) }
 

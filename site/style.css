@@ -36,7 +36,12 @@
 .lines { white-space: pre-line }
 
 /* A main column with a narrower one beside it. On a phone, the aside comes after the first item. */
-.with-aside { display: grid; grid-template-columns: minmax(0, 1fr); gap: 1.25rem; align-items: start }
+.with-aside {
+  display: grid;
+  grid-template-columns: minmax(0, 1fr);
+  gap: 1.25rem;
+  align-items: start;
+}
 @media (min-width: 58rem) {
   .with-aside { grid-template: auto 1fr / minmax(0, 1fr) 21rem }
   .with-aside > aside { grid-area: 1 / 2 / 3 }
@@ -44,9 +49,18 @@
 
 /* Each cause has a color and a shape. */
 .cause-driver { --cause: light-dark(#1769c4, #5ea8ff); --shape: circle(48%) }
-.cause-leader { --cause: light-dark(#dd8500, #ffb938); --shape: polygon(50% -6%, 106% 50%, 50% 106%, -6% 50%) }
-.cause-driver_and_leader { --cause: light-dark(#c2257f, #f472b6); --shape: polygon(50% 0, 104% 96%, -4% 96%) }
-.cause-driver_or_leader { --cause: light-dark(#6d3fc0, #b49bff); --shape: polygon(-4% 4%, 104% 4%, 50% 100%) }
+.cause-leader {
+  --cause: light-dark(#dd8500, #ffb938);
+  --shape: polygon(50% -6%, 106% 50%, 50% 106%, -6% 50%);
+}
+.cause-driver_and_leader {
+  --cause: light-dark(#c2257f, #f472b6);
+  --shape: polygon(50% 0, 104% 96%, -4% 96%);
+}
+.cause-driver_or_leader {
+  --cause: light-dark(#6d3fc0, #b49bff);
+  --shape: polygon(-4% 4%, 104% 4%, 50% 100%);
+}
 .cause-others { --cause: light-dark(#0a9371, #34d3a5); --shape: inset(8% round 12%) }
 .cause-nobody { --cause: light-dark(#78716c, #a8a29e); --shape: circle(36%) }
 .cause-no_arrivals { --cause: light-dark(#78716c, #a8a29e); --shape: circle(48%) }
@@ -59,10 +73,20 @@
   clip-path: var(--shape);
   print-color-adjust: exact;
 }
-.mark.cause-no_arrivals { border: 2px solid var(--cause); border-radius: 50%; background: var(--card) }
+.mark.cause-no_arrivals {
+  border: 2px solid var(--cause);
+  border-radius: 50%;
+  background: var(--card);
+}
 .cause-label { display: inline-flex; align-items: center; gap: 0.5rem }
 
-.language { display: flex; align-items: center; justify-content: center; gap: 0.4rem; color: var(--muted-foreground) }
+.language {
+  display: flex;
+  align-items: center;
+  justify-content: center;
+  gap: 0.4rem;
+  color: var(--muted-foreground);
+}
 
 /* Signing in */
 .doorway { display: grid; min-height: 100dvh; grid-template-rows: auto 1fr }

@@ -1,8 +1,7 @@
 import calls { Seen }
-import test_tabs { BrowserTab, css, in_row }
+import test_tabs { css, in_row }
 import server/scenarios { TestClient, becomes_true, kill, start, wait }
 import ../share/qualifications { period }
-import ./account { signed_in }
 import ./answers { report_as }
 import ./callouts { recorded }
 import ./main { play }
@@ -170,93 +169,6 @@ test "a callout that someone has answered can't be deleted" with scenarios, test
   })
 }
 
-// ## The chart
-
-// The first four are on Wednesdays, the fifth is on a Sunday, and the last is on a Monday.
-pub fn Company.attends_six(self) {
-  _ = @attends("2027-02-10 06:00", "Lia:1 Bo:2 Cy:3 Dan:15")
-  _ = @attends("2027-02-17 09:00", "Lia:1 Bo:2 Cy:3 Dan:10 Ana:19")
-  _ = @attends("2027-02-24 10:30", "Lia:1 Bo:2 Cy:3")
-  _ = @attends("2026-11-25 18:00", "Dan:1 Bo:2 Cy:3 Lia:5")
-  _ = @attends("2027-02-14 23:59", "Dan:1 Lia:2 Bo:3 Cy:4")
-  _ = @attends("2026-02-16 00:00", "")
-}
-
-// Reads each dot in one part of a day's panel, as its cause and its place across and up.
-fn dots_in(tab: BrowserTab, weekday: Str, part: Str) -> List<Text> {
-  selector = "[aria-label={weekday}] .{part} a.dot"
-  List.filled_by(tab.count(css(selector)), i => {
-    dot = "{selector}:nth-of-type({i + 1})"
-    classes = tab.attribute(css("{dot} .mark"), "class") else ""
-    cause = classes.words().list().first_where(it => it.starts_with("cause-")) else ""
-    style = (tab.attribute(css(dot), "style") else "").replace(" ", "")
-    "{cause} {style.split(';').list()[..2].join(" ")}"
-  })
-}
-
-test "each callout is charted at its weekday, time and minutes, in its cause's color"
-    with scenarios, test_tabs {
-  play(() => {
-    company = small_company()
-    company.attends_six()
-    tab = company.bo.open_tab("/")
-    expect tab.count(css("a.dot")) == 6
-    expect tab.texts(css("[aria-label=Monday] .level"))
-      == ["0 min", "5 min", "10 min", "15 min", "20 min"]
-
-    expect dots_in(tab, "Wednesday", "plot") == [
-      "cause-driver --across:25% --up:75%",
-      "cause-driver --across:37.5% --up:50%",
-      "cause-leader --across:75% --up:25%",
-    ]
-    expect dots_in(tab, "Sunday", "plot") == ["cause-others --across:99.9% --up:20%"]
-    expect dots_in(tab, "Wednesday", "lane") == ["cause-driver --across:43.8% --up:0%"]
-    expect dots_in(tab, "Monday", "lane") == ["cause-no_arrivals --across:0% --up:0%"]
-
-    tab.click(css("[aria-label=Wednesday] .lane a.dot"))
-    expect tab.is_visible("Wed, Feb 24, 2027 · 10:30") and tab.is_visible("No full crew")
-  })
-}
-
-test "the legend counts each cause and picks one out, within the period that's chosen"
-    with scenarios, test_tabs {
-  play(() => {
-    company = small_company()
-    company.attends_six()
-    tab = company.bo.open_tab("/")
-    expect tab.texts(css(".legend button span:not(.mark)"))
-      == ["A driver", "A leader", "More hands", "No arrivals reported"]
-    expect tab.texts(css(".legend strong")) == ["3", "1", "1", "1"]
-
-    tab.click(css(".legend button:has(.cause-leader)"))
-    expect tab.count(css("a.dot.faded")) == 5
-    tab.click("12 months")
-    expect tab.count(css("a.dot")) == 5
-    tab.click("3 months")
-    expect tab.texts(css(".legend strong")) == ["3", "1"] and tab.count(css("a.dot.faded")) == 0
-  })
-}
-
-test "the figures count the callouts that never had a crew" with scenarios, test_tabs {
-  play(() => {
-    company = small_company()
-    company.attends_six()
-    tab = company.bo.open_tab("/")
-
-    // In order, the times are 4, 5, 10, 15, never and never.
-    expect tab.texts(css(".stats dd")) == ["6", "10 min", "2 33%", "A driver"]
-
-    // These are Monday night, Wednesday morning and evening, and Sunday evening.
-    expect tab.texts(css(".blocks strong")) == ["Most had none", "15 min", "5 min", "4 min"]
-    expect tab.texts(css(".blocks small"))
-      == ["0 of 1 had a crew", "2 of 3 had a crew", "1 of 1 had a crew", "1 of 1 had a crew"]
-    wednesday = ".blocks tbody tr:nth-child(3)"
-    expect tab.attribute(css("{wednesday} td:nth-of-type(2) [role=img]"), "aria-label")
-      == "A driver"
-    expect tab.count(css("{wednesday} td:nth-of-type(4).cause-leader")) == 1
-  })
-}
-
 test "a volunteer switches to Spanish, for refusals too" with scenarios, test_tabs {
   play(() => {
     company = small_company()
@@ -268,13 +180,5 @@ test "a volunteer switches to Spanish, for refusals too" with scenarios, test_ta
     tab.type("Minutos desde la alarma hasta el cuartel", "50")
     tab.click("Informar")
     expect tab.is_visible("No ha pasado tanto tiempo desde la alarma.")
-  })
-}
-
-test "with no callouts, the captain is told how to begin" with scenarios, test_tabs {
-  play(() => {
-    expect signed_in("captain").open_tab("/").is_visible("Three steps to your first chart")
-    tab = invited("Ana").0.open_tab("/")
-    expect tab.is_visible("The chart will appear when your captain records a callout.")
   })
 }

@@ -3,13 +3,23 @@
 .legend button { color: var(--foreground) }
 
 /* The panels share their rows, so the lanes are equally high and the axes line up. */
-.week { display: grid; grid-template-columns: repeat(7, minmax(0, 1fr)); column-gap: 0.6rem; padding-inline-start: 3.6rem }
+.week {
+  display: grid;
+  grid-template-columns: repeat(7, minmax(0, 1fr));
+  column-gap: 0.6rem;
+  padding-inline-start: 3.6rem;
+}
 .day { display: grid; grid-row: span 4; grid-template-rows: subgrid }
 .day h3 { margin: 0 0 0.4rem; font-size: 0.9rem; text-align: center }
 .day h3::first-letter { text-transform: uppercase }
 
 .lane, .plot { position: relative; print-color-adjust: exact }
-.lane { min-height: max(2.4rem, calc(var(--layers) * 0.9rem + 1rem)); margin-bottom: 0.9rem; border-radius: 4px; background: var(--destructive-soft) }
+.lane {
+  min-height: max(2.4rem, calc(var(--layers) * 0.9rem + 1rem));
+  margin-bottom: 0.9rem;
+  border-radius: 4px;
+  background: var(--destructive-soft);
+}
 
 /* The night, from 20:00 to 08:00, is shaded. */
 .plot {
@@ -20,12 +30,28 @@
 .level { position: absolute; inset-inline: 0; border-top: 1px solid var(--border) }
 
 .axis, .hours { font-size: 0.75rem; color: var(--muted-foreground) }
-.axis { position: absolute; top: 50%; right: calc(100% + 0.5rem); width: 3.6rem; translate: 0 -50%; line-height: 1.15; text-align: end }
+.axis {
+  position: absolute;
+  top: 50%;
+  right: calc(100% + 0.5rem);
+  width: 3.6rem;
+  translate: 0 -50%;
+  line-height: 1.15;
+  text-align: end;
+}
 .lane .axis { color: var(--destructive); font-weight: 600 }
 .hours { display: grid; grid-template-columns: repeat(4, 1fr) }
 .hours span { padding: 0.3rem 0 0 0.15rem; border-left: 1px solid var(--border) }
 
-.dot { position: absolute; left: var(--across); display: grid; padding: 2px; translate: -50% 50%; filter: drop-shadow(0 0 0.6px var(--card)) drop-shadow(0 0 0.6px var(--card)); transition: opacity 0.15s, scale 0.15s }
+.dot {
+  position: absolute;
+  left: var(--across);
+  display: grid;
+  padding: 2px;
+  translate: -50% 50%;
+  filter: drop-shadow(0 0 0.6px var(--card)) drop-shadow(0 0 0.6px var(--card));
+  transition: opacity 0.15s, scale 0.15s;
+}
 .plot .dot { bottom: calc(var(--up) + min(var(--layer), 2) * 4px) }
 .lane .dot { bottom: calc(0.95rem + var(--layer) * 0.9rem) }
 .dot:hover, .dot:focus-visible { z-index: 1; scale: 1.4 }

@@ -164,7 +164,9 @@ test "a volunteer accepts a corrected record for just the days that it covers"
 
     tab = ana.open_tab("/answers")
     expect tab.count(css("#outdated li")) == 2 and tab.texts(css("nav .count")) == ["2"]
+    expect not tab.has_text(css("main"), "You're up to date.")
     tab.click("Update them all")
+    expect tab.has_text(css("main"), "You're up to date.")
     expect tab.count(css("#outdated li")) == 0 and tab.count(css("#latest li")) == 3
     expect ids.map(id => drove(ana, id)) == [false, true, true]
   })

@@ -4,7 +4,6 @@
   gap: 1rem;
   padding: 0;
 }
-.answer-cards:empty { display: none }
 .answer-cards li {
   margin: 0;
   align-content: space-between;

@@ -27,20 +27,21 @@ view AnswersScreen() at "/answers" in Shell {
         )}
       </p>
     </hgroup>
-    <section id="unanswered">
-      <h2>{translate("Waiting for your answer")}</h2>
-      if @mine.unanswered.is_empty() {
-        <div class="empty">
-          <Icon name={icons.circle_check}/>
-          <p>
-            {translate(
-              "You're up to date. To answer an older callout, open it from the list of callouts."
-            )}
-          </p>
-        </div>
-      }
-      <AnswerCards own={@mine.unanswered}/>
-    </section>
+    if not @mine.unanswered.is_empty() {
+      <section id="unanswered">
+        <h2>{translate("Waiting for your answer")}</h2>
+        <AnswerCards own={@mine.unanswered}/>
+      </section>
+    } else if @mine.outdated.is_empty() {
+      <div class="empty">
+        <Icon name={icons.circle_check}/>
+        <p>
+          {translate(
+            "You're up to date. To answer an older callout, open it from the list of callouts."
+          )}
+        </p>
+      </div>
+    }
     if not @mine.outdated.is_empty() {
       <section id="outdated">
         <header>

@@ -1,6 +1,7 @@
 // The page. Each screen is a view with an address. Each has a file of its own, which is imported
 // here.
 import calls { CallError }
+import icons { Icon }
 import messages { translate }
 import router
 import site
@@ -27,6 +28,7 @@ view ErrorPage(error: CallError) at else in Layout {
   } else {
     <main class="flow narrow">
       <div class="empty">
+        <Icon name={if error.kind is :forbidden { icons.lock } else { icons.circle_alert }}/>
         <h1>{error.message}</h1>
         if router.segments().size > 0 {
           <a class="button" href="/">{translate("Go to the chart")}</a>

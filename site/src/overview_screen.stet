@@ -65,19 +65,31 @@ view SpanChooser(chosen: Span) {
 }
 
 view NothingYet(span: Span, is_captain: Bool) {
-  <div class="empty">
-    <Icon name={icons.chart_scatter}/>
-    if span is not :all_time {
-      <p>{translate("There were no callouts in this period.")}</p>
-    } else if is_captain {
-      <h2>{translate("Three steps to your first chart")}</h2>
-      <ol class="first-steps">
-        <li><a href="/people">{translate("Invite your volunteers.")}</a></li>
-        <li><a href="/company">{translate("Say who can drive or lead, and since when.")}</a></li>
-        <li>{translate("Record a past callout, and ask everyone how long they took.")}</li>
-      </ol>
-    } else {
-      <p>{translate("The chart will appear when your captain records a callout.")}</p>
-    }
-  </div>
+  if span is :all_time and is_captain {
+    <FirstSteps/>
+  } else {
+    <div class="empty">
+      <Icon name={icons.chart_scatter}/>
+      if span is :all_time {
+        <p>{translate("The chart will appear when your captain records a callout.")}</p>
+      } else {
+        <p>{translate("There were no callouts in this period.")}</p>
+      }
+    </div>
+  }
+}
+
+view FirstSteps() {
+  <h2>{translate("Three steps to your first chart")}</h2>
+  <ol class="first-steps">
+    <li><a class="card" href="/people">{translate("Invite your volunteers.")}</a></li>
+    <li>
+      <a class="card" href="/company">{translate("Say who can drive or lead, and since when.")}</a>
+    </li>
+    <li>
+      <a class="card" href="/callouts">
+        {translate("Record a past callout, and ask everyone how long they took.")}
+      </a>
+    </li>
+  </ol>
 }

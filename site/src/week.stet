@@ -37,7 +37,7 @@ pub fn dots_on(weekday: Int, summaries: [Summary], scale: Scale) -> List<Dot> {
       summary,
       across: F64(minute_of_day(summary)) * 100.0 / 1440.0,
       up: height.map(minutes => F64(minutes) * 100.0 / F64(scale.top)),
-      layer: claim_layer(edit stacks.get_or_insert(height, []), minute_of_day(summary)),
+      layer: take_layer(edit stacks.get_or_insert(height, []), minute_of_day(summary)),
     })
   }
 
@@ -49,7 +49,7 @@ fn minute_of_day(summary: Summary) -> Int {
 }
 
 // `layers` has the time of the latest dot in each layer. Takes the lowest that has room.
-fn claim_layer(edit layers: List<Int>, minute: Int) -> Int {
+fn take_layer(edit layers: List<Int>, minute: Int) -> Int {
   if layers.find_where(latest => minute - latest >= dot_width) is some(free) {
     layers[free] = minute
     return free

@@ -1,6 +1,6 @@
-import calls { Seen }
+import calls { Edit, Seen }
 import server/access_test { Customer }
-import server/scenarios { anonymous }
+import server/scenarios { TestClient, anonymous }
 import server/two_worlds
 import ./account { joined, signed_in }
 import ./answers { question, report_as }
@@ -33,6 +33,8 @@ test "only a captain can tell what a member's email address is" with scenarios {
       () => captain.post_call(Server.people.invite("Ann", "ann@example.com")),
       () => captain.post_call(Server.people.invite("Ann", "amy@example.com")),
     )
+
+    try_each_write(bo, recorded("2027-02-10 14:30"))
   })
 }
 
@@ -47,12 +49,21 @@ test "only a captain can tell that someone said they didn't go" with scenarios {
       () => ana.post_call(saying_absent),
     )
 
-    report_as(bo, id, 4)
-    bo.send(Server.answers.accept_record(Seen.of(bo.send(Server.answers.one(id)))))
-    bo.send(Server.answers.say_absent(question(bo, id)))
-    bo.send(Server.answers.withdraw(question(bo, id)))
-    _ = bo.post_call(Server.callouts.delete(Seen.of(question(bo, id).value.entry)))
+    try_each_write(bo, id)
   })
+}
+
+// two_worlds can't make up these calls' arguments, so an outsider sends them in the scene.
+fn try_each_write(volunteer: TestClient, id: Str) {
+  report_as(volunteer, id, 4)
+  volunteer.send(Server.answers.accept_record(Seen.of(volunteer.send(Server.answers.one(id)))))
+  volunteer.send(Server.answers.say_absent(question(volunteer, id)))
+  volunteer.send(Server.answers.withdraw(question(volunteer, id)))
+
+  (entry, other) = (question(volunteer, id).value.entry, alarm("2027-02-11 09:00"))
+  _ = volunteer.post_call(Server.callouts.record(other))
+  _ = volunteer.post_call(Server.callouts.correct(id, Edit.of(entry.details, other)))
+  _ = volunteer.post_call(Server.callouts.delete(Seen.of(entry)))
 }
 
 // This lists what someone who is waiting may use, so that a route that's added later is refused

@@ -60,6 +60,7 @@ test "a callout shows its first crew, and everyone's arrival" with scenarios, te
     expect tab.texts(css(".timeline .name")) == ["Ana", "Bo", "Cy", "Dan", "Lia"]
     expect tab.texts(css(".timeline .number")) == ["1 min", "2 min", "5 min", "9 min", "20 min"]
     expect tab.texts(css(".timeline .badge")) == ["Driver", "Leader", "Driver", "Leader"]
+    expect tab.texts(css(".timeline li:last-child .badge")) == ["Leader"]
     expect tab.texts(css(".rides .name")) == ["Ana", "Bo", "Cy", "Dan"]
     expect tab.attribute(in_row("Cy", css(".bar")), "style")?.contains("25%") == true
     expect tab.attribute(in_row("Cy", css(".complete")), "style")?.contains("45%") == true

@@ -43,6 +43,14 @@ test "a callout can't be later than the station's clock" with scenarios {
   })
 }
 
+test "a period includes its first day" with scenarios {
+  play(() => {
+    (_, inside) = (recorded("2026-11-30 23:59"), recorded("2026-12-01 00:00"))
+    listed = signed_in("captain").send(Server.callouts.list(:three_months))
+    expect listed.map(summary => summary.id) == [inside]
+  })
+}
+
 test "of two captains who record the same alarm at once, one is told that it's there"
     with scenarios {
   play(() => {

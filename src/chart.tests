@@ -52,6 +52,17 @@ test "each callout is charted at its weekday, time and minutes, in its cause's c
   })
 }
 
+test "a callout that's off the axis is drawn at its top, which says so" with scenarios, test_tabs {
+  play(() => {
+    company = small_company()
+    _ = company.attends("2027-02-10 06:00", "Lia:1 Bo:2 Cy:3 Dan:300")
+    tab = company.bo.open_tab("/")
+    expect dots_in(tab, "Wednesday", "plot") == ["cause-driver --across:25% --up:100%"]
+    expect tab.texts(css("[aria-label=Monday] .level")).last() == "120+ min"
+    expect tab.name_of(css("a.dot")).contains("Full crew in 300 minutes")
+  })
+}
+
 test "the legend counts each cause and picks one out, within the period that's chosen"
     with scenarios, test_tabs {
   play(() => {

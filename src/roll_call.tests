@@ -1,5 +1,6 @@
 import test_tabs { css }
 import server/scenarios
+import ../share/qualifications { period }
 import ./account { signed_in }
 import ./answers { question }
 import ./attendance { small_company }
@@ -14,6 +15,9 @@ test "the captain sees who hasn't answered and who didn't go, and a volunteer do
     id = company.attends("2027-02-10 14:30", "Dan:4 Lia:5")
     company.cy.send(Server.answers.say_absent(question(company.cy, id)))
     qualify(id_of(captain, "Dan"), [])
+
+    // Lia still led on the day, so her arrival needs nothing.
+    qualify(id_of(captain, "Lia"), [period(:leader, "2020-01-01", "2027-02-10")])
 
     tab = captain.open_tab("/callouts/{id}")
     expect tab.texts(css(".roll-call dt"))

@@ -4,7 +4,7 @@
 - **Does "the qualifications held at the time" mean at the callout, or when the volunteer reports?** We took it to mean at the callout, since reports come days later. So the captain records each qualification with its dates.
 - **What if the captain's record was wrong when someone reported?** A saved arrival keeps what it had. The app tells its volunteer that the record now differs, and only they can bring it up to date.
 - **Who was the truck waiting for, if several places were empty until the last minute?** We name the scarcer kind. If it lacked both a driver and a fourth person, it was waiting for a driver.
-- **Is the company on Santiago's clock?** We assume so. It only decides whether a time has passed yet.
+- **Is the company on Santiago's clock?** We assume so. It only decides what today is, and whether a time has passed yet.
 
 ## Who may see and do what
 - **A visitor** can sign in, or ask to join.
@@ -26,6 +26,7 @@
 11. Nobody outside the company sees its callouts, its answers or its members.
 
 ## Other rules
+- Correcting a callout's date or time leaves everyone's minutes as they reported them.
 - Two callouts can't have the same date and time, so that one alarm isn't recorded twice.
 - A callout's date and time are those on the station's clock, and look the same on every device.
 - A qualification counts for whole days, from its first through its last. Either may be in the future.

@@ -10,14 +10,16 @@ view AccountScreen() at "/account" in Shell {
 
   <title>{translate("Your account")}</title>
   <main class="flow narrow">
-    <header>
-      <h1>{translate("Your account")}</h1>
-      // This waits for unfinished saves itself, and holds even if the tab is closed meanwhile.
-      <button on.click={Server.sign_out("/")}>{translate("Sign out")}</button>
-    </header>
-    <NameForm name={@me.name}/>
-    <PasswordForm/>
-    <LanguageLink/>
+    <div class="stack own-settings">
+      <header class="row">
+        <h1>{translate("Your account")}</h1>
+        // This waits for unfinished saves itself, and holds even if the tab is closed meanwhile.
+        <button class="end" on.click={Server.sign_out("/")}>{translate("Sign out")}</button>
+      </header>
+      <NameForm name={@me.name}/>
+      <PasswordForm/>
+      <LanguageLink/>
+    </div>
   </main>
 }
 

@@ -1,0 +1,1 @@
+.own-settings { width: 100%; max-width: 32rem; margin-inline: auto }

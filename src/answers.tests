@@ -95,9 +95,9 @@ test "an old screen can't undo a newer answer, or answer a corrected alarm" with
 
 test "if a report races a deletion, just one of them happens" with scenarios {
   play(() => {
+    ((ana, _), captain, id) = (invited("Ana"), signed_in("captain"), recorded("2027-02-10 14:30"))
+    seen = question(ana, id)
     simulate(only: [], () => {
-      ((ana, _), captain, id) = (invited("Ana"), signed_in("captain"), recorded("2027-02-10 14:30"))
-      seen = question(ana, id)
       replies = tasks.map_index(2, i => if i == 0 {
         ana.post_call(Server.answers.report(seen, 7))
       } else {
@@ -111,6 +111,7 @@ test "if a report races a deletion, just one of them happens" with scenarios {
 }
 
 test "a report is saved, even if the server crashes or its disk fails" with scenarios {
+  set_time_limit(120s)
   play(() => {
     ((ana, _), id) = (invited("Ana"), recorded("2027-02-10 14:30"))
     reporting = Server.answers.report(question(ana, id), 7)

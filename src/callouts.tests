@@ -54,9 +54,9 @@ test "a period includes its first day" with scenarios {
 test "of two captains who record the same alarm at once, one is told that it's there"
     with scenarios {
   play(() => {
+    captains = [signed_in("captain"), invited("Ana", :captain).0]
+    recording = Server.callouts.record(alarm("2027-02-10 14:30"))
     simulate(only: [], () => {
-      captains = [signed_in("captain"), invited("Ana", :captain).0]
-      recording = Server.callouts.record(alarm("2027-02-10 14:30"))
       replies = tasks.map_index(2, i => captains[i].post_call(recording))
       expect replies.count(reply => reply.status() == 200) == 1
       expect replies.count(reply => reply.contains("There's already a callout")) == 1

@@ -46,7 +46,7 @@ spec fn is_pair(arrivals: [Arrival], driver: Int, leader: Int, minute: Int) -> B
 }
 
 // Four different people, who are all at the station by `minute`.
-spec fn is_crew(arrivals: [Arrival], crew: Crew, minute: Int) -> Bool {
+pub spec fn is_crew(arrivals: [Arrival], crew: Crew, minute: Int) -> Bool {
   is_pair(arrivals, crew.driver, crew.leader, minute)
     and is_there(arrivals, crew.third, minute)
     and is_there(arrivals, crew.fourth, minute)
@@ -78,22 +78,25 @@ spec fn is_short_of(arrivals: [Arrival], lack: Lack, minute: Int) -> Bool {
   }
 }
 
+// Whether `first` is the first minute that had a crew, or none if no minute did, and `lack` is what
+// was missing just before it, or at the end.
+pub spec fn is_outcome(arrivals: [Arrival], first: Minutes?, lack: Lack) -> Bool {
+  is_first = every minute: Int {
+    has_crew(arrivals, minute) == (first is some(found) and found <= minute)
+  }
+
+  is_first and match first {
+    some(0) => lack is :nobody
+    some(minute) => is_short_of(arrivals, lack, minute - 1)
+    none => is_short_of(arrivals, lack, minutes_in_a_day)
+  }
+}
+
 // ## Working it out
 
 pub fn outcome(arrivals: [Arrival]) -> Outcome {
-  claim if result.departure is some(found) {
-    is_crew(arrivals, found.crew, found.minute) and every minute: Int {
-      if minute < found.minute { not has_crew(arrivals, minute) }
-    }
-  } else {
-    every minute: Int { not has_crew(arrivals, minute) }
-  }
-
-  claim match result.departure?.minute {
-    some(0) => result.lack is :nobody
-    some(minute) => is_short_of(arrivals, result.lack, minute - 1)
-    none => is_short_of(arrivals, result.lack, minutes_in_a_day)
-  }
+  claim if result.departure is some(found) { is_crew(arrivals, found.crew, found.minute) }
+  claim is_outcome(arrivals, result.departure?.minute, result.lack)
 
   // A callout that was late, or never had a crew, is never shown as one that waited for nobody.
   claim (result.lack is :nobody) == (result.departure?.minute == 0)

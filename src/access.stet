@@ -48,6 +48,8 @@ pub fn open_callout(_viewer: Viewer, stored: Private<Callout>) -> Callout {
 }
 
 pub fn callout(db: State, asker: Viewer, id: Str) -> Callout {
+  claim if succeeds { db.saved_callout(id) == result } else { db.saved_callout(id) is none }
+
   stored = db.callouts.get(id)
     else fail calls.not_found("There's no such callout. It may have been deleted.")
   open_callout(asker, stored)
@@ -55,10 +57,21 @@ pub fn callout(db: State, asker: Viewer, id: Str) -> Callout {
 
 // Every callout with its id, latest first.
 pub fn callouts(db: State, asker: Viewer) -> List<(Text, Callout)> {
-  db.callouts
-    .all_by(it => it.alarm)
-    .reversed()
-    .map(row => (row.key(), open_callout(asker, row.value())))
+  claim every (id, found) in result { db.saved_callout(id) == found }
+  claim every id: Text {
+    if db.saved_callout(id) is not none {
+      any (listed, _) in result { listed == id }
+    }
+  }
+
+  claim every i in 0..result.size {
+    every j in 0..i { result[i].0 != result[j].0 }
+  }
+
+  // The index has this order too, but a proof can't tell that it gives each row just once.
+  var found = db.callouts.all().to_list().map(((id, stored)) => (id, open_callout(asker, stored)))
+  found.sort_by(((_, it)) => -state.alarm_key(it.details).ms())
+  found
 }
 
 // ## Answers
@@ -81,10 +94,28 @@ pub fn answer(db: State, asker: Viewer, callout_id: Str, user_id: Str) -> Answer
   open_answer(asker, stored)
 }
 
-// Everyone who arrived at a callout, with their user id. Nobody is there twice.
+// Everyone who arrived at a callout, with their user id.
 pub fn arrivals(db: State, asker: Viewer, callout_id: Str) -> List<(Text, Arrival)> {
+  claim db.has_just_these_arrivals(callout_id, result)
+
   var found = List<(Text, Arrival)>()
   for row in db.answers.all().under(callout_id) {
+    invariant every (user_id, arrival) in found {
+      db.saved_arrival(callout_id, user_id) == arrival
+        and _rest.rows_left().get((callout_id, user_id)) is none
+    }
+
+    invariant every user_id: Text {
+      is_passed = _rest.rows_left().get((callout_id, user_id)) is none
+      if is_passed and db.saved_arrival(callout_id, user_id) is not none {
+        any (listed, _) in found { listed == user_id }
+      }
+    }
+
+    invariant every i in 0..found.size {
+      every j in 0..i { found[i].0 != found[j].0 }
+    }
+
     if open_answer(asker, row.value())?.arrival is some(arrival) {
       found.push((row.key().1, arrival))
     }

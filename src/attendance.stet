@@ -2,7 +2,7 @@
 import ./access
 import ./access { Viewer }
 import ./account
-import ../share/crew { Arrival, Crew, Outcome }
+import ../share/crew { Arrival, Crew, Minutes, Outcome }
 import ../share/summary { Verdict }
 import ./state { State }
 
@@ -13,26 +13,84 @@ pub data Attendee { key id: Text, name: Text, arrival: Arrival, seat: Seat? }
 
 pub data Attendance { verdict: Verdict, attendees: List<Attendee> }
 
+// ## What the claims mean
+
+// Whether this is the right minute, lack and turnout for the arrivals that the callout has saved.
+pub spec fn is_verdict_of(db: State, callout_id: Str, verdict: Verdict) -> Bool {
+  any came: List<(Text, Arrival)> {
+    db.has_just_these_arrivals(callout_id, came) and is_verdict_for(came, verdict)
+  }
+}
+
+spec fn is_verdict_for(came: [(Text, Arrival)], verdict: Verdict) -> Bool {
+  crew.is_outcome(came.map(((_, arrival)) => arrival), verdict.minute, verdict.lack)
+    and verdict.turnout == came.size
+}
+
+// Whether this shows everyone who came, under their own name, with the right verdict and seats.
+pub spec fn is_attendance_of(db: State, callout_id: Str, shown: Attendance) -> Bool {
+  came = shown.attendees.map(it => (it.id, it.arrival))
+  db.has_just_these_arrivals(callout_id, came)
+    and is_verdict_for(came, shown.verdict)
+    and are_seated(shown.attendees, shown.verdict.minute)
+    and every attendee in shown.attendees { attendee.name == (db.names.row(attendee.id) else "") }
+}
+
+// A crew has a driver, a leader and two others, who were all there by its minute. With no crew,
+// nobody has a seat.
+spec fn are_seated(attendees: [Attendee], first: Minutes?) -> Bool {
+  minute = first else return every attendee in attendees { attendee.seat is none }
+  count_in(attendees, :driver) == 1
+    and count_in(attendees, :leader) == 1
+    and count_in(attendees, :other) == 2
+    and every attendee in attendees {
+      Attendee { arrival, seat, .. } = attendee
+      (seat is none or arrival.minutes <= minute)
+        and (seat != :driver or arrival.qualifications.can_drive)
+        and (seat != :leader or arrival.qualifications.can_lead)
+    }
+}
+
+spec fn count_in(attendees: [Attendee], seat: Seat) -> Int {
+  attendees.count(it => it.seat == seat)
+}
+
+// ## Working it out
+
 pub fn verdict(db: State, viewer: Viewer, callout_id: Str) -> Verdict {
+  claim is_verdict_of(db, callout_id, result)
+
   arrivals = access.arrivals(db, viewer, callout_id).map(((_, arrival)) => arrival)
   verdict_from(crew.outcome(arrivals), arrivals.size)
 }
 
 // Lists people as they arrived, which also gives the seats to those who came first.
 pub fn in_full(db: State, viewer: Viewer, callout_id: Str) -> Attendance {
+  claim is_attendance_of(db, callout_id, result)
+
   in_order = access.arrivals(db, viewer, callout_id).sorted_by(((_, arrival)) => arrival.minutes)
+  prove db.has_just_these_arrivals(callout_id, in_order)
   outcome = crew.outcome(in_order.map(((_, arrival)) => arrival))
   var attendees = List<Attendee>()
   for position, (id, arrival) in in_order {
-    seat = if outcome.departure is some(departure) {
-      seat_in(departure.crew, position)
-    } else {
-      none
+    invariant identical(attendees.map(it => (it.id, it.arrival)), in_order[..position])
+    invariant every i, attendee in attendees {
+      attendee.name == (db.names.row(attendee.id) else "")
+        and attendee.seat == seat_in(outcome.departure?.crew, i)
     }
 
+    invariant if outcome.departure?.crew is some(four) {
+      count_in(attendees, :driver) == Int(four.driver < position)
+        and count_in(attendees, :leader) == Int(four.leader < position)
+        and count_in(attendees, :other) == Int(four.third < position) + Int(four.fourth < position)
+    }
+
+    seat = seat_in(outcome.departure?.crew, position)
     attendees.push(Attendee { id, name: account.name_of(db, id), arrival, seat })
   }
 
+  prove identical(attendees.map(it => (it.id, it.arrival)), in_order)
+  prove are_seated(attendees, outcome.departure?.minute)
   Attendance { verdict: verdict_from(outcome, attendees.size), attendees }
 }
 
@@ -40,7 +98,8 @@ fn verdict_from(outcome: Outcome, turnout: Size) -> Verdict {
   Verdict { minute: outcome.departure?.minute, lack: outcome.lack, turnout }
 }
 
-fn seat_in(riders: Crew, position: Size) -> Seat? {
+fn seat_in(first_crew: Crew?, position: Size) -> Seat? {
+  riders = try first_crew
   if position == riders.driver { return :driver }
   if position == riders.leader { return :leader }
   if position == riders.third or position == riders.fourth { :other } else { none }

@@ -7,6 +7,7 @@ import ../share/summary { Summary }
 import ./access
 import ./access { Viewer }
 import ./attendance { Attendance }
+import ./roles { Role }
 import ./state { Callout, State }
 import ./station_clock
 
@@ -33,6 +34,13 @@ pub fn within(db: State, viewer: Viewer, span: Span, now: Moment) -> List<(Text,
 
 // Gives each callout, whether or not it had a crew.
 export query list(user: User, db: State, now: Now, span: Span = :all_time) -> List<Summary> {
+  claim if succeeds {
+    every summary in result {
+      db.saved_callout(summary.id)?.details == summary.details
+        and attendance.is_verdict_of(db, summary.id, summary.verdict)
+    }
+  }
+
   viewer = access.viewer(user)
   within(db, viewer, span, now).map(((id, callout)) => Summary {
     id,
@@ -42,6 +50,13 @@ export query list(user: User, db: State, now: Now, span: Span = :all_time) -> Li
 }
 
 export query one(user: User, db: State, id: Text) -> FullCallout {
+  claim succeeds == (user.role >= Role.volunteer.rank() and db.saved_callout(id) is not none)
+  claim if succeeds {
+    result.entry.id == id
+      and db.saved_callout(id)?.details == result.entry.details
+      and attendance.is_attendance_of(db, id, result.attendance)
+  }
+
   viewer = access.viewer(user)
   FullCallout {
     entry: Entry { id, details: access.callout(db, viewer, id).details },

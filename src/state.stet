@@ -47,6 +47,39 @@ pub type State {
 
 pub State is store.Tables
 
+// ## What's saved, as the claims read it
+// No code uses these, so a slip in how rows are fetched can't change them.
+
+pub spec fn State.saved_callout(self, id: Str) -> Callout? {
+  stored = try @callouts.row(id)
+  stored.read(private_rows.read_as(stored.owner))
+}
+
+pub spec fn State.saved_answer(self, callout_id: Str, user_id: Str) -> Answer? {
+  stored = try @answers.row((callout_id, user_id))
+  stored.read(private_rows.read_as(stored.owner))
+}
+
+pub spec fn State.saved_arrival(self, callout_id: Str, user_id: Str) -> Arrival? {
+  @saved_answer(callout_id, user_id)?.arrival
+}
+
+// Whether a list has each of this callout's saved arrivals, each person once, and nothing else.
+pub spec fn State.has_just_these_arrivals(self, callout_id: Str, came: [(Text, Arrival)]) -> Bool {
+  are_saved = every (user_id, arrival) in came { @saved_arrival(callout_id, user_id) == arrival }
+  has_everyone = every user_id: Text {
+    if @saved_arrival(callout_id, user_id) is not none {
+      any (listed, _) in came { listed == user_id }
+    }
+  }
+
+  has_nobody_twice = every i in 0..came.size {
+    every j in 0..i { came[i].0 != came[j].0 }
+  }
+
+  are_saved and has_everyone and has_nobody_twice
+}
+
 pub const database = saved_state.Database<State>.new()
 
 // Users sign in with an email address that they've shown is theirs. Their session is in a cookie.

@@ -14,6 +14,8 @@ pub type Cause =
   | no_arrivals
 
 pub fn cause_of(verdict: Verdict) -> Cause {
+  claim result.name == if verdict.turnout == 0 { "no_arrivals" } else { verdict.lack.name }
+
   if verdict.turnout == 0 { return :no_arrivals }
   match verdict.lack {
     :driver => :driver

@@ -1,5 +1,6 @@
 // The company's callouts, which the captain records after they've happened.
 import calls { Edit, Seen }
+import time
 import server/backend { Now, Staff, Tx, User }
 import server/private_rows { Private }
 import ../share/callout { Details }
@@ -19,8 +20,35 @@ pub data FullCallout { entry: Entry, attendance: Attendance, is_captain: Bool, m
 // How far back to look.
 pub type Span = three_months | twelve_months | all_time
 
+// A span begins on today's day of the month, or on the last day of a month that's too short for it.
+spec fn is_in(span: Span, day: time.Date, today: time.Date) -> Bool {
+  months = match span {
+    :three_months => 3
+    :twelve_months => 12
+    :all_time => return true
+  }
+
+  months_ago = (today.year - day.year) * 12 + today.month - day.month
+  first_day = min(today.day, time.days_in_month(day.year, day.month))
+  months_ago < months or (months_ago == months and day.day >= first_day)
+}
+
+// Whether these are the ids of all of a span's callouts, each once, and of no others.
+spec fn are_all_in(db: State, span: Span, today: time.Date, ids: [Text]) -> Bool {
+  has_just_those = every id: Text {
+    ids.has(id) == (db.saved_callout(id) is some(saved) and is_in(span, saved.details.date, today))
+  }
+
+  has_just_those and every i in 0..ids.size {
+    every j in 0..i { ids[i] != ids[j] }
+  }
+}
+
 // The callouts of a span with their ids, latest first.
 pub fn within(db: State, viewer: Viewer, span: Span, now: Moment) -> List<(Text, Callout)> {
+  claim are_all_in(db, span, station_clock.today(now), result.map(((id, _)) => id))
+  claim every (id, found) in result { db.saved_callout(id) == found }
+
   today = station_clock.today(now)
   first_day = match span {
     :three_months => today.plus_months(-3)
@@ -34,6 +62,11 @@ pub fn within(db: State, viewer: Viewer, span: Span, now: Moment) -> List<(Text,
 
 // Gives each callout, whether or not it had a crew.
 export query list(user: User, db: State, now: Now, span: Span = :all_time) -> List<Summary> {
+  claim succeeds == (user.role >= Role.volunteer.rank())
+  claim if succeeds {
+    are_all_in(db, span, station_clock.today(now), result.map(it => it.id))
+  }
+
   claim if succeeds {
     every summary in result {
       db.saved_callout(summary.id)?.details == summary.details

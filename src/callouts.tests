@@ -2,7 +2,7 @@
 import tasks
 import test_tabs { css }
 import time
-import server/scenarios { anonymous, kill, start }
+import server/scenarios { anonymous, kill, move_clock, start }
 import ./account { signed_in }
 import ./main { play }
 import ./people { invited }
@@ -46,6 +46,18 @@ test "a callout can't be later than the station's clock" with scenarios {
 test "a period includes its first day" with scenarios {
   play(() => {
     (_, inside) = (recorded("2026-11-30 23:59"), recorded("2026-12-01 00:00"))
+    listed = signed_in("captain").send(Server.callouts.list(:three_months))
+    expect listed.map(summary => summary.id) == [inside]
+  })
+}
+
+test "a period that would begin on a day that its month lacks begins on the month's last"
+    with scenarios {
+  play(() => {
+    (_, inside) = (recorded("2027-02-27 23:59"), recorded("2027-02-28 00:00"))
+
+    // It's now 23:00 on 31 May at the station, and already June in UTC.
+    move_clock(24h * 91 + 18h)
     listed = signed_in("captain").send(Server.callouts.list(:three_months))
     expect listed.map(summary => summary.id) == [inside]
   })

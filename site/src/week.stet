@@ -24,14 +24,28 @@ pub data Dot { summary: Summary, across: F64, up: F64?, layer: Int }
 // A dot is about as wide as this many minutes of the day.
 const dot_width = 120
 
+// A dot is as far across as its alarm was through the day. It's as high as its minute, up to the
+// top, or in the lane if it had no crew.
+spec fn is_in_place(dot: Dot, scale: Scale) -> Bool {
+  alarm = dot.summary.details.time
+  is_across = identical(dot.across, F64(alarm.hour * 60 + alarm.minute) * 100.0 / 1440.0)
+  minute = dot.summary.verdict.minute else return is_across and dot.up is none
+  is_across and identical(dot.up, some(F64(min(minute, scale.top)) * 100.0 / F64(scale.top)))
+}
+
 // Monday is 1. Gives a dot for each of that weekday's callouts, from midnight on.
 pub fn dots_on(weekday: Int, summaries: [Summary], scale: Scale) -> List<Dot> {
-  claim result.size == summaries.count(it => it.details.date.weekday() == weekday)
+  claim is_permutation(
+    result.map(dot => dot.summary),
+    summaries.filter(it => it.details.date.weekday() == weekday),
+  )
+  claim every dot in result { is_in_place(dot, scale) }
 
+  in_order = summaries.filter(it => it.details.date.weekday() == weekday).sorted_by(minute_of_day)
   var dots = List<Dot>(), stacks = Map<Int?, List<Int>>()
-  for summary in summaries
-      .filter(it => it.details.date.weekday() == weekday)
-      .sorted_by(minute_of_day) {
+  for done, summary in in_order {
+    invariant identical(dots.map(dot => dot.summary), in_order[..done])
+
     height = summary.verdict.minute.map(minute => min(minute, scale.top))
     dots.push(Dot {
       summary,

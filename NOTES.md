@@ -4,6 +4,7 @@
 - **Does "the qualifications held at the time" mean at the callout, or when the volunteer reports?** We took it to mean at the callout, since reports come days later. So the captain records each qualification with its dates.
 - **What if the captain's record was wrong when someone reported?** A saved arrival keeps what it had. The app tells its volunteer that the record now differs, and only they can bring it up to date.
 - **Who was the truck waiting for, if several places were empty until the last minute?** We name the scarcer kind. If it lacked both a driver and a fourth person, it was waiting for a driver.
+- **Does a callout with no reported arrivals count in "Most often waiting for"?** Rule 4 says every figure, so it does, as "No arrivals reported". That can come first while a batch of new callouts waits for answers.
 - **Is the company on Santiago's clock?** We assume so. It only decides what today is, and whether a time has passed yet.
 
 ## Who may see and do what

@@ -95,6 +95,8 @@ test "the figures count the callouts that never had a crew" with scenarios, test
     expect tab.texts(css(".blocks strong")) == ["Most had none", "15 min", "5 min", "4 min"]
     expect tab.texts(css(".blocks small"))
       == ["0 of 1 had a crew", "2 of 3 had a crew", "1 of 1 had a crew", "1 of 1 had a crew"]
+    expect tab.attribute(css(".blocks td.cause-no_arrivals [role=img]"), "aria-label")
+      == "No arrivals reported"
     wednesday = ".blocks tbody tr:nth-child(3)"
     expect tab.attribute(css("{wednesday} td:nth-of-type(2) [role=img]"), "aria-label")
       == "A driver"

@@ -16,8 +16,7 @@ pub fn median(summaries: [Summary]) -> Minutes? {
 
 // What the truck waited for most often. There are several if they tie, and none if it never waited.
 pub fn main_causes(summaries: [Summary]) -> List<Cause> {
-  waits =
-    summaries.map(it => cause_of(it.verdict)).filter(it => it != :nobody and it != :no_arrivals)
+  waits = summaries.map(it => cause_of(it.verdict)).filter(it => it != :nobody)
   most = Cause.all.map(cause => waits.count(it => it == cause)).max() else 0
   Cause.all.filter(cause => most > 0 and waits.count(it => it == cause) == most)
 }

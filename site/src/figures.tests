@@ -1,3 +1,4 @@
+import ../../share/summary { Verdict }
 import ./week { summary_at }
 
 fn median_of(minutes: List<Minutes?>) -> Minutes? {
@@ -27,4 +28,10 @@ test "causes that tie are all named, and having no wait isn't a cause" {
   late = [summary_at("10:00", 5, :others), summary_at("11:00", none, :driver)]
   expect main_causes([at_once, at_once] + late) == [:driver, :others]
   expect main_causes([at_once]).is_empty()
+}
+
+test "callouts that nobody came to count too, so one late leader doesn't stand for them" {
+  nothing = Verdict { minute: none, lack: :driver_and_leader, turnout: 0 }
+  unattended = Summary { ..summary_at("03:00", none), verdict: nothing }
+  expect main_causes([unattended, summary_at("10:00", 5, :leader), unattended]) == [:no_arrivals]
 }

@@ -3,6 +3,7 @@ import test_tabs { BrowserTab, css }
 import server/scenarios
 import ./account { signed_in }
 import ./attendance { Company, small_company }
+import ./callouts { recorded }
 import ./main { play }
 import ./people { invited }
 
@@ -101,6 +102,57 @@ test "the figures count the callouts that never had a crew" with scenarios, test
     expect tab.attribute(css("{wednesday} td:nth-of-type(2) [role=img]"), "aria-label")
       == "A driver"
     expect tab.count(css("{wednesday} td:nth-of-type(4).cause-leader")) == 1
+  })
+}
+
+test "a callout with no crew is drawn on any day and at any hour" with scenarios, test_tabs {
+  play(() => {
+    // These are Monday to Sunday, at the first and last minute of each block of hours.
+    for day in 15..=21 {
+      for clock in ["00:00", "05:59", "06:00", "11:59", "12:00", "17:59", "18:00", "23:59"] {
+        _ = recorded("2027-02-{day} {clock}")
+      }
+    }
+
+    tab = signed_in("captain").open_tab("/")
+    for day in 1..=7 {
+      expect tab.count(css(".day:nth-child({day}) .lane a.dot")) == 8
+    }
+
+    expect tab.count(css(".plot a.dot")) == 0
+    expect tab.texts(css(".blocks small")) == List.filled(28, "0 of 2 had a crew")
+    expect tab.texts(css(".stats dd")) == ["56", "Most had none", "56 100%", "No arrivals reported"]
+  })
+}
+
+// A turnout, and the color, name and explanation of its cause.
+const each_cause: [(Str, Str, Str, Str)] = [
+  ("Lia:1 Bo:2 Cy:3 Dan:4", "driver", "A driver", "waiting for a driver."),
+  ("Dan:1 Bo:2 Cy:3 Lia:4", "leader", "A leader", "waiting for a leader."),
+  ("Bo:1 Cy:2 Dan:4 Lia:4", "driver_and_leader", "A driver and a leader", "waiting for both"),
+  ("Ana:1 Bo:2 Cy:3 Dan:4", "driver_or_leader", "A second driver or leader", "can't do both"),
+  ("Dan:1 Lia:2 Bo:3 Cy:4", "others", "More hands", "waiting for more hands."),
+  ("Dan:0 Lia:0 Bo:0 Cy:0", "nobody", "No wait", "already at the station."),
+  ("", "no_arrivals", "No arrivals reported", "Nobody has reported"),
+]
+
+test "each cause has the same color and words on the chart and on its callout's page"
+    with scenarios, test_tabs {
+  play(() => {
+    company = small_company()
+    ids = List.filled_by(
+      each_cause.size,
+      i => company.attends("2027-02-1{i} 10:00", each_cause[i].0),
+    )
+    tab = company.bo.open_tab("/")
+    for i, (_, color, name, explanation) in each_cause {
+      expect tab.texts(css(".legend button:has(.cause-{color}) span:not(.mark)")) == [name]
+      dot = css("a.dot[href='/callouts/{ids[i]}']:has(.cause-{color})")
+      expect tab.name_of(dot).contains(explanation)
+      tab.click(dot)
+      expect tab.has_text(css(".verdict.cause-{color}"), explanation)
+      tab.back()
+    }
   })
 }
 

@@ -1,23 +1,63 @@
-// The numbers that sum up a group of callouts.
+// The numbers that sum up a group of callouts. Each claim measures its figure against all of them,
+// so that none can leave out those that had no crew.
 import ../../share/crew { Minutes }
 import ../../share/summary { Summary }
 import ./causes { Cause, cause_of }
 
+// How many had a full crew by this minute.
+spec fn ready_by(summaries: [Summary], minute: Int) -> Int {
+  summaries.count(it => it.verdict.minute is some(ready) and ready <= minute)
+}
+
+spec fn ever_ready(summaries: [Summary]) -> Int {
+  summaries.count(it => it.verdict.minute is not none)
+}
+
 pub fn count_without_crew(summaries: [Summary]) -> Int {
+  claim result + ever_ready(summaries) == summaries.size
+
   summaries.count(it => it.verdict.minute is none)
 }
 
 // The first minute by which half of the callouts had a full crew, or none if half never did. Those
 // without one count as the slowest, since leaving them out would make the worst hours look good.
 pub fn median(summaries: [Summary]) -> Minutes? {
+  claim if result is some(minute) {
+    ready_by(summaries, minute - 1) * 2 < summaries.size <= ready_by(summaries, minute) * 2
+  } else {
+    summaries.is_empty() or ever_ready(summaries) * 2 < summaries.size
+  }
+
   if summaries.is_empty() { return none }
-  summaries.filter_map(it => it.verdict.minute).sorted().get((summaries.size - 1) / 2)
+  minutes = summaries.filter_map(it => it.verdict.minute).sorted()
+  middle = (summaries.size - 1) / 2
+  found = try minutes.get(middle)
+  proof counts_the_same(summaries, found)
+  proof counts_the_same(summaries, found - 1)
+  proof counts_in_order(minutes, middle)
+  found
+}
+
+spec fn waited_for(summaries: [Summary], cause: Cause) -> Int {
+  if cause is :nobody { 0 } else { summaries.count(it => cause_of(it.verdict) == cause) }
 }
 
 // What the truck waited for most often. There are several if they tie, and none if it never waited.
 pub fn main_causes(summaries: [Summary]) -> List<Cause> {
+  claim every cause: Cause {
+    count = waited_for(summaries, cause)
+    result.has(cause)
+      == (count > 0 and every other: Cause { waited_for(summaries, other) <= count })
+  }
+
   waits = summaries.map(it => cause_of(it.verdict)).filter(it => it != :nobody)
+  prove every cause: Cause {
+    waits.count(it => it == cause) == waited_for(summaries, cause)
+  }
+
   most = Cause.all.map(cause => waits.count(it => it == cause)).max() else 0
+  prove every cause: Cause { waited_for(summaries, cause) <= most }
+  prove any cause: Cause { waited_for(summaries, cause) == most }
   Cause.all.filter(cause => most > 0 and waits.count(it => it == cause) == most)
 }
 
@@ -25,8 +65,49 @@ pub const block_hours = 6
 
 // The callouts of one weekday whose alarms were in the block of hours from `first_hour`.
 pub fn in_block(summaries: [Summary], weekday: Int, first_hour: Int) -> List<Summary> {
+  claim if first_hour % block_hours == 0 {
+    identical(result, summaries.filter(it => block_of(it) == (weekday, first_hour)))
+  }
+
   summaries.filter(it => {
     it.details.date.weekday() == weekday
       and first_hour <= it.details.time.hour < first_hour + block_hours
   })
+}
+
+spec fn block_of(summary: Summary) -> (Int, Int) {
+  hour = summary.details.time.hour
+  (summary.details.date.weekday(), hour - hour % block_hours)
+}
+
+// No callout falls between the grid's blocks, or outside them.
+pub proof fn has_a_block(summaries: [Summary], summary: Summary) {
+  require summaries.has(summary)
+  claim any weekday in 1..=7 {
+    any hour in 0..24 {
+      hour % block_hours == 0 and in_block(summaries, weekday, hour).has(summary)
+    }
+  }
+
+  (weekday, hour) = block_of(summary)
+  prove in_block(summaries, weekday, hour).has(summary)
+}
+
+// ## Lemmas for the median
+
+proof fn counts_the_same(summaries: [Summary], minute: Int) {
+  claim summaries.filter_map(it => it.verdict.minute).count(it => it <= minute)
+    == ready_by(summaries, minute)
+}
+
+proof fn counts_in_order(minutes: [Minutes], at: Int) {
+  require 0 <= at < minutes.size,
+    every i in 0..minutes.size {
+      every j in 0..i { minutes[j] <= minutes[i] }
+    }
+
+  claim minutes.count(it => it <= minutes[at] - 1) <= at < minutes.count(it => it <= minutes[at])
+
+  count_join(minutes[..at], minutes[at..], it => it <= minutes[at] - 1)
+  count_join(minutes[..at + 1], minutes[at + 1..], it => it <= minutes[at])
 }

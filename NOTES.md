@@ -32,6 +32,7 @@
 - A callout's date and time are those on the station's clock, and look the same on every device.
 - A qualification counts for whole days, from its first through its last. Either may be in the future.
 - Someone whose account is disabled leaves the roster, and their arrivals stay.
+- Someone who withdraws an arrival, or says that they didn't go, and then reports again has a new arrival. It gets what the captain's record then gives for that day.
 - A volunteer can answer that they didn't go. To the other volunteers that looks the same as no answer.
 - An arrival is a whole number of minutes, from 0 for someone who was at the station, up to a day.
 - Up to one callout in twenty may be slower than the top of the chart's axis, which goes no higher than two hours. It's drawn at the top, which then reads as "20+ min".

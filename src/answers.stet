@@ -2,12 +2,12 @@
 // call here takes a person's id, so none can be aimed at someone else.
 import calls { Seen }
 import server/backend { Now, Tx, User }
-import server/private_rows { Private }
 import ../share/qualifications { Qualifications }
 import ./access
 import ./access { Viewer }
 import ./callouts { Entry }
 import ../share/crew { Arrival, Minutes }
+import ./roles { Role }
 import ./state { Answer, State }
 import ./station_clock
 
@@ -78,6 +78,29 @@ fn reply_in(answer: Answer?) -> Reply {
   if given.arrival is some(arrival) { :arrived(arrival.minutes) } else { :absent }
 }
 
+// ## Answering
+
+// Whether this is someone in the company, who is looking at the callout and their reply as they
+// are.
+spec fn may_answer(db: State, user: User, seen: Question) -> Bool {
+  saved = db.saved_answer(seen.entry.id, user.id)
+  is_same_reply = match seen.reply {
+    :unanswered => saved is none
+    :absent => saved is some(answer) and answer.arrival is none
+    :arrived(minutes) => saved?.arrival?.minutes == minutes
+  }
+
+  user.role >= Role.volunteer.rank()
+    and db.saved_callout(seen.entry.id)?.details == seen.entry.details
+    and is_same_reply
+}
+
+// Whether the user's answer for this callout is now `answer`, and no other answer has changed.
+spec fn saves_just(before: State, after: State, id: Str, user: User, answer: Answer?) -> Bool {
+  after.saved_answer(id, user.id) == answer
+    and after.answers.differs_only_at(before.answers, (id, user.id))
+}
+
 // Refuses if the callout or the reply has changed since the volunteer saw them.
 fn still_as_seen(db: State, viewer: Viewer, seen: Seen<Question>) -> OwnAnswer {
   current = own_answer(db, viewer, seen.value.entry.id)
@@ -93,6 +116,19 @@ export mutation report(
   seen: Seen<Question>,
   minutes: Minutes,
 ) {
+  spec asked = seen.value.entry
+  spec kept = (old db).saved_arrival(asked.id, user.id)?.qualifications
+  claim succeeds
+    == (may_answer(old db, user, seen.value)
+      and station_clock.has_passed(asked.details, minutes, old tx.now))
+  claim if succeeds {
+    (if kept is none { (old db).on_record(asked.id, user.id) } else { kept })
+        is some(qualifications)
+      and saves_just(old db, db, asked.id, user, Answer {
+        arrival: Arrival { minutes, qualifications },
+      })
+  }
+
   current = still_as_seen(db, access.viewer(user), seen)
   Entry { id, details } = current.question.entry
   if not station_clock.has_passed(details, minutes, tx.now) {
@@ -100,25 +136,46 @@ export mutation report(
   }
 
   arrival = Arrival { minutes, qualifications: current.saved else current.recorded }
-  db.answers.put((id, user.id), Private(user.id, Answer { arrival }))
+  db.set_answer(id, user.id, Answer { arrival })
 }
 
 export mutation say_absent(user: User, edit db: State, seen: Seen<Question>) {
+  claim succeeds == may_answer(old db, user, seen.value)
+  claim if succeeds {
+    saves_just(old db, db, seen.value.entry.id, user, Answer { arrival: none })
+  }
+
   id = still_as_seen(db, access.viewer(user), seen).question.entry.id
-  db.answers.put((id, user.id), Private(user.id, Answer { arrival: none }))
+  db.set_answer(id, user.id, Answer { arrival: none })
 }
 
 export mutation withdraw(user: User, edit db: State, seen: Seen<Question>) {
+  claim succeeds == may_answer(old db, user, seen.value)
+  claim if succeeds { saves_just(old db, db, seen.value.entry.id, user, none) }
+
   id = still_as_seen(db, access.viewer(user), seen).question.entry.id
-  db.answers.remove((id, user.id))
+  db.set_answer(id, user.id, none)
 }
 
 // Gives an arrival the qualifications that the captain's record now has for its day.
 export mutation accept_record(user: User, edit db: State, seen: Seen<OwnAnswer>) {
+  spec shown = seen.value
+  spec asked = shown.question.entry
+  claim succeeds
+    == (may_answer(old db, user, shown.question)
+      and shown.saved == (old db).saved_arrival(asked.id, user.id)?.qualifications
+      and (old db).on_record(asked.id, user.id) == shown.recorded)
+  claim if succeeds and shown.question.reply is :arrived(minutes) {
+    accepted = Arrival { minutes, qualifications: shown.recorded }
+    saves_just(old db, db, asked.id, user, Answer { arrival: accepted })
+  } else {
+    identical(db, old db)
+  }
+
   id = seen.value.question.entry.id
   current = own_answer(db, access.viewer(user), id)
   seen.check_unchanged(current)
   :arrived(minutes) = current.question.reply else return
   arrival = Arrival { minutes, qualifications: current.recorded }
-  db.answers.put((id, user.id), Private(user.id, Answer { arrival }))
+  db.set_answer(id, user.id, Answer { arrival })
 }

@@ -13,6 +13,7 @@ import server/http
 import server/private_rows
 import server/saved_state
 import ./access
+import ./answers
 import ./people
 import ./routes
 import ./state { database }
@@ -23,6 +24,15 @@ claim never uses private_rows.read_as except [
   access.open_answer,
   access.open_callout,
   state.State.rules,
+]
+
+// Only these can change an answer, and each claims just what it saves. So accept_record is the only
+// one that gives a saved arrival other qualifications.
+claim never uses state.State.set_answer except [
+  answers.report,
+  answers.say_absent,
+  answers.withdraw,
+  answers.accept_record,
 ]
 
 fn main() {

@@ -5,7 +5,7 @@ import server/private_rows { Private }
 import server/saved_state
 import server/store
 import ../share/callout { Details }
-import ../share/qualifications { History }
+import ../share/qualifications { History, Qualifications }
 import ../share/crew { Arrival }
 import ./roles { Role }
 import ./station_clock
@@ -42,10 +42,19 @@ pub type State {
   pub callouts: store.Table<Text, Private<Callout>, store.InMemory, CalloutIndexes> = store.Table(),
 
   // By callout id and user id, so nobody has two answers for a callout. Each is its volunteer's.
-  pub answers: store.Table<(Text, Text), Private<Answer>> = store.Table(),
+  pub readonly answers: store.Table<(Text, Text), Private<Answer>> = store.Table(),
 }
 
 pub State is store.Tables
+
+// Other files change an answer only through this, and main.stet lists who may call it.
+pub fn State.set_answer(edit self, callout_id: Str, user_id: Str, answer: Answer?) {
+  if answer is some(given) {
+    @answers.put((callout_id, user_id), Private(user_id, given))
+  } else {
+    @answers.remove((callout_id, user_id))
+  }
+}
 
 // ## What's saved, as the claims read it
 // No code uses these, so a slip in how rows are fetched can't change them.
@@ -62,6 +71,12 @@ pub spec fn State.saved_answer(self, callout_id: Str, user_id: Str) -> Answer? {
 
 pub spec fn State.saved_arrival(self, callout_id: Str, user_id: Str) -> Arrival? {
   @saved_answer(callout_id, user_id)?.arrival
+}
+
+// What the captain's record now gives for someone on a callout's day.
+pub spec fn State.on_record(self, callout_id: Str, user_id: Str) -> Qualifications? {
+  day = try @saved_callout(callout_id)?.details.date
+  (@records.row(user_id)?.history else History {}).held_on(day)
 }
 
 // Whether a list has each of this callout's saved arrivals, each person once, and nothing else.
@@ -155,6 +170,21 @@ pub State is saved_state.Stored {
       have_right_qualifications,
     )
     proved require kept_qualifications
+
+    corrections_keep_qualifications = answers.all_changes(
+      before.answers,
+      ((_, user_id), was, is_now) => {
+        own = private_rows.read_as(user_id)
+        (some(earlier), some(later)) =
+          (was?.read(own)?.arrival, is_now?.read(own)?.arrival) else return true
+        later.minutes == earlier.minutes or later.qualifications == earlier.qualifications
+      },
+    )
+    kept_corrections = tx.keeps_rule(
+      "correcting an arrival's minutes keeps its qualifications",
+      corrections_keep_qualifications,
+    )
+    proved require kept_corrections
 
     have_arrived = answers.all_changes(before.answers, ((id, user_id), was, is_now) => {
       own = private_rows.read_as(user_id)

@@ -82,8 +82,16 @@ test "an arrival gets the qualifications of the callout's day, or keeps those th
   expect not is_allowed("bo", it => it.answers.put(("fire", "bo"), driving))
   expect not is_allowed("bo", it => it.answers.put(("crash", "bo"), arrived("bo", 3)))
 
-  corrected = arrived("ana", 6, can_drive: each(true, false))
-  expect is_allowed("ana", it => it.answers.put(("fire", "ana"), corrected))
+  kept_or_accepted = arrived("ana", 5, can_drive: each(true, false))
+  expect is_allowed("ana", it => it.answers.put(("fire", "ana"), kept_or_accepted))
+}
+
+test "correcting an arrival's minutes keeps its qualifications" {
+  expect is_allowed(
+    "ana",
+    it => it.answers.put(("fire", "ana"), arrived("ana", 6, can_drive: true)),
+  )
+  expect not is_allowed("ana", it => it.answers.put(("fire", "ana"), arrived("ana", 6)))
 }
 
 test "an arrival has already happened" {

@@ -10,13 +10,6 @@ import ./words
 view AnswersScreen() at "/answers" in Shell {
   live mine = await Server.answers.mine()
 
-  action accept_all() {
-    skip if running
-
-    // allow(unchecked-edit): the button asks for whatever the captain's record says now.
-    for answer in copy @mine.outdated { await Server.answers.accept_record(Seen.of(answer)) }
-  }
-
   <title>{translate("Your answers")}</title>
   <main class="flow">
     <hgroup>
@@ -46,7 +39,7 @@ view AnswersScreen() at "/answers" in Shell {
       <section id="outdated">
         <header>
           <h2>{translate("Your qualifications were corrected")}</h2>
-          <button on.click={accept_all()}>{translate("Update them all")}</button>
+          <AcceptAllButton outdated={@mine.outdated}/>
         </header>
         <AnswerCards own={@mine.outdated}/>
       </section>
@@ -58,6 +51,17 @@ view AnswersScreen() at "/answers" in Shell {
       </section>
     }
   </main>
+}
+
+view AcceptAllButton(outdated: List<OwnAnswer>) {
+  action accept_all() {
+    skip if running
+
+    // allow(unchecked-edit): the button asks for whatever the captain's record says now.
+    for answer in copy outdated { await Server.answers.accept_record(Seen.of(answer)) }
+  }
+
+  <button on.click={accept_all()}>{translate("Update them all")}</button>
 }
 
 view AnswerCards(own: List<OwnAnswer>) {

@@ -5,8 +5,10 @@ import icons { Icon }
 import messages { translate }
 import router
 import site
+import ../../src/answers
 import ./layout { Doorway, Layout }
 import ./account_screen
+import ./answer_form
 import ./answers_screen
 import ./callout_screen
 import ./callouts_screen
@@ -15,6 +17,12 @@ import ./overview_screen
 import ./people_screen
 import ./reset_screens
 import ./sign_in { SignInForm }
+
+// An arrival takes the captain's new record only by "Update my arrival" or "Update them all".
+claim never uses answers.accept_record except [
+  answer_form.ChangedRecord,
+  answers_screen.AcceptAllButton,
+]
 
 // The page's settings, which an ordinary app leaves as they are.
 const config = site.Config {}

@@ -99,8 +99,24 @@ export query one(user: User, db: State, id: Text) -> FullCallout {
   }
 }
 
+// Whether this alarm has happened, and no callout but `own_id` has its date and time.
+spec fn may_save(db: State, own_id: Str?, details: Details, now: Moment) -> Bool {
+  station_clock.has_passed(details, 0, now) and every id: Text {
+    if id != own_id and db.saved_callout(id) is some(other) {
+      other.details.date != details.date or other.details.time != details.time
+    }
+  }
+}
+
 // Returns the new callout's id.
 export mutation record(_: Staff, edit db: State, edit tx: Tx, details: Details) -> Text {
+  claim if succeeds {
+    db.saved_callout(result)?.details == details
+      and db.callouts.differs_only_at(old db.callouts, result)
+  }
+
+  claim if may_save(old db, none, details, old tx.now) { succeeds }
+
   id = tx.new_id()
   save(edit db, id, Callout { details, recorded: tx.now }, tx.now)
   id
@@ -113,6 +129,17 @@ export mutation correct(
   id: Text,
   change: Edit<Details>,
 ) -> Details {
+  claim if succeeds {
+    db.saved_callout(id)?.details == result and db.callouts.differs_only_at(old db.callouts, id)
+  }
+
+  claim if (old db).saved_callout(id) is some(before)
+      and change.over(before.details) returns wanted {
+    if may_save(old db, id, wanted, old tx.now) { succeeds and result == wanted }
+  } else {
+    fails
+  }
+
   saved = access.callout(db, access.as_captain(captain), id)
   details = change.over(saved.details)
   save(edit db, id, Callout { ..saved, details }, tx.now)
@@ -120,6 +147,14 @@ export mutation correct(
 }
 
 export mutation delete(captain: Staff, edit db: State, seen: Seen<Entry>) {
+  spec shown = seen.value
+  claim succeeds
+    == ((old db).saved_callout(shown.id) is not some(saved)
+      or (saved.details == shown.details and old db.answers.count_under(shown.id) == 0))
+  claim if succeeds {
+    db.saved_callout(shown.id) is none and db.callouts.differs_only_at(old db.callouts, shown.id)
+  }
+
   id = seen.value.id
   if not db.callouts.has(id) { return }
   saved = access.callout(db, access.as_captain(captain), id)
@@ -132,12 +167,19 @@ export mutation delete(captain: Staff, edit db: State, seen: Seen<Entry>) {
 }
 
 fn save(edit db: State, id: Str, callout: Callout, now: Moment) {
+  claim if may_save(old db, id, callout.details, now) { succeeds }
+  claim if succeeds {
+    db.saved_callout(id) == callout and db.callouts.differs_only_at(old db.callouts, id)
+  }
+
   if not station_clock.has_passed(callout.details, 0, now) {
     fail calls.invalid("That time hasn't come yet. Record a callout after it has happened.")
   }
 
   same_minute = db.callouts.find(it => it.alarm, state.alarm_key(callout.details))
   if same_minute is some((other_id, _)) and other_id != id {
+    prove db.saved_callout(other_id) is some(other)
+      and state.alarm_key(other.details) == state.alarm_key(callout.details)
     fail calls.invalid("There's already a callout at that date and time.")
   }
 

@@ -11,6 +11,9 @@ pub table Role.rank(self) -> Int {
   :captain   => 5
 }
 
+// The rules and claims all go by these ranks. Someone who has just joined has rank 0.
+claim 0 == Role.waiting.rank() < Role.volunteer.rank() < Role.captain.rank()
+
 pub fn with_rank(rank: Int) -> Role {
   Role.all.filter(role => role.rank() <= rank).max_by(role => role.rank()) else :waiting
 }

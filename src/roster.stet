@@ -34,6 +34,16 @@ export mutation set_qualifications(
   id: Text,
   change: Edit<History>,
 ) -> History {
+  claim if succeeds {
+    db.records.row(id)?.history == result and db.records.differs_only_at(old db.records, id)
+  }
+
+  claim if change.over((old db).records.row(id)?.history else History {}) returns wanted {
+    if old tx.members.get(id) is not none { succeeds and result == wanted }
+  } else {
+    fails
+  }
+
   if tx.members.get(id) is none {
     fail calls.not_found("That person no longer has an account.")
   }

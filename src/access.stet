@@ -96,7 +96,7 @@ pub fn answer(db: State, asker: Viewer, callout_id: Str, user_id: Str) -> Answer
 
 // Everyone who arrived at a callout, with their user id.
 pub fn arrivals(db: State, asker: Viewer, callout_id: Str) -> List<(Text, Arrival)> {
-  claim db.has_just_these_arrivals(callout_id, result)
+  claim identical(result, db.saved_arrivals(callout_id))
 
   var found = List<(Text, Arrival)>()
   for row in db.answers.all().under(callout_id) {
@@ -113,7 +113,13 @@ pub fn arrivals(db: State, asker: Viewer, callout_id: Str) -> List<(Text, Arriva
     }
 
     invariant every i in 0..found.size {
-      every j in 0..i { found[i].0 != found[j].0 }
+      every j in 0..i { found[j].0 < found[i].0 }
+    }
+
+    invariant every (user_id, _) in found {
+      every other: Text {
+        if _rest.rows_left().get((callout_id, other)) is not none { user_id < other }
+      }
     }
 
     if open_answer(asker, row.value())?.arrival is some(arrival) {
@@ -121,5 +127,6 @@ pub fn arrivals(db: State, asker: Viewer, callout_id: Str) -> List<(Text, Arriva
     }
   }
 
+  proof same_members_sorted(found, db.saved_arrivals(callout_id), (a, b) => a.0 < b.0)
   found
 }

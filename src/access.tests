@@ -4,7 +4,7 @@ import server/scenarios { TestClient, anonymous }
 import server/two_worlds
 import ./account { joined, signed_in }
 import ./answers { question, report_as }
-import ./callouts { alarm, recorded }
+import ./callouts { Entry, alarm, recorded }
 import ./main { play }
 import ./people { id_of, invited }
 
@@ -53,17 +53,40 @@ test "only a captain can tell that someone said they didn't go" with scenarios {
   })
 }
 
+test "someone who is waiting can't tell that a callout was answered, or by whom" with scenarios {
+  set_time_limit(5m)
+  two_worlds.run(play, worlds => {
+    ((ana, _), mal, id) = (invited("Ana"), joined("Mal"), recorded("2027-02-10 14:30"))
+    unanswered = ana.send(Server.answers.one(id))
+    seen = Seen.of(unanswered.question)
+    _ = worlds.secretly(
+      owner: ana,
+      outsiders: [mal, anonymous()],
+      () => ana.post_call(Server.answers.report(seen, 7)),
+    )
+
+    _ = mal.post_call(Server.answers.report(seen, 4))
+    _ = mal.post_call(Server.answers.say_absent(seen))
+    _ = mal.post_call(Server.answers.withdraw(seen))
+    _ = mal.post_call(Server.answers.accept_record(Seen.of(unanswered)))
+    try_captains_writes(mal, seen.value.entry)
+  })
+}
+
 // two_worlds can't make up these calls' arguments, so an outsider sends them in the scene.
 fn try_each_write(volunteer: TestClient, id: Str) {
   report_as(volunteer, id, 4)
   volunteer.send(Server.answers.accept_record(Seen.of(volunteer.send(Server.answers.one(id)))))
   volunteer.send(Server.answers.say_absent(question(volunteer, id)))
   volunteer.send(Server.answers.withdraw(question(volunteer, id)))
+  try_captains_writes(volunteer, question(volunteer, id).value.entry)
+}
 
-  (entry, other) = (question(volunteer, id).value.entry, alarm("2027-02-11 09:00"))
-  _ = volunteer.post_call(Server.callouts.record(other))
-  _ = volunteer.post_call(Server.callouts.correct(id, Edit.of(entry.details, other)))
-  _ = volunteer.post_call(Server.callouts.delete(Seen.of(entry)))
+fn try_captains_writes(outsider: TestClient, entry: Entry) {
+  other = alarm("2027-02-11 09:00")
+  _ = outsider.post_call(Server.callouts.record(other))
+  _ = outsider.post_call(Server.callouts.correct(entry.id, Edit.of(entry.details, other)))
+  _ = outsider.post_call(Server.callouts.delete(Seen.of(entry)))
 }
 
 // This lists what someone who is waiting may use, so that a route that's added later is refused

@@ -2,6 +2,7 @@
 // call here takes a person's id, so none can be aimed at someone else.
 import calls { Seen }
 import server/backend { Now, Tx, User }
+import ../share/callout { Details }
 import ../share/qualifications { Qualifications }
 import ./access
 import ./access { Viewer }
@@ -48,11 +49,16 @@ export query count_to_do(user: User, db: State, now: Now) -> Int {
 }
 
 fn sort_out(db: State, viewer: Viewer, now: Moment) -> OwnAnswers {
+  answers = access.callouts(db, viewer)
+    .map(((id, it)) => (answer_to(db, viewer, id, it.details), it.recorded))
+  sort_answers(answers, now)
+}
+
+fn sort_answers(take answers: List<(OwnAnswer, Moment)>, now: Moment) -> OwnAnswers {
   var own = OwnAnswers {}
-  for (id, callout) in access.callouts(db, viewer) {
-    answer = own_answer(db, viewer, id)
+  for (answer, recorded) in take answers {
     if answer.question.reply is :unanswered {
-      if now - callout.recorded <= asking_time { own.unanswered.push(answer) }
+      if now - recorded <= asking_time { own.unanswered.push(answer) }
     } else if answer.saved is some(saved) and saved != answer.recorded {
       own.outdated.push(answer)
     } else if own.latest.size < latest_count {
@@ -64,7 +70,10 @@ fn sort_out(db: State, viewer: Viewer, now: Moment) -> OwnAnswers {
 }
 
 fn own_answer(db: State, viewer: Viewer, callout_id: Str) -> OwnAnswer {
-  details = access.callout(db, viewer, callout_id).details
+  answer_to(db, viewer, callout_id, access.callout(db, viewer, callout_id).details)
+}
+
+fn answer_to(db: State, viewer: Viewer, callout_id: Str, details: Details) -> OwnAnswer {
   answer = access.answer(db, viewer, callout_id, viewer.id)
   OwnAnswer {
     question: Question { entry: Entry { id: callout_id, details }, reply: reply_in(answer) },

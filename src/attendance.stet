@@ -1,10 +1,10 @@
 // Who came to a callout, and what that meant for the truck.
+import server/store
 import ./access
 import ./access { Viewer }
-import ./account
 import ../share/crew { Arrival, Crew, Minutes, Outcome }
 import ../share/summary { Verdict }
-import ./state { State }
+import ./state { State, UserName }
 
 pub type Seat = driver | leader | other
 
@@ -17,9 +17,7 @@ pub data Attendance { verdict: Verdict, attendees: List<Attendee> }
 
 // Whether this is the right minute, lack and turnout for the arrivals that the callout has saved.
 pub spec fn is_verdict_of(db: State, callout_id: Str, verdict: Verdict) -> Bool {
-  any came: List<(Text, Arrival)> {
-    db.has_just_these_arrivals(callout_id, came) and is_verdict_for(came, verdict)
-  }
+  is_verdict_for(db.saved_arrivals(callout_id), verdict)
 }
 
 spec fn is_verdict_for(came: [(Text, Arrival)], verdict: Verdict) -> Bool {
@@ -70,12 +68,22 @@ pub fn in_full(db: State, viewer: Viewer, callout_id: Str) -> Attendance {
 
   in_order = access.arrivals(db, viewer, callout_id).sorted_by(((_, arrival)) => arrival.minutes)
   prove db.has_just_these_arrivals(callout_id, in_order)
+  seat_crew(in_order, db.names)
+}
+
+// This takes just the names, so that privacy.stet's proof needn't look inside it.
+fn seat_crew(in_order: [(Text, Arrival)], names: store.Table<Text, UserName>) -> Attendance {
+  claim identical(result.attendees.map(it => (it.id, it.arrival)), in_order)
+  claim is_verdict_for(in_order, result.verdict)
+  claim are_seated(result.attendees, result.verdict.minute)
+  claim every attendee in result.attendees { attendee.name == (names.row(attendee.id) else "") }
+
   outcome = crew.outcome(in_order.map(((_, arrival)) => arrival))
   var attendees = List<Attendee>()
   for position, (id, arrival) in in_order {
     invariant identical(attendees.map(it => (it.id, it.arrival)), in_order[..position])
     invariant every i, attendee in attendees {
-      attendee.name == (db.names.row(attendee.id) else "")
+      attendee.name == (names.row(attendee.id) else "")
         and attendee.seat == seat_in(outcome.departure?.crew, i)
     }
 
@@ -86,11 +94,9 @@ pub fn in_full(db: State, viewer: Viewer, callout_id: Str) -> Attendance {
     }
 
     seat = seat_in(outcome.departure?.crew, position)
-    attendees.push(Attendee { id, name: account.name_of(db, id), arrival, seat })
+    attendees.push(Attendee { id, name: names.get(id) else "", arrival, seat })
   }
 
-  prove identical(attendees.map(it => (it.id, it.arrival)), in_order)
-  prove are_seated(attendees, outcome.departure?.minute)
   Attendance { verdict: verdict_from(outcome, attendees.size), attendees }
 }
 

@@ -6,6 +6,7 @@ import server/backend { Now, Staff, Tx, User }
 import ../share/qualifications { History, Qualifications }
 import ./access
 import ./account
+import ./roles { Role }
 import ./state { database, State }
 import ./station_clock
 
@@ -17,6 +18,8 @@ pub Volunteer is fields.Fields
 pub data Roster { volunteers: List<Volunteer>, today: time.Date, may_edit: Bool }
 
 export query everyone(user: User, now: Now) -> Roster {
+  claim if user.role < Role.volunteer.rank() { fails }
+
   (viewer, db, today) = (access.viewer(user), database.state(), station_clock.today(now))
   volunteers = access.volunteer_ids(database.members(), viewer).map(id => {
     history = access.history(db, viewer, id)

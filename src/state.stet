@@ -95,6 +95,20 @@ pub spec fn State.has_just_these_arrivals(self, callout_id: Str, came: [(Text, A
   are_saved and has_everyone and has_nobody_twice
 }
 
+// A callout's arrivals, in the order of their user ids.
+pub spec fn State.saved_arrivals(self, callout_id: Str) -> [(Text, Arrival)] {
+  opaque
+
+  claim @has_just_these_arrivals(callout_id, result)
+  claim every i in 0..result.size {
+    every j in 0..i { result[j].0 < result[i].0 }
+  }
+
+  @answers.entries()
+    .filter((((id, user_id), _)) => id == callout_id and @saved_arrival(id, user_id) is not none)
+    .map((((id, user_id), _)) => (user_id, @saved_arrival(id, user_id) else never))
+}
+
 pub const database = saved_state.Database<State>.new()
 
 // Users sign in with an email address that they've shown is theirs. Their session is in a cookie.

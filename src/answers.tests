@@ -1,4 +1,5 @@
 import calls { Edit }
+import sim
 import tasks
 import test_tabs { css, in_row }
 import server/scenarios { TestClient, wait }
@@ -93,7 +94,8 @@ test "an old screen can't undo a newer answer, or answer a corrected alarm" with
   })
 }
 
-test "if a report races a deletion, just one of them happens" with scenarios {
+// Each seed gives the calls another order. Without one, a run this long gets only a few.
+test "if a report races a deletion, just one of them happens" (_seed: sim.Seed) with scenarios {
   play(() => {
     ((ana, _), captain, id) = (invited("Ana"), signed_in("captain"), recorded("2027-02-10 14:30"))
     seen = question(ana, id)

@@ -1,4 +1,5 @@
 // A scene starts on Monday 1 March 2027, just after 06:00 by the station's clock.
+import sim
 import tasks
 import test_tabs { css }
 import time
@@ -63,8 +64,10 @@ test "a period that would begin on a day that its month lacks begins on the mont
   })
 }
 
-test "of two captains who record the same alarm at once, one is told that it's there"
-    with scenarios {
+// Each seed gives the calls another order. Without one, a run this long gets only a few.
+test "of two captains who record the same alarm at once, one is told that it's there" (
+  _seed: sim.Seed,
+) with scenarios {
   play(() => {
     captains = [signed_in("captain"), invited("Ana", :captain).0]
     recording = Server.callouts.record(alarm("2027-02-10 14:30"))

@@ -1,0 +1,183 @@
+// Has Ana and the captain act at once on one callout, and looks for an order of their calls in
+// which a plain model gives the same replies and ends with the same data.
+import calls { Edit, Seen }
+import tasks
+import server/scenarios { TestClient }
+import ../share/qualifications { History, Qualifications, period }
+import ./account { signed_in }
+import ./answers { OwnAnswer, Question, Reply }
+import ./callouts { Entry, alarm, recorded }
+import ./main { play }
+import ./people { invited }
+import ./roster
+
+// Ana takes the first five, as if from several devices, and the captain takes the rest.
+type Step =
+  | report_5
+  | report_7
+  | say_absent
+  | withdraw
+  | accept_record
+  | change_record  // gives Ana a driver's qualification from the 11th, or takes it away
+  | move           // corrects the callout's day, from the 10th to the 11th or back
+  | record_other   // records a second callout, on the 11th
+  | delete
+  | dismiss  // takes Ana out of the company
+
+// `day` is none once the callout is deleted. `drove` is what Ana's arrival was saved with.
+data Model {
+  day: Int? = 11,
+  has_other: Bool = false,
+  is_driver: Bool = false,
+  is_dismissed: Bool = false,
+  reply: Reply = :unanswered,
+  drove: Bool? = none,
+}
+
+fn Model.drives_that_day(self) -> Bool { @is_driver and @day == 11 }
+
+// Takes a step from a screen that shows `seen`, and returns whether it's accepted.
+fn Model.accepts(edit self, step: Step, seen: Model) -> Bool {
+  is_same_callout = @day is not none and @day == seen.day
+  may_answer = is_same_callout and @reply == seen.reply and not @is_dismissed
+  match step {
+    :report_5 | :report_7 if may_answer => {
+      @reply = :arrived(if step is :report_5 { 5 } else { 7 })
+      @drove = @drove else @drives_that_day()
+    }
+    :say_absent | :withdraw if may_answer => {
+      @reply = if step is :say_absent { :absent } else { :unanswered }
+      @drove = none
+    }
+    :accept_record if may_answer => {
+      if @drove != seen.drove or @drives_that_day() != seen.drives_that_day() { return false }
+      if @drove is not none { @drove = @drives_that_day() }
+    }
+    :change_record if @is_driver == seen.is_driver => @is_driver = not @is_driver
+    :move if is_same_callout and not (@has_other and @day == 10) => @day = other_day(@day)
+    :record_other if not @has_other and @day != 11 => @has_other = true
+    :delete if @day is none or (is_same_callout and @reply is :unanswered) => @day = none
+    :dismiss => @is_dismissed = true
+    else => return false
+  }
+
+  true
+}
+
+fn other_day(day: Int?) -> Int {
+  if day == 10 { 11 } else { 10 }
+}
+
+// Whether the steps, in some order, are accepted as they were and lead from `now` to `end`.
+fn can_explain(steps: [(Step, Bool)], seen: Model, now: Model, end: Model) -> Bool {
+  if steps.is_empty() { return now == end }
+  for i, (step, was_accepted) in steps {
+    var next = now
+    if next.accepts(step, seen) != was_accepted { continue }
+    if can_explain(steps[..i] + steps[i + 1..], seen, next, end) { return true }
+  }
+
+  false
+}
+
+// ## The real server
+
+data Station { captain: TestClient, ana: TestClient, ana_id: Text, callout_id: Text }
+
+fn history_of(is_driver: Bool) -> History {
+  History { periods: if is_driver { [period(:driver, "2027-02-11")] } else { [] } }
+}
+
+fn Station.accepts(self, step: Step, seen: Model) -> Bool {
+  entry = Entry { id: @callout_id, details: alarm("2027-02-{seen.day else 10} 14:30") }
+  question = Question { entry, reply: seen.reply }
+  reply = match step {
+    :report_5 => @ana.post_call(Server.answers.report(Seen.of(question), 5))
+    :report_7 => @ana.post_call(Server.answers.report(Seen.of(question), 7))
+    :say_absent => @ana.post_call(Server.answers.say_absent(Seen.of(question)))
+    :withdraw => @ana.post_call(Server.answers.withdraw(Seen.of(question)))
+    :accept_record => {
+      saved = seen.drove.map(can_drive => Qualifications { can_drive })
+      on_record = Qualifications { can_drive: seen.drives_that_day() }
+      shown = OwnAnswer { question, saved, recorded: on_record }
+      @ana.post_call(Server.answers.accept_record(Seen.of(shown)))
+    }
+    :change_record => {
+      change = Edit.of(history_of(seen.is_driver), history_of(not seen.is_driver))
+      @captain.post_call(Server.roster.set_qualifications(@ana_id, change))
+    }
+    :move => {
+      change = Edit.of(entry.details, alarm("2027-02-{other_day(seen.day)} 14:30"))
+      @captain.post_call(Server.callouts.correct(entry.id, change))
+    }
+    :record_other => @captain.post_call(Server.callouts.record(alarm("2027-02-11 14:30")))
+    :delete => @captain.post_call(Server.callouts.delete(Seen.of(entry)))
+    :dismiss => @captain.post_call(Server.people.set_role(@ana_id, :waiting))
+  }
+
+  // A 500 would mean that only `State.rules` had stopped it.
+  expect reply.status() < 500
+  reply.status() == 200
+}
+
+// Reads what's saved. If Ana was dismissed, she's let in again to say what her answer is.
+fn Station.read_back(self) -> Model {
+  is_dismissed = @ana.send(Server.account.me()).role is :waiting
+  if is_dismissed { @captain.send(Server.people.set_role(@ana_id, :volunteer)) }
+  listed = @ana.send(Server.callouts.list())
+  first = listed.first_where(it => it.id == @callout_id)
+  own = if first is not none { @ana.send(Server.answers.one(@callout_id)) } else { none }
+  Model {
+    day: first?.details.date.day,
+    has_other: listed.any(it => it.id != @callout_id),
+    is_driver: @ana.send(Server.roster.everyone()).volunteers.any(it => it.can_drive),
+    is_dismissed,
+    reply: own?.question.reply else :unanswered,
+    drove: own?.saved?.can_drive,
+  }
+}
+
+// Takes the `earlier` steps in turn, and then the `racing` ones at once, all from the same screen.
+fn race(earlier: [Step], racing: [Step]) {
+  play(() => {
+    (ana, ana_id) = invited("Ana")
+    station = Station {
+      captain: signed_in("captain"),
+      ana,
+      ana_id,
+      callout_id: recorded("2027-02-11 14:30"),
+    }
+
+    var model = Model {}
+    for step in earlier {
+      before = model
+      expect station.accepts(step, before) == model.accepts(step, before)
+      expect station.read_back() == model
+      model.is_dismissed = false
+    }
+
+    seen = model
+    outcomes =
+      simulate(only: [], () => tasks.map(racing, step => (step, station.accepts(step, seen))))
+    expect can_explain(outcomes, seen, seen, station.read_back())
+  })
+}
+
+type Steps = List<Step> where it.size <= 12
+
+test "whatever has happened, calls that race act as if they took turns" (
+  earlier: Steps,
+  racing: (Step, Step, Step),
+) with scenarios {
+  set_time_limit(5m)
+  race(earlier, [racing.0, racing.1, racing.2])
+}
+
+test "any two calls that race act as if they took turns" with scenarios {
+  set_time_limit(5m)
+
+  // The second start has an arrival that the captain's record no longer agrees with.
+  earlier: List<Step> = each([:move], [:report_5, :change_record])
+  first = each(0..Step.all.size)
+  race(earlier, [Step.all[first], each(Step.all[first..])])
+}

@@ -1,6 +1,8 @@
 #!/usr/bin/env python3
-"""Fills the built server with ten busy years, from several volunteers at once. Then it checks every
-callout's minute against a search of all the possible crews, and that the heavy reads stay quick."""
+"""Fills the built server with ten busy years, from several volunteers at once. Qualifications begin
+and end, answers are corrected and withdrawn, and the captain corrects records and dates. After each
+stage, and after a crash, it checks every callout against a search of all the possible crews."""
+import collections
 import datetime
 import http.client
 import itertools
@@ -13,13 +15,79 @@ import tempfile
 import time
 import uuid
 from concurrent.futures import ThreadPoolExecutor
+from dataclasses import dataclass, field
 
 CALLOUTS, VOLUNTEERS = 2000, 12
 PORT = int(os.environ["PORT"])
 PASSWORD = "a-long-password"
+SKILLS = {"driver": "can_drive", "leader": "can_lead"}
 
-# Volunteer 0 can do both. The rest of these can do one thing, and the others neither.
-DRIVERS, LEADERS = {0, 1, 2}, {0, 3, 4}
+# ## The plain model, which shares nothing with the server
+
+Arrival = collections.namedtuple("Arrival", "minutes skills")
+
+
+@dataclass
+class Callout:
+    details: dict
+    id: str = ""
+    arrivals: dict = field(default_factory=dict)  # by volunteer's id
+    absent: set = field(default_factory=set)
+
+
+@dataclass
+class Volunteer:
+    id: str
+    name: str
+    client: "Client"
+    periods: list = field(default_factory=list)
+
+    def skills_on(self, day):
+        return {it["skill"] for it in self.periods if it["from"] <= day <= it.get("until", day)}
+
+
+def has_pair(people):
+    return any(
+        "driver" in a.skills and "leader" in b.skills for a, b in itertools.permutations(people, 2)
+    )
+
+
+def first_minute(arrivals):
+    crews = (four for four in itertools.combinations(arrivals, 4) if has_pair(four))
+    return min((max(it.minutes for it in four) for four in crews), default=None)
+
+
+def lack(arrivals, minute):
+    if minute == 0:
+        return "nobody"
+    there = [it for it in arrivals if minute is None or it.minutes < minute]
+    missing = [skill for skill in SKILLS if not any(skill in it.skills for it in there)]
+    return "_and_".join(missing) or ("others" if has_pair(there) else "driver_or_leader")
+
+
+def verdict(callout):
+    arrivals = list(callout.arrivals.values())
+    minute = first_minute(arrivals)
+    return minute, lack(arrivals, minute), len(arrivals)
+
+
+def training_gain(callouts, volunteer, skill):
+    gain = {"completed": 0, "sooner": 0, "minutes": 0}
+    for callout in callouts:
+        own = callout.arrivals.get(volunteer.id)
+        if own is None or skill in own.skills:
+            continue
+        as_trained = callout.arrivals | {volunteer.id: Arrival(own.minutes, own.skills | {skill})}
+        actual, trained = first_minute(callout.arrivals.values()), first_minute(as_trained.values())
+        if actual is None:
+            gain["completed"] += trained is not None
+        else:
+            gain["sooner"] += trained < actual
+            gain["minutes"] += actual - trained
+    return gain
+
+
+# ## What people do, to both the server and the model
 
 
 class Client:
@@ -59,39 +127,79 @@ def signed_in(email):
 
 
 def add_volunteer(captain, number, log_path):
-    email = f"v{number}@example.com"
-    captain.call("people/invite", name=f"Volunteer {number}", email=email)
+    name, email = f"Volunteer {number}", f"v{number}@example.com"
+    captain.call("people/invite", name=name, email=email)
     code = eventually(lambda: re.findall(r"/reset#([\w.-]+)", open(log_path).read())[number])
     Client().call("reset/set_password", code=code, password=PASSWORD)
-
-    skills = ["driver"] * (number in DRIVERS) + ["leader"] * (number in LEADERS)
-    periods = [{"id": i, "skill": skill, "from": "2000-01-01"} for i, skill in enumerate(skills)]
     person = next(it for it in captain.call("people/list") if it["email"] == email)
-    change = {"was": {"periods": []}, "now": {"periods": periods}}
-    captain.call("roster/set_qualifications", id=person["id"], change=change)
-    return signed_in(email)
+    return Volunteer(person["id"], name, signed_in(email))
 
 
-def record(captain, number):
-    alarm = datetime.datetime(2014, 1, 1) + datetime.timedelta(minutes=number * 2633)
-    details = {"date": f"{alarm:%F}", "time": f"{alarm:%R}", "kind": "rescue", "place": "Plaza"}
-    return {"id": captain.call("callouts/record", details=details), "details": details}
+def details_at(number, days_later=0):
+    alarm = datetime.datetime(2014, 1, 1) + datetime.timedelta(days_later, minutes=number * 2633)
+    return {"date": f"{alarm:%F}", "time": f"{alarm:%R}", "kind": "rescue", "place": "Plaza"}
 
 
-def report_all(volunteer, number, entries, turnouts):
-    for entry, turnout in zip(entries, turnouts):
-        if number in turnout:
-            seen = {"entry": entry, "reply": "unanswered"}
-            volunteer.call("answers/report", seen=seen, minutes=turnout[number])
+def qualify(captain, volunteer, dice):
+    """Each period begins and ends on a callout's day. They may overlap, and a few never end."""
+    periods = []
+    for number in range(dice.randrange(12)):
+        first = dice.randrange(CALLOUTS)
+        last = min(first + dice.randrange(500), CALLOUTS - 1)
+        skill = dice.choice(list(SKILLS))
+        periods.append({"id": number, "skill": skill, "from": details_at(first)["date"]})
+        if dice.random() < 0.9:
+            periods[-1]["until"] = details_at(last)["date"]
+    change = {"was": {"periods": volunteer.periods}, "now": {"periods": periods}}
+    captain.call("roster/set_qualifications", id=volunteer.id, change=change)
+    volunteer.periods = periods
 
 
-def first_minute(turnout):
-    crews = (
-        four
-        for four in itertools.combinations(turnout, 4)
-        if any(a in DRIVERS and b in LEADERS for a, b in itertools.permutations(four, 2))
-    )
-    return min((max(turnout[person] for person in four) for four in crews), default=None)
+def move(captain, callout, details):
+    captain.call("callouts/correct", id=callout.id, change={"was": callout.details, "now": details})
+    callout.details = details
+
+
+def answer(volunteer, callout, action, minutes):
+    client, saved = volunteer.client, callout.arrivals.get(volunteer.id)
+    on_record = volunteer.skills_on(callout.details["date"])
+    if saved or volunteer.id in callout.absent or action == "accept_record":
+        shown = client.call("answers/one", callout_id=callout.id)
+    else:
+        entry = {"id": callout.id, "details": callout.details}
+        shown = {"question": {"entry": entry, "reply": "unanswered"}}
+    if action == "accept_record":
+        client.call("answers/accept_record", seen=shown)
+        if saved:
+            callout.arrivals[volunteer.id] = Arrival(saved.minutes, on_record)
+        return
+
+    callout.arrivals.pop(volunteer.id, None)
+    callout.absent.discard(volunteer.id)
+    if action == "report":
+        client.call("answers/report", seen=shown["question"], minutes=minutes)
+        callout.arrivals[volunteer.id] = Arrival(minutes, saved.skills if saved else on_record)
+    else:
+        client.call(f"answers/{action}", seen=shown["question"])
+        if action == "say_absent":
+            callout.absent.add(volunteer.id)
+
+
+def all_answer(volunteers, callouts, dice, share, actions):
+    """Everyone answers about that share of the callouts, at the same time as the others."""
+
+    def answer_some(volunteer, seed):
+        own_dice = random.Random(seed)
+        for callout in callouts:
+            if own_dice.random() < share:
+                minutes = own_dice.choice([0, 0, 0, *range(1, 16), 1440])
+                answer(volunteer, callout, own_dice.choice(actions), minutes)
+
+    with ThreadPoolExecutor(VOLUNTEERS) as pool:
+        list(pool.map(answer_some, volunteers, [dice.random() for _ in volunteers]))
+
+
+# ## The checks
 
 
 def timed(client, export, **arguments):
@@ -103,24 +211,97 @@ def timed(client, export, **arguments):
     return result
 
 
-def check(log_path):
+def read_verdict(shown):
+    return shown.get("minute"), shown["lack"], shown["turnout"]
+
+
+def check_list(volunteer, callouts):
+    summaries = timed(volunteer.client, "callouts/list", span="all_time")
+    by_alarm = sorted(callouts, key=lambda it: (it.details["date"], it.details["time"]))
+    assert [it["id"] for it in summaries] == [it.id for it in reversed(by_alarm)]
+    for summary, callout in zip(summaries, reversed(by_alarm)):
+        assert read_verdict(summary["verdict"]) == verdict(callout), (summary, callout)
+
+    def is_to_do(callout):
+        if volunteer.id not in callout.arrivals:
+            return volunteer.id not in callout.absent
+        return callout.arrivals[volunteer.id].skills != volunteer.skills_on(callout.details["date"])
+
+    assert timed(volunteer.client, "answers/count_to_do") == sum(map(is_to_do, callouts))
+
+
+def check_page(volunteers, callout):
+    shown = volunteers[0].client.call("callouts/one", id=callout.id)["attendance"]
+    assert read_verdict(shown["verdict"]) == verdict(callout), (shown, callout)
+
+    names, listed, seats = {it.id: it.name for it in volunteers}, {}, []
+    for attendee in shown["attendees"]:
+        held = attendee["arrival"]["qualifications"]
+        skills = {skill for skill, name in SKILLS.items() if held.get(name)}
+        assert attendee["id"] not in listed and attendee["name"] == names[attendee["id"]]
+        listed[attendee["id"]] = Arrival(attendee["arrival"]["minutes"], skills)
+        if seat := attendee.get("seat"):
+            assert seat in skills | {"other"}
+            assert attendee["arrival"]["minutes"] <= shown["verdict"]["minute"]
+            seats.append(seat)
+    assert listed == callout.arrivals, (shown, callout)
+    has_crew = shown["verdict"].get("minute") is not None
+    assert sorted(seats) == ["driver", "leader", "other", "other"] * has_crew
+
+
+def check_training(captain, volunteers, callouts):
+    # Every period with an end is long over, so any later day will do for today.
+    gains = [
+        (volunteer.name, skill, training_gain(callouts, volunteer, skill))
+        for volunteer in volunteers
+        for skill in SKILLS.keys() - volunteer.skills_on("2027-01-01")
+    ]
+    best = sorted(gains, key=lambda it: (-it[2]["completed"], -it[2]["minutes"]))[:5]
+    shown = timed(captain, "training/suggestions", span="all_time")
+    assert [(it["name"], it["skill"], it["gain"]) for it in shown] == best, (shown, best)
+
+
+def check(log_path, restart):
+    dice = random.Random(1851)
     captain = eventually(lambda: signed_in("captain@example.com"))
     volunteers = [add_volunteer(captain, number, log_path) for number in range(VOLUNTEERS)]
-    dice = random.Random(1851)
-    turnouts = [
-        {person: dice.randrange(20) for person in range(VOLUNTEERS) if dice.random() < 0.5}
-        for _ in range(CALLOUTS)
-    ]
-    with ThreadPoolExecutor(VOLUNTEERS) as pool:
-        entries = list(pool.map(lambda number: record(captain, number), range(CALLOUTS)))
-        list(pool.map(lambda n: report_all(volunteers[n], n, entries, turnouts), range(VOLUNTEERS)))
+    for volunteer in volunteers:
+        qualify(captain, volunteer, dice)
 
-    summaries = timed(volunteers[0], "callouts/list", span="all_time")
-    found = {summary["id"]: summary["verdict"].get("minute") for summary in summaries}
-    assert found == {entry["id"]: first_minute(it) for entry, it in zip(entries, turnouts)}
-    unanswered = sum(0 not in turnout for turnout in turnouts)
-    assert timed(volunteers[0], "answers/count_to_do") == unanswered
-    assert len(timed(captain, "training/suggestions", span="all_time")) == 5
+    def record(number):
+        details = details_at(number)
+        return Callout(details, captain.call("callouts/record", details=details))
+
+    with ThreadPoolExecutor(VOLUNTEERS) as pool:
+        callouts = list(pool.map(record, range(CALLOUTS)))
+
+    # Every fiftieth callout goes unanswered.
+    answered = [it for number, it in enumerate(callouts) if number % 50 > 0]
+    all_answer(volunteers, answered, dice, 0.6, ["report"] * 5 + ["say_absent"])
+    check_list(volunteers[0], callouts)
+
+    # Nothing that the captain does changes a saved arrival.
+    for volunteer in volunteers[::2]:
+        qualify(captain, volunteer, dice)
+    for number in range(0, CALLOUTS, 7):
+        move(captain, callouts[number], details_at(number, days_later=-200))
+    check_list(volunteers[2], callouts)
+
+    for _ in range(2):
+        actions = ["report", "report", "accept_record", "say_absent", "withdraw"]
+        all_answer(volunteers, answered, dice, 0.12, actions)
+    check_list(volunteers[4], callouts)
+
+    restart()
+    eventually(lambda: captain.call("account/me"))
+    check_list(volunteers[1], callouts)
+    for callout in callouts:
+        check_page(volunteers, callout)
+    check_training(captain, volunteers, callouts)
+
+    # The checks above would say little if some kind of verdict never came up.
+    kinds = {(minute is None, missing) for minute, missing, _ in map(verdict, callouts)}
+    assert len(kinds) == 11, kinds
 
 
 def main():
@@ -132,12 +313,22 @@ def main():
             "ADMIN_EMAIL": "captain@example.com",
             "ADMIN_PASSWORD": PASSWORD,
         }
-        with open(log_path, "w") as log:
-            server = subprocess.Popen(
-                [os.environ["PROGRAM"]], env=os.environ | settings, stdout=log, stderr=log
-            )
+
+        def start():
+            with open(log_path, "a") as log:
+                return subprocess.Popen(
+                    [os.environ["PROGRAM"]], env=os.environ | settings, stdout=log, stderr=log
+                )
+
+        def restart():
+            nonlocal server
+            server.kill()
+            server.wait()
+            server = start()
+
+        server = start()
         try:
-            check(log_path)
+            check(log_path, restart)
         finally:
             server.terminate()
             server.wait()

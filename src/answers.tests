@@ -42,6 +42,23 @@ test "a volunteer's answers don't touch anyone else's" with scenarios {
   })
 }
 
+test "a captain can't take over or remove a volunteer's account, and disabling it keeps their arrival"
+    with scenarios {
+  play(() => {
+    ((ana, ana_id), captain) = (invited("Ana"), signed_in("captain"))
+    id = recorded("2027-02-10 14:30")
+    report_as(ana, id, 7)
+    expect captain.send(Server.people.invite("Eve", "ana@example.com")) fails e
+      and e.kind is :invalid
+    expect captain.send(Server.people.withdraw(ana_id)) fails e and e.kind is :invalid
+    expect reply_of(ana, id) == :arrived(7)
+
+    captain.send(Server.people.set_disabled(ana_id, true))
+    attendees = captain.send(Server.callouts.one(id)).attendance.attendees
+    expect attendees.map(it => "{it.name} {it.arrival.minutes}") == ["Ana 7"]
+  })
+}
+
 test "a late report gets the qualifications of the callout's day, and not today's" with scenarios {
   play(() => {
     ((ana, ana_id), (bo, bo_id), id) = (invited("Ana"), invited("Bo"), recorded("2027-02-10 23:30"))

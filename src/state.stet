@@ -132,7 +132,9 @@ pub State is saved_state.Stored {
     is_captain = tx.role >= Role.captain.rank()
 
     only_own_name = names.all_changes(before.names, (member_id, _, _) => member_id == tx.user_id)
-    tx.guard_rule("only a captain can set someone else's name", only_own_name or is_captain)
+    kept_own_name =
+      tx.keeps_rule("only a captain can set someone else's name", only_own_name or is_captain)
+    proved require kept_own_name
 
     records_unchanged = records.all_changes(before.records, (_, _, _) => false)
     kept_records =

@@ -1,5 +1,5 @@
 import test_tabs { css, open_tab }
-import server/scenarios { TestClient, anonymous, becomes_true, checkpoint }
+import server/scenarios { TestClient, anonymous, becomes_true, checkpoint, wait }
 import ./account { email_of, join_by_form, joined, mailed_code, signed_in }
 import ./main { play }
 import ./people
@@ -77,5 +77,31 @@ test "a captain can disable another, even the first, but not themselves" with sc
     ana.send(Server.people.set_disabled(id_of(ana, "Captain"), true))
     expect first.send(Server.people.list()) fails e and e.kind is :signed_out
     expect ana.send(Server.people.set_disabled(ana_id, true)) fails e and e.kind is :forbidden
+  })
+}
+
+test "a captain who is sent a new invitation is still a captain" with scenarios {
+  play(() => {
+    captain = signed_in("captain")
+    captain.send(Server.people.invite("Ana", "ana@example.com"))
+    captain.send(Server.people.set_role(id_of(captain, "Ana"), :captain))
+
+    // By now the first link has expired.
+    wait(24h * 8)
+    (ana, _) = invited("Ana")
+    expect ana.send(Server.account.me()).role is :captain
+  })
+}
+
+test "a late press of \"Let in\" doesn't demote someone who is now a captain"
+    with scenarios, test_tabs {
+  play(() => {
+    ((ana, _), bo) = (invited("Ana", :captain), joined("Bo"))
+    office = signed_in("captain").open_tab("/people")
+    office.set_network(:late_request(5s))
+    office.click("Let Bo in")
+    ana.send(Server.people.set_role(id_of(ana, "Bo"), :captain))
+    wait(30s)
+    expect bo.send(Server.account.me()).role is :captain
   })
 }

@@ -10,6 +10,7 @@ import server/compression
 import server/config
 import server/earlier_pages
 import server/http
+import server/members
 import server/private_rows
 import server/saved_state
 import ./access
@@ -35,6 +36,9 @@ claim never uses state.State.set_answer except [
   answers.withdraw,
   answers.accept_record,
 ]
+
+// A role is only lowered by a captain who asks for just that.
+claim never uses members.set_role except [people.set_role, people.admit]
 
 fn main() {
   system.private_file_modes()  // so that this machine's other users can't read what it saves

@@ -60,7 +60,7 @@ data Invitation { name: UserName, email: Text }
 Invitation is backend.Change {
   fn save(self, captain: Staff, edit db: State, edit tx: Tx) {
     member = password_reset.invite(edit tx, @email, members.as_staff(captain), database)
-    members.set_role(edit tx, member.id, Role.volunteer.rank(), members.as_staff(captain), database)
+    admit(captain, edit tx, member.id)
     db.names.put(member.id, @name)
   }
 }
@@ -72,7 +72,20 @@ export mutation withdraw(captain: Staff, edit db: State, edit tx: Tx, id: Text) 
   db.records.remove(id)
 }
 
-// Making someone a volunteer is how they're let in.
+export mutation let_in(captain: Staff, edit _db: State, edit tx: Tx, id: Text) {
+  admit(captain, edit tx, id)
+}
+
+// Makes someone a volunteer, unless they're in the company already.
+pub fn admit(captain: Staff, edit tx: Tx, id: Str) {
+  // Nobody is demoted by being invited or let in, and nobody becomes a captain that way.
+  claim before members.set_role(_, changed_id, rank, _, _) {
+    ((old tx).members.get(changed_id)?.role else 0) < rank == Role.volunteer.rank()
+  }
+
+  members.set_role(edit tx, id, Role.volunteer.rank(), members.as_staff(captain), database)
+}
+
 export mutation set_role(captain: Staff, edit _db: State, edit tx: Tx, id: Text, role: Role) {
   members.set_role(edit tx, id, role.rank(), members.as_staff(captain), database)
 }

@@ -6,6 +6,7 @@ import messages { translate }
 import router
 import site
 import ../../src/answers
+import ../../src/people
 import ./layout { Doorway, Layout }
 import ./account_screen
 import ./answer_form
@@ -23,6 +24,9 @@ claim never uses answers.accept_record except [
   answer_form.ChangedRecord,
   answers_screen.AcceptAllButton,
 ]
+
+// Only "Make captain" and "Make volunteer" choose someone's role.
+claim never uses people.set_role except [people_screen.AccountMenu]
 
 // The page's settings, which an ordinary app leaves as they are.
 const config = site.Config {}

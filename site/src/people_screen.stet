@@ -62,7 +62,7 @@ view PersonRow(person: Person) {
     } else if person.role is :waiting {
       <button
         aria-label={say(:let_in(person.name))}
-        on.click={await Server.people.set_role(person.id, :volunteer)}
+        on.click={await Server.people.let_in(person.id)}
       >
         {translate("Let in")}
       </button>

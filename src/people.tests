@@ -40,7 +40,8 @@ test "a newcomer sees nothing until the captain lets them in" with scenarios, te
 test "nobody lets themselves in, or makes themselves captain" with scenarios {
   play(() => {
     (stranger, (ana, ana_id)) = (joined("Mal"), invited("Ana"))
-    letting_in = Server.people.set_role(id_of(signed_in("captain"), "Mal"), :volunteer)
+    mal_id = id_of(signed_in("captain"), "Mal")
+    letting_in = each(Server.people.let_in(mal_id), Server.people.set_role(mal_id, :volunteer))
     expect stranger.send(letting_in) fails e and e.kind is :forbidden
     expect ana.send(letting_in) fails e and e.kind is :forbidden
     expect ana.send(Server.people.set_role(ana_id, :captain)) fails e and e.kind is :forbidden

@@ -67,6 +67,17 @@ test "a callout shows its first crew, and everyone's arrival" with scenarios, te
   })
 }
 
+test "the time that the truck could have left is the station's, even if the clocks changed meanwhile"
+    with scenarios, test_tabs {
+  play(() => {
+    // At midnight they went forward an hour in September, and back an hour in April.
+    (when, left) = each(("2026-09-05 23:55", "02:05"), ("2026-04-04 22:55", "23:05"))
+    company = small_company()
+    id = company.attends(when, "Lia:1 Bo:2 Cy:3 Dan:70")
+    expect company.bo.open_tab("/callouts/{id}").is_visible("It could have left at {left}, with:")
+  })
+}
+
 test "the verdict follows other people's reports, and one's own" with scenarios, test_tabs {
   play(() => {
     company = small_company()

@@ -1,12 +1,14 @@
 import calls { Seen }
 import test_tabs { css, in_row }
 import server/scenarios { TestClient, becomes_true, kill, start, wait }
+import ../share/crew { Minutes }
 import ../share/qualifications { period }
 import ./answers { report_as }
 import ./callouts { recorded }
 import ./main { play }
 import ./people { invited }
 import ./roster { qualify }
+import ./station_clock { utc }
 
 pub const minutes_field = "Minutes from the alarm to the station"
 
@@ -74,6 +76,31 @@ test "the time that the truck could have left is the station's, even if the cloc
     (when, left) = each(("2026-09-05 23:55", "02:05"), ("2026-04-04 22:55", "23:05"))
     company = small_company()
     id = company.attends(when, "Lia:1 Bo:2 Cy:3 Dan:70")
+    expect company.bo.open_tab("/callouts/{id}").is_visible("It could have left at {left}, with:")
+  })
+}
+
+// What the station's clock showed, as in "2026-04-04 23:30", from Chile's decree for 2026.
+fn shown_at(moment: Moment) -> Text {
+  is_winter = utc("2026-04-05T03:00:00Z") <= moment < utc("2026-09-06T04:00:00Z")
+  "{moment - if is_winter { 4h } else { 3h }}"[..16].replace("T", " ")
+}
+
+test "the truck could have left at what the clock showed that long after the alarm" (
+  is_september: Bool,
+  minutes_to_morning: Minutes,
+  took: Minutes,
+) with scenarios, test_tabs {
+  set_time_limit(2m)
+  play(() => {
+    morning = utc(if is_september { "2026-09-06T06:00:00Z" } else { "2026-04-05T05:00:00Z" })
+    alarm_time = morning - 1m * minutes_to_morning
+    company = small_company()
+    id = company.attends(shown_at(alarm_time), "Lia:0 Bo:0 Cy:0 Dan:{took}")
+
+    // An alarm in the hour that the clock showed twice is read as the second.
+    is_repeated = shown_at(alarm_time) == shown_at(alarm_time + 1h)
+    left = shown_at(alarm_time + 1m * took + if is_repeated { 1h } else { 0h })[11..]
     expect company.bo.open_tab("/callouts/{id}").is_visible("It could have left at {left}, with:")
   })
 }

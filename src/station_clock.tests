@@ -1,4 +1,4 @@
-fn utc(text: Str) -> Moment { time.parse(text) else panic("not a timestamp") }
+pub fn utc(text: Str) -> Moment { time.parse(text) else panic("not a timestamp") }
 
 fn reading(date: Str, time_of_day: Str) -> Moment {
   moment_of(time.Date.parse(date) else never, time.TimeOfDay.parse(time_of_day) else never)

@@ -15,7 +15,13 @@ import ./station_clock
 // What the captain has recorded, which is also what a decision to delete it rests on.
 pub data Entry { key id: Text, details: Details }
 
-pub data FullCallout { entry: Entry, attendance: Attendance, is_captain: Bool, may_delete: Bool }
+pub data FullCallout {
+  entry: Entry,
+  attendance: Attendance,
+  ready_at: time.TimeOfDay?,  // What the station's clock showed when the crew was complete.
+  is_captain: Bool,
+  may_delete: Bool,
+}
 
 // How far back to look.
 pub type Span = three_months | twelve_months | all_time
@@ -91,9 +97,12 @@ export query one(user: User, db: State, id: Text) -> FullCallout {
   }
 
   viewer = access.viewer(user)
+  details = access.callout(db, viewer, id).details
+  came = attendance.in_full(db, viewer, id)
   FullCallout {
-    entry: Entry { id, details: access.callout(db, viewer, id).details },
-    attendance: attendance.in_full(db, viewer, id),
+    entry: Entry { id, details },
+    attendance: came,
+    ready_at: came.verdict.minute.map(minute => station_clock.reading_after(details, minute)),
     is_captain: viewer.is_captain,
     may_delete: viewer.is_captain and db.answers.count_under(id) == 0,
   }

@@ -19,6 +19,13 @@ test "a time that the clock skipped is taken at its earlier reading" {
   expect reading("2026-09-06", "00:30") == utc("2026-09-06T03:30:00Z")
 }
 
+test "the clock runs on from an alarm at a time that it repeated or skipped" {
+  (day, alarm, later) = each(("2026-04-04", "23:55", "00:04"), ("2026-09-06", "00:30", "00:39"))
+  (date, sounded) = (time.Date.parse(day) else never, time.TimeOfDay.parse(alarm) else never)
+  details = Details { date, time: sounded, kind: :rescue, place: "" }
+  expect reading_after(details, 9) == time.TimeOfDay.parse(later)
+}
+
 // The rules about the future call has_passed too, so their proofs would share its mistakes.
 test "what has happened is never refused, and what hasn't is, even as the clocks change" {
   night = utc(each("2026-04-05T00:00:00Z", "2026-09-06T00:00:00Z", "2027-01-01T00:00:00Z"))

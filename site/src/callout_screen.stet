@@ -28,7 +28,7 @@ view CalloutScreen(id: Text) at "/callouts/{id}" in Shell {
       if @callout.may_delete { <DeleteButton entry={@callout.entry}/> }
     </header>
     <div class="with-aside">
-      <VerdictCard attendance={@callout.attendance} details={@details}/>
+      <VerdictCard attendance={@callout.attendance} ready_at={@callout.ready_at}/>
       <aside class="stack">
         <div class="card stack">
           <h2>{translate("Your answer")}</h2>

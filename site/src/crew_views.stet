@@ -1,12 +1,12 @@
 // What happened at one callout: the verdict, the four who could have left, and everyone's arrival.
 import messages { translate }
-import ../../share/callout { Details }
+import time
 import ../../share/qualifications { Qualifications }
 import ../../src/attendance { Attendance, Attendee, Seat }
 import ./causes { Mark, cause_of, explain }
 import ./words
 
-pub view VerdictCard(attendance: Attendance, details: Details) {
+pub view VerdictCard(attendance: Attendance, ready_at: time.TimeOfDay?) {
   live verdict = attendance.verdict
   live cause = cause_of(@verdict)
 
@@ -15,8 +15,8 @@ pub view VerdictCard(attendance: Attendance, details: Details) {
       <h2>{words.headline(@verdict)}</h2>
       <p><Mark cause={@cause}/>{explain(@cause)}</p>
     </hgroup>
-    if @verdict.minute is some(minute) {
-      <p>{say(:could_leave(words.clock(details.time.plus(1m * minute))))}</p>
+    if ready_at is some(reading) {
+      <p>{say(:could_leave(words.clock(reading)))}</p>
       <ol class="seats">
         for seat in Seat.all key seat {
           for rider in attendance.attendees if rider.seat == seat {

@@ -106,3 +106,11 @@ test "a late press of \"Let in\" doesn't demote someone who is now a captain"
     expect bo.send(Server.account.me()).role is :captain
   })
 }
+
+test "a volunteer who opens the accounts in Spanish is refused in Spanish"
+    with scenarios, test_tabs {
+  play(() => {
+    tab = invited("Ana").0.open_tab("/people?lang=es")
+    expect tab.texts(css("h1")) == ["No tienes permiso para hacer eso."]
+  })
+}

@@ -283,6 +283,7 @@
   "text: Someone has answered this callout, so it stays. You can still correct it.": "Alguien ya respondió este llamado, así que se conserva. Aún puedes corregirlo.",
   "text: That account has been disabled.": "Esa cuenta fue desactivada.",
   "text: That account needs a code to sign in, and this page can't take one.": "Esa cuenta necesita un código para entrar, y esta página no puede recibirlo.",
+  "text: That account may be in use, so it can't be withdrawn.": "Puede que esa cuenta esté en uso, así que no se puede retirar.",
   "text: That code is wrong or has expired.": "Ese código es incorrecto o venció.",
   "text: That didn't go through, because this has changed since you saw it. Please check it and try again.": "No se hizo, porque esto cambió desde que lo viste. Revísalo e inténtalo de nuevo.",
   "text: That email address already has an account. If it's yours, sign in.": "Ese correo ya tiene una cuenta. Si es tuya, inicia sesión.",
@@ -302,11 +303,13 @@
   "text: There have been too many attempts. Try again later.": "Hubo demasiados intentos. Inténtalo más tarde.",
   "text: There's already a callout at that date and time.": "Ya hay un llamado con esa fecha y hora.",
   "text: There's no such callout. It may have been deleted.": "Ese llamado no existe. Puede que lo hayan eliminado.",
+  "text: There's nothing here.": "Aquí no hay nada.",
   "text: This link has been used or has expired.": "Este enlace ya se usó o venció.",
   "text: This site can't send email yet.": "Este sitio aún no puede enviar correos.",
   "text: This site has no room to save that. Please try again later.": "Este sitio no tiene espacio para guardar eso. Inténtalo más tarde.",
   "text: Those details don't match an account.": "Esos datos no corresponden a ninguna cuenta.",
   "text: You don't have enough storage left for that.": "No te queda espacio suficiente para eso.",
+  "text: You don't have permission to do that.": "No tienes permiso para hacer eso.",
   "text: You need an invitation to join.": "Necesitas una invitación para inscribirte.",
   "text: You sign in with your organization's account, so you can't add another way to sign in.": "Entras con la cuenta de tu organización, así que no puedes agregar otra forma de iniciar sesión.",
   "text: You've already been invited. To choose a password, open the link in your invitation. If that's lost or has expired, ask to be invited again.": "Ya tienes una invitación. Para elegir una contraseña, abre su enlace. Si se perdió o venció, pide que te inviten de nuevo.",

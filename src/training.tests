@@ -43,3 +43,17 @@ test "the captain is told whose training would have helped most" with scenarios,
     expect company.bo.send(Server.training.suggestions(:all_time)) fails e and e.kind is :forbidden
   })
 }
+
+test "if everyone whose training would have helped has had it, the captain isn't told that none would"
+    with scenarios, test_tabs {
+  play(() => {
+    (company, captain) = (small_company(), signed_in("captain"))
+    report_as(captain, company.attends("2027-02-10 10:00", "Lia:1 Bo:2 Cy:3"), 4)
+    for name in ["Bo", "Cy", "Captain"] {
+      qualify(id_of(captain, name), [period(:driver, "2027-03-01")])
+    }
+
+    expect captain.open_tab("/").texts(css(".training p.muted"))
+      == ["No single qualification that a volunteer still lacks would have sped up these callouts."]
+  })
+}

@@ -265,7 +265,7 @@
   "text: Join": "Inscribirme",
   "text: Whom to train next": "A quién capacitar",
   "text: These callouts, played again as if one volunteer had been qualified. Only captains see this.": "Estos llamados, recalculados como si un voluntario hubiera estado habilitado. Solo los capitanes ven esto.",
-  "text: No single qualification would have sped up these callouts.": "Ninguna habilitación por sí sola habría acelerado estos llamados.",
+  "text: No single qualification that a volunteer still lacks would have sped up these callouts.": "Ninguna habilitación que aún le falte a un voluntario habría acelerado por sí sola estos llamados.",
   "text: Building fire": "Incendio estructural",
   "text: Vehicle fire": "Incendio de vehículo",
   "text: Grass or forest fire": "Incendio forestal o de pastizales",

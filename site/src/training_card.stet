@@ -19,7 +19,9 @@ pub view TrainingCard(span: Span) {
     if @suggestions is some(found) {
       if found.is_empty() {
         <p class="muted">
-          {translate("No single qualification would have sped up these callouts.")}
+          {translate(
+            "No single qualification that a volunteer still lacks would have sped up these callouts."
+          )}
         </p>
       }
       <ol class="list">

@@ -158,3 +158,12 @@ test "callouts are listed by their alarms, latest first" with scenarios, test_ta
     expect tab.texts(css("h1")) == ["Building fire: Market"]
   })
 }
+
+test "a place that's one long word fits a phone" with scenarios, test_tabs {
+  play(() => {
+    id = recorded("2027-02-10 14:30", "https://maps.example.com/place/33.448890,70.669265,17z")
+    tab = signed_in("captain").open_tab("/callouts/{id}")
+    tab.resize(390, 800)
+    expect not tab.overflows_horizontally(css("html"))
+  })
+}

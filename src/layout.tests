@@ -1,0 +1,41 @@
+// These need a real layout, so they run in Chromium.
+import calls { Edit }
+import test_tabs { css }
+import server/scenarios
+import ../share/qualifications { period }
+import ./account { joined, signed_in }
+import ./answers { report_as }
+import ./attendance { small_company }
+import ./callouts { recorded }
+import ./main { play }
+import ./people { id_of }
+import ./roster { qualify }
+
+test "every screen fits, even with the longest names and place" with scenarios, test_tabs {
+  set_time_limit(2m)
+  play(() => {
+    (company, captain) = (small_company(), signed_in("captain"))
+    id = recorded("2027-02-10 14:30", "W".repeat(120))
+    for minutes, volunteer in [company.lia, company.bo, company.cy, captain, company.dan] {
+      report_as(volunteer, id, minutes)
+    }
+
+    qualify(id_of(captain, "Dan"), [period(:leader, "2020-01-01")])
+    for person in [company.ana, company.bo, company.dan, joined("Mal"), captain] {
+      name = person.send(Server.account.me()).name
+      _ = person.send(Server.account.rename(Edit.of(name, name.pad_end(100, 'W'))))
+    }
+
+    tab = captain.open_tab("/")
+    var too_wide = List<Text>()
+    for width in [360, 800, 1280] {
+      tab.resize(width, 800)
+      for screen in ["", "answers", "callouts", "callouts/{id}", "company", "people", "account"] {
+        tab.visit("/{screen}")
+        if tab.overflows_horizontally(css("html")) { too_wide.push("/{screen} at {width}") }
+      }
+    }
+
+    expect too_wide == []
+  })
+}

@@ -62,7 +62,7 @@ pub view Shell(children: view()) in Layout {
         <Navigation is_captain={@me.role is :captain}/>
       }
       <a class="row end own-account" href="/account" aria-label={translate("Your account")}>
-        <span class="wide-only unless-tight">{@me.name}</span>
+        <span class="own-name wide-only unless-tight">{@me.name}</span>
         <Avatar name={@me.name}/>
       </a>
     </header>

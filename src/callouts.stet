@@ -124,10 +124,13 @@ export mutation record(_: Staff, edit db: State, edit tx: Tx, details: Details) 
       and db.callouts.differs_only_at(old db.callouts, result)
   }
 
+  // It never takes another callout's place, and with that its answers.
+  claim if succeeds { (old db).saved_callout(result) is none }
   claim if may_save(old db, none, details, old tx.now) { succeeds }
 
+  check_alarm(db, none, details, tx.now)
   id = tx.new_id()
-  save(edit db, id, Callout { details, recorded: tx.now }, tx.now)
+  db.callouts.insert(id, Private(state.company, Callout { details, recorded: tx.now }))
   id
 }
 
@@ -144,14 +147,18 @@ export mutation correct(
 
   claim if (old db).saved_callout(id) is some(before)
       and change.over(before.details) returns wanted {
-    if may_save(old db, id, wanted, old tx.now) { succeeds and result == wanted }
+    (if may_save(old db, id, wanted, old tx.now) { succeeds })
+      and if succeeds {
+        db.saved_callout(id) == Callout { ..before, details: wanted }
+      }
   } else {
     fails
   }
 
   saved = access.callout(db, access.as_captain(captain), id)
   details = change.over(saved.details)
-  save(edit db, id, Callout { ..saved, details }, tx.now)
+  check_alarm(db, id, details, tx.now)
+  db.callouts.put(id, Private(state.company, Callout { ..saved, details }))
   details
 }
 
@@ -175,22 +182,17 @@ export mutation delete(captain: Staff, edit db: State, seen: Seen<Entry>) {
   db.callouts.remove(id)
 }
 
-fn save(edit db: State, id: Str, callout: Callout, now: Moment) {
-  claim if may_save(old db, id, callout.details, now) { succeeds }
-  claim if succeeds {
-    db.saved_callout(id) == callout and db.callouts.differs_only_at(old db.callouts, id)
-  }
+fn check_alarm(db: State, own_id: Str?, details: Details, now: Moment) {
+  claim if may_save(db, own_id, details, now) { succeeds }
 
-  if not station_clock.has_passed(callout.details, 0, now) {
+  if not station_clock.has_passed(details, 0, now) {
     fail calls.invalid("That time hasn't come yet. Record a callout after it has happened.")
   }
 
-  same_minute = db.callouts.find(it => it.alarm, state.alarm_key(callout.details))
-  if same_minute is some((other_id, _)) and other_id != id {
+  same_minute = db.callouts.find(it => it.alarm, state.alarm_key(details))
+  if same_minute is some((other_id, _)) and other_id != own_id {
     prove db.saved_callout(other_id) is some(other)
-      and state.alarm_key(other.details) == state.alarm_key(callout.details)
+      and state.alarm_key(other.details) == state.alarm_key(details)
     fail calls.invalid("There's already a callout at that date and time.")
   }
-
-  db.callouts.put(id, Private(state.company, callout))
 }

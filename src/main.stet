@@ -37,6 +37,9 @@ claim never uses state.State.set_answer except [
   answers.accept_record,
 ]
 
+// No other file's call or job accepts a record on a volunteer's behalf.
+claim never uses answers.accept_record except [answers.add_routes]
+
 // A role is only lowered by a captain who asks for just that.
 claim never uses members.set_role except [people.set_role, people.admit]
 

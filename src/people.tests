@@ -1,3 +1,5 @@
+import sim
+import tasks
 import test_tabs { css, open_tab }
 import server/scenarios { TestClient, anonymous, becomes_true, checkpoint, wait }
 import ./account { email_of, join_by_form, joined, mailed_code, signed_in }
@@ -112,5 +114,23 @@ test "a volunteer who opens the accounts in Spanish is refused in Spanish"
   play(() => {
     tab = invited("Ana").0.open_tab("/people?lang=es")
     expect tab.texts(css("h1")) == ["No tienes permiso para hacer eso."]
+  })
+}
+
+// Each seed gives the calls another order.
+test "if two captains disable or demote each other at once, one of them is left" (
+  _seed: sim.Seed,
+  disables: [Bool; 2],
+) with scenarios {
+  play(() => {
+    ((ana, ana_id), first) = (invited("Ana", :captain), signed_in("captain"))
+    (captains, targets) = ([ana, first], [id_of(ana, "Captain"), ana_id])
+    _ = simulate(only: [], () => tasks.map_index(2, i => if disables[i] {
+      captains[i].post_call(Server.people.set_disabled(targets[i], true))
+    } else {
+      captains[i].post_call(Server.people.set_role(targets[i], :volunteer))
+    }))
+
+    expect captains.count(it => it.post_call(Server.people.list()).status() == 200) == 1
   })
 }

@@ -59,6 +59,8 @@ data Invitation { name: UserName, email: Text }
 
 Invitation is backend.Change {
   fn save(self, captain: Staff, edit db: State, edit tx: Tx) {
+    claim never uses members.set_role except [admit]
+
     member = password_reset.invite(edit tx, @email, members.as_staff(captain), database)
     admit(captain, edit tx, member.id)
     db.names.put(member.id, @name)
@@ -73,6 +75,8 @@ export mutation withdraw(captain: Staff, edit db: State, edit tx: Tx, id: Text) 
 }
 
 export mutation let_in(captain: Staff, edit _db: State, edit tx: Tx, id: Text) {
+  claim never uses members.set_role except [admit]
+
   admit(captain, edit tx, id)
 }
 

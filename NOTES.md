@@ -42,7 +42,7 @@
 - A volunteer can answer that they didn't go. To the other volunteers that looks the same as no answer.
 - An arrival is a whole number of minutes, from 0 for someone who was at the station, up to a day.
 - Up to one callout in twenty may be slower than the top of the chart's axis, which goes no higher than two hours. It's drawn at the top, which then reads as "20+ min".
-- On the axis, up to three callouts with the same minute and nearly the same time are drawn a little apart, and any more overlap. Those with no crew never overlap.
+- On the axis, up to three callouts with the same minute and nearly the same time are drawn a little apart, and any more overlap. Those with no crew are stacked, however many there are.
 - "Half had a crew within" counts a callout with no crew as the slowest. That includes one that nobody has answered yet.
 - A volunteer is reminded of a callout for 30 days from when it's recorded, and can answer it at any time.
 - "Whom to train next" ranks by callouts that would have gained a crew, and then by minutes saved. It leaves out skills that someone holds today.

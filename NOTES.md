@@ -1,37 +1,55 @@
 # Notes
 
 ## Open questions
-- **Does "the qualifications held at the time" mean at the callout, or when the volunteer reports?** We took it to mean at the callout, since reports come days later. So the captain records each qualification with its dates.
-- **What if the captain's record was wrong when someone reported?** A saved arrival keeps what it had. The app tells its volunteer that the record now differs, and only they can bring it up to date. They can't decline, so the reminder stays until they accept or the record is put back. The same happens if the callout is corrected to a day on which they held something else.
-- **Should a captain be able to set aside a wrong answer?** Rule 5 says no. So once a volunteer has left, their wrong minutes or outdated qualifications stay in the chart, and the roll call no longer lists them. And by rule 9, one "I didn't go" keeps a callout that was recorded by mistake on the chart, as "No full crew", until it's withdrawn. The alternative is a visible mark that leaves an answer or a callout out of the figures.
-- **Should a withdrawn arrival remember its qualifications?** It doesn't. Someone who withdraws, or says that they didn't go, and then reports again gets what the captain's record then gives for that day. If the record has changed, that has the effect of accepting it, with no warning.
-- **May a correction put an arrival in the future?** It may. If an alarm at 05:00 with a crew in 50 minutes is corrected at 06:00 to 05:59, the page says that the truck could have left at 06:49. Refusing would let one volunteer's wrong minutes hold up the captain's correction for up to a day.
-- **Is an account one person?** We assume so, and rules 1 and 5 rest on it. A captain can invite a second address of their own under any name, and answer from it. Anyone can take another's name, and only the captain's list of accounts tells the two apart. The alternative is unique names that only a captain sets, which wouldn't stop the second account.
-- **Who was the truck waiting for, if several places were empty until the last minute?** We name the scarcer kind. If it lacked both a driver and a fourth person, it was waiting for a driver.
-- **Does "A driver and a leader" also count toward each of them in "Most often waiting for"?** It doesn't, since each callout has one color. So three of "A driver", three of both and four of "More hands" read as "More hands", though six lacked a driver.
-- **Does a callout with no reported arrivals count in "Most often waiting for"?** Rule 4 says every figure, so it does, as "No arrivals reported". That can come first while a batch of new callouts waits for answers.
-- **Is the company on Santiago's clock?** We assume so. It decides what today is, whether a time has passed yet, and the time that the truck could have left if the clocks changed meanwhile. In Magallanes, whose clock is an hour ahead in winter, a callout or an arrival would be refused for its first hour.
+There are none.
 
 ## Who may see and do what
 - **A visitor** can sign in, or ask to join.
 - **Someone who is waiting to be let in** sees only their own account.
 - **A volunteer** sees the callouts, the chart, who arrived when, and who is qualified. They report, correct and withdraw their own answers.
-- **A captain** is a volunteer who also records callouts and qualifications, lets people in, and sees email addresses and who said that they didn't go.
+- **A captain** is a volunteer who also records callouts and qualifications, marks a callout as recorded by mistake, lets people in, and sees email addresses and who said that they didn't go.
 
 ## Rules that must always hold
 1. A crew is four different people: a driver, a leader and two others. One person never fills two places, even if they're qualified for both.
 2. A callout's time is the first minute at which such a crew was at the station.
 3. The truck is never said to have waited for a kind of person that it already had.
-4. A callout that never reached a full crew stays on the chart, and counts in every figure.
-5. Nobody enters, changes or removes another person's answer. That includes the captain.
+4. Every callout is on its period's chart and counts in every figure, even if it never reached a full crew. The one exception is a callout that's marked "Recorded by mistake".
+5. Nobody enters, changes or removes another person's answer. That includes the captain, and nobody sets another's arrival aside, even a leaver's.
 6. A volunteer has at most one answer for a callout.
 7. An arrival is saved with the qualifications that its volunteer held on the day of the callout, and nothing that the captain does later changes it.
-8. Only a captain records, corrects or deletes a callout, or says who is qualified.
+8. Only a captain records, corrects, marks, unmarks or deletes a callout, or says who is qualified.
 9. A callout can't be deleted once anyone has answered it.
 10. Nobody records a callout that hasn't happened yet, or reports an arrival that hasn't.
 11. Nobody outside the company sees its callouts, its answers or its members.
+12. A callout that has an arrival is never marked, whoever acts first. That includes the arrival of someone who has left.
+13. Marking and unmarking change nobody's answer, and tell no volunteer who didn't go.
 
 ## Other rules
+### A callout that was recorded by mistake
+- A captain marks it on its page, and can take the mark off again. An arrival gets that refused, with the reason. An "I didn't go" doesn't.
+- It's left off the chart, the figures and the grid, and nobody is reminded of it. The chart's screen tells everyone how many of the period's entries are left out, if any are, even when that's all of them.
+- It stays in the log, and its page opens. Both say "Recorded by mistake" in place of a verdict, so the log's "Waiting for" filter doesn't find it.
+- It takes no new answer, not even "I didn't go", and says why. Saved answers stay, and their owners can withdraw them.
+- It keeps its date and time to itself, and is corrected or deleted like any other. Correcting it keeps the mark.
+- Taking the mark off puts it back as if it had never been marked. So its 30 days of reminders still run from when it was recorded.
+
+### Who the truck was waiting for
+- Where several places were empty, the scarcer kind is named. If it lacked both a driver and a fourth person, it was waiting for a driver.
+- In "Most often waiting for" and in each block of the grid, a callout that waited for both counts once toward "A driver" and once toward "A leader". "A driver and a leader" isn't named there.
+- "A second driver or leader", "More hands" and "No arrivals reported" each count only for themselves. Ties name all that tie.
+- A callout with no arrivals counts there, so "No arrivals reported" can come first while new callouts wait for answers.
+- The figure above the chart gives its count, such as "6 of 10", out of all the callouts on the chart. A tie gives it once, and it's each one's count. If the truck never waited, there's none.
+
+### Arrivals and qualifications
+- The qualifications "held at the time" are those of the callout's day.
+- A saved arrival changes only by its own volunteer's act. If the captain's record for that day comes to differ, they're reminded until they accept it or it's put back. They can't decline it.
+- Withdrawing, or saying that one didn't go, and then reporting again makes a new arrival, with the captain's present record for that day.
+- Correcting a callout may put a saved arrival in the future.
+
+### The rest
+- An account is one person.
+- Someone who is waiting to be let in gets no quota of their own.
+- The station's clock is Santiago's.
 - Correcting a callout's date or time leaves everyone's minutes as they reported them.
 - Two callouts can't have the same date and time, so that one alarm isn't recorded twice.
 - A callout's date and time are those on the station's clock, and look the same on every device.

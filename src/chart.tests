@@ -90,7 +90,7 @@ test "the figures count the callouts that never had a crew" with scenarios, test
     tab = company.bo.open_tab("/")
 
     // In order, the times are 4, 5, 10, 15, never and never.
-    expect tab.texts(css(".stats dd")) == ["6", "10 min", "2 33%", "A driver"]
+    expect tab.texts(css(".stats dd")) == ["6", "10 min", "2 33%", "A driver 3 of 6"]
 
     // These are Monday night, Wednesday morning and evening, and Sunday evening.
     expect tab.texts(css(".blocks strong")) == ["Most had none", "15 min", "5 min", "4 min"]
@@ -102,6 +102,55 @@ test "the figures count the callouts that never had a crew" with scenarios, test
     expect tab.attribute(css("{wednesday} td:nth-of-type(2) [role=img]"), "aria-label")
       == "A driver"
     expect tab.count(css("{wednesday} td:nth-of-type(4).cause-leader")) == 1
+  })
+}
+
+// Reads "Most often waiting for", as its causes and then their count.
+pub fn most_often(tab: BrowserTab) -> List<Text> { tab.texts(css(".causes > *")) }
+
+// Reads the names of the marks in the grid.
+fn grid_marks(tab: BrowserTab) -> List<Text> {
+  List.filled_by(
+    tab.count(css(".blocks [role=img]")),
+    i => tab.name_of(css(".blocks [role=img]:nth-of-type({i + 1})")),
+  )
+}
+
+test "every missing driver counts in the figure and the grid, and the legend keeps them apart"
+    with scenarios, test_tabs {
+  play(() => {
+    company = small_company()
+    for hour in 12..15 {
+      _ = company.attends("2027-02-01 {hour}:00", "Dan:9 Lia:2 Bo:2 Cy:2")
+      _ = company.attends("2027-02-08 {hour}:30", "Dan:9 Lia:9 Bo:2 Cy:2")
+    }
+
+    for hour in 14..18 {
+      _ = company.attends("2027-02-15 {hour}:59", "Dan:2 Lia:2 Bo:9 Cy:2")
+    }
+
+    tab = company.bo.open_tab("/")
+    expect most_often(tab) == ["A driver", "6 of 10"] and grid_marks(tab) == ["A driver"]
+    expect tab.count(css(".blocks tbody tr:nth-child(1) td:nth-of-type(3).cause-driver")) == 1
+    expect tab.texts(css(".legend button span:not(.mark)"))
+      == ["A driver", "A driver and a leader", "More hands"]
+    expect tab.texts(css(".legend strong")) == ["3", "3", "4"]
+    expect tab.count(css("a.dot .cause-driver_and_leader")) == 3
+  })
+}
+
+test "a driver and a leader tie if both were always missing, and no wait has no count"
+    with scenarios, test_tabs {
+  play(() => {
+    company = small_company()
+    _ = company.attends("2027-02-01 12:00", "Dan:0 Lia:0 Bo:0 Cy:0")
+    tab = company.bo.open_tab("/")
+    expect tab.texts(css(".causes")) == ["–"] and grid_marks(tab) == []
+
+    _ = company.attends("2027-02-01 13:00", "Cy:2")
+    tab.reload()
+    expect most_often(tab) == ["A driver", "A leader", "1 of 2"]
+    expect grid_marks(tab) == ["A driver", "A leader"]
   })
 }
 
@@ -121,7 +170,8 @@ test "a callout with no crew is drawn on any day and at any hour" with scenarios
 
     expect tab.count(css(".plot a.dot")) == 0
     expect tab.texts(css(".blocks small")) == List.filled(28, "0 of 2 had a crew")
-    expect tab.texts(css(".stats dd")) == ["56", "Most had none", "56 100%", "No arrivals reported"]
+    expect tab.texts(css(".stats dd"))
+      == ["56", "Most had none", "56 100%", "No arrivals reported 56 of 56"]
   })
 }
 

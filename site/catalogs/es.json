@@ -46,6 +46,7 @@
   "site/src/crew_views.Say.could_leave: It could have left at {time}, with:": "Pudo salir a las {time}, con:",
   "site/src/crew_views.Say.turnout: {count, plural, one {# person has} other {# people have}} reported arriving. A crew is four.": "{count, plural, one {# persona informó} other {# personas informaron}} su llegada. La dotación es de cuatro.",
   "site/src/figure_views.Say.crewed: {count} of {total} had a crew": "{count} de {total} con dotación",
+  "site/src/figure_views.Say.share: {count} of {total}": "{count} de {total}",
   "site/src/people_screen.Say.let_in: Let {name} in": "Aceptar a {name}",
   "site/src/people_screen.Say.promote: Make {name} a captain?": "¿Dar a {name} el rol de capitán?",
   "site/src/training_card.Say.as_driver: {name}, as a driver": "{name}, para conducir",

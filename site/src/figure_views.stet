@@ -8,7 +8,8 @@ import ./words
 
 pub view Totals(summaries: List<Summary>) {
   live without_crew = figures.count_without_crew(summaries)
-  live causes = figures.main_causes(summaries)
+  live shortage = figures.main_shortage(summaries)
+  live causes = @shortage.causes
 
   <dl class="stats">
     <div><dt>{translate("Callouts")}</dt><dd>{summaries.size}</dd></div>
@@ -23,8 +24,12 @@ pub view Totals(summaries: List<Summary>) {
     <div>
       <dt>{translate("Most often waiting for")}</dt>
       <dd class="causes" class.tied={@causes.size > 1}>
-        if @causes.is_empty() { "–" }
         for cause in @causes key cause { <span><Mark cause={cause}/>{cause_name(cause)}</span> }
+        if @causes.is_empty() {
+          "–"
+        } else {
+          <small>{say(:share(@shortage.count, summaries.size))}</small>
+        }
       </dd>
     </div>
   </dl>
@@ -62,7 +67,7 @@ pub view BlockGrid(summaries: List<Summary>) {
 }
 
 view Block(summaries: List<Summary>) {
-  live causes = figures.main_causes(summaries)
+  live causes = figures.main_shortage(summaries).causes
   live tint: Cause = if @causes is [cause] { cause } else { :nobody }
   live with_crew = summaries.size - figures.count_without_crew(summaries)
 
@@ -85,6 +90,7 @@ view Block(summaries: List<Summary>) {
 
 table Say                        | text: Literal? {
   crewed(count: Int, total: Int) | `{count} of {total} had a crew`
+  share(count: Int, total: Int)  | `{count} of {total}`
 }
 
 Say is translated

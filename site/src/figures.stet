@@ -38,27 +38,49 @@ pub fn median(summaries: [Summary]) -> Minutes? {
   found
 }
 
-spec fn waited_for(summaries: [Summary], cause: Cause) -> Int {
-  if cause is :nobody { 0 } else { summaries.count(it => cause_of(it.verdict) == cause) }
+spec fn colored(summaries: [Summary], cause: Cause) -> Int {
+  summaries.count(it => cause_of(it.verdict) == cause)
 }
 
+// A callout that waited for a driver and a leader counts once toward each of them.
+spec fn waited_for(summaries: [Summary], cause: Cause) -> Int {
+  match cause {
+    :driver | :leader => colored(summaries, cause) + colored(summaries, :driver_and_leader)
+    :driver_or_leader | :others | :no_arrivals => colored(summaries, cause)
+    :driver_and_leader | :nobody => 0
+  }
+}
+
+// `count` is how many callouts waited for each of `causes`.
+pub data Shortage { causes: List<Cause>, count: Int }
+
 // What the truck waited for most often. There are several if they tie, and none if it never waited.
-pub fn main_causes(summaries: [Summary]) -> List<Cause> {
+pub fn main_shortage(summaries: [Summary]) -> Shortage {
   claim every cause: Cause {
     count = waited_for(summaries, cause)
-    result.has(cause)
+    result.causes.has(cause)
       == (count > 0 and every other: Cause { waited_for(summaries, other) <= count })
   }
 
-  waits = summaries.map(it => cause_of(it.verdict)).filter(it => it != :nobody)
-  prove every cause: Cause {
-    waits.count(it => it == cause) == waited_for(summaries, cause)
-  }
+  claim every cause in result.causes { result.count == waited_for(summaries, cause) }
 
-  most = Cause.all.map(cause => waits.count(it => it == cause)).max() else 0
-  prove every cause: Cause { waited_for(summaries, cause) <= most }
-  prove any cause: Cause { waited_for(summaries, cause) == most }
-  Cause.all.filter(cause => most > 0 and waits.count(it => it == cause) == most)
+  // No callout is counted twice toward one kind, so the figure never reads "11 of 10".
+  claim 0 <= result.count <= summaries.size
+
+  most = Cause.all.map(cause => count_toward(summaries, cause)).max() else 0
+  causes = Cause.all.filter(cause => most > 0 and count_toward(summaries, cause) == most)
+  Shortage { causes, count: most }
+}
+
+fn count_toward(summaries: [Summary], cause: Cause) -> Int {
+  summaries.count(it => counts_toward(cause_of(it.verdict), cause))
+}
+
+table counts_toward(color: Cause, cause: Cause) -> Bool {
+  :driver_and_leader | :driver or :leader => true
+  :driver_and_leader | _                  => false
+  :nobody            | _                  => false
+  _                  | _                  => color == cause
 }
 
 pub const block_hours = 6

@@ -1,3 +1,4 @@
+import ../../share/crew { Lack }
 import ../../share/summary { Verdict }
 import ./week { summary_at }
 
@@ -26,12 +27,31 @@ test "half had a crew by the median, and fewer than half before it" (minutes: Li
 test "causes that tie are all named, and having no wait isn't a cause" {
   at_once = summary_at("01:00", 0, :nobody)
   late = [summary_at("10:00", 5, :others), summary_at("11:00", none, :driver)]
-  expect main_causes([at_once, at_once] + late) == [:driver, :others]
-  expect main_causes([at_once]).is_empty()
+  expect main_shortage([at_once, at_once] + late)
+    == Shortage { causes: [:driver, :others], count: 1 }
+  expect main_shortage([at_once]).causes.is_empty()
 }
 
 test "callouts that nobody came to count too, so one late leader doesn't stand for them" {
   nothing = Verdict { minute: none, lack: :driver_and_leader, turnout: 0 }
   unattended = Summary { ..summary_at("03:00", none), verdict: nothing }
-  expect main_causes([unattended, summary_at("10:00", 5, :leader), unattended]) == [:no_arrivals]
+  expect main_shortage([unattended, summary_at("10:00", 5, :leader), unattended])
+    == Shortage { causes: [:no_arrivals], count: 2 }
+}
+
+fn shortage_of(lacks: List<Lack>) -> Shortage {
+  main_shortage(lacks.map(lack => summary_at("10:00", 5, lack)))
+}
+
+test "a wait for a driver and a leader counts toward each, and isn't named itself" {
+  both = Lack.driver_and_leader
+  expect shortage_of([both]) == Shortage { causes: [:driver, :leader], count: 1 }
+  expect shortage_of([both, both, :leader]) == Shortage { causes: [:leader], count: 3 }
+  expect shortage_of([both, :driver, :others, :others])
+    == Shortage { causes: [:driver, :others], count: 2 }
+}
+
+test "a wait for a second driver or leader counts only for itself" {
+  expect shortage_of([:driver_or_leader, :driver_or_leader, :driver_and_leader])
+    == Shortage { causes: [:driver_or_leader], count: 2 }
 }

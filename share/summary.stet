@@ -5,4 +5,5 @@ import ./crew { Lack, Minutes }
 // `minute` is none if there was never a full crew. `turnout` counts everyone who came.
 pub data Verdict { minute: Minutes?, lack: Lack, turnout: Size }
 
-pub data Summary { key id: Text, details: Details, verdict: Verdict }
+// One that was recorded by mistake is in the log, and left off the chart.
+pub data Summary { key id: Text, details: Details, verdict: Verdict, is_mistake: Bool = false }

@@ -4,7 +4,7 @@ import server/scenarios { TestClient, anonymous }
 import server/two_worlds
 import ./account { joined, signed_in }
 import ./answers { question, report_as }
-import ./callouts { Entry, alarm, recorded }
+import ./callouts { Entry, alarm, recorded, set_mark }
 import ./main { play }
 import ./people { id_of, invited }
 
@@ -53,6 +53,31 @@ test "only a captain can tell that someone said they didn't go" with scenarios {
   })
 }
 
+test "marking a callout and taking the mark off don't tell a volunteer who didn't go"
+    with scenarios {
+  set_time_limit(5m)
+  is_left_marked = each(true, false)
+  two_worlds.run(play, worlds => {
+    ((ana, _), (bo, _), id) = (invited("Ana"), invited("Bo"), recorded("2027-02-10 14:30"))
+    saying_absent = Server.answers.say_absent(question(ana, id))
+    _ = worlds.secretly(
+      owner: ana,
+      outsiders: [bo, joined("Mal"), anonymous()],
+      () => ana.post_call(saying_absent),
+    )
+
+    try_each_write(bo, id)
+    set_mark(id, true)
+    seen = question(bo, id)
+    _ = bo.post_call(Server.answers.report(seen, 4))
+    _ = bo.post_call(Server.answers.say_absent(seen))
+    _ = bo.post_call(Server.answers.withdraw(seen))
+    _ = bo.post_call(Server.answers.accept_record(Seen.of(bo.send(Server.answers.one(id)))))
+    try_captains_writes(bo, seen.value.entry)
+    if not is_left_marked { set_mark(id, false) }
+  })
+}
+
 test "someone who is waiting can't tell that a callout was answered, or by whom" with scenarios {
   set_time_limit(5m)
   two_worlds.run(play, worlds => {
@@ -86,6 +111,7 @@ fn try_captains_writes(outsider: TestClient, entry: Entry) {
   other = alarm("2027-02-11 09:00")
   _ = outsider.post_call(Server.callouts.record(other))
   _ = outsider.post_call(Server.callouts.correct(entry.id, Edit.of(entry.details, other)))
+  _ = outsider.post_call(Server.callouts.set_mistake(Seen.of(entry), true))
   _ = outsider.post_call(Server.callouts.delete(Seen.of(entry)))
 }
 
@@ -112,7 +138,7 @@ fn set_up_users(name: Str) -> Customer {
     staff_only: [
       "/_calls/people/*", "/_calls/training/*", "/_calls/roll_call/*",
       "/_calls/roster/set_qualifications", "/_calls/callouts/record", "/_calls/callouts/correct",
-      "/_calls/callouts/delete",
+      "/_calls/callouts/set_mistake", "/_calls/callouts/delete",
     ],
     refused: [
       (signed_out, "/_calls/account/me"),

@@ -2,14 +2,13 @@
 // call here takes a person's id, so none can be aimed at someone else.
 import calls { Seen }
 import server/backend { Now, Tx, User }
-import ../share/callout { Details }
 import ../share/qualifications { Qualifications }
 import ./access
 import ./access { Viewer }
 import ./callouts { Entry }
 import ../share/crew { Arrival, Minutes }
 import ./roles { Role }
-import ./state { Answer, State }
+import ./state { Answer, Callout, State }
 import ./station_clock
 
 pub type Reply = unanswered | arrived(Minutes) | absent
@@ -19,8 +18,13 @@ pub type Reply = unanswered | arrived(Minutes) | absent
 pub data Question { entry: Entry, reply: Reply }
 
 // `saved` is what an arrival was saved with, and `recorded` is what the captain's record now gives
-// for that day.
-pub data OwnAnswer { question: Question, saved: Qualifications?, recorded: Qualifications }
+// for that day. The mark isn't part of the question, so that it doesn't hold up a withdrawal.
+pub data OwnAnswer {
+  question: Question,
+  saved: Qualifications?,
+  recorded: Qualifications,
+  is_mistake: Bool = false,
+}
 
 export query one(user: User, db: State, callout_id: Text) -> OwnAnswer {
   own_answer(db, access.viewer(user), callout_id)
@@ -49,8 +53,8 @@ export query count_to_do(user: User, db: State, now: Now) -> Int {
 }
 
 fn sort_out(db: State, viewer: Viewer, now: Moment) -> OwnAnswers {
-  answers = access.callouts(db, viewer)
-    .map(((id, it)) => (answer_to(db, viewer, id, it.details), it.recorded))
+  answers =
+    access.callouts(db, viewer).map(((id, it)) => (answer_to(db, viewer, id, it), it.recorded))
   sort_answers(answers, now)
 }
 
@@ -58,7 +62,7 @@ fn sort_answers(take answers: List<(OwnAnswer, Moment)>, now: Moment) -> OwnAnsw
   var own = OwnAnswers {}
   for (answer, recorded) in take answers {
     if answer.question.reply is :unanswered {
-      if now - recorded <= asking_time { own.unanswered.push(answer) }
+      if not answer.is_mistake and now - recorded <= asking_time { own.unanswered.push(answer) }
     } else if answer.saved is some(saved) and saved != answer.recorded {
       own.outdated.push(answer)
     } else if own.latest.size < latest_count {
@@ -70,15 +74,17 @@ fn sort_answers(take answers: List<(OwnAnswer, Moment)>, now: Moment) -> OwnAnsw
 }
 
 fn own_answer(db: State, viewer: Viewer, callout_id: Str) -> OwnAnswer {
-  answer_to(db, viewer, callout_id, access.callout(db, viewer, callout_id).details)
+  answer_to(db, viewer, callout_id, access.callout(db, viewer, callout_id))
 }
 
-fn answer_to(db: State, viewer: Viewer, callout_id: Str, details: Details) -> OwnAnswer {
+fn answer_to(db: State, viewer: Viewer, callout_id: Str, callout: Callout) -> OwnAnswer {
+  Callout { details, is_mistake, .. } = callout
   answer = access.answer(db, viewer, callout_id, viewer.id)
   OwnAnswer {
     question: Question { entry: Entry { id: callout_id, details }, reply: reply_in(answer) },
     saved: answer?.arrival?.qualifications,
     recorded: access.history(db, viewer, viewer.id).held_on(details.date),
+    is_mistake,
   }
 }
 
@@ -117,6 +123,15 @@ fn still_as_seen(db: State, viewer: Viewer, seen: Seen<Question>) -> OwnAnswer {
   current
 }
 
+// The same, for a new answer. A mark is told of first, since looking again wouldn't help.
+fn still_open(db: State, viewer: Viewer, seen: Seen<Question>) -> OwnAnswer {
+  if access.callout(db, viewer, seen.value.entry.id).is_mistake {
+    fail calls.invalid("This callout was recorded by mistake, so it takes no new answers.")
+  }
+
+  still_as_seen(db, viewer, seen)
+}
+
 // Correcting the minutes keeps the qualifications that the arrival was saved with.
 export mutation report(
   user: User,
@@ -129,6 +144,7 @@ export mutation report(
   spec kept = (old db).saved_arrival(asked.id, user.id)?.qualifications
   claim succeeds
     == (may_answer(old db, user, seen.value)
+      and not (old db).is_marked(asked.id)
       and station_clock.has_passed(asked.details, minutes, old tx.now))
   claim if succeeds {
     (if kept is none { (old db).on_record(asked.id, user.id) } else { kept })
@@ -138,7 +154,7 @@ export mutation report(
       })
   }
 
-  current = still_as_seen(db, access.viewer(user), seen)
+  current = still_open(db, access.viewer(user), seen)
   Entry { id, details } = current.question.entry
   if not station_clock.has_passed(details, minutes, tx.now) {
     fail calls.invalid("It hasn't been that long since the alarm.", field: "minutes")
@@ -149,12 +165,13 @@ export mutation report(
 }
 
 export mutation say_absent(user: User, edit db: State, seen: Seen<Question>) {
-  claim succeeds == may_answer(old db, user, seen.value)
+  claim succeeds
+    == (may_answer(old db, user, seen.value) and not (old db).is_marked(seen.value.entry.id))
   claim if succeeds {
     saves_just(old db, db, seen.value.entry.id, user, Answer { arrival: none })
   }
 
-  id = still_as_seen(db, access.viewer(user), seen).question.entry.id
+  id = still_open(db, access.viewer(user), seen).question.entry.id
   db.set_answer(id, user.id, Answer { arrival: none })
 }
 
@@ -172,6 +189,7 @@ export mutation accept_record(user: User, edit db: State, seen: Seen<OwnAnswer>)
   spec asked = shown.question.entry
   claim succeeds
     == (may_answer(old db, user, shown.question)
+      and shown.is_mistake == (old db).is_marked(asked.id)
       and shown.saved == (old db).saved_arrival(asked.id, user.id)?.qualifications
       and (old db).on_record(asked.id, user.id) == shown.recorded)
   claim if succeeds and shown.question.reply is :arrived(minutes) {

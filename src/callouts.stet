@@ -12,13 +12,14 @@ import ./roles { Role }
 import ./state { Callout, State }
 import ./station_clock
 
-// What the captain has recorded, which is also what a decision to delete it rests on.
+// What the captain has recorded, which is also what a decision to mark or delete it rests on.
 pub data Entry { key id: Text, details: Details }
 
 pub data FullCallout {
   entry: Entry,
   attendance: Attendance,
   ready_at: time.TimeOfDay?,  // What the station's clock showed when the crew was complete.
+  is_mistake: Bool,
   is_captain: Bool,
   may_delete: Bool,
 }
@@ -66,7 +67,7 @@ pub fn within(db: State, viewer: Viewer, span: Span, now: Moment) -> List<(Text,
     .filter(((_, it)) => first_day is not some(day) or it.details.date >= day)
 }
 
-// Gives each callout, whether or not it had a crew.
+// Gives each callout, whether or not it had a crew, and whether or not it's marked.
 export query list(user: User, db: State, now: Now, span: Span = :all_time) -> List<Summary> {
   claim succeeds == (user.role >= Role.volunteer.rank())
   claim if succeeds {
@@ -76,6 +77,7 @@ export query list(user: User, db: State, now: Now, span: Span = :all_time) -> Li
   claim if succeeds {
     every summary in result {
       db.saved_callout(summary.id)?.details == summary.details
+        and summary.is_mistake == db.is_marked(summary.id)
         and attendance.is_verdict_of(db, summary.id, summary.verdict)
     }
   }
@@ -85,6 +87,7 @@ export query list(user: User, db: State, now: Now, span: Span = :all_time) -> Li
     id,
     details: callout.details,
     verdict: attendance.verdict(db, viewer, id),
+    is_mistake: callout.is_mistake,
   })
 }
 
@@ -93,16 +96,18 @@ export query one(user: User, db: State, id: Text) -> FullCallout {
   claim if succeeds {
     result.entry.id == id
       and db.saved_callout(id)?.details == result.entry.details
+      and result.is_mistake == db.is_marked(id)
       and attendance.is_attendance_of(db, id, result.attendance)
   }
 
   viewer = access.viewer(user)
-  details = access.callout(db, viewer, id).details
+  Callout { details, is_mistake, .. } = access.callout(db, viewer, id)
   came = attendance.in_full(db, viewer, id)
   FullCallout {
     entry: Entry { id, details },
     attendance: came,
     ready_at: came.verdict.minute.map(minute => station_clock.reading_after(details, minute)),
+    is_mistake,
     is_captain: viewer.is_captain,
     may_delete: viewer.is_captain and db.answers.count_under(id) == 0,
   }
@@ -121,6 +126,7 @@ spec fn may_save(db: State, own_id: Str?, details: Details, now: Moment) -> Bool
 export mutation record(_: Staff, edit db: State, edit tx: Tx, details: Details) -> Text {
   claim if succeeds {
     db.saved_callout(result)?.details == details
+      and not db.is_marked(result)
       and db.callouts.differs_only_at(old db.callouts, result)
   }
 
@@ -160,6 +166,33 @@ export mutation correct(
   check_alarm(db, id, details, tx.now)
   db.callouts.put(id, Private(state.company, Callout { ..saved, details }))
   details
+}
+
+// Marks a callout as recorded by mistake, or takes the mark off.
+export mutation set_mistake(captain: Staff, edit db: State, seen: Seen<Entry>, is_mistake: Bool) {
+  spec shown = seen.value
+  spec has_arrival = any user_id: Text { (old db).saved_arrival(shown.id, user_id) is not none }
+  claim succeeds
+    == ((old db).saved_callout(shown.id)?.details == shown.details
+      and not (is_mistake and has_arrival))
+  claim if succeeds {
+    (old db).saved_callout(shown.id) is some(before)
+      and db.saved_callout(shown.id) == Callout { ..before, is_mistake }
+      and db.callouts.differs_only_at(old db.callouts, shown.id)
+  }
+
+  claim identical(db.answers, old db.answers)
+
+  (viewer, id) = (access.as_captain(captain), seen.value.id)
+  saved = access.callout(db, viewer, id)
+  seen.check_unchanged(Entry { id, details: saved.details })
+  if is_mistake and not access.arrivals(db, viewer, id).is_empty() {
+    fail calls.invalid(
+      "Someone has reported arriving at this callout, so it can't be marked as a mistake."
+    )
+  }
+
+  db.callouts.put(id, Private(state.company, Callout { ..saved, is_mistake }))
 }
 
 export mutation delete(captain: Staff, edit db: State, seen: Seen<Entry>) {

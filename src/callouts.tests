@@ -23,6 +23,13 @@ pub fn recorded(when: Str, place: Str = "") -> Text {
   signed_in("captain").send(Server.callouts.record(alarm(when, place)))
 }
 
+// Has the captain mark a callout as recorded by mistake, or take the mark off.
+pub fn set_mark(id: Str, is_mistake: Bool) {
+  captain = signed_in("captain")
+  seen = Seen.of(captain.send(Server.callouts.one(id)).entry)
+  captain.send(Server.callouts.set_mistake(seen, is_mistake))
+}
+
 test "a callout is recorded once, even if it's sent again after a restart" with scenarios {
   play(() => {
     captain = signed_in("captain")

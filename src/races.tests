@@ -21,12 +21,15 @@ type Step =
   | change_record  // gives Ana a driver's qualification from the 11th, or takes it away
   | move           // corrects the callout's day, from the 10th to the 11th or back
   | record_other   // records a second callout, on the 11th
+  | mark           // marks it as recorded by mistake
+  | unmark
   | delete
   | dismiss  // takes Ana out of the company
 
 // `day` is none once the callout is deleted. `drove` is what Ana's arrival was saved with.
 data Model {
   day: Int? = 11,
+  is_marked: Bool = false,
   has_other: Bool = false,
   is_driver: Bool = false,
   is_dismissed: Bool = false,
@@ -41,6 +44,7 @@ fn Model.accepts(edit self, step: Step, seen: Model) -> Bool {
   is_same_callout = @day is not none and @day == seen.day
   may_answer = is_same_callout and @reply == seen.reply and not @is_dismissed
   match step {
+    :report_5 | :report_7 | :say_absent if @is_marked => return false
     :report_5 | :report_7 if may_answer => {
       @reply = :arrived(if step is :report_5 { 5 } else { 7 })
       @drove = @drove else @drives_that_day()
@@ -49,14 +53,19 @@ fn Model.accepts(edit self, step: Step, seen: Model) -> Bool {
       @reply = if step is :say_absent { :absent } else { :unanswered }
       @drove = none
     }
-    :accept_record if may_answer => {
+    :accept_record if may_answer and @is_marked == seen.is_marked => {
       if @drove != seen.drove or @drives_that_day() != seen.drives_that_day() { return false }
       if @drove is not none { @drove = @drives_that_day() }
     }
     :change_record if @is_driver == seen.is_driver => @is_driver = not @is_driver
     :move if is_same_callout and not (@has_other and @day == 10) => @day = other_day(@day)
     :record_other if not @has_other and @day != 11 => @has_other = true
-    :delete if @day is none or (is_same_callout and @reply is :unanswered) => @day = none
+    :mark if is_same_callout and @reply is not :arrived(_) => @is_marked = true
+    :unmark if is_same_callout => @is_marked = false
+    :delete if @day is none or (is_same_callout and @reply is :unanswered) => {
+      @day = none
+      @is_marked = false
+    }
     :dismiss => @is_dismissed = true
     else => return false
   }
@@ -99,7 +108,7 @@ fn Station.accepts(self, step: Step, seen: Model) -> Bool {
     :accept_record => {
       saved = seen.drove.map(can_drive => Qualifications { can_drive })
       on_record = Qualifications { can_drive: seen.drives_that_day() }
-      shown = OwnAnswer { question, saved, recorded: on_record }
+      shown = OwnAnswer { question, saved, recorded: on_record, is_mistake: seen.is_marked }
       @ana.post_call(Server.answers.accept_record(Seen.of(shown)))
     }
     :change_record => {
@@ -111,6 +120,8 @@ fn Station.accepts(self, step: Step, seen: Model) -> Bool {
       @captain.post_call(Server.callouts.correct(entry.id, change))
     }
     :record_other => @captain.post_call(Server.callouts.record(alarm("2027-02-11 14:30")))
+    :mark | :unmark =>
+      @captain.post_call(Server.callouts.set_mistake(Seen.of(entry), step is :mark))
     :delete => @captain.post_call(Server.callouts.delete(Seen.of(entry)))
     :dismiss => @captain.post_call(Server.people.set_role(@ana_id, :waiting))
   }
@@ -129,6 +140,7 @@ fn Station.read_back(self) -> Model {
   own = if first is not none { @ana.send(Server.answers.one(@callout_id)) } else { none }
   Model {
     day: first?.details.date.day,
+    is_marked: first?.is_mistake == true,
     has_other: listed.any(it => it.id != @callout_id),
     is_driver: @ana.send(Server.roster.everyone()).volunteers.any(it => it.can_drive),
     is_dismissed,
@@ -176,8 +188,9 @@ test "whatever has happened, calls that race act as if they took turns" (
 test "any two calls that race act as if they took turns" with scenarios {
   set_time_limit(5m)
 
-  // The second start has an arrival that the captain's record no longer agrees with.
-  earlier: List<Step> = each([:move], [:report_5, :change_record])
+  // The second start has an arrival that the captain's record no longer agrees with, and the third
+  // is marked.
+  earlier: List<Step> = each([:move], [:report_5, :change_record], [:say_absent, :mark])
   first = each(0..Step.all.size)
   race(earlier, [Step.all[first], each(Step.all[first..])])
 }

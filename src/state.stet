@@ -19,7 +19,8 @@ pub data ServiceRecord { history: History }
 // The owner of the private rows that belong to no one person.
 pub const company = "company"
 
-pub data Callout { details: Details, recorded: Moment }
+// `is_mistake` is the captain's mark "Recorded by mistake".
+pub data Callout { details: Details, recorded: Moment, is_mistake: Bool = false }
 
 pub data CalloutIndexes { alarm: store.Index<Moment> }
 
@@ -63,6 +64,8 @@ pub spec fn State.saved_callout(self, id: Str) -> Callout? {
   stored = try @callouts.row(id)
   stored.read(private_rows.read_as(stored.owner))
 }
+
+pub spec fn State.is_marked(self, id: Str) -> Bool { @saved_callout(id)?.is_mistake == true }
 
 pub spec fn State.saved_answer(self, callout_id: Str, user_id: Str) -> Answer? {
   stored = try @answers.row((callout_id, user_id))
@@ -143,7 +146,7 @@ pub State is saved_state.Stored {
 
     callouts_unchanged = callouts.all_changes(before.callouts, (_, _, _) => false)
     kept_callouts = tx.keeps_rule(
-      "only a captain records, corrects or deletes a callout",
+      "only a captain records, corrects, marks or deletes a callout",
       is_captain or callouts_unchanged,
     )
     proved require kept_callouts
@@ -211,6 +214,27 @@ pub State is saved_state.Stored {
 
     kept_have_arrived = tx.keeps_rule("an arrival has already happened", have_arrived)
     proved require kept_have_arrived
+
+    // With the next rule, this keeps a mark and an arrival apart, whichever comes first.
+    marked_have_no_arrivals = callouts.all_changes(before.callouts, (id, was, is_now) => {
+      reader = private_rows.read_as(company)
+      is_now?.read(reader)?.is_mistake != true
+        or was?.read(reader)?.is_mistake == true
+        or answers.all().under(id).values().all(stored => {
+          stored.read(private_rows.read_as(stored.owner))?.arrival is none
+        })
+    })
+
+    kept_no_arrivals =
+      tx.keeps_rule("a callout that has an arrival isn't marked", marked_have_no_arrivals)
+    proved require kept_no_arrivals
+
+    marked_take_no_answers = answers.all_changes(before.answers, ((id, _), _, is_now) => {
+      is_now is none or callouts.get(id)?.read(private_rows.read_as(company))?.is_mistake != true
+    })
+
+    kept_no_answers = tx.keeps_rule("a marked callout takes no new answer", marked_take_no_answers)
+    proved require kept_no_answers
   }
 
   // These run after every change too, and a new release tests them on the rows that it starts with.

@@ -7,8 +7,8 @@ import ./callouts { alarm }
 // The edits are made at noon on 1 March 2027, by the station's clock.
 const noon = Moment.from_ms(1_803_913_200_000)
 
-fn callout_at(when: Str) -> Private<Callout> {
-  Private(company, Callout { details: alarm(when), recorded: noon })
+fn callout_at(when: Str, is_mistake: Bool = false) -> Private<Callout> {
+  Private(company, Callout { details: alarm(when), recorded: noon, is_mistake })
 }
 
 fn arrived(owner: Str, minutes: Int, can_drive: Bool = false) -> Private<Answer> {
@@ -16,13 +16,19 @@ fn arrived(owner: Str, minutes: Int, can_drive: Bool = false) -> Private<Answer>
   Private(owner, Answer { arrival })
 }
 
+fn stayed_home(owner: Str) -> Private<Answer> { Private(owner, Answer { arrival: none }) }
+
 // Ana arrived at the fire as a driver, though her record no longer says so. Bo has been a driver
-// since the day after the fire. The crash was ten minutes ago.
+// since the day after the fire. The crash was ten minutes ago. The double was recorded by mistake,
+// and Bo didn't go to it or to the drill.
 fn sample_state() -> State {
   var sample = State {}
   sample.callouts.insert("fire", callout_at("2027-02-10 14:30"))
   sample.callouts.insert("crash", callout_at("2027-03-01 11:50"))
   sample.answers.insert(("fire", "ana"), arrived("ana", 5, can_drive: true))
+  sample.callouts.insert("double", callout_at("2027-02-10 14:32", is_mistake: true))
+  sample.callouts.insert("drill", callout_at("2027-02-12 10:00"))
+  for id in ["double", "drill"] { sample.answers.insert((id, "bo"), stayed_home("bo")) }
   history = History { periods: [period(:driver, "2027-02-11")] }
   sample.records.insert("bo", ServiceRecord { history })
   sample
@@ -97,6 +103,31 @@ test "correcting an arrival's minutes keeps its qualifications" {
 test "an arrival has already happened" {
   expect is_allowed("cy", it => it.answers.put(("crash", "cy"), arrived("cy", 10)))
   expect not is_allowed("cy", it => it.answers.put(("crash", "cy"), arrived("cy", 11)))
+}
+
+test "only a captain marks a callout, or takes the mark off" {
+  (id, callout) = each(
+    ("crash", callout_at("2027-03-01 11:50", is_mistake: true)),
+    ("double", callout_at("2027-02-10 14:32")),
+  )
+
+  expect is_allowed("cap", :captain, it => it.callouts.put(id, callout))
+  expect not is_allowed("bo", it => it.callouts.put(id, callout))
+}
+
+test "a callout that has an arrival isn't marked" {
+  drill = callout_at("2027-02-12 10:00", is_mistake: true)
+  fire = callout_at("2027-02-10 14:30", is_mistake: true)
+  expect is_allowed("cap", :captain, it => it.callouts.put("drill", drill))
+  expect not is_allowed("cap", :captain, it => it.callouts.put("fire", fire))
+}
+
+test "a marked callout takes no new answer" {
+  answer = each(arrived("cy", 3), stayed_home("cy"))
+  expect is_allowed("cy", it => it.answers.put(("drill", "cy"), answer))
+  expect not is_allowed("cy", it => it.answers.put(("double", "cy"), answer))
+  expect not is_allowed("bo", it => it.answers.put(("double", "bo"), arrived("bo", 3)))
+  expect is_allowed("bo", it => it.answers.remove(("double", "bo")))
 }
 
 test "an answer's callout exists, and stays" {

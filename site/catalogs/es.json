@@ -282,6 +282,7 @@
   "text: It hasn't been that long since the alarm.": "No ha pasado tanto tiempo desde la alarma.",
   "text: Sign in again first.": "Primero inicia sesión de nuevo.",
   "text: Someone has answered this callout, so it stays. You can still correct it.": "Alguien ya respondió este llamado, así que se conserva. Aún puedes corregirlo.",
+  "text: Someone has reported arriving at this callout, so it can't be marked as a mistake.": "Alguien informó su llegada a este llamado, así que no se puede marcar como un error.",
   "text: That account has been disabled.": "Esa cuenta fue desactivada.",
   "text: That account needs a code to sign in, and this page can't take one.": "Esa cuenta necesita un código para entrar, y esta página no puede recibirlo.",
   "text: That account may be in use, so it can't be withdrawn.": "Puede que esa cuenta esté en uso, así que no se puede retirar.",
@@ -305,6 +306,7 @@
   "text: There's already a callout at that date and time.": "Ya hay un llamado con esa fecha y hora.",
   "text: There's no such callout. It may have been deleted.": "Ese llamado no existe. Puede que lo hayan eliminado.",
   "text: There's nothing here.": "Aquí no hay nada.",
+  "text: This callout was recorded by mistake, so it takes no new answers.": "Este llamado se registró por error, así que no admite respuestas nuevas.",
   "text: This link has been used or has expired.": "Este enlace ya se usó o venció.",
   "text: This site can't send email yet.": "Este sitio aún no puede enviar correos.",
   "text: This site has no room to save that. Please try again later.": "Este sitio no tiene espacio para guardar eso. Inténtalo más tarde.",

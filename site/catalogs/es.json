@@ -158,6 +158,10 @@
   "text: Edit": "Editar",
   "text: Your answer": "Tu respuesta",
   "text: Arrivals": "Llegadas",
+  "text: Mark as recorded by mistake": "Marcar como registrado por error",
+  "text: Take the mark off": "Quitar la marca",
+  "text: Recorded by mistake": "Registrado por error",
+  "text: It's left out of the chart and its figures.": "Queda fuera del gráfico y de sus cifras.",
   "text: Delete this callout?": "¿Eliminar este llamado?",
   "text: Delete": "Eliminar",
   "text: No full crew": "Sin dotación",

@@ -10,12 +10,19 @@ pub view AnswerPanel(answer: OwnAnswer) {
   live decision = calls.deciding_on(@question)
   var is_changing = false
 
-  if @question.reply is :unanswered or @is_changing {
+  if answer.is_mistake {
+    <p class="muted">
+      {translate("This callout was recorded by mistake, so it takes no new answers.")}
+    </p>
+  }
+  if not answer.is_mistake and (@question.reply is :unanswered or @is_changing) {
     <AnswerForm question={@question} on.close={@is_changing = false}/>
-  } else {
+  } else if @question.reply is not :unanswered {
     <p class="own-reply">{describe(@question)}</p>
     <div class="row">
-      <button on.click={@is_changing = true}>{translate("Change")}</button>
+      if not answer.is_mistake {
+        <button on.click={@is_changing = true}>{translate("Change")}</button>
+      }
       <button class="ghost" on.click={await Server.answers.withdraw(@decision.seen)}>
         {translate("Withdraw")}
       </button>

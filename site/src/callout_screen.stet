@@ -7,7 +7,7 @@ import ../../src/answers
 import ../../src/callouts { Entry }
 import ./answer_form { AnswerPanel }
 import ./callout_forms { CorrectDialog }
-import ./crew_views { Timeline, VerdictCard }
+import ./crew_views { MistakeCard, Timeline, VerdictCard }
 import ./layout { Shell }
 import ./roll_call_card { RollCallCard }
 import ./words
@@ -24,11 +24,16 @@ view CalloutScreen(id: Text) at "/callouts/{id}" in Shell {
       <hgroup><h1>{words.what(@details)}</h1><p>{words.when(@details)}</p></hgroup>
       if @callout.is_captain {
         <button on.click={@is_correcting = true}>{translate("Edit")}</button>
+        <MarkButton entry={@callout.entry} is_mistake={@callout.is_mistake}/>
       }
       if @callout.may_delete { <DeleteButton entry={@callout.entry}/> }
     </header>
     <div class="with-aside">
-      <VerdictCard attendance={@callout.attendance} ready_at={@callout.ready_at}/>
+      if @callout.is_mistake {
+        <MistakeCard/>
+      } else {
+        <VerdictCard attendance={@callout.attendance} ready_at={@callout.ready_at}/>
+      }
       <aside class="stack">
         <div class="card stack">
           <h2>{translate("Your answer")}</h2>
@@ -46,6 +51,21 @@ view CalloutScreen(id: Text) at "/callouts/{id}" in Shell {
   </main>
   if @is_correcting {
     <CorrectDialog entry={@callout.entry} on.close={@is_correcting = false}/>
+  }
+}
+
+// This is offered even if someone has arrived, so that the captain is told why it's refused.
+view MarkButton(entry: Entry, is_mistake: Bool) {
+  live decision = calls.deciding_on(entry)
+
+  if is_mistake {
+    <button on.click={await Server.callouts.set_mistake(@decision.seen, false)}>
+      {translate("Take the mark off")}
+    </button>
+  } else {
+    <button on.click={await Server.callouts.set_mistake(@decision.seen, true)}>
+      {translate("Mark as recorded by mistake")}
+    </button>
   }
 }
 

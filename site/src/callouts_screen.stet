@@ -18,7 +18,7 @@ data LogRow {
   kind: Kind,
   place: Text,
   minute: Int?,
-  cause: Cause,
+  cause: Cause?,  // A callout that was recorded by mistake has none.
   turnout: Int,
 }
 
@@ -33,7 +33,7 @@ fn LogRow.new(summary: Summary) -> LogRow {
     kind: details.kind,
     place: details.place,
     minute: summary.verdict.minute,
-    cause: cause_of(summary.verdict),
+    cause: if summary.is_mistake { none } else { cause_of(summary.verdict) },
     turnout: summary.verdict.turnout,
   }
 }
@@ -76,8 +76,10 @@ view LogCell(row: LogRow, field: Str) {
     "alarm" => <a class="row-link" href="/callouts/{row.id}">{row.when}</a>
     "kind" => <div class="two-lines">{words.kind_name(row.kind)} <small>{row.place}</small></div>
     "turnout" => "{row.turnout}"
+    "minute" if row.cause is none => <span class="badge">{translate("Recorded by mistake")}</span>
     "minute" if row.minute is some(minute) => <strong>{words.minutes(minute)}</strong>
     "minute" => <span class="badge danger">{translate("No full crew")}</span>
-    else => <CauseLabel cause={row.cause}/>
+    _ if row.cause is some(cause) => <CauseLabel cause={cause}/>
+    else => "–"
   }
 }

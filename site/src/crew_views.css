@@ -1,4 +1,5 @@
 .verdict { border-top: 4px solid var(--cause) }
+.verdict.mistake { --cause: var(--border) }
 .verdict h2 { font-size: 1.6rem; line-height: 1.2 }
 .verdict hgroup p { display: flex; align-items: baseline; gap: 0.5rem; color: var(--foreground) }
 

@@ -30,6 +30,16 @@ pub view VerdictCard(attendance: Attendance, ready_at: time.TimeOfDay?) {
   </section>
 }
 
+// This takes the verdict's place.
+pub view MistakeCard() {
+  <section class="card stack verdict mistake">
+    <hgroup>
+      <h2>{translate("Recorded by mistake")}</h2>
+      <p>{translate("It's left out of the chart and its figures.")}</p>
+    </hgroup>
+  </section>
+}
+
 fn seat_name(seat: Seat) -> Text {
   match seat {
     :driver => translate("Driver")

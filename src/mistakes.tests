@@ -1,0 +1,161 @@
+// A callout that's marked "Recorded by mistake", on each screen. Dan drives, Lia leads, and Bo and
+// Cy do neither.
+import calls { Seen }
+import test_tabs { BrowserTab, css }
+import server/scenarios { wait }
+import ./account { signed_in }
+import ./answers { question, report_as }
+import ./attendance { Company, minutes_field, small_company }
+import ./callouts { recorded, set_mark }
+import ./main { play }
+import ./people { id_of }
+
+const mark = "Mark as recorded by mistake"
+
+const has_arrival =
+  "Someone has reported arriving at this callout, so it can't be marked as a mistake."
+
+const takes_no_answers = "This callout was recorded by mistake, so it takes no new answers."
+
+// Records one alarm twice, and returns both ids. Bo says that he didn't go to the second.
+fn record_twice(company: Company) -> (Text, Text) {
+  real = company.attends("2026-12-01 14:30", "Cy:2 Bo:3 Lia:5 Dan:8")
+  double = recorded("2026-12-01 14:32")
+  company.bo.send(Server.answers.say_absent(question(company.bo, double)))
+  (real, double)
+}
+
+fn headline(tab: BrowserTab) -> List<Text> { tab.texts(css(".verdict h2")) }
+
+test "a marked callout's page and its row in the log say so in place of a verdict"
+    with scenarios, test_tabs {
+  play(() => {
+    company = small_company()
+    (_, double) = record_twice(company)
+    captains = signed_in("captain").open_tab("/callouts/{double}")
+    captains.click(mark)
+    expect headline(captains) == ["Recorded by mistake"]
+
+    tab = company.cy.open_tab("/callouts")
+    expect tab.texts(css("tbody td:nth-child(n+3)"))
+      == ["0", "Recorded by mistake", "–", "4", "8 min", "A driver"]
+    tab.click("Tue, Dec 1, 2026 · 14:32")
+    expect headline(tab) == ["Recorded by mistake"] and tab.is_visible(takes_no_answers)
+    expect not tab.has_text(css("main"), "No full crew") and not tab.has_text(css("main"), "Bo")
+    expect tab.count(css("main button")) == 0
+  })
+}
+
+test "an arrival keeps a callout from being marked, even a leaver's" with scenarios, test_tabs {
+  play(() => {
+    (company, captain) = (small_company(), signed_in("captain"))
+    (real, _) = record_twice(company)
+    tab = captain.open_tab("/callouts/{real}")
+    tab.click(mark)
+    expect tab.has_text(css("body"), has_arrival) and headline(tab) == ["Full crew in 8 minutes"]
+
+    for volunteer in [company.cy, company.bo, company.lia] {
+      volunteer.send(Server.answers.withdraw(question(volunteer, real)))
+    }
+
+    captain.send(Server.people.set_disabled(id_of(captain, "Dan"), true))
+    expect set_mark(real, true) fails e and e.message == has_arrival
+  })
+}
+
+test "a volunteer can't mark a callout, or take the mark off" with scenarios, test_tabs {
+  play(() => {
+    company = small_company()
+    (_, double) = record_twice(company)
+    is_marked = each(true, false)
+    set_mark(double, is_marked)
+    tab = company.cy.open_tab("/callouts/{double}")
+    expect not tab.is_visible(mark) and not tab.is_visible("Take the mark off")
+
+    seen = Seen.of(question(company.cy, double).value.entry)
+    expect company.cy.send(Server.callouts.set_mistake(seen, not is_marked)) fails e
+      and e.kind is :forbidden
+    expect company.cy.send(Server.callouts.one(double)).is_mistake == is_marked
+  })
+}
+
+test "an answer from a screen that was opened before the mark is refused, with the reason"
+    with scenarios, test_tabs {
+  play(() => {
+    company = small_company()
+    (_, double) = record_twice(company)
+    tab = company.cy.open_tab(each("/callouts/{double}", "/answers"))
+    tab.type(minutes_field, "4")
+    set_mark(double, true)
+    tab.click(each("Report", "I didn't go"))
+    expect tab.has_text(css("body"), takes_no_answers)
+    wait(3s)
+    expect tab.has_text(css("body"), takes_no_answers)
+    expect question(company.cy, double).value.reply is :unanswered
+  })
+}
+
+test "a marked callout keeps its answers, and its date and time" with scenarios {
+  play(() => {
+    (company, captain) = (small_company(), signed_in("captain"))
+    (_, double) = record_twice(company)
+    set_mark(double, true)
+    seen = Seen.of(captain.send(Server.callouts.one(double)).entry)
+    expect captain.send(Server.callouts.delete(seen)) fails e and e.message.contains("so it stays")
+    expect recorded("2026-12-01 14:32") fails e and e.message.contains("There's already a callout")
+    expect report_as(company.bo, double, 4) fails e and e.message == takes_no_answers
+    expect question(company.bo, double).value.reply is :absent
+  })
+}
+
+test "a correction keeps the mark, and taking it off brings back the reminder and the roll call"
+    with scenarios, test_tabs {
+  play(() => {
+    company = small_company()
+    (_, double) = record_twice(company)
+    set_mark(double, true)
+    tab = signed_in("captain").open_tab("/callouts/{double}")
+    tab.click("Edit")
+    tab.type("Time of the alarm", "14:33")
+    tab.click("Save")
+    expect tab.is_visible("Tue, Dec 1, 2026 · 14:33") and headline(tab) == ["Recorded by mistake"]
+    answers = company.cy.open_tab("/answers")
+    expect answers.count(css("#unanswered li")) == 0 and answers.count(css("nav .count")) == 0
+
+    tab.click("Take the mark off")
+    expect headline(tab) == ["No full crew"]
+    expect tab.texts(css(".roll-call dt"))[1] == "Didn't go (1)"
+    expect tab.texts(css(".roll-call dd"))[1] == "Bo"
+    answers.reload()
+    expect answers.texts(css("#unanswered hgroup p")) == ["Tue, Dec 1, 2026 · 14:33"]
+  })
+}
+
+test "an arrival that beats the mark stays, and once all is withdrawn the callout can be deleted"
+    with scenarios, test_tabs {
+  play(() => {
+    company = small_company()
+    (_, double) = record_twice(company)
+    tab = signed_in("captain").open_tab("/callouts/{double}")
+    report_as(company.cy, double, 4)
+    tab.click(mark)
+    expect tab.has_text(css("body"), has_arrival)
+    expect question(company.cy, double).value.reply == :arrived(4)
+
+    company.cy.send(Server.answers.withdraw(question(company.cy, double)))
+    tab.click(mark)
+    expect headline(tab) == ["Recorded by mistake"] and not tab.is_visible("Delete")
+
+    bos = company.bo.open_tab("/answers")
+    expect bos.texts(css("#latest li:first-child button")) == ["Withdraw"]
+    expect bos.has_text(css("#latest li:first-child"), takes_no_answers)
+    bos.click(css("#latest li:first-child button"))
+    expect bos.texts(css(".own-reply")) == ["You took 3 minutes."]
+    expect bos.count(css("#unanswered li")) == 0
+
+    tab.reload()
+    tab.click("Delete")
+    tab.click(css("dialog button", text: "Delete"))
+    expect tab.texts(css("tbody a")) == ["Tue, Dec 1, 2026 · 14:30"]
+  })
+}

@@ -2,11 +2,12 @@
 // Cy do neither.
 import calls { Seen }
 import test_tabs { BrowserTab, css }
-import server/scenarios { wait }
+import server/scenarios { kill, start, wait }
 import ./account { signed_in }
 import ./answers { question, report_as }
 import ./attendance { Company, minutes_field, small_company }
 import ./callouts { recorded, set_mark }
+import ./chart { most_often }
 import ./main { play }
 import ./people { id_of }
 
@@ -157,5 +158,91 @@ test "an arrival that beats the mark stays, and once all is withdrawn the callou
     tab.click("Delete")
     tab.click(css("dialog button", text: "Delete"))
     expect tab.texts(css("tbody a")) == ["Tue, Dec 1, 2026 · 14:30"]
+  })
+}
+
+// ## The chart
+
+fn left_out(tab: BrowserTab) -> List<Text> { tab.texts(css(".left-out")) }
+
+const one_left_out = "1 entry is left out, since it was recorded by mistake."
+
+test "a marked callout is left off everyone's chart, which says so, until the mark is taken off"
+    with scenarios, test_tabs {
+  play(() => {
+    company = small_company()
+    (real, double) = record_twice(company)
+    tab = each(company.cy, signed_in("captain")).open_tab("/")
+    expect tab.texts(css(".stats dd"))[..3] == ["2", "8 min", "1 50%"] and left_out(tab) == []
+    unmarked = tab.screen()
+
+    set_mark(double, true)
+    if each(false, true) {
+      kill()
+      start([])
+    }
+
+    tab.reload()
+    expect tab.texts(css(".stats dd")) == ["1", "8 min", "0 0%", "A driver 1 of 1"]
+    expect tab.attribute(css("a.dot"), "href") == "/callouts/{real}"
+    expect tab.texts(css(".legend strong")) == ["1"]
+    expect tab.texts(css(".blocks small")) == ["1 of 1 had a crew"]
+    expect left_out(tab) == [one_left_out]
+    expect company.cy.open_tab("/", browser: "phone").count(css(".reminder")) == 0
+
+    set_mark(double, false)
+    tab.reload()
+    expect tab.screen() == unmarked
+  })
+}
+
+test "marking unanswered callouts puts the main shortage back as it was" with scenarios, test_tabs {
+  play(() => {
+    company = small_company()
+    for day in 1..=2 { _ = company.attends("2027-02-0{day} 10:00", "Cy:2") }
+    tab = company.bo.open_tab("/")
+    expect most_often(tab) == ["A driver", "A leader", "2 of 2"]
+
+    unanswered = [3, 4, 5].map(day => recorded("2027-02-0{day} 10:00"))
+    tab.reload()
+    expect most_often(tab) == ["No arrivals reported", "3 of 5"]
+
+    for id in unanswered { set_mark(id, true) }
+    tab.reload()
+    expect most_often(tab) == ["A driver", "A leader", "2 of 2"]
+    expect left_out(tab) == ["3 entries are left out, since they were recorded by mistake."]
+  })
+}
+
+test "only the period's entries are said to be left out, even if that's all of them"
+    with scenarios, test_tabs {
+  play(() => {
+    for when in ["2026-11-30 23:59", "2026-12-01 00:00"] { set_mark(recorded(when), true) }
+    tab = signed_in("captain").open_tab("/")
+    expect left_out(tab) == ["2 entries are left out, since they were recorded by mistake."]
+    tab.click("3 months")
+    expect left_out(tab) == [one_left_out] and tab.count(css(".stats")) == 0
+  })
+}
+
+test "the mark, its refusals and the figures are in Spanish too" with scenarios, test_tabs {
+  play(() => {
+    (real, double) = record_twice(small_company())
+    tab = signed_in("captain").open_tab("/account")
+    tab.click("Español")
+    tab.visit("/callouts/{real}")
+    tab.click("Marcar como registrado por error")
+    expect tab.has_text(css("body"), "Alguien informó su llegada a este llamado")
+
+    tab.visit("/callouts/{double}")
+    tab.click("Marcar como registrado por error")
+    expect headline(tab) == ["Registrado por error"] and tab.is_visible("Quitar la marca")
+    expect tab.is_visible(
+      "Este llamado se registró por error, así que no admite respuestas nuevas."
+    )
+
+    tab.visit("/")
+    expect left_out(tab) == ["1 llamado queda fuera, porque se registró por error."]
+    expect most_often(tab) == ["Conductor", "1 de 1"]
   })
 }

@@ -47,6 +47,7 @@
   "site/src/crew_views.Say.turnout: {count, plural, one {# person has} other {# people have}} reported arriving. A crew is four.": "{count, plural, one {# persona informó} other {# personas informaron}} su llegada. La dotación es de cuatro.",
   "site/src/figure_views.Say.crewed: {count} of {total} had a crew": "{count} de {total} con dotación",
   "site/src/figure_views.Say.share: {count} of {total}": "{count} de {total}",
+  "site/src/overview_screen.Say.left_out: {count, plural, one {# entry is left out, since it was} other {# entries are left out, since they were}} recorded by mistake.": "{count, plural, one {# llamado queda fuera, porque se registró} other {# llamados quedan fuera, porque se registraron}} por error.",
   "site/src/people_screen.Say.let_in: Let {name} in": "Aceptar a {name}",
   "site/src/people_screen.Say.promote: Make {name} a captain?": "¿Dar a {name} el rol de capitán?",
   "site/src/training_card.Say.as_driver: {name}, as a driver": "{name}, para conducir",

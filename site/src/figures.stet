@@ -4,6 +4,21 @@ import ../../share/crew { Minutes }
 import ../../share/summary { Summary }
 import ./causes { Cause, cause_of }
 
+// A period's callouts, apart from those that were recorded by mistake, which are only counted.
+pub data Charted { summaries: List<Summary>, left_out: Int }
+
+pub fn charted(listed: [Summary]) -> Charted {
+  claim identical(result.summaries, listed.filter(it => not it.is_mistake))
+
+  // Nothing vanishes quietly.
+  claim result.summaries.size + result.left_out == listed.size
+
+  Charted {
+    summaries: listed.filter(it => not it.is_mistake),
+    left_out: listed.count(it => it.is_mistake),
+  }
+}
+
 // How many had a full crew by this minute.
 spec fn ready_by(summaries: [Summary], minute: Int) -> Int {
   summaries.count(it => it.verdict.minute is some(ready) and ready <= minute)

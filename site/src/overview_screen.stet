@@ -7,14 +7,17 @@ import ../../src/callouts { Span }
 import ./answers_screen { AnswersReminder }
 import ./callout_forms { RecordButton }
 import ./figure_views { BlockGrid, Totals }
+import ./figures
 import ./layout { Shell }
 import ./training_card { TrainingCard }
 import ./week_chart { WeekChart }
 
 view OverviewScreen(span: Span = :all_time) at "/" in Shell {
-  live summaries = await Server.callouts.list(span)
+  live listed = await Server.callouts.list(span)
   live me = await Server.account.me()
   live is_captain = @me.role is :captain
+  live charted = figures.charted(@listed)
+  live summaries = @charted.summaries
 
   <main class="flow">
     <header>
@@ -23,6 +26,7 @@ view OverviewScreen(span: Span = :all_time) at "/" in Shell {
       <RecordButton/>
     </header>
     <AnswersReminder/>
+    if @charted.left_out > 0 { <p class="muted left-out">{say(:left_out(@charted.left_out))}</p> }
     if @summaries.is_empty() {
       <NothingYet span={span} is_captain={@is_captain}/>
     } else {
@@ -93,3 +97,9 @@ view FirstSteps() {
     </li>
   </ol>
 }
+
+table Say              | text: Literal? {
+  left_out(count: Int) | `{count, plural, one {# entry is left out, since it was} other {# entries are left out, since they were}} recorded by mistake.`
+}
+
+Say is translated

@@ -6,7 +6,7 @@ import ../share/qualifications { period }
 import ./account { joined, signed_in }
 import ./answers { report_as }
 import ./attendance { small_company }
-import ./callouts { recorded }
+import ./callouts { recorded, set_mark }
 import ./main { play }
 import ./people { id_of }
 import ./roster { qualify }
@@ -37,5 +37,31 @@ test "every screen fits, even with the longest names and place" with scenarios, 
     }
 
     expect too_wide == []
+  })
+}
+
+test "a marked callout and a tie of every cause fit a phone, in both languages"
+    with scenarios, test_tabs {
+  set_time_limit(2m)
+  play(() => {
+    company = small_company()
+    turnouts = ["Bo:1", "Ana:1 Bo:2", "Dan:1 Lia:2", ""]
+    ids = List.filled_by(turnouts.size, i => company.attends("2027-02-10 1{i + 2}:00", turnouts[i]))
+    marked = recorded("2027-02-10 17:00")
+    set_mark(marked, true)
+
+    tab = signed_in("captain").open_tab("/account")
+    if each(false, true) { tab.click("Español") }
+    tab.resize(360, 800)
+    tab.visit("/")
+    expect tab.count(css(".causes .mark")) == 5
+    expect not tab.overflows_horizontally(css(".causes"))
+    expect not tab.overflows_horizontally(css(".blocks td:has(.top)"))
+
+    // The unanswered callout has all three of the captain's buttons.
+    for screen in ["", "callouts", "callouts/{marked}", "callouts/{ids[3]}"] {
+      tab.visit("/{screen}")
+      expect not tab.overflows_horizontally(css("html"))
+    }
   })
 }

@@ -47,6 +47,25 @@ test "a marked callout's page and its row in the log say so in place of a verdic
   })
 }
 
+test "the log's search and filter go by a verdict only if the callout isn't marked"
+    with scenarios, test_tabs {
+  play(() => {
+    (_, double) = record_twice(small_company())
+    _ = recorded("2026-12-02 09:00")
+    set_mark(double, true)
+    tab = signed_in("captain").open_tab("/callouts")
+    if each(true, false) {
+      tab.type("Search", "No arrivals")
+      wait(1s)
+    } else {
+      tab.click("Filter by Waiting for")
+      tab.click(css("label", text: "No arrivals reported 1"))
+    }
+
+    expect tab.texts(css("tbody a")) == ["Wed, Dec 2, 2026 · 09:00"]
+  })
+}
+
 test "an arrival keeps a callout from being marked, even a leaver's" with scenarios, test_tabs {
   play(() => {
     (company, captain) = (small_company(), signed_in("captain"))

@@ -13,6 +13,7 @@
   line-height: 1.6;
 }
 .causes.tied > span { font-size: 1rem; line-height: 1.3 }
+.stats .causes small { display: block; line-height: 1.5 }
 
 .blocks {
   display: table;

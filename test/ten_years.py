@@ -1,7 +1,8 @@
 #!/usr/bin/env python3
 """Fills the built server with ten busy years, from several volunteers at once. Qualifications begin
-and end, answers are corrected and withdrawn, and the captain corrects records and dates. After each
-stage, and after a crash, it checks every callout against a search of all the possible crews."""
+and end, answers are corrected and withdrawn, and the captain corrects records and dates, and marks
+callouts as mistakes. After each stage, and after a crash, it checks every callout against a search
+of all the possible crews."""
 import collections
 import datetime
 import http.client
@@ -33,6 +34,7 @@ class Callout:
     id: str = ""
     arrivals: dict = field(default_factory=dict)  # by volunteer's id
     absent: set = field(default_factory=set)
+    is_mistake: bool = False
 
 
 @dataclass
@@ -94,7 +96,7 @@ class Client:
     def __init__(self):
         self.cookie = ""
 
-    def call(self, export, **arguments):
+    def call(self, export, refusal=None, **arguments):
         connection = http.client.HTTPConnection("127.0.0.1", PORT, timeout=60)
         headers = {
             "content-type": "application/json",
@@ -106,6 +108,9 @@ class Client:
         reply = connection.getresponse()
         body = reply.read()
         connection.close()
+        if refusal:
+            assert 400 <= reply.status < 500 and refusal in body.decode(), (export, reply.status, body)
+            return None
         assert reply.status == 200, (export, reply.status, body)
         self.cookie = (reply.getheader("set-cookie") or self.cookie).split(";")[0]
         return json.loads(body)
@@ -160,6 +165,14 @@ def move(captain, callout, details):
     callout.details = details
 
 
+def set_mark(captain, callout, is_mistake):
+    refusal = "reported arriving" if is_mistake and callout.arrivals else None
+    seen = {"id": callout.id, "details": callout.details}
+    captain.call("callouts/set_mistake", refusal, seen=seen, is_mistake=is_mistake)
+    if not refusal:
+        callout.is_mistake = is_mistake
+
+
 def answer(volunteer, callout, action, minutes):
     client, saved = volunteer.client, callout.arrivals.get(volunteer.id)
     on_record = volunteer.skills_on(callout.details["date"])
@@ -172,6 +185,11 @@ def answer(volunteer, callout, action, minutes):
         client.call("answers/accept_record", seen=shown)
         if saved:
             callout.arrivals[volunteer.id] = Arrival(saved.minutes, on_record)
+        return
+
+    if callout.is_mistake and action != "withdraw":
+        given = {"minutes": minutes} if action == "report" else {}
+        client.call(f"answers/{action}", "recorded by mistake", seen=shown["question"], **given)
         return
 
     callout.arrivals.pop(volunteer.id, None)
@@ -221,10 +239,11 @@ def check_list(volunteer, callouts):
     assert [it["id"] for it in summaries] == [it.id for it in reversed(by_alarm)]
     for summary, callout in zip(summaries, reversed(by_alarm)):
         assert read_verdict(summary["verdict"]) == verdict(callout), (summary, callout)
+        assert summary.get("is_mistake", False) == callout.is_mistake, (summary, callout)
 
     def is_to_do(callout):
         if volunteer.id not in callout.arrivals:
-            return volunteer.id not in callout.absent
+            return volunteer.id not in callout.absent and not callout.is_mistake
         return callout.arrivals[volunteer.id].skills != volunteer.skills_on(callout.details["date"])
 
     assert timed(volunteer.client, "answers/count_to_do") == sum(map(is_to_do, callouts))
@@ -280,6 +299,12 @@ def check(log_path, restart):
     all_answer(volunteers, answered, dice, 0.6, ["report"] * 5 + ["say_absent"])
     check_list(volunteers[0], callouts)
 
+    # The captain tries to mark every callout. Some have only been answered with "I didn't go".
+    all_answer(volunteers, callouts[::100], dice, 0.3, ["say_absent"])
+    for callout in callouts:
+        set_mark(captain, callout, True)
+    check_list(volunteers[3], callouts)
+
     # Nothing that the captain does changes a saved arrival.
     for volunteer in volunteers[::2]:
         qualify(captain, volunteer, dice)
@@ -287,9 +312,11 @@ def check(log_path, restart):
         move(captain, callouts[number], details_at(number, days_later=-200))
     check_list(volunteers[2], callouts)
 
+    for callout in callouts[::150]:
+        set_mark(captain, callout, False)
     for _ in range(2):
         actions = ["report", "report", "accept_record", "say_absent", "withdraw"]
-        all_answer(volunteers, answered, dice, 0.12, actions)
+        all_answer(volunteers, callouts, dice, 0.12, actions)
     check_list(volunteers[4], callouts)
 
     restart()
@@ -302,6 +329,7 @@ def check(log_path, restart):
     # The checks above would say little if some kind of verdict never came up.
     kinds = {(minute is None, missing) for minute, missing, _ in map(verdict, callouts)}
     assert len(kinds) == 11, kinds
+    assert {bool(it.absent) for it in callouts if it.is_mistake} == {True, False}
 
 
 def main():

@@ -123,13 +123,11 @@ fn still_as_seen(db: State, viewer: Viewer, seen: Seen<Question>) -> OwnAnswer {
   current
 }
 
-// The same, for a new answer. A mark is told of first, since looking again wouldn't help.
-fn still_open(db: State, viewer: Viewer, seen: Seen<Question>) -> OwnAnswer {
-  if access.callout(db, viewer, seen.value.entry.id).is_mistake {
+// This comes before any test of what the volunteer saw, since looking again wouldn't help.
+fn check_unmarked(db: State, viewer: Viewer, id: Str) {
+  if access.callout(db, viewer, id).is_mistake {
     fail calls.invalid("This callout was recorded by mistake, so it takes no new answers.")
   }
-
-  still_as_seen(db, viewer, seen)
 }
 
 // Correcting the minutes keeps the qualifications that the arrival was saved with.
@@ -154,7 +152,9 @@ export mutation report(
       })
   }
 
-  current = still_open(db, access.viewer(user), seen)
+  viewer = access.viewer(user)
+  check_unmarked(db, viewer, seen.value.entry.id)
+  current = still_as_seen(db, viewer, seen)
   Entry { id, details } = current.question.entry
   if not station_clock.has_passed(details, minutes, tx.now) {
     fail calls.invalid("It hasn't been that long since the alarm.", field: "minutes")
@@ -171,7 +171,9 @@ export mutation say_absent(user: User, edit db: State, seen: Seen<Question>) {
     saves_just(old db, db, seen.value.entry.id, user, Answer { arrival: none })
   }
 
-  id = still_open(db, access.viewer(user), seen).question.entry.id
+  viewer = access.viewer(user)
+  check_unmarked(db, viewer, seen.value.entry.id)
+  id = still_as_seen(db, viewer, seen).question.entry.id
   db.set_answer(id, user.id, Answer { arrival: none })
 }
 
@@ -189,7 +191,7 @@ export mutation accept_record(user: User, edit db: State, seen: Seen<OwnAnswer>)
   spec asked = shown.question.entry
   claim succeeds
     == (may_answer(old db, user, shown.question)
-      and shown.is_mistake == (old db).is_marked(asked.id)
+      and not (shown.is_mistake or (old db).is_marked(asked.id))
       and shown.saved == (old db).saved_arrival(asked.id, user.id)?.qualifications
       and (old db).on_record(asked.id, user.id) == shown.recorded)
   claim if succeeds and shown.question.reply is :arrived(minutes) {
@@ -199,8 +201,9 @@ export mutation accept_record(user: User, edit db: State, seen: Seen<OwnAnswer>)
     identical(db, old db)
   }
 
-  id = seen.value.question.entry.id
-  current = own_answer(db, access.viewer(user), id)
+  (viewer, id) = (access.viewer(user), seen.value.question.entry.id)
+  check_unmarked(db, viewer, id)
+  current = own_answer(db, viewer, id)
   seen.check_unchanged(current)
   :arrived(minutes) = current.question.reply else return
   arrival = Arrival { minutes, qualifications: current.recorded }

@@ -44,7 +44,7 @@ fn Model.accepts(edit self, step: Step, seen: Model) -> Bool {
   is_same_callout = @day is not none and @day == seen.day
   may_answer = is_same_callout and @reply == seen.reply and not @is_dismissed
   match step {
-    :report_5 | :report_7 | :say_absent if @is_marked => return false
+    :report_5 | :report_7 | :say_absent | :accept_record if @is_marked => return false
     :report_5 | :report_7 if may_answer => {
       @reply = :arrived(if step is :report_5 { 5 } else { 7 })
       @drove = @drove else @drives_that_day()
@@ -53,7 +53,7 @@ fn Model.accepts(edit self, step: Step, seen: Model) -> Bool {
       @reply = if step is :say_absent { :absent } else { :unanswered }
       @drove = none
     }
-    :accept_record if may_answer and @is_marked == seen.is_marked => {
+    :accept_record if may_answer and not seen.is_marked => {
       if @drove != seen.drove or @drives_that_day() != seen.drives_that_day() { return false }
       if @drove is not none { @drove = @drives_that_day() }
     }

@@ -83,11 +83,15 @@ pub fn main_shortage(summaries: [Summary]) -> Shortage {
   claim 0 <= result.count <= summaries.size
 
   most = Cause.all.map(cause => count_toward(summaries, cause)).max() else 0
+  prove every cause: Cause { waited_for(summaries, cause) <= most }
+  prove any cause: Cause { waited_for(summaries, cause) == most }
   causes = Cause.all.filter(cause => most > 0 and count_toward(summaries, cause) == most)
   Shortage { causes, count: most }
 }
 
 fn count_toward(summaries: [Summary], cause: Cause) -> Int {
+  claim result == waited_for(summaries, cause)
+
   summaries.count(it => counts_toward(cause_of(it.verdict), cause))
 }
 

@@ -26,7 +26,9 @@ view OverviewScreen(span: Span = :all_time) at "/" in Shell {
       <RecordButton/>
     </header>
     <AnswersReminder/>
-    if @charted.left_out > 0 { <p class="muted left-out">{say(:left_out(@charted.left_out))}</p> }
+    if @charted.left_out > 0 {
+      <p class="muted left-out">{say(:left_out(@charted.left_out))}</p>
+    }
     if @summaries.is_empty() {
       <NothingYet span={span} is_captain={@is_captain}/>
     } else {

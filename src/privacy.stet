@@ -71,7 +71,12 @@ inline fn hides(
   spec was = db
   before = reply_to(query, user, db, now)
   db.set_answer(absence.callout_id, absence.user_id, Answer { arrival: none })
-  after = reply_to(query, user, db, now)
+  prove every id: Text {
+    every user_id: Text {
+      was.saved_arrival(id, user_id) == db.saved_arrival(id, user_id)
+    }
+  }
+
   prove every id: Text {
     identical(was.answers.row((id, user.id)), db.answers.row((id, user.id)))
   }
@@ -80,6 +85,7 @@ inline fn hides(
     has_same_arrivals(was, db, id)
   }
 
+  after = reply_to(query, user, db, now)
   proof_only(identical(before, after))
 }
 

@@ -109,7 +109,7 @@ class Client:
         body = reply.read()
         connection.close()
         if refusal:
-            assert 400 <= reply.status < 500 and refusal in body.decode(), (export, reply.status, body)
+            assert 400 <= reply.status < 500 and refusal in body.decode(), (export, body)
             return None
         assert reply.status == 200, (export, reply.status, body)
         self.cookie = (reply.getheader("set-cookie") or self.cookie).split(";")[0]

@@ -181,15 +181,16 @@ def answer(volunteer, callout, action, minutes):
     else:
         entry = {"id": callout.id, "details": callout.details}
         shown = {"question": {"entry": entry, "reply": "unanswered"}}
+    if callout.is_mistake and action != "withdraw":
+        seen = shown if action == "accept_record" else shown["question"]
+        given = {"minutes": minutes} if action == "report" else {}
+        client.call(f"answers/{action}", "recorded by mistake", seen=seen, **given)
+        return
+
     if action == "accept_record":
         client.call("answers/accept_record", seen=shown)
         if saved:
             callout.arrivals[volunteer.id] = Arrival(saved.minutes, on_record)
-        return
-
-    if callout.is_mistake and action != "withdraw":
-        given = {"minutes": minutes} if action == "report" else {}
-        client.call(f"answers/{action}", "recorded by mistake", seen=shown["question"], **given)
         return
 
     callout.arrivals.pop(volunteer.id, None)

@@ -6,8 +6,8 @@ There are none.
 ## Who may see and do what
 - **A visitor** can sign in, or ask to join.
 - **Someone who is waiting to be let in** sees only their own account.
-- **A volunteer** sees the callouts, the chart, who arrived when, and who is qualified. They report, correct and withdraw their own answers.
-- **A captain** is a volunteer who also records callouts and qualifications, marks a callout as recorded by mistake, lets people in, and sees email addresses and who said that they didn't go.
+- **A volunteer** sees the callouts, the chart, who arrived when, how many are awaited, and who is qualified. They report, correct and withdraw their own answers.
+- **A captain** is a volunteer who also records callouts and qualifications, keeps the attendance lists, marks a callout as recorded by mistake, lets people in, and sees email addresses, who is listed and who said that they didn't go.
 
 ## Rules that must always hold
 1. A crew is four different people: a driver, a leader and two others. One person never fills two places, even if they're qualified for both.
@@ -17,19 +17,44 @@ There are none.
 5. Nobody enters, changes or removes another person's answer. That includes the captain, and nobody sets another's arrival aside, even a leaver's.
 6. A volunteer has at most one answer for a callout.
 7. An arrival is saved with the qualifications that its volunteer held on the day of the callout, and nothing that the captain does later changes it.
-8. Only a captain records, corrects, marks, unmarks or deletes a callout, or says who is qualified.
+8. Only a captain records, corrects, marks, unmarks or deletes a callout, saves or removes its list, or says who is qualified.
 9. A callout can't be deleted once anyone has answered it.
 10. Nobody records a callout that hasn't happened yet, or reports an arrival that hasn't.
 11. Nobody outside the company sees its callouts, its answers or its members.
 12. A callout that has an arrival is never marked, whoever acts first. That includes the arrival of someone who has left.
 13. Marking and unmarking change nobody's answer, and tell no volunteer who didn't go.
+14. Whatever minutes those awaited report, with nothing else changed, the callout's minute lands between its best case and its present one, and a certain "no crew" stays so.
+15. A list never fills a seat, or changes an answer, a minute or a color.
+16. A volunteer can't tell another's "I didn't go" from no answer.
 
 ## Other rules
+### The attendance list
+- A captain ticks who came on the callout's page, and can change or remove that list. An empty list means that nobody came, which differs from having no list.
+- Only people on the roster can be added. Someone who leaves stays listed until they're unticked. That includes someone whose invitation is withdrawn, who then keeps their name and qualifications.
+- Saving or removing is refused if the list or the callout's details differ from when the captain opened it, until they open it again. An answer that came meanwhile doesn't get it refused.
+- A list isn't an answer. Anyone may still answer, and an arrival counts whether it's listed or not.
+- Someone listed who has no saved arrival is *awaited*, even if they've left or said "I didn't go".
+- The roll call names those awaited, those listed who say that they didn't go, and those who arrived unlisted. Those three include people who have left.
+- A list doesn't prevent marking or deleting, and correcting a callout keeps its list.
+- What stays private is the answer "I didn't go", and the screens promise no more. A volunteer may work out who came, or who is listed, from a confirmed callout, a best case or their own reminders.
+
+### Confirmed or provisional
+- A callout is "Confirmed" while it has a list and nobody is awaited. Otherwise it's "Provisional". Its page and the log say which, and the log filters by it.
+- A callout with a list has a *best case*: the first minute with a full crew if everyone awaited had been there at minute 0, with the qualifications that the record now gives them for that day. Saved arrivals count as saved. Its page shows this while anyone is awaited.
+- If even the best case has no crew, it had no crew *for certain*. One with no list is never certain.
+- Both kinds are on the chart and in every figure. A provisional dot is striped, and has its usual place, color and shape.
+- "Callouts" says how many are confirmed, and "Never had a full crew" how many are certain.
+
+### Who is asked
+- A callout with a list reminds just those listed who haven't answered, for as long as that takes. One with no list reminds everyone who hasn't, for 30 days from when it's recorded. Either can be answered at any time.
+- "Whom to ask" gives captains each awaited person, with links to their callouts of any date, latest first. Those with the most come first, and ties go by name. It shows who has left, and where they said that they didn't go.
+
 ### A callout that was recorded by mistake
 - A captain marks it on its page, and can take the mark off again. An arrival gets that refused, with the reason. An "I didn't go" doesn't.
 - It's left off the chart, the figures and the grid, and nobody is reminded of it. The chart's screen tells everyone how many of the period's entries are left out, if any are, even when that's all of them.
 - It stays in the log, and its page opens. Both say "Recorded by mistake" in place of a verdict, so the log's "Waiting for" filter doesn't find it.
 - It takes no new answer, not even "I didn't go", and says why. Saved answers stay, and their owners can withdraw them.
+- It keeps its list, which can't be changed until the mark is off. Meanwhile it's neither confirmed nor provisional, has no best case, and awaits nobody.
 - It keeps its date and time to itself, and is corrected or deleted like any other. Correcting it keeps the mark.
 - Taking the mark off puts it back as if it had never been marked. So its 30 days of reminders still run from when it was recorded.
 
@@ -60,7 +85,8 @@ There are none.
 - A volunteer can answer that they didn't go. To the other volunteers that looks the same as no answer.
 - An arrival is a whole number of minutes, from 0 for someone who was at the station, up to a day.
 - Up to one callout in twenty may be slower than the top of the chart's axis, which goes no higher than two hours. It's drawn at the top, which then reads as "20+ min".
-- On the axis, up to three callouts with the same minute and nearly the same time are drawn a little apart, and any more overlap. Those with no crew are stacked, however many there are.
+- On the axis, a dot that would hide another is moved to the nearest free place in its panel, by up to about two dots' widths. Only where there's none do they overlap. Those with no crew are stacked, however many there are.
+- A block of the grid is weak if most of its callouts had no crew. It's then filled in red, whoever was missing.
+- On a phone, a callout takes three lines of the log, so a long place is cut short there.
 - "Half had a crew within" counts a callout with no crew as the slowest. That includes one that nobody has answered yet.
-- A volunteer is reminded of a callout for 30 days from when it's recorded, and can answer it at any time.
 - "Whom to train next" ranks by callouts that would have gained a crew, and then by minutes saved. It leaves out skills that someone holds today.

@@ -2,7 +2,7 @@
 // user themselves.
 import calls
 import server/backend { Staff, User }
-import server/members { Members }
+import server/members { Member, Members }
 import server/private_rows { Private }
 import ../share/qualifications { History }
 import ../share/crew { Arrival }
@@ -29,11 +29,14 @@ pub fn as_captain(captain: Staff) -> Viewer { Viewer { id: captain.id, is_captai
 
 // ## People
 
+// Someone who is disabled, or waiting to be let in, or who has no account, isn't in the company.
+pub fn is_on_roster(account: Member?) -> Bool {
+  account is some(member) and member.role >= Role.volunteer.rank() and not member.disabled
+}
+
 // The ids of those who are in the company now.
 pub fn volunteer_ids(accounts: Members, _viewer: Viewer) -> List<Text> {
-  accounts.list().items
-    .filter(it => it.role >= Role.volunteer.rank() and not it.disabled)
-    .map(it => it.id)
+  accounts.list().items.filter(it => is_on_roster(it)).map(it => it.id)
 }
 
 pub fn history(db: State, _viewer: Viewer, id: Str) -> History {

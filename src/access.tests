@@ -5,6 +5,7 @@ import server/two_worlds
 import ./account { joined, signed_in }
 import ./answers { question, report_as }
 import ./callouts { Entry, alarm, recorded, set_mark }
+import ./lists { Sheet }
 import ./main { play }
 import ./people { id_of, invited }
 
@@ -113,6 +114,9 @@ fn try_captains_writes(outsider: TestClient, entry: Entry) {
   _ = outsider.post_call(Server.callouts.correct(entry.id, Edit.of(entry.details, other)))
   _ = outsider.post_call(Server.callouts.set_mistake(Seen.of(entry), true))
   _ = outsider.post_call(Server.callouts.delete(Seen.of(entry)))
+  unlisted = Seen.of(Sheet { entry, listed: none })
+  _ = outsider.post_call(Server.lists.save(unlisted, Set()))
+  _ = outsider.post_call(Server.lists.remove(unlisted))
 }
 
 // This lists what someone who is waiting may use, so that a route that's added later is refused
@@ -136,7 +140,7 @@ fn set_up_users(name: Str) -> Customer {
     people: [volunteer],
     staff: [copy captain],  // They may see every user's data.
     staff_only: [
-      "/_calls/people/*", "/_calls/training/*", "/_calls/roll_call/*",
+      "/_calls/people/*", "/_calls/training/*", "/_calls/roll_call/*", "/_calls/lists/*",
       "/_calls/roster/set_qualifications", "/_calls/callouts/record", "/_calls/callouts/correct",
       "/_calls/callouts/set_mistake", "/_calls/callouts/delete",
     ],

@@ -6,6 +6,7 @@
 import server/backend { After, Staff, Tx }
 import server/members
 import server/password_reset
+import ./access
 import ./account
 import ./account { UserName }
 import ./account_mail
@@ -70,6 +71,9 @@ Invitation is backend.Change {
 // Removes someone who hasn't accepted, which ends their link and frees their address.
 export mutation withdraw(captain: Staff, edit db: State, edit tx: Tx, id: Text) {
   members.withdraw_invitation(edit tx, id, members.as_staff(captain), database)
+
+  // They stay on their attendance lists, which go on needing their name and qualifications.
+  if access.callouts(db, access.as_captain(captain)).any(((_, it)) => it.lists(id)) { return }
   db.names.remove(id)
   db.records.remove(id)
 }

@@ -5,6 +5,7 @@ import ./account
 import ./account_mail
 import ./answers
 import ./callouts
+import ./lists
 import ./people
 import ./reset
 import ./roll_call
@@ -24,6 +25,7 @@ pub fn add(edit router: backend.Router) {
   account.add_routes(edit router)
   answers.add_routes(edit router)
   callouts.add_routes(edit router)
+  lists.add_routes(edit router)
   people.add_routes(edit router)
   reset.add_routes(edit router)
   roll_call.add_routes(edit router)

@@ -19,8 +19,17 @@ pub data ServiceRecord { history: History }
 // The owner of the private rows that belong to no one person.
 pub const company = "company"
 
-// `is_mistake` is the captain's mark "Recorded by mistake".
-pub data Callout { details: Details, recorded: Moment, is_mistake: Bool = false }
+// `is_mistake` is the captain's mark "Recorded by mistake". `listed` is the attendance list, by
+// user id, which is empty if nobody came and none if there's no list. Only captains may see who is
+// on it.
+pub data Callout {
+  details: Details,
+  recorded: Moment,
+  is_mistake: Bool = false,
+  listed: Set<Text>? = none,
+}
+
+pub fn Callout.lists(self, user_id: Str) -> Bool { @listed is some(ids) and ids.has(user_id) }
 
 pub data CalloutIndexes { alarm: store.Index<Moment> }
 
@@ -146,7 +155,7 @@ pub State is saved_state.Stored {
 
     callouts_unchanged = callouts.all_changes(before.callouts, (_, _, _) => false)
     kept_callouts = tx.keeps_rule(
-      "only a captain records, corrects, marks or deletes a callout",
+      "only a captain records, corrects, marks or deletes a callout, or changes its list",
       is_captain or callouts_unchanged,
     )
     proved require kept_callouts
@@ -235,6 +244,15 @@ pub State is saved_state.Stored {
 
     kept_no_answers = tx.keeps_rule("a marked callout takes no new answer", marked_take_no_answers)
     proved require kept_no_answers
+
+    marked_keep_lists = callouts.all_changes(before.callouts, (_, was, is_now) => {
+      reader = private_rows.read_as(company)
+      (some(earlier), some(later)) = (was?.read(reader), is_now?.read(reader)) else return true
+      later.listed == earlier.listed or not (earlier.is_mistake or later.is_mistake)
+    })
+
+    kept_lists = tx.keeps_rule("a marked callout keeps its list", marked_keep_lists)
+    proved require kept_lists
   }
 
   // These run after every change too, and a new release tests them on the rows that it starts with.

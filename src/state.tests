@@ -130,6 +130,27 @@ test "a marked callout takes no new answer" {
   expect is_allowed("bo", it => it.answers.remove(("double", "bo")))
 }
 
+fn listing_bo(when: Str, is_mistake: Bool = false) -> Private<Callout> {
+  listed = Set<Text>.of(["bo"])
+  Private(company, Callout { details: alarm(when), recorded: noon, is_mistake, listed })
+}
+
+test "only a captain changes a list" {
+  drill = listing_bo("2027-02-12 10:00")
+  expect is_allowed("cap", :captain, it => it.callouts.put("drill", drill))
+  expect not is_allowed("bo", it => it.callouts.put("drill", drill))
+}
+
+test "a marked callout keeps its list, as the mark goes on or comes off too" {
+  (id, callout) = each(
+    ("double", listing_bo("2027-02-10 14:32", is_mistake: true)),
+    ("double", listing_bo("2027-02-10 14:32")),
+    ("drill", listing_bo("2027-02-12 10:00", is_mistake: true)),
+  )
+
+  expect not is_allowed("cap", :captain, it => it.callouts.put(id, callout))
+}
+
 test "an answer's callout exists, and stays" {
   absent = Private("bo", Answer { arrival: none })
   expect not is_allowed("bo", it => it.answers.put(("flood", "bo"), absent))

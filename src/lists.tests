@@ -1,0 +1,183 @@
+import calls { Edit }
+import sim
+import tasks
+import server/scenarios { TestClient, kill, start }
+import ../share/qualifications { period }
+import ./account { email_of, joined, signed_in }
+import ./answers { question, report_as }
+import ./callouts { alarm, recorded, set_mark }
+import ./main { play }
+import ./people { id_of, invited }
+import ./roster { qualify }
+
+// Dan drives, Lia leads, Eva does both, and Ana, Bo and Cy do neither.
+pub data Station { captain: TestClient, clients: Map<Text, TestClient>, ids: Map<Text, Text> }
+
+pub fn station() -> Station {
+  var made = Station { captain: signed_in("captain"), clients: Map(), ids: Map() }
+  for name in ["Ana", "Bo", "Cy", "Dan", "Eva", "Lia"] {
+    (client, id) = invited(name)
+    made.clients[name] = client
+    made.ids[name] = id
+  }
+
+  (driving, leading) = (period(:driver, "2020-01-01"), period(:leader, "2020-01-01"))
+  qualify(made.ids["Dan"], [driving])
+  qualify(made.ids["Lia"], [leading])
+  qualify(made.ids["Eva"], [driving, leading])
+  made
+}
+
+// `names` is written as in "Ana Bo".
+pub fn Station.ids_of(self, names: Str) -> Set<Text> {
+  Set.of(names.words().list().map(name => copy @ids[name]))
+}
+
+pub fn sheet(id: Str) -> Seen<Sheet> {
+  Seen.of(signed_in("captain").send(Server.lists.of_callout(id)).sheet)
+}
+
+pub fn Station.lists(self, id: Str, names: Str) {
+  @captain.send(Server.lists.save(sheet(id), @ids_of(names)))
+}
+
+// `turnout` is written as in "Ana:3 Bo:5".
+pub fn Station.reports(self, id: Str, turnout: Str) {
+  for word in turnout.words() {
+    (name, minutes) = word.cut(':')
+    report_as(@clients[name], id, minutes?.to_int() else panic("no minutes"))
+  }
+}
+
+pub fn Station.says_absent(self, id: Str, name: Str) {
+  @clients[name].send(Server.answers.say_absent(question(@clients[name], id)))
+}
+
+pub const has_changed =
+  "The list or the callout has changed since you opened it. Close the list and open it again."
+
+const not_on_roster = "Only people on the roster can be added to a list."
+
+test "a list is saved, changed, emptied and removed, and lasts through a restart" with scenarios {
+  play(() => {
+    (company, id) = (station(), recorded("2027-02-10 14:30"))
+    expect sheet(id).value.listed is none
+    for names in ["Ana Bo", "Dan Bo", ""] {
+      company.lists(id, names)
+      kill()
+      start([])
+      expect sheet(id).value.listed == company.ids_of(names)
+    }
+
+    company.captain.send(Server.lists.remove(sheet(id)))
+    expect sheet(id).value.listed is none
+  })
+}
+
+test "a volunteer can't save, remove or read a list" with scenarios {
+  play(() => {
+    (company, id) = (station(), recorded("2027-02-10 14:30"))
+    company.lists(id, "Ana Bo")
+    bo = company.clients["Bo"]
+    expect bo.send(Server.lists.save(sheet(id), Set())) fails e and e.kind is :forbidden
+    expect bo.send(Server.lists.remove(sheet(id))) fails e and e.kind is :forbidden
+    expect bo.send(Server.lists.of_callout(id)) fails e and e.kind is :forbidden
+  })
+}
+
+test "someone who leaves stays listed until they're unticked, and can't be added again"
+    with scenarios {
+  play(() => {
+    (company, id) = (station(), recorded("2027-02-10 14:30"))
+    company.lists(id, "Ana Dan")
+    dan = company.ids["Dan"]
+    company.captain.send(
+      each(Server.people.set_disabled(dan, true), Server.people.set_role(dan, :waiting))
+    )
+
+    company.lists(id, "Ana Cy Dan")
+    company.lists(id, "Ana")
+    expect company.lists(id, "Ana Dan") fails e and e.message == not_on_roster
+
+    _ = joined("Mal")
+    for outsider in [id_of(company.captain, "Mal"), "nobody"] {
+      saving = Server.lists.save(sheet(id), Set.of([outsider]))
+      expect company.captain.send(saving) fails e and e.message == not_on_roster
+    }
+
+    expect sheet(id).value.listed == company.ids_of("Ana")
+  })
+}
+
+test "someone whose invitation is withdrawn stays listed, under their name" with scenarios {
+  play(() => {
+    (captain, id) = (signed_in("captain"), recorded("2027-02-10 14:30"))
+    captain.send(Server.people.invite("Ivo", email_of("Ivo")))
+    ivo = id_of(captain, "Ivo")
+    captain.send(Server.lists.save(sheet(id), Set.of([ivo])))
+    captain.send(Server.people.withdraw(ivo))
+    expect captain.send(Server.lists.of_callout(id)).people.last()
+      == Person { id: ivo, name: "Ivo", has_left: true }
+  })
+}
+
+test "a change to the list or the details refuses a save and a removal, and an answer doesn't"
+    with scenarios {
+  play(() => {
+    (company, id) = (station(), recorded("2027-02-10 14:30"))
+    had_list = each(false, true)
+    if had_list { company.lists(id, "Ana") }
+    seen = sheet(id)
+    call = each(Server.lists.save(seen, company.ids_of("Dan")), Server.lists.remove(seen))
+    match each("list", "details", "answer") {
+      "list" => company.lists(id, "")
+      "details" => {
+        moving = Edit.of(alarm("2027-02-10 14:30"), alarm("2027-02-10 14:30", "Plaza"))
+        _ = company.captain.send(Server.callouts.correct(id, moving))
+      }
+      else => {
+        company.reports(id, "Ana:4")
+        company.says_absent(id, "Dan")
+        company.captain.send(call)
+        return
+      }
+    }
+
+    before = sheet(id).value
+    expect company.captain.send(call) fails e and e.message == has_changed
+    expect sheet(id).value == before
+  })
+}
+
+test "of two captains who save a list at once, one is refused" (_seed: sim.Seed) with scenarios {
+  play(() => {
+    ((ana, ana_id), (bo, bo_id)) = (invited("Ana", :captain), invited("Bo", :captain))
+    id = recorded("2027-02-10 14:30")
+    (captains, lists, seen) = ([ana, bo], [Set.of([ana_id]), Set.of([bo_id])], sheet(id))
+    replies = simulate(only: [], () => {
+      tasks.map_index(2, i => captains[i].post_call(Server.lists.save(seen, lists[i])))
+    })
+
+    winner = replies.find_where(it => it.status() == 200) else panic("both were refused")
+    expect replies[1 - winner].contains(has_changed) and sheet(id).value.listed == lists[winner]
+  })
+}
+
+test "a list is kept through a correction and a mark, which locks it, and doesn't stop a deletion"
+    with scenarios {
+  play(() => {
+    (company, id) = (station(), recorded("2027-02-10 14:30"))
+    company.lists(id, "Ana Dan")
+    set_mark(id, true)
+    moving = Edit.of(alarm("2027-02-10 14:30"), alarm("2027-02-11 14:30"))
+    _ = company.captain.send(Server.callouts.correct(id, moving))
+    for call in [Server.lists.save(sheet(id), Set()), Server.lists.remove(sheet(id))] {
+      expect company.captain.send(call) fails e and e.message.contains("its list can't be changed")
+    }
+
+    if each(false, true) { set_mark(id, false) }
+    expect sheet(id).value.listed == company.ids_of("Ana Dan")
+    company.captain.send(Server.callouts.delete(Seen.of(sheet(id).value.entry)))
+    expect company.captain.send(Server.callouts.list()).is_empty()
+  })
+}

@@ -254,12 +254,21 @@
   "text: Password": "Contraseña",
   "text: Set password": "Guardar la contraseña",
   "text: Get a new link": "Pedir otro enlace",
-  "text: Roll call": "Lista",
+  "text: Roll call": "Pase de lista",
   "text: Only captains see this.": "Solo los capitanes ven esto.",
   "text: Everyone has answered.": "Todos respondieron.",
   "text: Haven't answered": "No han respondido",
   "text: Didn't go": "No asistieron",
   "text: Need to accept a corrected record": "Deben aceptar una corrección",
+  "text: Attendance list": "Lista de asistencia",
+  "text: Take attendance": "Anotar la asistencia",
+  "text: Change the list": "Cambiar la lista",
+  "text: Remove the list": "Quitar la lista",
+  "text: There's no list yet.": "Aún no hay lista.",
+  "text: The list says that nobody came.": "La lista dice que no llegó nadie.",
+  "text: Who came?": "¿Quiénes llegaron?",
+  "text: Tick those in the attendance book. A list with no ticks says that nobody came.": "Marca a quienes están en el libro de asistencia. Una lista sin marcas dice que no llegó nadie.",
+  "text: Has left": "Dejó la compañía",
   "text: Welcome": "Te damos la bienvenida",
   "text: Sign in": "Iniciar sesión",
   "text: Create an account": "Crear una cuenta",

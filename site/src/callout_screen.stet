@@ -9,6 +9,7 @@ import ./answer_form { AnswerPanel }
 import ./callout_forms { CorrectDialog }
 import ./crew_views { MistakeCard, Timeline, VerdictCard }
 import ./layout { Shell }
+import ./list_card { ListCard }
 import ./roll_call_card { RollCallCard }
 import ./words
 
@@ -39,7 +40,10 @@ view CalloutScreen(id: Text) at "/callouts/{id}" in Shell {
           <h2>{translate("Your answer")}</h2>
           <AnswerPanel answer={@own_answer}/>
         </div>
-        if @callout.is_captain { <RollCallCard callout_id={id}/> }
+        if @callout.is_captain {
+          <ListCard callout_id={id} is_mistake={@callout.is_mistake}/>
+          <RollCallCard callout_id={id}/>
+        }
       </aside>
       if @callout.attendance.verdict.turnout > 0 {
         <section class="card stack">

@@ -1,7 +1,7 @@
 // Tells the captain whose answers a callout still lacks.
-import locale
 import messages { translate }
 import ../../src/roll_call
+import ./words
 
 pub view RollCallCard(callout_id: Text) {
   live roll = Server.roll_call.of_callout(callout_id)
@@ -26,11 +26,6 @@ pub view RollCallCard(callout_id: Text) {
 
 view Names(label: Str, names: List<Text>) {
   if not names.is_empty() {
-    <div><dt>"{label} ({names.size})"</dt><dd>{in_order(names)}</dd></div>
+    <div><dt>"{label} ({names.size})"</dt><dd>{words.names(names)}</dd></div>
   }
-}
-
-fn in_order(take names: List<Text>) -> Text {
-  locale.sort_by(edit names, name => name)
-  locale.list(names)
 }

@@ -33,6 +33,12 @@ pub fn what(details: Details) -> Text {
   if details.place.is_blank() { kind } else { "{kind}: {details.place}" }
 }
 
+// As in "Ana, Bo, and Cy".
+pub fn names(take people: List<Text>) -> Text {
+  locale.sort_by(edit people, name => name)
+  locale.list(people)
+}
+
 pub fn minutes(count: Int) -> Text { "{count} min" }
 
 pub fn headline(verdict: Verdict) -> Text {

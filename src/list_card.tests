@@ -1,0 +1,79 @@
+// Taking attendance on a callout's page.
+import test_tabs { BrowserTab, css }
+import server/scenarios { wait }
+import ./callouts { recorded, set_mark }
+import ./lists { has_changed, sheet, station }
+import ./main { play }
+import ./people { invited }
+
+fn listed(tab: BrowserTab) -> List<Text> { tab.texts(css(".listed")) }
+
+test "a captain ticks who came, changes the list, empties it and removes it"
+    with scenarios, test_tabs {
+  play(() => {
+    (company, id) = (station(), recorded("2027-02-10 14:30"))
+    tab = company.captain.open_tab("/callouts/{id}")
+    expect listed(tab) == ["There's no list yet."]
+    tab.click("Take attendance")
+    expect tab.texts(css(".ticks label")) == ["Ana", "Bo", "Captain", "Cy", "Dan", "Eva", "Lia"]
+    expect not tab.is_visible("Remove the list")
+    for name in ["Dan", "Ana", "Save"] { tab.click(name) }
+    expect listed(tab) == ["Ana and Dan"] and sheet(id).value.listed == company.ids_of("Ana Dan")
+
+    for button in ["Change the list", "Bo", "Cancel", "Change the list"] { tab.click(button) }
+    expect tab.is_checked("Ana") and not tab.is_checked("Bo")
+    for name in ["Dan", "Ana", "Save"] { tab.click(name) }
+    expect listed(tab) == ["The list says that nobody came."]
+
+    for button in ["Change the list", "Remove the list"] { tab.click(button) }
+    expect listed(tab) == ["There's no list yet."] and sheet(id).value.listed is none
+    expect company.clients["Bo"].open_tab("/callouts/{id}").count(css(".attendance-list")) == 0
+  })
+}
+
+test "a captain whose list has changed is refused until they open it again"
+    with scenarios, test_tabs {
+  play(() => {
+    (company, id) = (station(), recorded("2027-02-10 14:30"))
+    first = company.captain.open_tab("/callouts/{id}")
+    second = invited("Zoe", :captain).0.open_tab("/callouts/{id}")
+    for tab in [first, second] { tab.click("Take attendance") }
+    for name in ["Ana", "Bo", "Save"] { first.click(name) }
+
+    // It makes no difference whether the second's page has heard of the change.
+    wait(each(0s, 30s))
+    second.click("Dan")
+    for _ in 0..2 {
+      second.click("Save")
+      expect second.has_text(css("dialog"), has_changed)
+      expect sheet(id).value.listed == company.ids_of("Ana Bo")
+    }
+
+    for button in ["Cancel", "Change the list"] { second.click(button) }
+    company.reports(id, "Ana:4")
+    wait(each(0s, 30s))
+    for name in ["Dan", "Save"] { second.click(name) }
+    expect listed(second) == ["Ana, Bo, and Dan"]
+  })
+}
+
+test "someone who has left is offered only while they're listed, and a mark locks the list"
+    with scenarios, test_tabs {
+  play(() => {
+    (company, id) = (station(), recorded("2027-02-10 14:30"))
+    company.lists(id, "Ana Dan")
+    company.captain.send(Server.people.set_disabled(company.ids["Dan"], true))
+    tab = company.captain.open_tab("/callouts/{id}")
+    for button in ["Change the list", "Cy", "Save"] { tab.click(button) }
+    expect listed(tab) == ["Ana, Cy, and Dan"]
+    for button in ["Change the list", "Dan Has left", "Save", "Change the list"] {
+      tab.click(button)
+    }
+
+    expect tab.texts(css(".ticks label")) == ["Ana", "Bo", "Captain", "Cy", "Eva", "Lia"]
+
+    set_mark(id, true)
+    tab.reload()
+    expect listed(tab) == ["Ana and Cy"] and tab.count(css(".attendance-list button")) == 0
+  })
+}

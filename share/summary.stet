@@ -5,5 +5,26 @@ import ./crew { Lack, Minutes }
 // `minute` is none if there was never a full crew. `turnout` counts everyone who came.
 pub data Verdict { minute: Minutes?, lack: Lack, turnout: Size }
 
-// One that was recorded by mistake is in the log, and left off the chart.
-pub data Summary { key id: Text, details: Details, verdict: Verdict, is_mistake: Bool = false }
+// What an attendance list adds. `awaited` counts those listed who have no arrival. `best_case` is
+// the first minute with a full crew if they had all been there at once, or none if there's none.
+pub data Outlook { awaited: Size, best_case: Minutes? }
+
+// One that was recorded by mistake is in the log, and left off the chart. It has no outlook, and
+// nor does one that has no list.
+pub data Summary {
+  key id: Text,
+  details: Details,
+  verdict: Verdict,
+  is_mistake: Bool = false,
+  outlook: Outlook? = none,
+}
+
+// A callout that's marked is neither.
+pub type Status = confirmed | provisional
+
+pub fn status_of(outlook: Outlook?) -> Status {
+  if outlook?.awaited == 0 { :confirmed } else { :provisional }
+}
+
+// Whether the callout had no crew for certain.
+pub fn is_certain(outlook: Outlook?) -> Bool { outlook is some(known) and known.best_case is none }

@@ -5,7 +5,7 @@ import server/two_worlds
 import ./account { joined, signed_in }
 import ./answers { question, report_as }
 import ./callouts { Entry, alarm, recorded, set_mark }
-import ./lists { Sheet }
+import ./lists { Sheet, sheet }
 import ./main { play }
 import ./people { id_of, invited }
 
@@ -48,6 +48,39 @@ test "only a captain can tell that someone said they didn't go" with scenarios {
       owner: ana,
       outsiders: [bo, joined("Mal"), anonymous()],
       () => ana.post_call(saying_absent),
+    )
+
+    try_each_write(bo, id)
+  })
+}
+
+test "a list doesn't tell a volunteer that someone on it said they didn't go" with scenarios {
+  set_time_limit(5m)
+  two_worlds.run(play, worlds => {
+    ((ana, ana_id), (bo, _), id) = (invited("Ana"), invited("Bo"), recorded("2027-02-10 14:30"))
+    signed_in("captain").send(Server.lists.save(sheet(id), Set.of([ana_id])))
+    saying_absent = Server.answers.say_absent(question(ana, id))
+    _ = worlds.secretly(
+      owner: ana,
+      outsiders: [bo, joined("Mal"), anonymous()],
+      () => ana.post_call(saying_absent),
+    )
+
+    try_each_write(bo, id)
+  })
+}
+
+test "only a captain can tell which of two like volunteers is listed" with scenarios {
+  set_time_limit(5m)
+  two_worlds.run(play, worlds => {
+    ((_, ana_id), (bo, _), (_, cy_id)) = (invited("Ana"), invited("Bo"), invited("Cy"))
+    (captain, id) = (signed_in("captain"), recorded("2027-02-10 14:30"))
+    seen = sheet(id)
+    _ = worlds.secretly_either(
+      owner: captain,
+      outsiders: [bo, joined("Mal"), anonymous()],
+      () => captain.post_call(Server.lists.save(seen, Set.of([ana_id]))),
+      () => captain.post_call(Server.lists.save(seen, Set.of([cy_id]))),
     )
 
     try_each_write(bo, id)

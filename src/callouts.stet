@@ -4,10 +4,11 @@ import time
 import server/backend { Now, Staff, Tx, User }
 import server/private_rows { Private }
 import ../share/callout { Details }
-import ../share/summary { Summary }
+import ../share/summary { Outlook, Summary }
 import ./access
 import ./access { Viewer }
 import ./attendance { Attendance }
+import ./outlook
 import ./roles { Role }
 import ./state { Callout, State }
 import ./station_clock
@@ -18,6 +19,7 @@ pub data Entry { key id: Text, details: Details }
 pub data FullCallout {
   entry: Entry,
   attendance: Attendance,
+  outlook: Outlook?,
   ready_at: time.TimeOfDay?,  // What the station's clock showed when the crew was complete.
   is_mistake: Bool,
   is_captain: Bool,
@@ -88,6 +90,7 @@ export query list(user: User, db: State, now: Now, span: Span = :all_time) -> Li
     details: callout.details,
     verdict: attendance.verdict(db, viewer, id),
     is_mistake: callout.is_mistake,
+    outlook: outlook.of_callout(db, viewer, id, callout),
   })
 }
 
@@ -101,11 +104,13 @@ export query one(user: User, db: State, id: Text) -> FullCallout {
   }
 
   viewer = access.viewer(user)
-  Callout { details, is_mistake, .. } = access.callout(db, viewer, id)
+  saved = access.callout(db, viewer, id)
+  Callout { details, is_mistake, .. } = saved
   came = attendance.in_full(db, viewer, id)
   FullCallout {
     entry: Entry { id, details },
     attendance: came,
+    outlook: outlook.of_callout(db, viewer, id, saved),
     ready_at: came.verdict.minute.map(minute => station_clock.reading_after(details, minute)),
     is_mistake,
     is_captain: viewer.is_captain,

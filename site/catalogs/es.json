@@ -50,6 +50,8 @@
   "site/src/overview_screen.Say.left_out: {count, plural, one {# entry is left out, since it was} other {# entries are left out, since they were}} recorded by mistake.": "{count, plural, one {# llamado queda fuera, porque se registró} other {# llamados quedan fuera, porque se registraron}} por error.",
   "site/src/people_screen.Say.let_in: Let {name} in": "Aceptar a {name}",
   "site/src/people_screen.Say.promote: Make {name} a captain?": "¿Dar a {name} el rol de capitán?",
+  "site/src/status_views.Say.awaited: {count, plural, one {# person on the attendance list is} other {# people on the attendance list are}} awaited.": "{count, plural, one {Hay # persona pendiente} other {Hay # personas pendientes}} en la lista de asistencia.",
+  "site/src/status_views.Say.best_case: Best case: a full crew in {minutes, plural, one {# minute} other {# minutes}}.": "En el mejor caso: dotación completa en {minutes, plural, one {# minuto} other {# minutos}}.",
   "site/src/training_card.Say.as_driver: {name}, as a driver": "{name}, para conducir",
   "site/src/training_card.Say.as_leader: {name}, as a leader": "{name}, para ir a cargo",
   "site/src/training_card.Say.completed: {count, plural, one {# more callout} other {# more callouts}} with a crew": "{count, plural, one {# llamado más} other {# llamados más}} con dotación",
@@ -269,6 +271,13 @@
   "text: Who came?": "¿Quiénes llegaron?",
   "text: Tick those in the attendance book. A list with no ticks says that nobody came.": "Marca a quienes están en el libro de asistencia. Una lista sin marcas dice que no llegó nadie.",
   "text: Has left": "Dejó la compañía",
+  "text: Confirmed": "Confirmado",
+  "text: Provisional": "Provisorio",
+  "text: Best case: no full crew.": "En el mejor caso: sin dotación.",
+  "text: That's if everyone awaited was already at the station.": "Eso es si todos los pendientes ya estaban en el cuartel.",
+  "text: It had no crew, for certain.": "No tuvo dotación, con certeza.",
+  "text: There's no attendance list yet.": "Aún no hay lista de asistencia.",
+  "text: Nobody on the attendance list is awaited.": "No queda nadie pendiente en la lista de asistencia.",
   "text: Welcome": "Te damos la bienvenida",
   "text: Sign in": "Iniciar sesión",
   "text: Create an account": "Crear una cuenta",

@@ -33,7 +33,11 @@ view CalloutScreen(id: Text) at "/callouts/{id}" in Shell {
       if @callout.is_mistake {
         <MistakeCard/>
       } else {
-        <VerdictCard attendance={@callout.attendance} ready_at={@callout.ready_at}/>
+        <VerdictCard
+          attendance={@callout.attendance}
+          outlook={@callout.outlook}
+          ready_at={@callout.ready_at}
+        />
       }
       <aside class="stack">
         <div class="card stack">

@@ -2,11 +2,13 @@
 import messages { translate }
 import time
 import ../../share/qualifications { Qualifications }
+import ../../share/summary { Outlook }
 import ../../src/attendance { Attendance, Attendee, Seat }
 import ./causes { Mark, cause_of, explain }
+import ./status_views { OutlookNote }
 import ./words
 
-pub view VerdictCard(attendance: Attendance, ready_at: time.TimeOfDay?) {
+pub view VerdictCard(attendance: Attendance, outlook: Outlook?, ready_at: time.TimeOfDay?) {
   live verdict = attendance.verdict
   live cause = cause_of(@verdict)
 
@@ -27,6 +29,7 @@ pub view VerdictCard(attendance: Attendance, ready_at: time.TimeOfDay?) {
     } else if @verdict.turnout > 0 {
       <p>{say(:turnout(@verdict.turnout))}</p>
     }
+    <OutlookNote outlook={outlook}/>
   </section>
 }
 

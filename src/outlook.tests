@@ -1,0 +1,141 @@
+// Confirmed, provisional, the best case and "for certain", on a callout's page.
+import calls { Edit }
+import test_tabs { BrowserTab, css }
+import server/scenarios { kill, start }
+import ../share/qualifications { period }
+import ./answers { question }
+import ./callouts { alarm, recorded, set_mark }
+import ./lists { Station, station }
+import ./main { play }
+import ./roster { qualify }
+import ./people
+
+const today = "2027-03-01 05:00"
+
+const certain = "It had no crew, for certain."
+
+// Reads the verdict, the status and its reason, and then any best case and certainty.
+fn result_in(tab: BrowserTab) -> List<Text> {
+  tab.reload()
+  tab.texts(css(".verdict h2, .outlook p:first-child > span, .outlook strong"))
+}
+
+fn Station.page_of(self, id: Str) -> BrowserTab { @clients["Ana"].open_tab("/callouts/{id}") }
+
+const one_awaited = "1 person on the attendance list is awaited."
+
+const two_awaited = "2 people on the attendance list are awaited."
+
+const none_awaited = "Nobody on the attendance list is awaited."
+
+const five_at_best = "Best case: a full crew in 5 minutes."
+
+test "a callout is confirmed just while everyone listed has an arrival" with scenarios, test_tabs {
+  play(() => {
+    (company, id) = (station(), recorded(today))
+    company.reports(id, "Ana:2 Bo:3 Lia:5")
+    tab = company.page_of(id)
+    expect result_in(tab) == ["No full crew", "Provisional", "There's no attendance list yet."]
+
+    company.lists(id, "Ana Bo Lia Dan")
+    if each(false, true) {
+      kill()
+      start([])
+    }
+
+    expect result_in(tab) == ["No full crew", "Provisional", one_awaited, five_at_best]
+    expect tab.is_visible("The truck was waiting for a driver.")
+    expect not tab.received_text().contains(company.ids["Dan"])
+
+    before = tab.screen()
+    company.says_absent(id, "Dan")
+    tab.reload()
+    expect tab.screen() == before
+
+    company.reports(id, "Dan:8")
+    expect result_in(tab) == ["Full crew in 8 minutes", "Confirmed", none_awaited]
+    company.reports(id, "Eva:1")
+    expect result_in(tab) == ["Full crew in 5 minutes", "Confirmed", none_awaited]
+
+    bo = company.clients["Bo"]
+    bo.send(Server.answers.withdraw(question(bo, id)))
+    expect result_in(tab) == ["Full crew in 8 minutes", "Provisional", one_awaited, five_at_best]
+  })
+}
+
+test "the best case goes by the record for the callout's day, and gives nobody two places"
+    with scenarios, test_tabs {
+  play(() => {
+    (company, id) = (station(), recorded("2026-12-01 14:30"))
+    company.reports(id, "Ana:2 Bo:3")
+    company.lists(id, "Ana Bo Cy Eva")
+    tab = company.page_of(id)
+    hopeless: List<Text> = [
+      "No full crew",
+      "Provisional",
+      two_awaited,
+      "Best case: no full crew.",
+      certain,
+    ]
+    expect result_in(tab) == hopeless
+    verdict = tab.texts(css(".verdict hgroup"))
+
+    qualify(company.ids["Cy"], [period(:leader, "2026-12-02")])
+    expect result_in(tab) == hopeless
+
+    moving = Edit.of(alarm("2026-12-01 14:30"), alarm("2026-12-02 14:30"))
+    _ = company.captain.send(Server.callouts.correct(id, moving))
+    expect result_in(tab)[1..]
+      == ["Provisional", two_awaited, "Best case: a full crew in 3 minutes."]
+    expect tab.texts(css(".verdict hgroup")) == verdict
+  })
+}
+
+test "in the best case, a saved arrival keeps the qualifications that it was saved with"
+    with scenarios, test_tabs {
+  play(() => {
+    (company, id) = (station(), recorded(today))
+    company.reports(id, "Ana:2 Bo:3 Lia:5")
+    company.lists(id, "Ana Cy")
+    qualify(company.ids["Ana"], [period(:driver, "2020-01-01")])
+    expect result_in(company.page_of(id)).last() == certain
+  })
+}
+
+test "someone who has left is awaited until they're unticked" with scenarios, test_tabs {
+  play(() => {
+    (company, id) = (station(), recorded(today))
+    company.reports(id, "Ana:2 Bo:3 Lia:5")
+    company.lists(id, "Ana Bo Lia Dan")
+    company.captain.send(Server.people.set_disabled(company.ids["Dan"], true))
+    tab = company.page_of(id)
+    expect result_in(tab)[1..] == ["Provisional", one_awaited, five_at_best]
+    company.lists(id, "Ana Bo Lia Dan Cy")
+    expect result_in(tab)[1..] == ["Provisional", two_awaited, five_at_best]
+    company.lists(id, "Ana Bo Lia")
+    expect result_in(tab) == ["No full crew", "Confirmed", none_awaited, certain]
+  })
+}
+
+test "a list fills no seat, and a marked callout is neither confirmed nor provisional"
+    with scenarios, test_tabs {
+  play(() => {
+    (company, id) = (station(), recorded(today))
+    company.lists(id, "Ana Bo Dan Lia")
+    tab = company.page_of(id)
+    unmarked = result_in(tab)
+    expect unmarked == [
+      "No full crew",
+      "Provisional",
+      "4 people on the attendance list are awaited.",
+      "Best case: a full crew in 0 minutes.",
+    ]
+    expect tab.count(css(".seats, .timeline")) == 0
+
+    set_mark(id, true)
+    expect result_in(tab) == ["Recorded by mistake"]
+    expect company.captain.send(Server.callouts.list())[0].outlook is none
+    set_mark(id, false)
+    expect result_in(tab) == unmarked
+  })
+}

@@ -4,6 +4,7 @@ import server/scenarios
 import ./account { signed_in }
 import ./attendance { Company, small_company }
 import ./callouts { recorded }
+import ./lists { sheet, station }
 import ./main { play }
 import ./people { invited }
 
@@ -90,7 +91,8 @@ test "the figures count the callouts that never had a crew" with scenarios, test
     tab = company.bo.open_tab("/")
 
     // In order, the times are 4, 5, 10, 15, never and never.
-    expect tab.texts(css(".stats dd")) == ["6", "10 min", "2 33%", "A driver 3 of 6"]
+    expect tab.texts(css(".stats dd"))
+      == ["6", "0 confirmed", "10 min", "2 33%", "0 for certain", "A driver 3 of 6"]
 
     // These are Monday night, Wednesday morning and evening, and Sunday evening.
     expect tab.texts(css(".blocks strong")) == ["Most had none", "15 min", "5 min", "4 min"]
@@ -102,6 +104,57 @@ test "the figures count the callouts that never had a crew" with scenarios, test
     expect tab.attribute(css("{wednesday} td:nth-of-type(2) [role=img]"), "aria-label")
       == "A driver"
     expect tab.count(css("{wednesday} td:nth-of-type(4).cause-leader")) == 1
+  })
+}
+
+// Reads how many callouts there are and are confirmed, and how many had no crew and are certain.
+fn counts_in(tab: BrowserTab) -> List<Text> {
+  tab.reload()
+  tab.texts(css(".stats > :nth-child(odd) dd"))
+}
+
+test "an empty list is confirmed and certain, and having no list is neither"
+    with scenarios, test_tabs {
+  play(() => {
+    company = station()
+    ids = [1, 2, 3].map(hour => recorded("2027-03-01 0{hour}:00"))
+    company.lists(ids[0], "")
+    company.lists(ids[2], "Ana Bo Dan Lia")
+    tab = company.clients["Ana"].open_tab("/")
+    expect counts_in(tab) == ["3", "1 confirmed", "3 100%", "1 for certain"]
+    expect tab.attribute(css("a.dot:not(.provisional)"), "href") == "/callouts/{ids[0]}"
+
+    company.captain.send(Server.lists.remove(sheet(ids[0])))
+    expect counts_in(tab) == ["3", "0 confirmed", "3 100%", "0 for certain"]
+    expect tab.count(css("a.dot.provisional")) == 3
+  })
+}
+
+test "a list changes only the new counts, and which dots are striped" with scenarios, test_tabs {
+  play(() => {
+    company = station()
+    ids = [10, 14, 18].map(hour => recorded("2027-02-10 {hour}:00"))
+    company.reports(ids[0], "Ana:2 Bo:3 Lia:5")
+    company.reports(ids[1], "Ana:2 Bo:3 Lia:5 Dan:8")
+    company.reports(ids[2], "Ana:2 Bo:3")
+    tab = company.clients["Ana"].open_tab("/")
+    expect counts_in(tab) == ["3", "0 confirmed", "2 67%", "0 for certain"]
+    (plot, lane) = (dots_in(tab, "Wednesday", "plot"), dots_in(tab, "Wednesday", "lane"))
+    others = css(".stats > :nth-child(even), .legend, .blocks")
+    unlisted = tab.texts(others)
+
+    company.lists(ids[0], "Ana Bo Lia Dan")
+    expect counts_in(tab) == ["3", "0 confirmed", "2 67%", "0 for certain"]
+    company.lists(ids[2], "Ana Bo Cy Eva")
+    expect counts_in(tab) == ["3", "0 confirmed", "2 67%", "1 for certain"]
+    company.lists(ids[1], "Ana Bo Lia Dan")
+    expect counts_in(tab) == ["3", "1 confirmed", "2 67%", "1 for certain"]
+
+    expect dots_in(tab, "Wednesday", "plot") == plot and dots_in(tab, "Wednesday", "lane") == lane
+    expect tab.texts(others) == unlisted
+    expect tab.count(css(".lane a.dot.provisional")) == 2
+    expect tab.name_of(css("a.dot:not(.provisional)")).contains("8 minutes. Confirmed.")
+    expect tab.has_text(css(".status-legend"), "Striped: provisional")
   })
 }
 
@@ -170,8 +223,14 @@ test "a callout with no crew is drawn on any day and at any hour" with scenarios
 
     expect tab.count(css(".plot a.dot")) == 0
     expect tab.texts(css(".blocks small")) == List.filled(28, "0 of 2 had a crew")
-    expect tab.texts(css(".stats dd"))
-      == ["56", "Most had none", "56 100%", "No arrivals reported 56 of 56"]
+    expect tab.texts(css(".stats dd")) == [
+      "56",
+      "0 confirmed",
+      "Most had none",
+      "56 100%",
+      "0 for certain",
+      "No arrivals reported 56 of 56",
+    ]
   })
 }
 

@@ -192,7 +192,9 @@ test "a marked callout is left off everyone's chart, which says so, until the ma
     company = small_company()
     (real, double) = record_twice(company)
     tab = each(company.cy, signed_in("captain")).open_tab("/")
-    expect tab.texts(css(".stats dd"))[..3] == ["2", "8 min", "1 50%"] and left_out(tab) == []
+    expect tab.texts(css(".stats dd"))[..5]
+      == ["2", "0 confirmed", "8 min", "1 50%", "0 for certain"]
+    expect left_out(tab) == []
     unmarked = tab.screen()
 
     set_mark(double, true)
@@ -202,7 +204,8 @@ test "a marked callout is left off everyone's chart, which says so, until the ma
     }
 
     tab.reload()
-    expect tab.texts(css(".stats dd")) == ["1", "8 min", "0 0%", "A driver 1 of 1"]
+    expect tab.texts(css(".stats dd"))
+      == ["1", "0 confirmed", "8 min", "0 0%", "0 for certain", "A driver 1 of 1"]
     expect tab.attribute(css("a.dot"), "href") == "/callouts/{real}"
     expect tab.texts(css(".legend strong")) == ["1"]
     expect tab.texts(css(".blocks small")) == ["1 of 1 had a crew"]

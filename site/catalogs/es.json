@@ -47,6 +47,8 @@
   "site/src/crew_views.Say.turnout: {count, plural, one {# person has} other {# people have}} reported arriving. A crew is four.": "{count, plural, one {# persona informó} other {# personas informaron}} su llegada. La dotación es de cuatro.",
   "site/src/figure_views.Say.crewed: {count} of {total} had a crew": "{count} de {total} con dotación",
   "site/src/figure_views.Say.share: {count} of {total}": "{count} de {total}",
+  "site/src/figure_views.Say.confirmed: {count} confirmed": "{count, plural, one {# confirmado} other {# confirmados}}",
+  "site/src/figure_views.Say.certain: {count} for certain": "{count} con certeza",
   "site/src/overview_screen.Say.left_out: {count, plural, one {# entry is left out, since it was} other {# entries are left out, since they were}} recorded by mistake.": "{count, plural, one {# llamado queda fuera, porque se registró} other {# llamados quedan fuera, porque se registraron}} por error.",
   "site/src/people_screen.Say.let_in: Let {name} in": "Aceptar a {name}",
   "site/src/people_screen.Say.promote: Make {name} a captain?": "¿Dar a {name} el rol de capitán?",
@@ -211,6 +213,8 @@
   "text: When could the truck leave?": "¿Cuándo pudo salir el carro?",
   "text: Minutes to a full crew, by weekday and time of day": "Minutos hasta completar la dotación, por día y hora",
   "text: Each mark is a callout, and opens it. The night is shaded.": "Cada marca es un llamado: tócala para abrirlo. La noche está sombreada.",
+  "text: Solid: confirmed by the attendance list": "Liso: confirmado por la lista de asistencia",
+  "text: Striped: provisional, with no list yet or someone awaited": "Rayado: provisorio, aún sin lista o con alguien pendiente",
   "text: The strong and weak hours": "Las horas fuertes y las débiles",
   "text: The time within which half had a crew, and who was most often missing.": "El tiempo en que la mitad tuvo dotación, y quién faltó más seguido.",
   "text: Period": "Período",

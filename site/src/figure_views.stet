@@ -12,7 +12,11 @@ pub view Totals(summaries: List<Summary>) {
   live causes = @shortage.causes
 
   <dl class="stats">
-    <div><dt>{translate("Callouts")}</dt><dd>{summaries.size}</dd></div>
+    <div>
+      <dt>{translate("Callouts")}</dt>
+      <dd>{summaries.size}</dd>
+      <dd>{say(:confirmed(figures.count_confirmed(summaries)))}</dd>
+    </div>
     <div><dt>{translate("Half had a crew within")}</dt><dd>{median_text(summaries)}</dd></div>
     <div>
       <dt>{translate("Never had a full crew")}</dt>
@@ -20,6 +24,7 @@ pub view Totals(summaries: List<Summary>) {
         "{@without_crew} "
         <small>{locale.percent(F64(@without_crew) / F64(max(summaries.size, 1)))}</small>
       </dd>
+      <dd>{say(:certain(figures.count_certain(summaries)))}</dd>
     </div>
     <div>
       <dt>{translate("Most often waiting for")}</dt>
@@ -91,6 +96,8 @@ view Block(summaries: List<Summary>) {
 table Say                        | text: Literal? {
   crewed(count: Int, total: Int) | `{count} of {total} had a crew`
   share(count: Int, total: Int)  | `{count} of {total}`
+  confirmed(count: Int)          | `{count} confirmed`
+  certain(count: Int)            | `{count} for certain`
 }
 
 Say is translated

@@ -1,7 +1,7 @@
 // The numbers that sum up a group of callouts. Each claim measures its figure against all of them,
 // so that none can leave out those that had no crew.
 import ../../share/crew { Minutes }
-import ../../share/summary { Summary }
+import ../../share/summary { Summary, is_certain, status_of }
 import ./causes { Cause, cause_of }
 
 // A period's callouts, apart from those that were recorded by mistake, which are only counted.
@@ -33,6 +33,12 @@ pub fn count_without_crew(summaries: [Summary]) -> Int {
 
   summaries.count(it => it.verdict.minute is none)
 }
+
+pub fn count_confirmed(summaries: [Summary]) -> Int {
+  summaries.count(it => status_of(it.outlook) is :confirmed)
+}
+
+pub fn count_certain(summaries: [Summary]) -> Int { summaries.count(it => is_certain(it.outlook)) }
 
 // The first minute by which half of the callouts had a full crew, or none if half never did. Those
 // without one count as the slowest, since leaving them out would make the worst hours look good.

@@ -2,6 +2,29 @@
 .legend > span { margin-inline-end: 0.35rem }
 .legend button { color: var(--foreground) }
 
+.status-legend {
+  display: flex;
+  flex-wrap: wrap;
+  gap: 0.15rem 1.25rem;
+  margin: -0.5rem 0 0;
+  padding: 0;
+  color: var(--muted-foreground);
+  font-size: 0.85rem;
+}
+.status-legend li { display: flex; align-items: baseline; gap: 0.5rem; margin: 0 }
+.sample {
+  flex: none;
+  width: 0.8rem;
+  height: 0.8rem;
+  background: var(--foreground);
+  print-color-adjust: exact;
+}
+
+/* Stripes leave a mark its color and shape. An outline wouldn't do, since that means no arrivals. */
+.provisional :global(.mark), .sample.provisional {
+  mask-image: repeating-linear-gradient(135deg, #000 0 2.6px, rgb(0 0 0 / 12%) 2.9px 4px, #000 4.3px);
+}
+
 /* The panels share their rows, so the lanes are equally high and the axes line up. */
 .week {
   display: grid;

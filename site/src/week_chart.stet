@@ -2,8 +2,9 @@
 // full crew going up. Callouts that never had one are in a lane above.
 import locale
 import messages { translate }
-import ../../share/summary { Summary }
+import ../../share/summary { Summary, status_of }
 import ./causes { Cause, Mark, cause_name, cause_of, explain }
+import ./status_views { status_name }
 import ./week { Dot, Scale }
 import ./words
 
@@ -20,6 +21,7 @@ pub view WeekChart(summaries: List<Summary>) {
   }
 
   <Legend summaries={summaries} highlighted={@shown} on.pick={@highlighted = value}/>
+  <StatusLegend/>
   <div class="week">
     for weekday in 1..=7 {
       <DayPanel
@@ -50,6 +52,16 @@ view Legend(summaries: List<Summary>, highlighted: Cause?, on.pick: Cause?) {
       </button>
     }
   </div>
+}
+
+view StatusLegend() {
+  <ul class="status-legend">
+    <li><span class="sample"></span>{translate("Solid: confirmed by the attendance list")}</li>
+    <li>
+      <span class="sample provisional"></span>
+      {translate("Striped: provisional, with no list yet or someone awaited")}
+    </li>
+  </ul>
 }
 
 view DayPanel(weekday: Int, dots: List<Dot>, scale: Scale, is_capped: Bool, highlighted: Cause?) {
@@ -85,15 +97,18 @@ view DayPanel(weekday: Int, dots: List<Dot>, scale: Scale, is_capped: Bool, high
 
 view DotLink(dot: Dot, highlighted: Cause?) {
   live cause = cause_of(dot.summary.verdict)
+  live status = status_of(dot.summary.outlook)
   live lines = [
     words.when(dot.summary.details),
     words.what(dot.summary.details),
     words.headline(dot.summary.verdict),
+    status_name(@status),
     explain(@cause),
   ]
 
   <a
     class="dot"
+    class.provisional={@status is :provisional}
     class.faded={highlighted is not none and highlighted != @cause}
     href="/callouts/{dot.summary.id}"
     aria-label={@lines.join(". ")}

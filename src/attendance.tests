@@ -193,7 +193,7 @@ test "the log gives each callout's turnout, time and cause" with scenarios, test
     _ = company.attends("2027-02-11 03:00", "Lia:7 Bo:3")
     tab = company.bo.open_tab("/callouts")
     expect tab.texts(css("tbody td:nth-child(n+3)"))
-      == ["2", "No full crew", "A driver", "5", "7 min", "A leader"]
+      == ["2", "No full crew", "A driver", "Provisional", "5", "7 min", "A leader", "Provisional"]
   })
 }
 

@@ -39,7 +39,7 @@ test "a marked callout's page and its row in the log say so in place of a verdic
 
     tab = company.cy.open_tab("/callouts")
     expect tab.texts(css("tbody td:nth-child(n+3)"))
-      == ["0", "Recorded by mistake", "–", "4", "8 min", "A driver"]
+      == ["0", "Recorded by mistake", "–", "–", "4", "8 min", "A driver", "Provisional"]
     tab.click("Tue, Dec 1, 2026 · 14:32")
     expect headline(tab) == ["Recorded by mistake"] and tab.is_visible(takes_no_answers)
     expect not tab.has_text(css("main"), "No full crew") and not tab.has_text(css("main"), "Bo")

@@ -1,4 +1,4 @@
-// Confirmed, provisional, the best case and "for certain", on a callout's page.
+// Confirmed, provisional, the best case and "for certain", on a callout's page and in the log.
 import calls { Edit }
 import test_tabs { BrowserTab, css }
 import server/scenarios { kill, start }
@@ -137,5 +137,23 @@ test "a list fills no seat, and a marked callout is neither confirmed nor provis
     expect company.captain.send(Server.callouts.list())[0].outlook is none
     set_mark(id, false)
     expect result_in(tab) == unmarked
+  })
+}
+
+test "the log says which callouts are confirmed, and filters by it" with scenarios, test_tabs {
+  play(() => {
+    company = station()
+    ids = [1, 2, 3, 4].map(hour => recorded("2027-03-01 0{hour}:00", "Street {hour}"))
+    company.lists(ids[0], "")
+    company.lists(ids[2], "Ana Bo Dan Lia")
+    company.lists(ids[3], "")
+    set_mark(ids[3], true)
+    tab = company.clients["Ana"].open_tab("/callouts")
+    expect tab.texts(css("tbody td:last-child")) == ["–", "Provisional", "Provisional", "Confirmed"]
+
+    (choice, found) = each(("Confirmed 1", "Street 1"), ("Provisional 2", "Street 3, Street 2"))
+    tab.click("Filter by Result")
+    tab.click(css("label", text: choice))
+    expect tab.texts(css("td small")).join(", ") == found
   })
 }

@@ -174,6 +174,7 @@
   "text: Emergency": "Emergencia",
   "text: Came": "Llegaron",
   "text: Full crew in": "Dotación en",
+  "text: Result": "Resultado",
   "text: Waiting for": "Esperando",
   "text: Callouts": "Llamados",
   "text: No callouts have been recorded yet.": "Aún no se ha registrado ningún llamado.",

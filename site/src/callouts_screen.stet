@@ -3,11 +3,12 @@ import fields
 import messages { translate }
 import extra/data_table { DataTable, FilterOption, column }
 import ../../share/callout { Kind }
-import ../../share/summary { Summary }
+import ../../share/summary { Status, Summary, status_of }
 import ../../src/callouts
 import ./callout_forms { RecordButton }
 import ./causes { Cause, CauseLabel, cause_name, cause_of }
 import ./layout { Shell }
+import ./status_views { StatusBadge, status_name }
 import ./words
 
 // The table sorts and searches by these fields, and its cells draw them in words.
@@ -18,8 +19,11 @@ data LogRow {
   kind: Kind,
   place: Text,
   minute: Int?,
-  cause: Cause?,  // A callout that was recorded by mistake has none.
   turnout: Int,
+
+  // A callout that was recorded by mistake has neither.
+  cause: Cause?,
+  status: Status?,
 }
 
 LogRow is fields.Fields
@@ -35,12 +39,15 @@ fn LogRow.new(summary: Summary) -> LogRow {
     minute: summary.verdict.minute,
     cause: if summary.is_mistake { none } else { cause_of(summary.verdict) },
     turnout: summary.verdict.turnout,
+    status: if summary.is_mistake { none } else { status_of(summary.outlook) },
   }
 }
 
 fn log_columns() -> List<data_table.Column> {
   kinds = Kind.all.map(kind => FilterOption { value: kind.name, label: words.kind_name(kind) })
   causes = Cause.all.map(cause => FilterOption { value: cause.name, label: cause_name(cause) })
+  statuses =
+    Status.all.map(status => FilterOption { value: status.name, label: status_name(status) })
   [
     column("alarm", translate("Alarm"), also_shows: ["when"]),
     column("kind", translate("Emergency"), options: kinds, cell_class: "wrap", also_shows: [
@@ -49,6 +56,7 @@ fn log_columns() -> List<data_table.Column> {
     column("turnout", translate("Came"), searchable: false),
     column("minute", translate("Full crew in"), searchable: false),
     column("cause", translate("Waiting for"), options: causes),
+    column("status", translate("Result"), options: statuses),
   ]
 }
 
@@ -79,7 +87,8 @@ view LogCell(row: LogRow, field: Str) {
     "minute" if row.cause is none => <span class="badge">{translate("Recorded by mistake")}</span>
     "minute" if row.minute is some(minute) => <strong>{words.minutes(minute)}</strong>
     "minute" => <span class="badge danger">{translate("No full crew")}</span>
-    _ if row.cause is some(cause) => <CauseLabel cause={cause}/>
+    "cause" if row.cause is some(cause) => <CauseLabel cause={cause}/>
+    "status" if row.status is some(status) => <StatusBadge status={status}/>
     else => "–"
   }
 }

@@ -38,7 +38,8 @@ pub data OwnAnswers {
 }
 
 // This runs from when a callout is recorded, so an old one that's entered today is asked about too.
-// Without a limit, a recruit would be asked about the company's whole history.
+// Without a limit, a recruit would be asked about the company's whole history. A callout that has
+// an attendance list needs none, since it asks only those who are on it.
 const asking_time = 720h
 
 const latest_count = 12
@@ -53,16 +54,26 @@ export query count_to_do(user: User, db: State, now: Now) -> Int {
 }
 
 fn sort_out(db: State, viewer: Viewer, now: Moment) -> OwnAnswers {
-  answers =
-    access.callouts(db, viewer).map(((id, it)) => (answer_to(db, viewer, id, it), it.recorded))
-  sort_answers(answers, now)
+  answers = access.callouts(db, viewer)
+    .map(((id, it)) => (answer_to(db, viewer, id, it), asks(it, viewer.id, now)))
+  sort_answers(answers)
 }
 
-fn sort_answers(take answers: List<(OwnAnswer, Moment)>, now: Moment) -> OwnAnswers {
+// Whether a callout reminds this volunteer, if they haven't answered it.
+fn asks(callout: Callout, user_id: Str, now: Moment) -> Bool {
+  if callout.is_mistake { return false }
+  if callout.listed is none {
+    now - callout.recorded <= asking_time
+  } else {
+    callout.lists(user_id)
+  }
+}
+
+fn sort_answers(take answers: List<(OwnAnswer, Bool)>) -> OwnAnswers {
   var own = OwnAnswers {}
-  for (answer, recorded) in take answers {
+  for (answer, is_asked) in take answers {
     if answer.question.reply is :unanswered {
-      if not answer.is_mistake and now - recorded <= asking_time { own.unanswered.push(answer) }
+      if is_asked { own.unanswered.push(answer) }
     } else if answer.saved is some(saved) and saved != answer.recorded {
       own.outdated.push(answer)
     } else if own.latest.size < latest_count {

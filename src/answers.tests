@@ -2,11 +2,12 @@ import calls { Edit }
 import sim
 import tasks
 import test_tabs { css, in_row }
-import server/scenarios { TestClient, wait }
+import server/scenarios { TestClient, kill, move_clock, start, wait }
 import ../share/qualifications { period }
 import ./account { joined, signed_in }
 import ./attendance { minutes_field }
-import ./callouts { alarm, recorded }
+import ./callouts { alarm, recorded, set_mark }
+import ./lists { sheet, station }
 import ./main { play }
 import ./people { invited }
 import ./roster { qualify }
@@ -189,5 +190,58 @@ test "a volunteer accepts a corrected record for just the days that it covers"
     expect tab.has_text(css("main"), "You're up to date.")
     expect tab.count(css("#outdated li")) == 0 and tab.count(css("#latest li")) == 3
     expect ids.map(id => drove(ana, id)) == [false, true, true]
+  })
+}
+
+// The ids of the callouts that wait for someone's answer. They sign in again, as after a long wait.
+fn asked_of(name: Str) -> List<Text> {
+  volunteer = signed_in(name)
+  ids = volunteer.send(Server.answers.mine()).unanswered.map(it => copy it.question.entry.id)
+  expect volunteer.send(Server.answers.count_to_do()) == ids.size
+  ids
+}
+
+test "a callout with a list asks only those listed who haven't answered" with scenarios {
+  play(() => {
+    (company, id) = (station(), recorded("2027-03-01 05:00"))
+    company.reports(id, "Ana:2 Bo:3 Lia:5")
+    expect asked_of("Dan") == [id] and asked_of("Eva") == [id]
+
+    company.lists(id, "Ana Bo Lia Dan")
+    kill()
+    start([])
+    expect asked_of("Dan") == [id] and asked_of("Eva") == [] and asked_of("Ana") == []
+    company.says_absent(id, "Dan")
+    expect asked_of("Dan") == []
+
+    company.captain.send(Server.lists.remove(sheet(id)))
+    expect asked_of("Eva") == [id]
+  })
+}
+
+test "a list goes on asking after 30 days, unless its callout is marked" with scenarios {
+  play(() => {
+    company = station()
+    ids = [1, 2, 3].map(hour => recorded("2027-03-01 0{hour}:00"))
+    company.lists(ids[0], "")
+    company.lists(ids[2], "Ana Bo Dan Lia")
+    expect asked_of("Ana") == [ids[2], ids[1]]
+    move_clock(24h * 31)
+    expect asked_of("Ana") == [ids[2]] and asked_of("Cy") == []
+
+    set_mark(ids[2], true)
+    expect asked_of("Lia") == []
+    set_mark(ids[2], false)
+    expect asked_of("Lia") == [ids[2]]
+  })
+}
+
+test "someone who arrived unlisted is still asked to accept a corrected record" with scenarios {
+  play(() => {
+    (company, id) = (station(), recorded("2027-03-01 05:00"))
+    company.lists(id, "")
+    company.reports(id, "Dan:4")
+    qualify(company.ids["Dan"], [])
+    expect company.clients["Dan"].send(Server.answers.mine()).outdated.size == 1
   })
 }

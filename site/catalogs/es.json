@@ -143,9 +143,9 @@
   "text: Withdraw": "Retirar",
   "text: You didn't go.": "No asististe.",
   "text: Your answers": "Tus respuestas",
-  "text: Only you can give or change these. The company sees when you arrived, and only the captain sees that you didn't go.": "Solo tú puedes darlas o cambiarlas. La compañía ve cuándo llegaste, y solo el capitán ve si respondiste que no asististe.",
+  "text: Only you can give or change these. The company sees your arrivals, and only captains see the answer “I didn't go”.": "Solo tú puedes darlas o cambiarlas. La compañía ve tus llegadas, y solo los capitanes ven la respuesta “No asistí”.",
   "text: Waiting for your answer": "Esperan tu respuesta",
-  "text: You're up to date. To answer an older callout, open it from the list of callouts.": "Estás al día. Para responder un llamado más antiguo, ábrelo desde la lista de llamados.",
+  "text: You're up to date. To answer another callout, open it from the list of callouts.": "Estás al día. Para responder otro llamado, ábrelo desde la lista de llamados.",
   "text: Your qualifications were corrected": "Tus habilitaciones fueron corregidas",
   "text: Update them all": "Actualizarlas todas",
   "text: Your latest answers": "Tus últimas respuestas",

@@ -16,7 +16,7 @@ view AnswersScreen() at "/answers" in Shell {
       <h1>{translate("Your answers")}</h1>
       <p>
         {translate(
-          "Only you can give or change these. The company sees when you arrived, and only the captain sees that you didn't go."
+          "Only you can give or change these. The company sees your arrivals, and only captains see the answer “I didn't go”."
         )}
       </p>
     </hgroup>
@@ -30,7 +30,7 @@ view AnswersScreen() at "/answers" in Shell {
         <Icon name={icons.circle_check}/>
         <p>
           {translate(
-            "You're up to date. To answer an older callout, open it from the list of callouts."
+            "You're up to date. To answer another callout, open it from the list of callouts."
           )}
         </p>
       </div>

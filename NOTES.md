@@ -34,7 +34,7 @@ There are none.
 - Saving or removing is refused if the list or the callout's details differ from when the captain opened it, until they open it again. An answer that came meanwhile doesn't get it refused.
 - A list isn't an answer. Anyone may still answer, and an arrival counts whether it's listed or not.
 - Someone listed who has no saved arrival is *awaited*, even if they've left or said "I didn't go".
-- The roll call names those awaited, those listed who say that they didn't go, and those who arrived unlisted. Those three include people who have left.
+- The roll call names those awaited, those listed who say that they didn't go, and those who arrived unlisted. Those three include people who have left, and a marked callout has none of them.
 - A list doesn't prevent marking or deleting, and correcting a callout keeps its list.
 - What stays private is the answer "I didn't go", and the screens promise no more. A volunteer may work out who came, or who is listed, from a confirmed callout, a best case or their own reminders.
 

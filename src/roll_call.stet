@@ -2,23 +2,45 @@
 import server/backend { Staff }
 import ./access
 import ./account
+import ./outlook
 import ./state { database }
 
-// Each is a list of names. Those in `outdated` arrived, and their record has changed since.
-pub data RollCall { silent: List<Text> = [], absent: List<Text> = [], outdated: List<Text> = [] }
+// Each is a list of names. The first three are people on the roster, and those in `outdated`
+// arrived, and their record has changed since. The rest set the answers beside the attendance list,
+// if there is one, and include people who have left.
+pub data RollCall {
+  silent: List<Text> = [],
+  absent: List<Text> = [],
+  outdated: List<Text> = [],
+  awaited: List<Text> = [],
+  listed_absent: List<Text> = [],
+  unlisted: List<Text> = [],
+}
 
 export query of_callout(captain: Staff, id: Text) -> RollCall {
   (viewer, db) = (access.as_captain(captain), database.state())
-  day = access.callout(db, viewer, id).details.date
+  callout = access.callout(db, viewer, id)
   var roll = RollCall {}
   for user_id in access.volunteer_ids(database.members(), viewer) {
     name = account.name_of(db, user_id)
-    recorded = access.history(db, viewer, user_id).held_on(day)
+    recorded = access.history(db, viewer, user_id).held_on(callout.details.date)
     match access.answer(db, viewer, id, user_id) {
       none => roll.silent.push(name)
       some(answer) if answer.arrival is none => roll.absent.push(name)
       some(answer) => if answer.arrival?.qualifications != recorded { roll.outdated.push(name) }
     }
+  }
+
+  if callout.listed is none { return roll }
+  came = access.arrivals(db, viewer, id)
+  for user_id in outlook.awaited(callout, came) {
+    name = account.name_of(db, user_id)
+    roll.awaited.push(name)
+    if access.answer(db, viewer, id, user_id) is not none { roll.listed_absent.push(name) }
+  }
+
+  for (user_id, _) in came {
+    if not callout.lists(user_id) { roll.unlisted.push(account.name_of(db, user_id)) }
   }
 
   roll

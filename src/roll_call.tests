@@ -1,9 +1,11 @@
-import test_tabs { css }
+import test_tabs { BrowserTab, css }
 import server/scenarios
 import ../share/qualifications { period }
 import ./account { signed_in }
 import ./answers { question }
 import ./attendance { small_company }
+import ./callouts { recorded, set_mark }
+import ./lists { station }
 import ./main { play }
 import ./people { id_of }
 import ./roster { qualify }
@@ -26,5 +28,59 @@ test "the captain sees who hasn't answered and who didn't go, and a volunteer do
 
     expect not company.bo.open_tab("/callouts/{id}").has_text(css("main"), "Cy")
     expect company.bo.send(Server.roll_call.of_callout(id)) fails e and e.kind is :forbidden
+  })
+}
+
+fn roll_in(tab: BrowserTab) -> List<Text> {
+  tab.reload()
+  tab.texts(css(".roll-call > div"))
+}
+
+test "the roll call sets the answers beside the list" with scenarios, test_tabs {
+  play(() => {
+    (company, id) = (station(), recorded("2027-02-10 14:30"))
+    company.reports(id, "Ana:2 Bo:3 Lia:5")
+    company.lists(id, "Ana Bo Lia Dan")
+    company.says_absent(id, "Dan")
+    company.says_absent(id, "Cy")
+    tab = company.captain.open_tab("/callouts/{id}")
+    expect roll_in(tab) == [
+      "Awaited (1) Dan",
+      "Listed, but say they didn't go (1) Dan",
+      "Haven't answered (2) Captain and Eva",
+      "Didn't go (2) Cy and Dan",
+    ]
+
+    company.reports(id, "Dan:8 Eva:1")
+    expect roll_in(tab)
+      == ["Arrived unlisted (1) Eva", "Haven't answered (1) Captain", "Didn't go (1) Cy"]
+  })
+}
+
+test "the roll call names those who have left, and a marked callout awaits nobody"
+    with scenarios, test_tabs {
+  play(() => {
+    (company, id) = (station(), recorded("2027-02-10 14:30"))
+    company.lists(id, "Bo Dan")
+    company.says_absent(id, "Bo")
+    is_marked = each(false, true)
+    if is_marked { set_mark(id, true) } else { company.reports(id, "Eva:1") }
+    for _, user_id in company.ids {
+      company.captain.send(Server.people.set_disabled(user_id, true))
+    }
+
+    tab = company.captain.open_tab("/callouts/{id}")
+    if is_marked {
+      expect roll_in(tab) == ["Haven't answered (1) Captain"]
+      return
+    }
+
+    tab.click("I didn't go")
+    expect roll_in(tab)[..3] == [
+      "Awaited (2) Bo and Dan",
+      "Listed, but say they didn't go (1) Bo",
+      "Arrived unlisted (1) Eva",
+    ]
+    expect not tab.is_visible("Everyone has answered.")
   })
 }

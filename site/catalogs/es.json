@@ -264,6 +264,9 @@
   "text: Roll call": "Pase de lista",
   "text: Only captains see this.": "Solo los capitanes ven esto.",
   "text: Everyone has answered.": "Todos respondieron.",
+  "text: Awaited": "Pendientes",
+  "text: Listed, but say they didn't go": "En la lista, pero dicen que no asistieron",
+  "text: Arrived unlisted": "Llegaron sin estar en la lista",
   "text: Haven't answered": "No han respondido",
   "text: Didn't go": "No asistieron",
   "text: Need to accept a corrected record": "Deben aceptar una corrección",

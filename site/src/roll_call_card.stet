@@ -12,10 +12,14 @@ pub view RollCallCard(callout_id: Text) {
         <h2>{translate("Roll call")}</h2>
         <p>{translate("Only captains see this.")}</p>
       </hgroup>
-      if roll.silent.is_empty() {
+      // Someone who has left may still be awaited.
+      if roll.silent.is_empty() and roll.awaited.size == roll.listed_absent.size {
         <p class="status success">{translate("Everyone has answered.")}</p>
       }
       <dl class="roll-call">
+        <Names label={translate("Awaited")} names={roll.awaited}/>
+        <Names label={translate("Listed, but say they didn't go")} names={roll.listed_absent}/>
+        <Names label={translate("Arrived unlisted")} names={roll.unlisted}/>
         <Names label={translate("Haven't answered")} names={roll.silent}/>
         <Names label={translate("Didn't go")} names={roll.absent}/>
         <Names label={translate("Need to accept a corrected record")} names={roll.outdated}/>

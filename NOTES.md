@@ -47,7 +47,7 @@ There are none.
 
 ### Who is asked
 - A callout with a list reminds just those listed who haven't answered, for as long as that takes. One with no list reminds everyone who hasn't, for 30 days from when it's recorded. Either can be answered at any time.
-- "Whom to ask" gives captains each awaited person, with links to their callouts of any date, latest first. Those with the most come first, and ties go by name. It shows who has left, and where they said that they didn't go.
+- "Whom to ask" opens from the log, and from a roll call that awaits someone. It gives captains each awaited person, with links to their callouts of any date. The latest five show at first, and a button shows the rest. People with the most come first, and ties go by name. It shows who has left, and where they said that they didn't go.
 
 ### A callout that was recorded by mistake
 - A captain marks it on its page, and can take the mark off again. An arrival gets that refused, with the reason. An "I didn't go" doesn't.

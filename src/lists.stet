@@ -1,11 +1,13 @@
 // The captain's attendance lists, which say who came to a callout, though not when.
 import calls { Seen }
 import server/backend { Staff, Tx }
+import server/http { Request }
 import server/private_rows { Private }
 import ./access
 import ./access { Viewer }
 import ./account
 import ./callouts { Entry }
+import ./outlook
 import ./state { database, Callout, State }
 
 // A callout and its list, as a captain opened them. It has no answers, so that a report doesn't
@@ -62,4 +64,34 @@ fn still_as_seen(db: State, viewer: Viewer, seen: Seen<Sheet>) -> Callout {
     message: "The list or the callout has changed since you opened it. Close the list and open it again.",
   )
   saved
+}
+
+// ## Whom to ask
+
+// A callout that lists someone, and has no arrival of theirs.
+pub data Gap { entry: Entry, says_absent: Bool }
+
+// `gaps` has the latest callout first.
+pub data Awaited { person: Person, gaps: List<Gap> }
+
+// The page ranks these, since the order of names depends on its language.
+export query whom_to_ask(captain: Staff, request: Request) -> List<Awaited> {
+  viewer = access.as_captain(captain)
+  roster = Set.of(access.volunteer_ids(database.members(), viewer))
+  database.read(request, db => {
+    gaps_by_person(db, viewer).map((id, gaps) => Awaited { person: person(db, roster, id), gaps })
+  })
+}
+
+fn gaps_by_person(db: State, viewer: Viewer) -> Map<Text, List<Gap>> {
+  var found = Map<Text, List<Gap>>()
+  for (id, callout) in access.callouts(db, viewer) {
+    for user_id in outlook.awaited(callout, access.arrivals(db, viewer, id)) {
+      says_absent = access.answer(db, viewer, id, user_id) is not none
+      gap = Gap { entry: Entry { id, details: callout.details }, says_absent }
+      found.get_or_insert(user_id, []).push(gap)
+    }
+  }
+
+  found
 }

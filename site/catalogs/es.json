@@ -38,6 +38,8 @@
   "site/src/answer_form.Say.leader: a leader": "jefe de dotación",
   "site/src/answer_form.Say.neither: neither a driver nor a leader": "bombero sin habilitaciones",
   "site/src/answers_screen.Say.reminder: {count, plural, one {# callout needs} other {# callouts need}} your answer.": "{count, plural, one {# llamado espera} other {# llamados esperan}} tu respuesta.",
+  "site/src/asking_screen.Say.callouts: {count, plural, one {# callout} other {# callouts}}": "{count, plural, one {# llamado} other {# llamados}}",
+  "site/src/asking_screen.Say.show_all: Show all {count}": "Ver los {count}",
   "site/src/company_screen.Say.change: Edit {name}'s qualifications": "Editar las habilitaciones de {name}",
   "site/src/people_screen.Say.change: Change {name}'s account": "Cambiar la cuenta de {name}",
   "site/src/company_screen.Say.since: Since {first}": "Desde el {first}",
@@ -279,6 +281,10 @@
   "text: Who came?": "¿Quiénes llegaron?",
   "text: Tick those in the attendance book. A list with no ticks says that nobody came.": "Marca a quienes están en el libro de asistencia. Una lista sin marcas dice que no llegó nadie.",
   "text: Has left": "Dejó la compañía",
+  "text: Whom to ask": "A quién preguntar",
+  "text: These people are on an attendance list, and haven't reported their arrival.": "Estas personas están en una lista de asistencia y no han informado su llegada.",
+  "text: Nobody is awaited.": "No hay nadie pendiente.",
+  "text: Says they didn't go": "Dice que no asistió",
   "text: Confirmed": "Confirmado",
   "text: Provisional": "Provisorio",
   "text: Best case: no full crew.": "En el mejor caso: sin dotación.",

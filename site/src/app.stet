@@ -11,6 +11,7 @@ import ./layout { Doorway, Layout }
 import ./account_screen
 import ./answer_form
 import ./answers_screen
+import ./asking_screen
 import ./callout_screen
 import ./callouts_screen
 import ./company_screen

@@ -5,6 +5,7 @@ import extra/data_table { DataTable, FilterOption, column }
 import ../../share/callout { Kind }
 import ../../share/summary { Status, Summary, status_of }
 import ../../src/callouts
+import ./asking_screen { AskingLink }
 import ./callout_forms { RecordButton }
 import ./causes { Cause, CauseLabel, cause_name, cause_of }
 import ./layout { Shell }
@@ -68,7 +69,7 @@ view CalloutsScreen() at "/callouts" in Shell {
 
   <title>{translate("Callouts")}</title>
   <main class="flow">
-    <header><h1>{translate("Callouts")}</h1><RecordButton/></header>
+    <header><h1>{translate("Callouts")}</h1><AskingLink/><RecordButton/></header>
     <DataTable
       table={@table}
       label={translate("Callouts")}

@@ -24,6 +24,7 @@ pub view RollCallCard(callout_id: Text) {
         <Names label={translate("Didn't go")} names={roll.absent}/>
         <Names label={translate("Need to accept a corrected record")} names={roll.outdated}/>
       </dl>
+      if not roll.awaited.is_empty() { <a href="/ask">{translate("Whom to ask")}</a> }
     </div>
   }
 }

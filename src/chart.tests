@@ -98,6 +98,7 @@ test "the figures count the callouts that never had a crew" with scenarios, test
     expect tab.texts(css(".blocks strong")) == ["Most had none", "15 min", "5 min", "4 min"]
     expect tab.texts(css(".blocks small"))
       == ["0 of 1 had a crew", "2 of 3 had a crew", "1 of 1 had a crew", "1 of 1 had a crew"]
+    expect tab.texts(css(".blocks .weak strong")) == ["Most had none"]
     expect tab.attribute(css(".blocks td.cause-no_arrivals [role=img]"), "aria-label")
       == "No arrivals reported"
     wednesday = ".blocks tbody tr:nth-child(3)"

@@ -41,6 +41,13 @@
   outline-offset: -1px;
 }
 .blocks small { display: block; line-height: 1.2; color: var(--muted-foreground) }
+
+/* Where most had no crew, that matters more than who was missing. The marks sit on chips, so that
+   their colors still read. */
+.blocks tbody td.weak { color: white; background: #b91c1c }
+.blocks .weak small { color: inherit }
+.weak [role=img] { display: grid; padding: 2px; border-radius: 4px; background: var(--card) }
+
 .top { display: flex; flex-wrap: wrap; align-items: center; gap: 0 0.2rem }
 .top strong { margin-inline-end: auto }
 

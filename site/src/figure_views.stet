@@ -74,14 +74,15 @@ pub view BlockGrid(summaries: List<Summary>) {
 view Block(summaries: List<Summary>) {
   live causes = figures.main_shortage(summaries).causes
   live tint: Cause = if @causes is [cause] { cause } else { :nobody }
+  live is_weak = figures.median(summaries) is none
   live with_crew = summaries.size - figures.count_without_crew(summaries)
 
   if summaries.is_empty() {
     <td class="unused"></td>
   } else {
-    <td class="cause-{@tint.name}">
+    <td class="cause-{@tint.name}" class.weak={@is_weak}>
       <div class="top">
-        <strong class.danger={figures.median(summaries) is none}>{median_text(summaries)}</strong>
+        <strong>{median_text(summaries)}</strong>
         for cause in @causes key cause {
           <span role="img" aria-label={cause_name(cause)} data-tip={cause_name(cause)}>
             <Mark cause={cause}/>

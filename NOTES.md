@@ -85,7 +85,7 @@ There are none.
 - A volunteer can answer that they didn't go. To the other volunteers that looks the same as no answer.
 - An arrival is a whole number of minutes, from 0 for someone who was at the station, up to a day.
 - Up to one callout in twenty may be slower than the top of the chart's axis, which goes no higher than two hours. It's drawn at the top, which then reads as "20+ min".
-- On the axis, a dot that would hide another is moved to the nearest free place in its panel, by up to about two dots' widths. Only where there's none do they overlap. Those with no crew are stacked, however many there are.
+- On the axis, a dot that would hide another is moved to the nearest free place in its panel, by up to two and a half dots' widths. Only where there's none do they overlap. Those with no crew are stacked, however many there are.
 - A block of the grid is weak if most of its callouts had no crew. It's then filled in red, whoever was missing.
 - On a phone, a callout takes three lines of the log, so a long place is cut short there.
 - "Half had a crew within" counts a callout with no crew as the slowest. That includes one that nobody has answered yet.

@@ -65,3 +65,31 @@ test "a marked callout and a tie of every cause fit a phone, in both languages"
     }
   })
 }
+
+test "dots at the same minute and hour are apart, and each opens its own callout"
+    with scenarios, test_tabs {
+  set_time_limit(2m)
+  play(() => {
+    company = small_company()
+    ids = List.filled_by(
+      7,
+      i => company.attends("2027-02-10 14:{10 + i * 3}", "Lia:1 Bo:2 Cy:3 Dan:7"),
+    )
+    tab = company.bo.open_tab("/")
+    tab.resize(each(360, 768, 1280), 800)
+    marks = tab.bounding_boxes(css("a.dot .mark"))
+    expect marks.size == 7
+    for i, mark in marks {
+      for other in marks[..i] {
+        (x, y) = (mark.x - other.x, mark.y - other.y)
+        expect (x * x + y * y).sqrt() >= 12.0
+      }
+    }
+
+    for id in ids {
+      tab.click(css("a.dot[href='/callouts/{id}']"))
+      expect tab.address().ends_with(id)
+      tab.back()
+    }
+  })
+}

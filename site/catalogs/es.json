@@ -215,7 +215,7 @@
   "text: A driver, a leader and two more. See when the truck could have left, and who it was waiting for.": "Un conductor, un jefe y dos más. Mira cuándo pudo salir el carro y a quién esperaba.",
   "text: When could the truck leave?": "¿Cuándo pudo salir el carro?",
   "text: Minutes to a full crew, by weekday and time of day": "Minutos hasta completar la dotación, por día y hora",
-  "text: Each mark is a callout, and opens it. The night is shaded.": "Cada marca es un llamado: tócala para abrirlo. La noche está sombreada.",
+  "text: Each mark is a callout, and opens it. Those that would overlap are moved a little apart. The night is shaded.": "Cada marca es un llamado: tócala para abrirlo. Las que se taparían se separan un poco. La noche está sombreada.",
   "text: Solid: confirmed by the attendance list": "Liso: confirmado por la lista de asistencia",
   "text: Striped: provisional, with no list yet or someone awaited": "Rayado: provisorio, aún sin lista o con alguien pendiente",
   "text: The strong and weak hours": "Las horas fuertes y las débiles",

@@ -17,8 +17,8 @@ pub fn scale_for(summaries: [Summary]) -> Scale {
   Scale.all.first_where(scale => slowest <= scale.top) else :two_hours
 }
 
-// `up` is none for a callout that had no crew, which goes in the lane above the axis. `layer` lifts
-// a dot off those that it would hide.
+// `up` is none for a callout that had no crew, which goes in the lane above the axis. There `layer`
+// lifts a dot off those that it would hide. On the axis, spread.stet moves them apart.
 pub data Dot { summary: Summary, across: F64, up: F64?, layer: Int }
 
 // A dot is about as wide as this many minutes of the day.
@@ -42,7 +42,7 @@ pub fn dots_on(weekday: Int, summaries: [Summary], scale: Scale) -> List<Dot> {
   claim every dot in result { is_in_place(dot, scale) }
 
   in_order = summaries.filter(it => it.details.date.weekday() == weekday).sorted_by(minute_of_day)
-  var dots = List<Dot>(), stacks = Map<Int?, List<Int>>()
+  var dots = List<Dot>(), lane = List<Int>()
   for done, summary in in_order {
     invariant identical(dots.map(dot => dot.summary), in_order[..done])
 
@@ -51,7 +51,7 @@ pub fn dots_on(weekday: Int, summaries: [Summary], scale: Scale) -> List<Dot> {
       summary,
       across: F64(minute_of_day(summary)) * 100.0 / 1440.0,
       up: height.map(minutes => F64(minutes) * 100.0 / F64(scale.top)),
-      layer: take_layer(edit stacks.get_or_insert(height, []), minute_of_day(summary)),
+      layer: if height is none { take_layer(edit lane, minute_of_day(summary)) } else { 0 },
     })
   }
 

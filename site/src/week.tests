@@ -26,7 +26,7 @@ test "a callout that's slower than the top of the axis is drawn at the top" {
   expect dots_on(1, [summary_at("10:00", 900)], :two_hours)[0].up == 100.0
 }
 
-test "dots that would hide each other are put in layers" {
+test "dots in the lane that would hide each other are put in layers" {
   summaries = [
     summary_at("12:10", none),
     summary_at("10:00", none),
@@ -35,5 +35,5 @@ test "dots that would hide each other are put in layers" {
     summary_at("10:40", 4),
   ]
 
-  expect dots_on(1, summaries, :ten).map(dot => dot.layer) == [0, 0, 1, 1, 0]
+  expect dots_on(1, summaries, :ten).map(dot => dot.layer) == [0, 0, 1, 0, 0]
 }

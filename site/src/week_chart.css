@@ -44,7 +44,7 @@
   background: var(--destructive-soft);
 }
 
-/* The night, from 20:00 to 08:00, is shaded. */
+/* The night, from 20:00 to 08:00, is shaded. spread.stet has this plot's two sizes. */
 .plot {
   --night: light-dark(var(--muted), rgb(0 0 0 / 35%));
   height: 19rem;
@@ -68,16 +68,21 @@
 
 .dot {
   position: absolute;
-  left: var(--across);
+  left: calc(var(--across) + var(--wide-across));
   display: grid;
   padding: 2px;
+  border-radius: 50%; /* so that a dot's corners don't take its neighbors' taps */
   translate: -50% 50%;
   filter: drop-shadow(0 0 0.6px var(--card)) drop-shadow(0 0 0.6px var(--card));
-  transition: opacity 0.15s, scale 0.15s;
+  transition: opacity 0.15s;
 }
-.plot .dot { bottom: calc(var(--up) + min(var(--layer), 2) * 4px) }
+.plot .dot { bottom: calc(var(--up) + var(--wide-up)) }
 .lane .dot { bottom: calc(0.95rem + var(--layer) * 0.9rem) }
-.dot:hover, .dot:focus-visible { z-index: 1; scale: 1.4 }
+.dot:hover, .dot:focus-visible { z-index: 1 }
+
+/* Only the mark grows, since the whole link would cover its neighbors. */
+.dot :global(.mark) { transition: scale 0.15s }
+.dot:hover :global(.mark), .dot:focus-visible :global(.mark) { scale: 1.4 }
 .dot.faded { opacity: 0.15 }
 
 @media (min-width: 50.01rem) {
@@ -89,5 +94,6 @@
   .week { grid-template-columns: minmax(0, 1fr); padding-inline-start: 3.3rem }
   .day h3 { margin-top: 1rem; text-align: start }
   .plot { height: 7rem }
-  .dot { padding: 6px }
+  .dot { left: calc(var(--across) + var(--phone-across)); padding: 6px }
+  .plot .dot { bottom: calc(var(--up) + var(--phone-up)) }
 }

@@ -4,6 +4,7 @@ import locale
 import messages { translate }
 import ../../share/summary { Summary, status_of }
 import ./causes { Cause, Mark, cause_name, cause_of, explain }
+import ./spread { Plot, Point }
 import ./status_views { status_name }
 import ./week { Dot, Scale }
 import ./words
@@ -66,6 +67,9 @@ view StatusLegend() {
 
 view DayPanel(weekday: Int, dots: List<Dot>, scale: Scale, is_capped: Bool, highlighted: Cause?) {
   live lane = dots.filter(dot => dot.up is none)
+  live plotted = dots.filter(dot => dot.up is not none)
+  live wide_shifts = shifts_in(:wide, @plotted)
+  live phone_shifts = shifts_in(:phone, @plotted)
 
   <div class="day" role="group" aria-label={locale.weekday_name(weekday)}>
     <h3>{locale.weekday_name(weekday)}</h3>
@@ -85,8 +89,8 @@ view DayPanel(weekday: Int, dots: List<Dot>, scale: Scale, is_capped: Bool, high
           </span>
         </div>
       }
-      for dot in dots if dot.up is not none key dot.summary.id {
-        <DotLink dot={dot} highlighted={highlighted}/>
+      for i, dot in @plotted key dot.summary.id {
+        <DotLink dot={dot} highlighted={highlighted} wide={@wide_shifts[i]} phone={@phone_shifts[i]}/>
       }
     </div>
     <div class="hours" aria-hidden="true">
@@ -95,7 +99,22 @@ view DayPanel(weekday: Int, dots: List<Dot>, scale: Scale, is_capped: Bool, high
   </div>
 }
 
-view DotLink(dot: Dot, highlighted: Cause?) {
+// How far a dot is moved off its neighbors, in percent of the plot.
+data Shift { across: F64 = 0.0, up: F64 = 0.0 }
+
+fn shifts_in(plot: Plot, dots: [Dot]) -> List<Shift> {
+  (width, height) = (F64(plot.width), F64(plot.height))
+  points = dots.map(dot => Point {
+    x: (dot.across * width / 100.0).to_int_clamped(0, plot.width),
+    y: ((dot.up else panic("it's on the axis")) * height / 100.0).to_int_clamped(0, plot.height),
+  })
+
+  spread.shifts(points, plot)
+    .map(it => Shift { across: F64(it.x) * 100.0 / width, up: F64(it.y) * 100.0 / height })
+}
+
+// The style sheet picks the shift that suits the window.
+view DotLink(dot: Dot, highlighted: Cause?, wide: Shift = Shift {}, phone: Shift = Shift {}) {
   live cause = cause_of(dot.summary.verdict)
   live status = status_of(dot.summary.outlook)
   live lines = [
@@ -116,6 +135,10 @@ view DotLink(dot: Dot, highlighted: Cause?) {
     style.--across="{dot.across.round_to(1)}%"
     style.--up="{(dot.up else 0.0).round_to(1)}%"
     style.--layer="{dot.layer}"
+    style.--wide-across="{wide.across.round_to(1)}%"
+    style.--wide-up="{wide.up.round_to(1)}%"
+    style.--phone-across="{phone.across.round_to(1)}%"
+    style.--phone-up="{phone.up.round_to(1)}%"
   >
     <Mark cause={@cause}/>
   </a>

@@ -7,6 +7,7 @@ import ./account { joined, signed_in }
 import ./answers { report_as }
 import ./attendance { small_company }
 import ./callouts { recorded, set_mark }
+import ./lists { station }
 import ./main { play }
 import ./people { id_of }
 import ./roster { qualify }
@@ -91,5 +92,57 @@ test "dots at the same minute and hour are apart, and each opens its own callout
       expect tab.address().ends_with(id)
       tab.back()
     }
+  })
+}
+
+test "on a phone a callout takes three lines of the log, in both languages"
+    with scenarios, test_tabs {
+  set_time_limit(2m)
+  play(() => {
+    company = station()
+    company.lists(recorded("2026-09-30 20:00", "W".repeat(120)), "")
+    company.reports(recorded("2027-02-10 14:30", "Plaza"), "Eva:1 Bo:2")
+    company.reports(recorded("2027-02-11 14:30"), "Eva:1 Bo:2 Cy:3 Dan:1440")
+    set_mark(recorded("2027-02-12 14:30"), true)
+
+    tab = company.captain.open_tab("/account")
+    if each(false, true) { tab.click("Español") }
+    tab.resize(360, 800)
+    tab.visit("/callouts")
+    expect not tab.overflows_horizontally(css("html"))
+    for row in 1..=4 {
+      cells = tab.bounding_boxes(css("tbody tr:nth-child({row}) td"))
+      for i, cell in cells {
+        expect cell.height < 30.0 and not cells[..i].any(other => other.overlaps(cell))
+      }
+
+      expect tab.bounding_box(css("tbody tr:nth-child({row})")).height < 100.0
+    }
+
+    expect not tab.overflows_horizontally(css("tbody td:not(.wrap)"))
+  })
+}
+
+test "the list, its dialog and whom to ask fit a phone with the longest name, in both languages"
+    with scenarios, test_tabs {
+  set_time_limit(2m)
+  play(() => {
+    (company, id) = (station(), recorded("2027-02-10 14:30", "W".repeat(120)))
+    company.lists(id, "Ana Dan")
+    company.says_absent(id, "Dan")
+    company.reports(id, "Eva:3")
+    _ = company.clients["Dan"].send(Server.account.rename(Edit.of("Dan", "W".repeat(100))))
+    company.captain.send(Server.people.set_disabled(company.ids["Dan"], true))
+
+    tab = company.captain.open_tab("/account")
+    if each(false, true) { tab.click("Español") }
+    tab.resize(360, 800)
+    for screen in ["", "ask", "callouts/{id}"] {
+      tab.visit("/{screen}")
+      expect not tab.overflows_horizontally(css("html"))
+    }
+
+    tab.click(css(".attendance-list button"))
+    expect not tab.overflows_horizontally(css("dialog"))
   })
 }

@@ -50,14 +50,14 @@ fn log_columns() -> List<data_table.Column> {
   statuses =
     Status.all.map(status => FilterOption { value: status.name, label: status_name(status) })
   [
-    column("alarm", translate("Alarm"), also_shows: ["when"]),
+    column("alarm", translate("Alarm"), cell_class: "log-when", also_shows: ["when"]),
     column("kind", translate("Emergency"), options: kinds, cell_class: "wrap", also_shows: [
       "place",
     ]),
-    column("turnout", translate("Came"), searchable: false),
-    column("minute", translate("Full crew in"), searchable: false),
-    column("cause", translate("Waiting for"), options: causes),
-    column("status", translate("Result"), options: statuses),
+    column("turnout", translate("Came"), cell_class: "log-turnout", searchable: false),
+    column("minute", translate("Full crew in"), cell_class: "log-minute", searchable: false),
+    column("cause", translate("Waiting for"), options: causes, cell_class: "log-cause"),
+    column("status", translate("Result"), options: statuses, cell_class: "log-status"),
   ]
 }
 
@@ -68,7 +68,7 @@ view CalloutsScreen() at "/callouts" in Shell {
   live table = data_table.table(@rows, row => row.id, @columns, default_sort: "-alarm")
 
   <title>{translate("Callouts")}</title>
-  <main class="flow">
+  <main class="flow log">
     <header><h1>{translate("Callouts")}</h1><AskingLink/><RecordButton/></header>
     <DataTable
       table={@table}
@@ -90,6 +90,6 @@ view LogCell(row: LogRow, field: Str) {
     "minute" => <span class="badge danger">{translate("No full crew")}</span>
     "cause" if row.cause is some(cause) => <CauseLabel cause={cause}/>
     "status" if row.status is some(status) => <StatusBadge status={status}/>
-    else => "–"
+    else => <span class="wide-only">"–"</span>
   }
 }

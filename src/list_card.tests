@@ -77,3 +77,31 @@ test "someone who has left is offered only while they're listed, and a mark lock
     expect listed(tab) == ["Ana and Cy"] and tab.count(css(".attendance-list button")) == 0
   })
 }
+
+test "the list, its refusals and what follows from it are in Spanish too"
+    with scenarios, test_tabs {
+  play(() => {
+    (company, id) = (station(), recorded("2027-02-10 14:30"))
+    company.reports(id, "Ana:2 Bo:3 Lia:5")
+    tab = company.captain.open_tab("/account")
+    tab.click("Español")
+    tab.visit("/callouts/{id}")
+    for button in ["Anotar la asistencia", "Cy"] { tab.click(button) }
+    company.captain.send(Server.people.set_disabled(company.ids["Cy"], true))
+    tab.click("Guardar")
+    expect tab.has_text(css("dialog"), "Solo se puede agregar a la lista a quienes")
+    company.lists(id, "Dan")
+    tab.click("Guardar")
+    expect tab.has_text(css("dialog"), "Cierra la lista y ábrela de nuevo.")
+
+    tab.click("Cancelar")
+    tab.reload()
+    expect tab.is_visible("Provisorio")
+    expect tab.is_visible("Hay 1 persona pendiente en la lista de asistencia.")
+    expect tab.is_visible("En el mejor caso: dotación completa en 5 minutos.")
+    tab.click("A quién preguntar")
+    expect tab.texts(css(".asking hgroup")) == ["Dan 1 llamado"]
+    tab.visit("/")
+    expect tab.is_visible("0 confirmados") and tab.is_visible("0 con certeza")
+  })
+}

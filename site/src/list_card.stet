@@ -48,13 +48,16 @@ view ListDialog(checklist: Checklist, on.close) {
   live sheet = checklist.sheet
   live people = by_name(checklist.people)
 
+  // allow(unchecked-edit): this is the copy that was opened, which no refresh changes.
+  live seen = Seen.of(@sheet)
+
   <Dialog aria-label={translate("Who came?")} on.close={on.close()}>
     // Ticks that came back after a reload could be those of an older list.
     <form
       key={@sheet.entry.id}
       data-never-store=""
       on.submit={
-        await Server.lists.save(Seen.of(@sheet), form)
+        await Server.lists.save(@seen, form)
         on.close()
       }
     >
@@ -86,7 +89,7 @@ view ListDialog(checklist: Checklist, on.close) {
             type="button"
             class="ghost danger"
             on.click={
-              await Server.lists.remove(Seen.of(@sheet))
+              await Server.lists.remove(@seen)
               on.close()
             }
           >

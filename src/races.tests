@@ -7,6 +7,7 @@ import ../share/qualifications { History, Qualifications, period }
 import ./account { signed_in }
 import ./answers { OwnAnswer, Question, Reply }
 import ./callouts { Entry, alarm, recorded }
+import ./lists { Sheet }
 import ./main { play }
 import ./people { invited }
 import ./roster
@@ -23,13 +24,18 @@ type Step =
   | record_other   // records a second callout, on the 11th
   | mark           // marks it as recorded by mistake
   | unmark
+  | list_ana
+  | list_nobody
+  | remove_list
   | delete
   | dismiss  // takes Ana out of the company
 
 // `day` is none once the callout is deleted. `drove` is what Ana's arrival was saved with.
+// `lists_ana` is none while there's no list.
 data Model {
   day: Int? = 11,
   is_marked: Bool = false,
+  lists_ana: Bool? = none,
   has_other: Bool = false,
   is_driver: Bool = false,
   is_dismissed: Bool = false,
@@ -39,10 +45,16 @@ data Model {
 
 fn Model.drives_that_day(self) -> Bool { @is_driver and @day == 11 }
 
+fn Model.awaited(self) -> Int? {
+  if @is_marked { return none }
+  if (try @lists_ana) and @reply is not :arrived(_) { 1 } else { 0 }
+}
+
 // Takes a step from a screen that shows `seen`, and returns whether it's accepted.
 fn Model.accepts(edit self, step: Step, seen: Model) -> Bool {
   is_same_callout = @day is not none and @day == seen.day
   may_answer = is_same_callout and @reply == seen.reply and not @is_dismissed
+  may_list = is_same_callout and @lists_ana == seen.lists_ana and not @is_marked
   match step {
     :report_5 | :report_7 | :say_absent | :accept_record if @is_marked => return false
     :report_5 | :report_7 if may_answer => {
@@ -62,9 +74,13 @@ fn Model.accepts(edit self, step: Step, seen: Model) -> Bool {
     :record_other if not @has_other and @day != 11 => @has_other = true
     :mark if is_same_callout and @reply is not :arrived(_) => @is_marked = true
     :unmark if is_same_callout => @is_marked = false
+    :list_ana if may_list and (@lists_ana == true or not @is_dismissed) => @lists_ana = true
+    :list_nobody if may_list => @lists_ana = false
+    :remove_list if may_list => @lists_ana = none
     :delete if @day is none or (is_same_callout and @reply is :unanswered) => {
       @day = none
       @is_marked = false
+      @lists_ana = none
     }
     :dismiss => @is_dismissed = true
     else => return false
@@ -97,9 +113,14 @@ fn history_of(is_driver: Bool) -> History {
   History { periods: if is_driver { [period(:driver, "2027-02-11")] } else { [] } }
 }
 
+fn Station.list_of(self, has_ana: Bool) -> Set<Text> {
+  if has_ana { Set.of([copy @ana_id]) } else { Set() }
+}
+
 fn Station.accepts(self, step: Step, seen: Model) -> Bool {
   entry = Entry { id: @callout_id, details: alarm("2027-02-{seen.day else 10} 14:30") }
   question = Question { entry, reply: seen.reply }
+  sheet = Seen.of(Sheet { entry, listed: seen.lists_ana.map(has_ana => @list_of(has_ana)) })
   reply = match step {
     :report_5 => @ana.post_call(Server.answers.report(Seen.of(question), 5))
     :report_7 => @ana.post_call(Server.answers.report(Seen.of(question), 7))
@@ -122,6 +143,9 @@ fn Station.accepts(self, step: Step, seen: Model) -> Bool {
     :record_other => @captain.post_call(Server.callouts.record(alarm("2027-02-11 14:30")))
     :mark | :unmark =>
       @captain.post_call(Server.callouts.set_mistake(Seen.of(entry), step is :mark))
+    :list_ana | :list_nobody =>
+      @captain.post_call(Server.lists.save(sheet, @list_of(step is :list_ana)))
+    :remove_list => @captain.post_call(Server.lists.remove(sheet))
     :delete => @captain.post_call(Server.callouts.delete(Seen.of(entry)))
     :dismiss => @captain.post_call(Server.people.set_role(@ana_id, :waiting))
   }
@@ -138,15 +162,25 @@ fn Station.read_back(self) -> Model {
   listed = @ana.send(Server.callouts.list())
   first = listed.first_where(it => it.id == @callout_id)
   own = if first is not none { @ana.send(Server.answers.one(@callout_id)) } else { none }
-  Model {
+  checklist = if first is not none {
+    @captain.send(Server.lists.of_callout(@callout_id))
+  } else {
+    none
+  }
+
+  saved = Model {
     day: first?.details.date.day,
     is_marked: first?.is_mistake == true,
+    lists_ana: checklist?.sheet.listed?.has(@ana_id),
     has_other: listed.any(it => it.id != @callout_id),
     is_driver: @ana.send(Server.roster.everyone()).volunteers.any(it => it.can_drive),
     is_dismissed,
     reply: own?.question.reply else :unanswered,
     drove: own?.saved?.can_drive,
   }
+
+  expect first?.outlook?.awaited == saved.awaited()
+  saved
 }
 
 // Takes the `earlier` steps in turn, and then the `racing` ones at once, all from the same screen.
@@ -189,8 +223,9 @@ test "any two calls that race act as if they took turns" with scenarios {
   set_time_limit(5m)
 
   // The second start has an arrival that the captain's record no longer agrees with, and the third
-  // is marked.
-  earlier: List<Step> = each([:move], [:report_5, :change_record], [:say_absent, :mark])
+  // is marked. The last has a list.
+  earlier: List<Step> =
+    each([:move], [:report_5, :change_record], [:say_absent, :mark], [:list_ana])
   first = each(0..Step.all.size)
   race(earlier, [Step.all[first], each(Step.all[first..])])
 }

@@ -1,8 +1,8 @@
 #!/usr/bin/env python3
 """Fills the built server with ten busy years, from several volunteers at once. Qualifications begin
-and end, answers are corrected and withdrawn, and the captain corrects records and dates, and marks
-callouts as mistakes. After each stage, and after a crash, it checks every callout against a search
-of all the possible crews."""
+and end, answers are corrected and withdrawn, and the captain corrects records and dates, takes
+attendance, and marks callouts as mistakes. After each stage, and after a crash, it checks every
+callout against a search of all the possible crews."""
 import collections
 import datetime
 import http.client
@@ -35,6 +35,7 @@ class Callout:
     arrivals: dict = field(default_factory=dict)  # by volunteer's id
     absent: set = field(default_factory=set)
     is_mistake: bool = False
+    listed: "list[Volunteer] | None" = None
 
 
 @dataclass
@@ -71,6 +72,20 @@ def verdict(callout):
     arrivals = list(callout.arrivals.values())
     minute = first_minute(arrivals)
     return minute, lack(arrivals, minute), len(arrivals)
+
+
+def awaited(callout):
+    if callout.is_mistake:
+        return []
+    return [it for it in callout.listed or [] if it.id not in callout.arrivals]
+
+
+def outlook(callout):
+    """How many are awaited, and the best case."""
+    if callout.listed is None or callout.is_mistake:
+        return None
+    at_once = [Arrival(0, it.skills_on(callout.details["date"])) for it in awaited(callout)]
+    return len(at_once), first_minute([*callout.arrivals.values(), *at_once])
 
 
 def training_gain(callouts, volunteer, skill):
@@ -173,6 +188,33 @@ def set_mark(captain, callout, is_mistake):
         callout.is_mistake = is_mistake
 
 
+def set_list(captain, callout, listed):
+    seen = {"entry": {"id": callout.id, "details": callout.details}}
+    if callout.listed is not None:
+        seen["listed"] = [it.id for it in reversed(callout.listed)]  # The order doesn't matter.
+    refusal = "recorded by mistake" if callout.is_mistake else None
+    if listed is None:
+        captain.call("lists/remove", refusal, seen=seen)
+    else:
+        captain.call("lists/save", refusal, seen=seen, listed=[it.id for it in listed])
+    if not refusal:
+        callout.listed = listed
+
+
+def take_attendance(captain, volunteers, callouts, dice):
+    """Most lists have nearly all who arrived, and a few others. One in five is removed."""
+
+    def draw(callout):
+        if dice.random() < 0.2:
+            return None
+        chance = {True: 0.9, False: 0.2}
+        return [it for it in volunteers if dice.random() < chance[it.id in callout.arrivals]]
+
+    lists = [draw(it) for it in callouts]
+    with ThreadPoolExecutor(VOLUNTEERS) as pool:
+        list(pool.map(set_list, itertools.repeat(captain), callouts, lists))
+
+
 def answer(volunteer, callout, action, minutes):
     client, saved = volunteer.client, callout.arrivals.get(volunteer.id)
     on_record = volunteer.skills_on(callout.details["date"])
@@ -234,6 +276,10 @@ def read_verdict(shown):
     return shown.get("minute"), shown["lack"], shown["turnout"]
 
 
+def read_outlook(shown):
+    return shown and (shown["awaited"], shown.get("best_case"))
+
+
 def check_list(volunteer, callouts):
     summaries = timed(volunteer.client, "callouts/list", span="all_time")
     by_alarm = sorted(callouts, key=lambda it: (it.details["date"], it.details["time"]))
@@ -241,17 +287,21 @@ def check_list(volunteer, callouts):
     for summary, callout in zip(summaries, reversed(by_alarm)):
         assert read_verdict(summary["verdict"]) == verdict(callout), (summary, callout)
         assert summary.get("is_mistake", False) == callout.is_mistake, (summary, callout)
+        assert read_outlook(summary.get("outlook")) == outlook(callout), (summary, callout)
 
     def is_to_do(callout):
         if volunteer.id not in callout.arrivals:
-            return volunteer.id not in callout.absent and not callout.is_mistake
+            is_asked = callout.listed is None or volunteer in callout.listed
+            return is_asked and volunteer.id not in callout.absent and not callout.is_mistake
         return callout.arrivals[volunteer.id].skills != volunteer.skills_on(callout.details["date"])
 
     assert timed(volunteer.client, "answers/count_to_do") == sum(map(is_to_do, callouts))
 
 
 def check_page(volunteers, callout):
-    shown = volunteers[0].client.call("callouts/one", id=callout.id)["attendance"]
+    page = volunteers[0].client.call("callouts/one", id=callout.id)
+    assert read_outlook(page.get("outlook")) == outlook(callout), (page, callout)
+    shown = page["attendance"]
     assert read_verdict(shown["verdict"]) == verdict(callout), (shown, callout)
 
     names, listed, seats = {it.id: it.name for it in volunteers}, {}, []
@@ -267,6 +317,42 @@ def check_page(volunteers, callout):
     assert listed == callout.arrivals, (shown, callout)
     has_crew = shown["verdict"].get("minute") is not None
     assert sorted(seats) == ["driver", "leader", "other", "other"] * has_crew
+
+
+def check_asking(captain, callouts):
+    expected = collections.defaultdict(list)
+    for callout in sorted(callouts, key=lambda it: (it.details["date"], it.details["time"]))[::-1]:
+        for volunteer in awaited(callout):
+            expected[volunteer.name].append((callout.id, volunteer.id in callout.absent))
+    shown = {
+        it["person"]["name"]: [(gap["entry"]["id"], gap["says_absent"]) for gap in it["gaps"]]
+        for it in timed(captain, "lists/whom_to_ask")
+    }
+    assert shown == expected
+
+
+def check_late_reports(volunteers, callouts, dice):
+    """Has most of those awaited report. This compares the server only with what it said before."""
+
+    def or_never(shown, name):
+        return float("inf") if shown.get(name) is None else shown[name]
+
+    def bounds():
+        return {
+            it["id"]: (or_never(it["outlook"], "best_case"), or_never(it["verdict"], "minute"))
+            for it in volunteers[0].client.call("callouts/list", span="all_time")
+            if it.get("outlook")
+        }
+
+    before = bounds()
+    for callout in callouts:
+        for volunteer in awaited(callout):
+            if dice.random() < 0.7:
+                answer(volunteer, callout, "report", dice.choice([0, 4, 9, 1440]))
+    after = bounds()
+    assert after != before
+    for id, (best, present) in before.items():
+        assert best <= after[id][0] <= after[id][1] <= present, (before[id], after[id])
 
 
 def check_training(captain, volunteers, callouts):
@@ -300,6 +386,9 @@ def check(log_path, restart):
     all_answer(volunteers, answered, dice, 0.6, ["report"] * 5 + ["say_absent"])
     check_list(volunteers[0], callouts)
 
+    take_attendance(captain, volunteers, callouts, dice)
+    check_list(volunteers[5], callouts)
+
     # The captain tries to mark every callout. Some have only been answered with "I didn't go".
     all_answer(volunteers, callouts[::100], dice, 0.3, ["say_absent"])
     for callout in callouts:
@@ -313,12 +402,14 @@ def check(log_path, restart):
         move(captain, callouts[number], details_at(number, days_later=-200))
     check_list(volunteers[2], callouts)
 
+    take_attendance(captain, volunteers, callouts[::4], dice)
     for callout in callouts[::150]:
         set_mark(captain, callout, False)
     for _ in range(2):
         actions = ["report", "report", "accept_record", "say_absent", "withdraw"]
         all_answer(volunteers, callouts, dice, 0.12, actions)
     check_list(volunteers[4], callouts)
+    check_late_reports(volunteers, callouts[::3], dice)
 
     restart()
     eventually(lambda: captain.call("account/me"))
@@ -326,11 +417,15 @@ def check(log_path, restart):
     for callout in callouts:
         check_page(volunteers, callout)
     check_training(captain, volunteers, callouts)
+    check_asking(captain, callouts)
 
     # The checks above would say little if some kind of verdict never came up.
     kinds = {(minute is None, missing) for minute, missing, _ in map(verdict, callouts)}
     assert len(kinds) == 11, kinds
     assert {bool(it.absent) for it in callouts if it.is_mistake} == {True, False}
+    assert any(it.listed for it in callouts if it.is_mistake)
+    outlooks = filter(None, map(outlook, callouts))
+    assert len({(count == 0, best is None) for count, best in outlooks}) == 4
 
 
 def main():

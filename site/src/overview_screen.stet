@@ -36,7 +36,11 @@ view OverviewScreen(span: Span = :all_time) at "/" in Shell {
       <section class="card stack">
         <hgroup>
           <h2>{translate("Minutes to a full crew, by weekday and time of day")}</h2>
-          <p>{translate("Each mark is a callout, and opens it. Those that would overlap are moved a little apart. The night is shaded.")}</p>
+          <p>
+            {translate(
+              "Each mark is a callout, and opens it. Those that would overlap are moved a little apart. The night is shaded."
+            )}
+          </p>
         </hgroup>
         <WeekChart summaries={@summaries}/>
       </section>

@@ -90,7 +90,12 @@ view DayPanel(weekday: Int, dots: List<Dot>, scale: Scale, is_capped: Bool, high
         </div>
       }
       for i, dot in @plotted key dot.summary.id {
-        <DotLink dot={dot} highlighted={highlighted} wide={@wide_shifts[i]} phone={@phone_shifts[i]}/>
+        <DotLink
+          dot={dot}
+          highlighted={highlighted}
+          wide={@wide_shifts[i]}
+          phone={@phone_shifts[i]}
+        />
       }
     </div>
     <div class="hours" aria-hidden="true">

@@ -78,14 +78,16 @@ spec fn is_short_of(arrivals: [Arrival], lack: Lack, minute: Int) -> Bool {
   }
 }
 
-// Whether `first` is the first minute that had a crew, or none if no minute did, and `lack` is what
-// was missing just before it, or at the end.
-pub spec fn is_outcome(arrivals: [Arrival], first: Minutes?, lack: Lack) -> Bool {
-  is_first = every minute: Int {
+// Whether `first` is the first minute that had a crew, or none if no minute did.
+pub spec fn is_first_minute(arrivals: [Arrival], first: Minutes?) -> Bool {
+  every minute: Int {
     has_crew(arrivals, minute) == (first is some(found) and found <= minute)
   }
+}
 
-  is_first and match first {
+// The same, and `lack` is what was missing just before that minute, or at the end.
+pub spec fn is_outcome(arrivals: [Arrival], first: Minutes?, lack: Lack) -> Bool {
+  is_first_minute(arrivals, first) and match first {
     some(0) => lack is :nobody
     some(minute) => is_short_of(arrivals, lack, minute - 1)
     none => is_short_of(arrivals, lack, minutes_in_a_day)
@@ -209,4 +211,63 @@ fn first_present(
   }
 
   none
+}
+
+// ## Lemmas for the best case
+
+pub proof fn has_one_first_minute(arrivals: [Arrival], first: Minutes?, other: Minutes?) {
+  claim if is_first_minute(arrivals, first) and is_first_minute(arrivals, other) { first == other }
+
+  if is_first_minute(arrivals, first) and is_first_minute(arrivals, other) {
+    prove first is not some(minute) or has_crew(arrivals, minute)
+    prove other is not some(minute) or has_crew(arrivals, minute)
+  }
+}
+
+// Having no crew is later than any minute.
+pub spec fn is_no_later(minute: Minutes?, other: Minutes?) -> Bool {
+  limit = other else return true
+  minute is some(found) and found <= limit
+}
+
+// `more` has each of `people` at their own one of `places`, with the same qualifications and no
+// later.
+pub spec fn are_among(people: [Arrival], more: [Arrival], places: [Int]) -> Bool {
+  places.size == people.size and every i, place in places {
+    0 <= place < more.size
+      and more[place].minutes <= people[i].minutes
+      and more[place].qualifications == people[i].qualifications
+      and every j in 0..i { places[j] != place }
+  }
+}
+
+// More people, or earlier ones, never make a crew later.
+pub proof fn more_is_no_later(
+  people: [Arrival],
+  more: [Arrival],
+  places: [Int],
+  first: Minutes?,
+  first_with_more: Minutes?,
+) {
+  require are_among(people, more, places), more.size <= Size.max_items()
+  require is_first_minute(people, first), is_first_minute(more, first_with_more)
+  claim is_no_later(first_with_more, first)
+
+  if first is some(minute) {
+    prove has_crew(people, minute)
+    prove every four: Crew {
+      if is_crew(people, four, minute) { has_crew(more, minute) }
+    } by {
+      if is_crew(people, four, minute) {
+        moved = Crew {
+          driver: places[four.driver],
+          leader: places[four.leader],
+          third: places[four.third],
+          fourth: places[four.fourth],
+        }
+
+        prove is_crew(more, moved, minute)
+      }
+    }
+  }
 }

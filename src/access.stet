@@ -51,7 +51,11 @@ pub fn open_callout(_viewer: Viewer, stored: Private<Callout>) -> Callout {
 }
 
 pub fn callout(db: State, asker: Viewer, id: Str) -> Callout {
-  claim if succeeds { db.saved_callout(id) == result } else { db.saved_callout(id) is none }
+  claim if succeeds {
+    identical(db.saved_callout(id), some(result))
+  } else {
+    db.saved_callout(id) is none
+  }
 
   stored = db.callouts.get(id)
     else fail calls.not_found("There's no such callout. It may have been deleted.")
@@ -60,7 +64,7 @@ pub fn callout(db: State, asker: Viewer, id: Str) -> Callout {
 
 // Every callout with its id, latest first.
 pub fn callouts(db: State, asker: Viewer) -> List<(Text, Callout)> {
-  claim every (id, found) in result { db.saved_callout(id) == found }
+  claim every (id, found) in result { identical(db.saved_callout(id), some(found)) }
   claim every id: Text {
     if db.saved_callout(id) is not none {
       any (listed, _) in result { listed == id }

@@ -56,7 +56,7 @@ spec fn are_all_in(db: State, span: Span, today: time.Date, ids: [Text]) -> Bool
 // The callouts of a span with their ids, latest first.
 pub fn within(db: State, viewer: Viewer, span: Span, now: Moment) -> List<(Text, Callout)> {
   claim are_all_in(db, span, station_clock.today(now), result.map(((id, _)) => id))
-  claim every (id, found) in result { db.saved_callout(id) == found }
+  claim every (id, found) in result { identical(db.saved_callout(id), some(found)) }
 
   today = station_clock.today(now)
   first_day = match span {
@@ -81,6 +81,7 @@ export query list(user: User, db: State, now: Now, span: Span = :all_time) -> Li
       db.saved_callout(summary.id)?.details == summary.details
         and summary.is_mistake == db.is_marked(summary.id)
         and attendance.is_verdict_of(db, summary.id, summary.verdict)
+        and outlook.is_outlook_of(db, summary.id, summary.outlook)
     }
   }
 
@@ -101,6 +102,7 @@ export query one(user: User, db: State, id: Text) -> FullCallout {
       and db.saved_callout(id)?.details == result.entry.details
       and result.is_mistake == db.is_marked(id)
       and attendance.is_attendance_of(db, id, result.attendance)
+      and outlook.is_outlook_of(db, id, result.outlook)
   }
 
   viewer = access.viewer(user)
@@ -132,6 +134,7 @@ export mutation record(_: Staff, edit db: State, edit tx: Tx, details: Details) 
   claim if succeeds {
     db.saved_callout(result)?.details == details
       and not db.is_marked(result)
+      and db.saved_list(result) is none
       and db.callouts.differs_only_at(old db.callouts, result)
   }
 

@@ -8,6 +8,7 @@ import ./access { Viewer }
 import ./account
 import ./callouts { Entry }
 import ./outlook
+import ./roles { Role }
 import ./state { database, Callout, State }
 
 // A callout and its list, as a captain opened them. It has no answers, so that a report doesn't
@@ -31,6 +32,25 @@ fn person(db: State, roster: Set<Text>, id: Str) -> Person {
   Person { id, name: account.name_of(db, id), has_left: not roster.has(id) }
 }
 
+// ## Saving and removing
+
+// Whether the callout isn't marked, and has the details and the list that the captain opened.
+spec fn may_change(db: State, seen: Sheet) -> Bool {
+  db.saved_callout(seen.entry.id) is some(saved)
+    and not saved.is_mistake
+    and saved.details == seen.entry.details
+    and saved.listed == seen.listed
+}
+
+// Whether this callout's list is now `listed`, and no answer, record or other detail has changed.
+spec fn saves_just(before: State, after: State, id: Str, listed: Set<Text>?) -> Bool {
+  before.saved_callout(id) is some(saved)
+    and after.saved_callout(id) == Callout { ..saved, listed }
+    and after.callouts.differs_only_at(before.callouts, id)
+    and identical(after.answers, before.answers)
+    and identical(after.records, before.records)
+}
+
 export mutation save(
   captain: Staff,
   edit db: State,
@@ -38,6 +58,17 @@ export mutation save(
   seen: Seen<Sheet>,
   listed: Set<Text>,
 ) {
+  spec callout_id = seen.value.entry.id
+  claim succeeds
+    == (may_change(old db, seen.value) and every id in listed {
+      (old db).is_listed(callout_id, id)
+        or (old tx.members.get(id) is some(member)
+          and member.role >= Role.volunteer.rank()
+          and not member.disabled)
+    })
+
+  claim if succeeds { saves_just(old db, db, callout_id, listed) }
+
   saved = still_as_seen(db, access.as_captain(captain), seen)
   if not listed.all(id => saved.lists(id) or access.is_on_roster(tx.members.get(id))) {
     fail calls.invalid("Only people on the roster can be added to a list.")
@@ -47,6 +78,9 @@ export mutation save(
 }
 
 export mutation remove(captain: Staff, edit db: State, seen: Seen<Sheet>) {
+  claim succeeds == may_change(old db, seen.value)
+  claim if succeeds { saves_just(old db, db, seen.value.entry.id, none) }
+
   saved = still_as_seen(db, access.as_captain(captain), seen)
   db.callouts.put(seen.value.entry.id, Private(state.company, Callout { ..saved, listed: none }))
 }

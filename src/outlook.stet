@@ -1,35 +1,221 @@
 // What a callout's attendance list adds to its verdict: who is awaited, and how soon there could
 // have been a crew. The verdict itself never looks at the list.
+import time
 import server/store
 import ./access
 import ./access { Viewer }
+import ./attendance { is_verdict_of }
 import ../share/crew { Arrival, Minutes }
-import ../share/qualifications { History }
-import ../share/summary { Outlook }
+import ../share/qualifications { History, Qualifications }
+import ../share/summary { Outlook, Summary, is_certain, status_of }
 import ./state { Callout, ServiceRecord, State }
+
+// ## What the claims mean
+
+// Just those who are awaited, each once.
+spec fn awaited_ids(db: State, id: Str) -> [Text] {
+  claim every user_id: Text { result.has(user_id) == db.is_awaited(id, user_id) }
+  claim every i in 0..result.size {
+    every j in 0..i { result[i] != result[j] }
+  }
+
+  listed = db.saved_list(id) else return []
+  listed.keys().filter(user_id => db.is_awaited(id, user_id))
+}
+
+spec fn at_minute_0(db: State, id: Str, user_id: Str) -> Arrival {
+  Arrival { minutes: 0, qualifications: db.on_record(id, user_id) else Qualifications {} }
+}
+
+// The saved arrivals as they're saved, and then everyone who is awaited.
+spec fn best_arrivals(db: State, id: Str) -> [Arrival] {
+  db.saved_arrivals(id).map(((_, arrival)) => arrival)
+    + awaited_ids(db, id).map(user_id => at_minute_0(db, id, user_id))
+}
+
+pub spec fn is_outlook_of(db: State, id: Str, shown: Outlook?) -> Bool {
+  opaque
+
+  if db.saved_list(id) is none or db.is_marked(id) { return shown is none }
+  shown is some(known)
+    and known.awaited == awaited_ids(db, id).size
+    and crew.is_first_minute(best_arrivals(db, id), known.best_case)
+}
+
+// A callout is confirmed just while it has a list, and everyone on that has an arrival.
+pub proof fn confirmed_means_all_arrived(db: State, id: Str, shown: Outlook?) {
+  require is_outlook_of(db, id, shown), not db.is_marked(id)
+  claim (status_of(shown) is :confirmed)
+    == (db.saved_list(id) is not none and every user_id: Text {
+      if db.is_listed(id, user_id) { db.saved_arrival(id, user_id) is not none }
+    })
+}
+
+// Whether all that has happened is that some of those awaited have reported, with any minutes.
+// answers.report claims that a new arrival gets the record's qualifications.
+spec fn only_awaited_reported(before: State, after: State, id: Str) -> Bool {
+  identical(before.callouts, after.callouts)
+    and identical(before.records, after.records)
+    and every user_id: Text {
+      latest = after.saved_arrival(id, user_id)
+      latest == before.saved_arrival(id, user_id)
+        or (before.is_awaited(id, user_id)
+          and latest?.qualifications == before.on_record(id, user_id))
+    }
+}
+
+// Whatever those awaited report, the minute lands between the best case and the present one, and
+// a certain "no crew" stays so.
+pub proof fn reports_land_between(
+  before: State,
+  after: State,
+  id: Str,
+  was: Summary,
+  now: Summary,
+) {
+  require is_verdict_of(before, id, was.verdict), is_outlook_of(before, id, was.outlook)
+  require is_verdict_of(after, id, now.verdict), is_outlook_of(after, id, now.outlook)
+  require only_awaited_reported(before, after, id)
+
+  // These only leave out callouts with more people than a list in memory can hold.
+  require best_turnout(before, id).size <= Size.max_items()
+  require best_turnout(after, id).size <= Size.max_items()
+  claim crew.is_no_later(now.verdict.minute, was.verdict.minute)
+  claim if was.outlook is some(known) { crew.is_no_later(known.best_case, now.verdict.minute) }
+  claim if is_certain(was.outlook) { is_certain(now.outlook) and now.verdict.minute is none }
+
+  (came, came_since) = (before.saved_arrivals(id), after.saved_arrivals(id))
+  crew.more_is_no_later(
+    unnamed(came),
+    unnamed(came_since),
+    places_in(came_since, came),
+    was.verdict.minute,
+    now.verdict.minute,
+  )
+  if was.outlook is some(earlier) and now.outlook is some(later) {
+    (best, best_since) = (best_turnout(before, id), best_turnout(after, id))
+    crew.more_is_no_later(
+      unnamed(came_since),
+      unnamed(best_since),
+      places_in(best_since, came_since),
+      now.verdict.minute,
+      later.best_case,
+    )
+    crew.more_is_no_later(
+      unnamed(best_since),
+      unnamed(best),
+      places_in(best, best_since),
+      later.best_case,
+      earlier.best_case,
+    )
+  }
+}
+
+spec fn unnamed(people: [(Text, Arrival)]) -> [Arrival] { people.map(((_, arrival)) => arrival) }
+
+// Where each of `people` is in `more`.
+spec fn places_in(more: [(Text, Arrival)], people: [(Text, Arrival)]) -> [Int] {
+  people.map(((user_id, _)) => more.find_where(((other, _)) => other == user_id) else 0)
+}
+
+// best_arrivals, with whose each one is.
+spec fn best_turnout(db: State, id: Str) -> [(Text, Arrival)] {
+  opaque
+
+  claim identical(unnamed(result), best_arrivals(db, id))
+  claim result.size >= db.saved_arrivals(id).size
+  claim every (user_id, arrival) in result {
+    if db.is_awaited(id, user_id) {
+      arrival == at_minute_0(db, id, user_id)
+    } else {
+      db.saved_arrival(id, user_id) == arrival
+    }
+  }
+
+  claim every user_id: Text {
+    if db.is_awaited(id, user_id) or db.saved_arrival(id, user_id) is not none {
+      any (listed, _) in result { listed == user_id }
+    }
+  }
+
+  claim every i in 0..result.size {
+    every j in 0..i { result[i].0 != result[j].0 }
+  }
+
+  db.saved_arrivals(id)
+    + awaited_ids(db, id).map(user_id => (user_id, at_minute_0(db, id, user_id)))
+}
+
+// Only the callouts, the records and the arrivals decide an outlook. privacy.stet rests on this.
+pub proof fn goes_by_arrivals(
+  db: State,
+  other_db: State,
+  id: Str,
+  shown: Outlook?,
+  other: Outlook?,
+) {
+  require identical(db.callouts, other_db.callouts), identical(db.records, other_db.records)
+  require every user_id: Text {
+    db.saved_arrival(id, user_id) == other_db.saved_arrival(id, user_id)
+  }
+
+  require identical(db.saved_arrivals(id), other_db.saved_arrivals(id))
+  claim if is_outlook_of(db, id, shown) and is_outlook_of(other_db, id, other) {
+    identical(shown, other)
+  }
+
+  prove every user_id: Text {
+    db.is_awaited(id, user_id) == other_db.is_awaited(id, user_id)
+  }
+
+  prove identical(awaited_ids(db, id), awaited_ids(other_db, id)) by {
+    unfold awaited_ids(db, id)
+    unfold awaited_ids(other_db, id)
+  }
+
+  prove identical(best_arrivals(db, id), best_arrivals(other_db, id))
+
+  if shown is some(known) and other is some(other_known) {
+    crew.has_one_first_minute(best_arrivals(db, id), known.best_case, other_known.best_case)
+  }
+}
+
+// ## Working it out
 
 // Returns none if the callout has no list, or is marked.
 pub fn of_callout(db: State, viewer: Viewer, id: Str, callout: Callout) -> Outlook? {
+  claim if identical(db.saved_callout(id), some(callout)) { is_outlook_of(db, id, result) }
+
   if callout.listed is none or callout.is_mistake { return none }
-  from_arrivals(callout, access.arrivals(db, viewer, id), db.records)
+  came = access.arrivals(db, viewer, id)
+  missing = awaited(callout, came)
+  prove if identical(db.saved_callout(id), some(callout)) {
+    identical(missing, awaited_ids(db, id))
+  }
+
+  arrivals = with_missing(came, missing, db.records, callout.details.date)
+  prove if identical(db.saved_callout(id), some(callout)) {
+    identical(arrivals, best_arrivals(db, id))
+  }
+
+  Outlook { awaited: missing.size, best_case: crew.outcome(arrivals).departure?.minute }
 }
 
-// This goes by the arrivals alone, so it can't tell "I didn't go" from no answer.
-fn from_arrivals(
-  callout: Callout,
+// This takes just the records, so that privacy.stet's proof needn't look inside it.
+fn with_missing(
   came: [(Text, Arrival)],
+  missing: [Text],
   records: store.Table<Text, ServiceRecord>,
-) -> Outlook {
-  at_once = awaited(callout, came).map(user_id => {
+  day: time.Date,
+) -> List<Arrival> {
+  came.map(((_, arrival)) => arrival) + missing.map(user_id => {
     history = records.get(user_id)?.history else History {}
-    Arrival { minutes: 0, qualifications: history.held_on(callout.details.date) }
+    Arrival { minutes: 0, qualifications: history.held_on(day) }
   })
-
-  arrivals = came.map(((_, arrival)) => arrival) + at_once
-  Outlook { awaited: at_once.size, best_case: crew.outcome(arrivals).departure?.minute }
 }
 
-// The ids of those who are listed and have no arrival. A marked callout awaits nobody.
+// The ids of those who are listed and have no arrival. A marked callout awaits nobody. This goes
+// by the arrivals alone, so it can't tell "I didn't go" from no answer.
 pub fn awaited(callout: Callout, came: [(Text, Arrival)]) -> List<Text> {
   listed = callout.listed else return []
   if callout.is_mistake { return [] }

@@ -3,9 +3,10 @@
 import calls { CallError }
 import error
 import server/backend { Now, User }
-import ../share/summary { Summary }
+import ../share/summary { Outlook, Summary }
 import ./answers { OwnAnswer, OwnAnswers }
 import ./callouts { FullCallout, Span }
+import ./outlook
 import ./roles { Role }
 import ./state { Answer, State }
 
@@ -83,6 +84,18 @@ inline fn hides(
 
   prove every id: Text { identical(was.saved_arrivals(id), db.saved_arrivals(id)) } by {
     has_same_arrivals(was, db, id)
+  }
+
+  prove every id: Text {
+    every shown: Outlook? {
+      every other: Outlook? {
+        if outlook.is_outlook_of(was, id, shown) and outlook.is_outlook_of(db, id, other) {
+          identical(shown, other)
+        }
+      }
+    }
+  } by {
+    outlook.goes_by_arrivals(was, db, id, shown, other)
   }
 
   after = reply_to(query, user, db, now)

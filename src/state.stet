@@ -85,6 +85,18 @@ pub spec fn State.saved_arrival(self, callout_id: Str, user_id: Str) -> Arrival?
   @saved_answer(callout_id, user_id)?.arrival
 }
 
+pub spec fn State.saved_list(self, id: Str) -> Set<Text>? { @saved_callout(id)?.listed }
+
+pub spec fn State.is_listed(self, callout_id: Str, user_id: Str) -> Bool {
+  @saved_list(callout_id) is some(listed) and listed.has(user_id)
+}
+
+pub spec fn State.is_awaited(self, callout_id: Str, user_id: Str) -> Bool {
+  @is_listed(callout_id, user_id)
+    and @saved_arrival(callout_id, user_id) is none
+    and not @is_marked(callout_id)
+}
+
 // What the captain's record now gives for someone on a callout's day.
 pub spec fn State.on_record(self, callout_id: Str, user_id: Str) -> Qualifications? {
   day = try @saved_callout(callout_id)?.details.date

@@ -35,10 +35,16 @@ pub fn count_without_crew(summaries: [Summary]) -> Int {
 }
 
 pub fn count_confirmed(summaries: [Summary]) -> Int {
+  claim result == summaries.count(it => it.outlook is some(known) and known.awaited == 0)
+
   summaries.count(it => status_of(it.outlook) is :confirmed)
 }
 
-pub fn count_certain(summaries: [Summary]) -> Int { summaries.count(it => is_certain(it.outlook)) }
+pub fn count_certain(summaries: [Summary]) -> Int {
+  claim result == summaries.count(it => it.outlook is not none and it.outlook?.best_case is none)
+
+  summaries.count(it => is_certain(it.outlook))
+}
 
 // The first minute by which half of the callouts had a full crew, or none if half never did. Those
 // without one count as the slowest, since leaving them out would make the worst hours look good.

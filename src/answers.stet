@@ -44,7 +44,25 @@ const asking_time = 720h
 
 const latest_count = 12
 
+// With a list, a callout asks those listed. With none, it asks everyone for 30 days.
+spec fn is_reminded(db: State, id: Str, user_id: Str, now: Moment) -> Bool {
+  saved = db.saved_callout(id) else return false
+  is_asked = if saved.listed is none {
+    now - saved.recorded <= 24h * 30
+  } else {
+    db.is_listed(id, user_id)
+  }
+
+  is_asked and not saved.is_mistake and db.saved_answer(id, user_id) is none
+}
+
 export query mine(user: User, db: State, now: Now) -> OwnAnswers {
+  claim if succeeds {
+    every id: Text {
+      result.unanswered.any(it => it.question.entry.id == id) == is_reminded(db, id, user.id, now)
+    }
+  }
+
   sort_out(db, access.viewer(user), now)
 }
 
@@ -69,9 +87,19 @@ fn asks(callout: Callout, user_id: Str, now: Moment) -> Bool {
   }
 }
 
-fn sort_answers(take answers: List<(OwnAnswer, Bool)>) -> OwnAnswers {
+spec fn to_ask(answers: [(OwnAnswer, Bool)]) -> [OwnAnswer] {
+  answers
+    .filter(((answer, is_asked)) => is_asked and answer.question.reply is :unanswered)
+    .map(((answer, _)) => answer)
+}
+
+fn sort_answers(answers: [(OwnAnswer, Bool)]) -> OwnAnswers {
+  claim identical(result.unanswered, to_ask(answers))
+
   var own = OwnAnswers {}
-  for (answer, is_asked) in take answers {
+  for done, (answer, is_asked) in answers {
+    invariant identical(own.unanswered, to_ask(answers[..done]))
+
     if answer.question.reply is :unanswered {
       if is_asked { own.unanswered.push(answer) }
     } else if answer.saved is some(saved) and saved != answer.recorded {

@@ -42,6 +42,50 @@ pub spec fn is_outlook_of(db: State, id: Str, shown: Outlook?) -> Bool {
     and crew.is_first_minute(best_arrivals(db, id), known.best_case)
 }
 
+// ## Working it out
+
+// Returns none if the callout has no list, or is marked.
+pub fn of_callout(db: State, viewer: Viewer, id: Str, callout: Callout) -> Outlook? {
+  claim if identical(db.saved_callout(id), some(callout)) { is_outlook_of(db, id, result) }
+
+  if callout.listed is none or callout.is_mistake { return none }
+  came = access.arrivals(db, viewer, id)
+  missing = awaited(callout, came)
+  prove if identical(db.saved_callout(id), some(callout)) {
+    identical(missing, awaited_ids(db, id))
+  }
+
+  arrivals = with_missing(came, missing, db.records, callout.details.date)
+  prove if identical(db.saved_callout(id), some(callout)) {
+    identical(arrivals, best_arrivals(db, id))
+  }
+
+  Outlook { awaited: missing.size, best_case: crew.outcome(arrivals).departure?.minute }
+}
+
+// This takes just the records, so that privacy.stet's proof needn't look inside it.
+fn with_missing(
+  came: [(Text, Arrival)],
+  missing: [Text],
+  records: store.Table<Text, ServiceRecord>,
+  day: time.Date,
+) -> List<Arrival> {
+  came.map(((_, arrival)) => arrival) + missing.map(user_id => {
+    history = records.get(user_id)?.history else History {}
+    Arrival { minutes: 0, qualifications: history.held_on(day) }
+  })
+}
+
+// The ids of those who are listed and have no arrival. A marked callout awaits nobody. This goes
+// by the arrivals alone, so it can't tell "I didn't go" from no answer.
+pub fn awaited(callout: Callout, came: [(Text, Arrival)]) -> List<Text> {
+  listed = callout.listed else return []
+  if callout.is_mistake { return [] }
+  listed.keys().filter(user_id => not came.any(((arrived, _)) => arrived == user_id))
+}
+
+// ## What follows from the claim
+
 // A callout is confirmed just while it has a list, and everyone on that has an arrival.
 pub proof fn confirmed_means_all_arrived(db: State, id: Str, shown: Outlook?) {
   require is_outlook_of(db, id, shown), not db.is_marked(id)
@@ -178,46 +222,4 @@ pub proof fn goes_by_arrivals(
   if shown is some(known) and other is some(other_known) {
     crew.has_one_first_minute(best_arrivals(db, id), known.best_case, other_known.best_case)
   }
-}
-
-// ## Working it out
-
-// Returns none if the callout has no list, or is marked.
-pub fn of_callout(db: State, viewer: Viewer, id: Str, callout: Callout) -> Outlook? {
-  claim if identical(db.saved_callout(id), some(callout)) { is_outlook_of(db, id, result) }
-
-  if callout.listed is none or callout.is_mistake { return none }
-  came = access.arrivals(db, viewer, id)
-  missing = awaited(callout, came)
-  prove if identical(db.saved_callout(id), some(callout)) {
-    identical(missing, awaited_ids(db, id))
-  }
-
-  arrivals = with_missing(came, missing, db.records, callout.details.date)
-  prove if identical(db.saved_callout(id), some(callout)) {
-    identical(arrivals, best_arrivals(db, id))
-  }
-
-  Outlook { awaited: missing.size, best_case: crew.outcome(arrivals).departure?.minute }
-}
-
-// This takes just the records, so that privacy.stet's proof needn't look inside it.
-fn with_missing(
-  came: [(Text, Arrival)],
-  missing: [Text],
-  records: store.Table<Text, ServiceRecord>,
-  day: time.Date,
-) -> List<Arrival> {
-  came.map(((_, arrival)) => arrival) + missing.map(user_id => {
-    history = records.get(user_id)?.history else History {}
-    Arrival { minutes: 0, qualifications: history.held_on(day) }
-  })
-}
-
-// The ids of those who are listed and have no arrival. A marked callout awaits nobody. This goes
-// by the arrivals alone, so it can't tell "I didn't go" from no answer.
-pub fn awaited(callout: Callout, came: [(Text, Arrival)]) -> List<Text> {
-  listed = callout.listed else return []
-  if callout.is_mistake { return [] }
-  listed.keys().filter(user_id => not came.any(((arrived, _)) => arrived == user_id))
 }

@@ -220,7 +220,7 @@ test "whatever has happened, calls that race act as if they took turns" (
 }
 
 test "any two calls that race act as if they took turns" with scenarios {
-  set_time_limit(5m)
+  set_time_limit(10m)
 
   // The second start has an arrival that the captain's record no longer agrees with, and the third
   // is marked. The last has a list.

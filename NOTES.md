@@ -1,7 +1,7 @@
 # Notes
 
 ## Open questions
-There are none.
+- **Should someone outside the company be told that a name is taken?** The ticket refuses a taken name wherever one is entered. But anyone with an email address can join, and could then try names until they knew who is in the company, which rule 11 forbids. So for now, someone who is joining or waiting may enter any name, and it's the captain who is refused on letting them in. Refusing them too would take an exception to rule 11.
 
 ## Who may see and do what
 - **A visitor** can sign in, or ask to join.
@@ -26,8 +26,19 @@ There are none.
 14. Whatever minutes those awaited report, with nothing else changed, the callout's minute lands between its best case and its present one, and a certain "no crew" stays so.
 15. A list never fills a seat, or changes an answer, a minute or a color.
 16. A volunteer can't tell another's "I didn't go" from no answer.
+17. Nothing done in the app makes two people on the roster newly share a name, even if they act at the same moment.
+18. Nobody is renamed, or loses their place on the roster, because someone else wants their name.
 
 ## Other rules
+### Names
+- A name is *taken* if someone else on the roster has it. That includes those invited, even once their link has expired. Someone who has left, or is waiting to be let in, doesn't hold one.
+- A taken name is refused beside its field when someone on the roster renames themselves, and when a captain invites someone. That saves nothing and sends no mail, and an earlier invitation's link still works.
+- Someone who is joining or waiting is never told whether a name is taken, and may enter any.
+- Comparing names ignores capitals, spaces at the ends, repeated spaces, and the accents of á, é, í, ó, ú and ü, whether those are typed as one character or two. Any kind of blank counts as a space. ñ isn't n. A name is saved as it was typed.
+- Anyone may keep their name, with any change that the comparison ignores. So people who already share a name keep it, but one who gives it up or leaves the roster can't have it back while the other holds it.
+- Letting someone in, giving them a role or enabling their account is refused if it would put them on the roster while their name is taken. The refusal gives the name, and says that one of the two must change it first. Inviting them again under that name is refused beside its field.
+- A captain that the server's settings add is always added, as "Captain", even if that's taken.
+
 ### The attendance list
 - A captain ticks who came on the callout's page, and can change or remove that list. An empty list means that nobody came, which differs from having no list.
 - Only people on the roster can be added. Someone who leaves stays listed until they're unticked. That includes someone whose invitation is withdrawn, who then keeps their name and qualifications.

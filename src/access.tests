@@ -3,7 +3,7 @@ import server/access_test { Customer }
 import server/scenarios { TestClient, anonymous }
 import server/two_worlds
 import ./account { joined, signed_in }
-import ./answers { question, report_as }
+import ./answers { OwnAnswer, question, report_as }
 import ./callouts { Entry, alarm, recorded, set_mark }
 import ./lists { Sheet, sheet }
 import ./main { play }
@@ -124,11 +124,23 @@ test "someone who is waiting can't tell that a callout was answered, or by whom"
       () => ana.post_call(Server.answers.report(seen, 7)),
     )
 
-    _ = mal.post_call(Server.answers.report(seen, 4))
-    _ = mal.post_call(Server.answers.say_absent(seen))
-    _ = mal.post_call(Server.answers.withdraw(seen))
-    _ = mal.post_call(Server.answers.accept_record(Seen.of(unanswered)))
-    try_captains_writes(mal, seen.value.entry)
+    try_strangers_writes(mal, unanswered)
+  })
+}
+
+test "trying a name doesn't tell an outsider who is in the company" with scenarios {
+  set_time_limit(5m)
+  two_worlds.run(play, worlds => {
+    ((bo, _), mal, id) = (invited("Bo"), joined("Mal"), recorded("2027-02-10 14:30"))
+    _ = worlds.secretly(
+      owner: bo,
+      outsiders: [mal, anonymous()],
+      () => bo.post_call(Server.account.rename(Edit.of("Bo", "Ana"))),
+    )
+
+    _ = mal.post_call(Server.account.rename(Edit.of("Mal", "Ana")))
+    expect joined("Ana").send(Server.account.me()).name == "Ana"
+    try_strangers_writes(mal, bo.send(Server.answers.one(id)))
   })
 }
 
@@ -139,6 +151,15 @@ fn try_each_write(volunteer: TestClient, id: Str) {
   volunteer.send(Server.answers.say_absent(question(volunteer, id)))
   volunteer.send(Server.answers.withdraw(question(volunteer, id)))
   try_captains_writes(volunteer, question(volunteer, id).value.entry)
+}
+
+fn try_strangers_writes(stranger: TestClient, shown: OwnAnswer) {
+  seen = Seen.of(shown.question)
+  _ = stranger.post_call(Server.answers.report(seen, 4))
+  _ = stranger.post_call(Server.answers.say_absent(seen))
+  _ = stranger.post_call(Server.answers.withdraw(seen))
+  _ = stranger.post_call(Server.answers.accept_record(Seen.of(shown)))
+  try_captains_writes(stranger, seen.value.entry)
 }
 
 fn try_captains_writes(outsider: TestClient, entry: Entry) {

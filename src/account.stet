@@ -1,8 +1,10 @@
 // Joining, signing in, and a user's own account.
 import calls { Edit }
-import server/backend { Password, Session, User }
+import server/backend { Password, Session, Tx, User }
 import ../share/joining { anyone_may_join }
+import ./access
 import ./account_mail
+import ./names
 import ./roles
 import ./roles { Role }
 import ./state { database, State }
@@ -18,8 +20,14 @@ export query me(user: User, db: State) -> Me {
   Me { name: own_name(db, user), role: roles.with_rank(user.role) }
 }
 
-export mutation rename(user: User, edit db: State, name: Edit<UserName>) -> UserName {
+// Someone who is waiting may take any name, since a refusal would tell them who is in the company.
+// That goes by `tx.members` and not `user.role`, since they may have just been let in.
+export mutation rename(user: User, edit db: State, edit tx: Tx, name: Edit<UserName>) -> UserName {
   new_name = name.over(own_name(db, user))
+  if access.is_on_roster(tx.members.get(user.id)) {
+    names.check_entered(db, tx.members, user.id, new_name, "new_name")
+  }
+
   db.names.put(user.id, new_name)
   new_name
 }
@@ -31,7 +39,7 @@ fn own_name(db: State, user: User) -> UserName {
 // The page calls this twice: the first call mails a code, and the second brings it. Without that, a
 // stranger could take someone's address, and be let in by a captain who goes by it. The
 // function that's passed last runs in the transaction that adds the user. It can refuse them or
-// save rows.
+// save rows. A taken name isn't refused, for the same reason as in `rename`.
 export mutation join(
   edit session: Session,
   name: UserName,

@@ -5,7 +5,7 @@ import server/scenarios
 import ./account
 import ./callouts { recorded, set_mark }
 import ./lists { sheet, station }
-import ./main { play }
+import ./main { name_as_earlier_release, play }
 import ./people
 
 fn asked_in(tab: BrowserTab) -> List<Text> {
@@ -64,7 +64,7 @@ test "ties go by the alphabet, accents and all, and a long backlog unfolds"
   play(() => {
     company = station()
     _ = company.clients["Lia"].send(Server.account.rename(Edit.of("Lia", "Álvaro")))
-    _ = company.clients["Cy"].send(Server.account.rename(Edit.of("Cy", "Bo")))
+    name_as_earlier_release(company.ids["Cy"], "Bo")
     for day in 10..16 { company.lists(recorded("2027-02-{day} 14:30"), "Dan") }
     company.lists(recorded("2027-02-20 14:30"), "Ana Bo Cy Lia")
 

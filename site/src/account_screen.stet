@@ -35,7 +35,10 @@ view NameForm(name: account.UserName) {
       toasts.show(translate("Your name has been saved."), kind: :success)
     }
   >
-    <Field label={translate("Name")} value={edit @draft} autocomplete="name"/>
+    // A refusal can't name a field that holds a whole draft, so it names this.
+    <fieldset name="new_name">
+      <Field label={translate("Name")} value={edit @draft} autocomplete="name"/>
+    </fieldset>
     <footer><button>{translate("Save name")}</button></footer>
   </form>
 }

@@ -2,10 +2,11 @@ import calls { CallError, Edit }
 import sim
 import tasks
 import test_tabs { css }
-import server/scenarios { TestClient }
-import ./account { joined, signed_in }
+import server/scenarios { TestClient, anonymous, checkpoint, consistently }
+import ./account { joined, mailed_code, signed_in }
 import ./main { name_as_earlier_release, play }
 import ./people { id_of, invited }
+import ./reset
 
 test plain {
   "Ana"                         => "ana"
@@ -94,5 +95,72 @@ test "of two who ask for a name at once, one gets it and the other keeps theirs"
     for i, (person, name) in asking {
       expect own_name(person) == if replies[i].status() == 200 { "Cy" } else { name }
     }
+  })
+}
+
+// ## Inviting
+
+fn Company.invite_eva(self, name: Str) {
+  @captain.send(Server.people.invite(name, "eva@example.com"))
+}
+
+fn Company.cannot_invite_eva(self, name: Str) {
+  (before, since) = (@captain.send(Server.people.list()), checkpoint())
+  expect @invite_eva(name) fails e and e.message == is_taken and e.field == "name"
+  expect @captain.send(Server.people.list()) == before
+  expect consistently(30s, () => since.outgoing_calls("MAIL").is_empty())
+}
+
+// Returns the code in her link, once that has been mailed.
+fn Company.mail_eva(self, name: Str) -> Text {
+  since = checkpoint()
+  @invite_eva(name)
+  mailed_code("Eva", since)
+}
+
+test "nobody is invited under a taken name, and an invitation holds one until it's withdrawn"
+    with scenarios {
+  play(() => {
+    company = new_company()
+    company.cannot_invite_eva("JOSÉ PEÑA")
+    for _ in 0..2 { _ = company.mail_eva("Eva") }
+    company.cannot_invite_eva("Bo")
+    cannot_take(company.bo, "Eva")
+    company.captain.send(Server.people.withdraw(id_of(company.captain, "Eva")))
+    rename(company.bo, "Eva")
+  })
+}
+
+test "a refused invitation leaves the earlier link working" with scenarios {
+  play(() => {
+    company = new_company()
+    code = company.mail_eva("Eva")
+    company.cannot_invite_eva("Bo")
+    anonymous().send(Server.reset.set_password(code, "a-password"))
+    expect own_name(signed_in("Eva")) == "Eva"
+  })
+}
+
+test "an invitation doesn't bring someone back under a name that was taken meanwhile"
+    with scenarios {
+  play(() => {
+    company = new_company()
+    _ = company.mail_eva("Eva")
+    company.captain.send(Server.people.set_role(id_of(company.captain, "Eva"), :waiting))
+    rename(company.bo, "Eva")
+    company.cannot_invite_eva("Eva")
+    company.invite_eva("Eva Soto")
+    cannot_take(company.bo, "Eva Soto")
+  })
+}
+
+test "an invitation's refusal is beside the name's field" with scenarios, test_tabs {
+  play(() => {
+    office = new_company().captain.open_tab("/people")
+    office.type("Their name", "ana")
+    office.type("Their email", "eva@example.com")
+    office.click("Invite")
+    expect office.texts(css("div:has(> label > [name=name]) > .field-error")) == [is_taken]
+    expect office.value("Their email") == "eva@example.com"
   })
 }

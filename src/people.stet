@@ -10,6 +10,7 @@ import ./access
 import ./account
 import ./account { UserName }
 import ./account_mail
+import ./names
 import ./roles
 import ./roles { Role }
 import ./state { database, State }
@@ -63,6 +64,7 @@ Invitation is backend.Change {
     claim never uses members.set_role except [admit]
 
     member = password_reset.invite(edit tx, @email, members.as_staff(captain), database)
+    names.check_entered(db, tx.members, member.id, @name, "name")
     admit(captain, edit tx, member.id)
     db.names.put(member.id, @name)
   }

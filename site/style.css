@@ -7,8 +7,8 @@
 .own-account { color: var(--muted-foreground); text-decoration: none; flex-wrap: nowrap }
 .own-name { max-width: 12rem; overflow: hidden; text-overflow: ellipsis; white-space: nowrap }
 
-/* A heading may hold a name or a place, which can be one long word. */
-h1, h2 { overflow-wrap: anywhere }
+/* A heading or a refusal may hold a name or a place, which can be one long word. */
+h1, h2, #notices { overflow-wrap: anywhere }
 
 .person { display: inline-flex; align-items: center; gap: 0.6rem }
 .two-lines small { display: block; color: var(--muted-foreground) }

@@ -9,7 +9,7 @@ import ./attendance { small_company }
 import ./callouts { recorded, set_mark }
 import ./lists { station }
 import ./main { play }
-import ./people { id_of }
+import ./people { id_of, invited }
 import ./roster { qualify }
 
 test "every screen fits, even with the longest names and place" with scenarios, test_tabs {
@@ -144,5 +144,31 @@ test "the list, its dialog and whom to ask fit a phone with the longest name, in
 
     tab.click(css(".attendance-list button"))
     expect not tab.overflows_horizontally(css("dialog"))
+  })
+}
+
+test "the refusals of a taken name fit a phone with the longest name, in both languages"
+    with scenarios, test_tabs {
+  set_time_limit(2m)
+  play(() => {
+    (captain, name) = (signed_in("captain"), "W".repeat(100))
+    for (person, was) in [(invited("Ana").0, "Ana"), (joined("Mal"), "Mal")] {
+      _ = person.send(Server.account.rename(Edit.of(was, name)))
+    }
+
+    tab = captain.open_tab("/account")
+    if each(false, true) { tab.click("Español") }
+    tab.resize(360, 800)
+    tab.type(css("[autocomplete=name]"), name)
+    tab.press("enter")
+    expect tab.count(css(".field-error")) == 1 and not tab.overflows_horizontally(css("html"))
+
+    tab.visit("/people")
+    tab.type(css("[name=name]"), name)
+    tab.type(css("[name=email]"), "eva@example.com")
+    tab.press("enter")
+    tab.click(css("li:first-child > button:not(.icon)"))
+    expect tab.count(css(".field-error")) == 1 and tab.has_text(css("#notices"), name)
+    expect not tab.overflows_horizontally(css("html, #notices, #notices *"))
   })
 }

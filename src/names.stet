@@ -2,9 +2,12 @@
 // alone. Some do share one, from before this rule or by the server's settings, so it can't be a
 // unique index.
 import calls
+import error
 import unicode
+import server/backend { Tx }
 import server/members { Members }
 import ./access
+import ./account
 import ./state { State }
 
 // Two names count as the same if this gives the same for both.
@@ -44,5 +47,17 @@ pub fn check_entered(db: State, accounts: Members, id: Str, name: Str, field: St
       "Someone in the company already has that name. Add a second surname or an initial.",
       field: field,
     )
+  }
+}
+
+// Makes a change to someone's account, unless it puts them on the roster while their name is taken.
+pub fn change_account(db: State, edit tx: Tx, id: Str, change: fn(edit Tx) fails error.Error) {
+  name = account.name_of(db, id)
+  may_enter = may_hold(db, tx.members, id, name)
+  change(edit tx)
+  if access.is_on_roster(tx.members.get(id)) and not may_enter {
+    fail calls.invalid(
+      `Someone in the company already has the name “{name}”. One of the two must change it first.`
+    ).with_value("name", name)
   }
 }

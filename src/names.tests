@@ -2,8 +2,11 @@ import calls { CallError, Edit }
 import sim
 import tasks
 import test_tabs { css }
-import server/scenarios { TestClient, anonymous, checkpoint, consistently }
+import server/scenarios { TestClient, anonymous, checkpoint, consistently, start }
 import ./account { joined, mailed_code, signed_in }
+import ./answers { report_as }
+import ./callouts { recorded }
+import ./lists { sheet }
 import ./main { name_as_earlier_release, play }
 import ./people { id_of, invited }
 import ./reset
@@ -162,5 +165,115 @@ test "an invitation's refusal is beside the name's field" with scenarios, test_t
     office.click("Invite")
     expect office.texts(css("div:has(> label > [name=name]) > .field-error")) == [is_taken]
     expect office.value("Their email") == "eva@example.com"
+  })
+}
+
+// ## Putting someone on the roster
+
+pub fn must_change(name: Str) -> Text {
+  "Someone in the company already has the name “{name}”. One of the two must change it first."
+}
+
+test "someone who is waiting holds no name, and isn't let in while theirs is taken" with scenarios {
+  play(() => {
+    (Company { captain, bo, .. }, lia) = (new_company(), joined("Lia"))
+    id = id_of(captain, "Lia")
+    rename(bo, "Lia")
+    admitting = each(
+      Server.people.let_in(id),
+      Server.people.set_role(id, :volunteer),
+      Server.people.set_role(id, :captain),
+    )
+
+    expect captain.send(admitting) fails e and e.message == must_change("Lia")
+    expect lia.send(Server.account.me()).role is :waiting
+    rename(lia, "Lia Soto")
+    captain.send(admitting)
+    expect lia.send(Server.account.me()).role is not :waiting
+  })
+}
+
+test "someone who has left holds no name, and isn't enabled while theirs is taken" with scenarios {
+  play(() => {
+    (Company { captain, ana, ana_id, bo, .. }, id) = (new_company(), recorded("2027-02-10 14:30"))
+    report_as(ana, id, 2)
+    captain.send(Server.people.set_disabled(ana_id, true))
+    expect arrivals(id) == [(copy ana_id, 2)]
+    rename(bo, "Ana")
+    expect captain.send(Server.people.set_disabled(ana_id, false)) fails e
+      and e.message == must_change("Ana")
+    expect captain.send(Server.people.list()).any(it => it.id == ana_id and it.is_disabled)
+    expect arrivals(id) == [(copy ana_id, 2)]
+    rename(bo, "Bo")
+    captain.send(Server.people.set_disabled(ana_id, false))
+    expect own_name(signed_in("Ana")) == "Ana" and arrivals(id) == [(copy ana_id, 2)]
+  })
+}
+
+fn arrivals(callout_id: Str) -> List<(Text, Int)> {
+  attendees = signed_in("captain").send(Server.callouts.one(callout_id)).attendance.attendees
+  attendees.map(it => (copy it.id, Int(it.arrival.minutes)))
+}
+
+test "the captain is told whose name it is, by a button or the menu, in both languages"
+    with scenarios, test_tabs {
+  play(() => {
+    Company { captain, ana_id, bo, .. } = new_company()
+    _ = joined("Jose Peña")
+    captain.send(Server.people.set_disabled(ana_id, true))
+    rename(bo, "ANA")
+
+    office = captain.open_tab("/people")
+    office.click("Let Jose Peña in")
+    expect office.is_visible(must_change("Jose Peña"))
+    office.visit("/people?lang=es")
+    office.click("Cambiar la cuenta de Ana")
+    office.click("Activar")
+    expect office.is_visible(
+      "Alguien de la compañía ya tiene el nombre “Ana”. Una de las dos personas debe cambiarlo primero."
+    )
+  })
+}
+
+// ## People who share a name
+
+test "two who already share a name can do all that they could, until one gives it up"
+    with scenarios {
+  play(() => {
+    captain = new_company().captain
+    ((father, father_id), (son, son_id)) = (invited("Dan"), invited("Junior"))
+    name_as_earlier_release(son_id, "Dan")
+    expect own_name(father) == "Dan" and own_name(son) == "Dan"
+
+    id = recorded("2027-02-10 14:30")
+    report_as(father, id, 3)
+    report_as(son, id, 4)
+    captain.send(Server.lists.save(sheet(id), Set.of([father_id, son_id])))
+    captain.send(Server.people.let_in(son_id))
+    captain.send(Server.people.set_disabled(son_id, false))
+    captain.send(Server.people.set_role(son_id, :captain))
+    for name in ["DAN", "Dan Soto"] { rename(son, name) }
+    cannot_take(son, "Dan")
+    expect own_name(father) == "Dan"
+  })
+}
+
+test "an invited person who already shares a name can be sent a new link" with scenarios {
+  play(() => {
+    company = new_company()
+    company.invite_eva("Eva")
+    name_as_earlier_release(company.bo_id, "Eva")
+    company.invite_eva("Éva")
+  })
+}
+
+test "the settings add a captain even if \"Captain\" is taken" with scenarios {
+  play(() => {
+    first = new_company().captain
+    start(["ADMIN_EMAIL=second@example.com"])
+    for captain in [first, signed_in("second")] {
+      me = captain.send(Server.account.me())
+      expect me.name == "Captain" and me.role is :captain
+    }
   })
 }

@@ -80,10 +80,10 @@ export mutation withdraw(captain: Staff, edit db: State, edit tx: Tx, id: Text) 
   db.records.remove(id)
 }
 
-export mutation let_in(captain: Staff, edit _db: State, edit tx: Tx, id: Text) {
+export mutation let_in(captain: Staff, edit db: State, edit tx: Tx, id: Text) {
   claim never uses members.set_role except [admit]
 
-  admit(captain, edit tx, id)
+  names.change_account(db, edit tx, id, it => admit(captain, edit it, id))
 }
 
 // Makes someone a volunteer, unless they're in the company already.
@@ -97,14 +97,16 @@ pub fn admit(captain: Staff, edit tx: Tx, id: Str) {
   members.set_role(edit tx, id, Role.volunteer.rank(), members.as_staff(captain), database)
 }
 
-export mutation set_role(captain: Staff, edit _db: State, edit tx: Tx, id: Text, role: Role) {
-  members.set_role(edit tx, id, role.rank(), members.as_staff(captain), database)
+export mutation set_role(captain: Staff, edit db: State, edit tx: Tx, id: Text, role: Role) {
+  names.change_account(db, edit tx, id, it => {
+    members.set_role(edit it, id, role.rank(), members.as_staff(captain), database)
+  })
 }
 
 // For someone who has left. They're signed out and can't sign in, and their arrivals stay.
 export mutation set_disabled(
   captain: Staff,
-  edit _db: State,
+  edit db: State,
   edit tx: Tx,
   id: Text,
   is_disabled: Bool,
@@ -112,6 +114,8 @@ export mutation set_disabled(
   if is_disabled {
     members.disable(edit tx, id, members.as_staff(captain), database)
   } else {
-    members.enable(edit tx, id, members.as_staff(captain), database)
+    names.change_account(db, edit tx, id, it => {
+      members.enable(edit it, id, members.as_staff(captain), database)
+    })
   }
 }

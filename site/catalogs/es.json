@@ -320,6 +320,7 @@
   "text: Sign in again first.": "Primero inicia sesión de nuevo.",
   "text: Someone has answered this callout, so it stays. You can still correct it.": "Alguien ya respondió este llamado, así que se conserva. Aún puedes corregirlo.",
   "text: Someone in the company already has that name. Add a second surname or an initial.": "Alguien de la compañía ya tiene ese nombre. Agrega un segundo apellido o una inicial.",
+  "text: Someone in the company already has the name “{name}”. One of the two must change it first.": "Alguien de la compañía ya tiene el nombre “{name}”. Una de las dos personas debe cambiarlo primero.",
   "text: Someone has reported arriving at this callout, so it can't be marked as a mistake.": "Alguien informó su llegada a este llamado, así que no se puede marcar como un error.",
   "text: That account has been disabled.": "Esa cuenta fue desactivada.",
   "text: That account needs a code to sign in, and this page can't take one.": "Esa cuenta necesita un código para entrar, y esta página no puede recibirlo.",

@@ -23,6 +23,24 @@ export query me(user: User, db: State) -> Me {
 // Someone who is waiting may take any name, since a refusal would tell them who is in the company.
 // That goes by `tx.members` and not `user.role`, since they may have just been let in.
 export mutation rename(user: User, edit db: State, edit tx: Tx, name: Edit<UserName>) -> UserName {
+  claim if name.over(own_name(old db, user)) returns wanted {
+    is_outside = names.held(old db, tx.members, user.id) is none
+    succeeds == (is_outside or names.is_own_or_free(old db, tx.members, user.id, wanted))
+      and (fails or db.names.row(user.id) == wanted)
+  } else {
+    fails
+  }
+
+  claim every one: Text {
+    every other: Text {
+      if names.are_namesakes(db, tx.members, one, other) {
+        names.are_namesakes(old db, tx.members, one, other)
+      }
+    }
+  }
+
+  claim db.names.differs_only_at(old db.names, user.id) and identical(tx.members, old tx.members)
+
   new_name = name.over(own_name(db, user))
   if access.is_on_roster(tx.members.get(user.id)) {
     names.check_entered(db, tx.members, user.id, new_name, "new_name")

@@ -43,6 +43,10 @@ claim never uses answers.accept_record except [answers.add_routes]
 // A role is only lowered by a captain who asks for just that.
 claim never uses members.set_role except [people.set_role, people.admit]
 
+// Any other way onto the roster would have to test the name too, as these do by names.stet.
+claim never uses people.admit except [people.let_in, people.Invitation.save]
+claim never uses members.enable except [people.set_disabled]
+
 fn main() {
   system.private_file_modes()  // so that this machine's other users can't read what it saves
   host = settings.host("HOST") else "127.0.0.1"

@@ -62,6 +62,7 @@ data Invitation { name: UserName, email: Text }
 Invitation is backend.Change {
   fn save(self, captain: Staff, edit db: State, edit tx: Tx) {
     claim never uses members.set_role except [admit]
+    claim before admit(_, _, id) { names.check_entered(_, _, id, @name, _) returned _ }
 
     member = password_reset.invite(edit tx, @email, members.as_staff(captain), database)
     names.check_entered(db, tx.members, member.id, @name, "name")

@@ -34,3 +34,35 @@ I tried the gaps that README.md and NOTES.md name, and these could hurt someone.
 7. **Is the chart exact enough when it's busy?** With 300 callouts in a year, dots were moved by up to 3 hours, and on a phone by up to 4 minutes of a 20-minute axis. At 390 px, the middles of 19 dots led to another callout.
 8. **Should a correction be able to put arrivals in the future?** A callout whose crew took 600 minutes was moved to two minutes ago. It was accepted, and gave a time of leaving that's ten hours off.
 9. **Is "Update them all" fast enough?** With 100 ms of network delay, 166 arrivals took 19 seconds and 894 took 106.
+
+## 2027-01-09, a second review, at 784ba3e
+One more bug: with high contrast on, the chart looks empty. I saw no wrong minute or figure, lost data, leak or panic. The code hasn't changed since the review above, so its bug and its questions stand.
+
+### What I tried
+I looked where that review didn't, on the built server and in Chromium. Midnight and Magallanes were in scenes.
+- **How it's shown:** dark, high contrast and print, and eight screens in Spanish from 320 to 1,200 px. The log's search in both languages, and each of its orders.
+- **Forms:** canceling and reopening, removing a row of qualifications, two captains in one person's record, Back and Forward with a dialog open, typing in several cards as they move, and saving while offline or on a slow line.
+- **Open pages:** being demoted, promoted, disabled or signed out, a deleted callout, midnight, and nine tabs over plain HTTP.
+- **Mail and accounts:** a relay that refuses, defers, hangs or is down across a crash. Odd addresses, 120 invitations in a row, replaced and withdrawn links, and whether joining or resetting tells a stranger who has an account.
+- **The data:** cut short, damaged, behind a link, and opened by two servers. It opened behind the link, and the rest were refused with a reason. With 60 volunteers, 6,000 callouts and 90,000 arrivals, the chart took under 2 seconds.
+
+I couldn't try a backup, since this copy of Stet lacks the tool that `stet deploy docker` needs.
+
+### Bug: with high contrast on, the chart's dots can't be seen
+**Input.** Ana is a driver and Bo a leader. For Mon 2026-12-07 10:00, Ana, Bo, Cy and Dan report 5, 2, 3 and 4 minutes. For Wed 2026-12-09 15:00, only Bo reports. Open the chart with forced colors, which is what Windows' contrast themes turn on. I used Chromium's `--force-high-contrast`, and its emulation of `forced-colors: active` in light and dark.
+
+**Right answer.** A dot on Monday at 5 minutes, and one in Wednesday's "No full crew" lane, each with its cause's shape. SPEC.md has the times charted, and keeps those with no crew on the chart. Rule 4 in NOTES.md puts every callout there.
+
+**What it did.** It says "Callouts 2" above seven empty panels, since both dots are white on white, or black on black. The marks in the legend and the grid, a weak block's red and the bars on a callout's page are gone too. Only "No arrivals reported" still shows. So with 120 callouts the chart had one clear dot, and seemed to show one callout with no crew when there were 22.
+
+### For the owner to decide
+I saw each of these happen. The worst come first.
+1. **Should a captain be able to list someone who has left?** Ana, the only driver, came to a callout, never reported, and has left. The captain takes attendance from the book, and she isn't offered. With the other three ticked, the page says "Confirmed" and "It had no crew, for certain", though it had one. Any older callout that's given a list can go this way.
+2. **Should "Remove the list" ask first?** One press removes it, with no undo. If a leaver was on it, that list can't be entered again unless their account is enabled.
+3. **Should a captain be told that an invitation wasn't delivered?** The relay refused one address for good, and couldn't take josé@example.com. Both invitations were accepted, and only the server's log said that no mail went. Such a person is on the roster, and can be listed and awaited.
+4. **Should disabling a captain end their invitations?** Bo, a captain, invites "Hal" at another address of his own, and is then disabled. The link still works, and he reads every callout as Hal. Also, a disabled captain's row doesn't show the role, and "Enable" gives it back without the warning that "Make captain" has.
+5. **Should there be a way to set aside a leaver's slip?** Ana reports 500 minutes for 5, and leaves. That callout reads "Full crew in 500 minutes" and can't be marked, unless she's enabled and corrects it.
+6. **Should a stranger be able to send this much mail?** One visitor had join codes mailed to 600 addresses in 4 seconds before being refused, which could use up a small relay's allowance.
+7. **Should the log keep its place?** Search it, go to page 2, open a callout and press Back. The search is gone and it's on page 1, so a captain who is working through old callouts starts over after each.
+8. **Should the log make it easier to find callouts with no crew?** Sorted by "Full crew in", slowest first, they come last, after those of 0 minutes. Searching for "No full crew" finds none, and there's no filter for them.
+9. **Does the company need another clock?** On 1 July at 06:00 in Magallanes, an alarm from 05:30 was refused, as README.md warns. It was accepted 31 minutes later.

@@ -109,7 +109,7 @@ test "the figures count the callouts that never had a crew" with scenarios, test
 }
 
 // Reads how many callouts there are and are confirmed, and how many had no crew and are certain.
-fn counts_in(tab: BrowserTab) -> List<Text> {
+pub fn counts_in(tab: BrowserTab) -> List<Text> {
   tab.reload()
   tab.texts(css(".stats > :nth-child(odd) dd"))
 }

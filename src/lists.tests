@@ -10,21 +10,34 @@ import ./main { play }
 import ./people { id_of, invited }
 import ./roster { qualify }
 
-// Dan drives, Lia leads, Eva does both, and Ana, Bo and Cy do neither.
 pub data Station { captain: TestClient, clients: Map<Text, TestClient>, ids: Map<Text, Text> }
 
+// Dan drives, Lia leads, Eva does both, and Ana, Bo and Cy do neither.
 pub fn station() -> Station {
+  made = station_of("Ana Bo Cy Dan Eva Lia")
+  (driving, leading) = (period(:driver, "2020-01-01"), period(:leader, "2020-01-01"))
+  qualify(made.ids["Dan"], [driving])
+  qualify(made.ids["Lia"], [leading])
+  qualify(made.ids["Eva"], [driving, leading])
+  made
+}
+
+// Just enough for one crew: Ana drives, Bo leads, and Cy and Dan do neither.
+pub fn one_crew() -> Station {
+  made = station_of("Ana Bo Cy Dan")
+  qualify(made.ids["Ana"], [period(:driver, "2000-01-01")])
+  qualify(made.ids["Bo"], [period(:leader, "2000-01-01")])
+  made
+}
+
+fn station_of(names: Str) -> Station {
   var made = Station { captain: signed_in("captain"), clients: Map(), ids: Map() }
-  for name in ["Ana", "Bo", "Cy", "Dan", "Eva", "Lia"] {
+  for name in names.words() {
     (client, id) = invited(name)
     made.clients[name] = client
     made.ids[name] = id
   }
 
-  (driving, leading) = (period(:driver, "2020-01-01"), period(:leader, "2020-01-01"))
-  qualify(made.ids["Dan"], [driving])
-  qualify(made.ids["Lia"], [leading])
-  qualify(made.ids["Eva"], [driving, leading])
   made
 }
 

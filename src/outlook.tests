@@ -5,7 +5,8 @@ import server/scenarios { kill, start }
 import ../share/qualifications { period }
 import ./answers { question }
 import ./callouts { alarm, recorded, set_mark }
-import ./lists { Station, station }
+import ./chart { counts_in }
+import ./lists { Station, one_crew, station }
 import ./main { play }
 import ./roster { qualify }
 import ./people
@@ -27,6 +28,8 @@ const one_awaited = "1 person on the attendance list is awaited."
 const two_awaited = "2 people on the attendance list are awaited."
 
 const none_awaited = "Nobody on the attendance list is awaited."
+
+const three_at_best = "Best case: a full crew in 3 minutes."
 
 const five_at_best = "Best case: a full crew in 5 minutes."
 
@@ -114,6 +117,29 @@ test "someone who has left is awaited until they're unticked" with scenarios, te
     expect result_in(tab)[1..] == ["Provisional", two_awaited, five_at_best]
     company.lists(id, "Ana Bo Lia")
     expect result_in(tab) == ["No full crew", "Confirmed", none_awaited, certain]
+  })
+}
+
+test "a driver who came, never reported and has left can be listed, so it isn't certain"
+    with scenarios, test_tabs {
+  play(() => {
+    (company, id) = (one_crew(), recorded(today))
+    company.reports(id, "Bo:3 Cy:3 Dan:3")
+    company.captain.send(Server.people.set_disabled(company.ids["Ana"], true))
+    tab = company.captain.open_tab("/callouts/{id}")
+    tab.click("Take attendance")
+    expect tab.texts(css(".ticks label")) == ["Bo", "Captain", "Cy", "Dan", "Ana Has left"]
+    for name in ["Ana Has left", "Bo", "Cy", "Dan", "Save"] { tab.click(name) }
+    with_ana: List<Text> = ["No full crew", "Provisional", one_awaited, three_at_best]
+    expect result_in(tab) == with_ana
+    expect counts_in(company.captain.open_tab("/"))
+      == ["1", "0 confirmed", "1 100%", "0 for certain"]
+    expect company.captain.open_tab("/ask").texts(css(".asking h2")) == ["Ana Has left"]
+
+    for button in ["Change the list", "Ana Has left", "Save"] { tab.click(button) }
+    expect result_in(tab) == ["No full crew", "Confirmed", none_awaited, certain]
+    for button in ["Change the list", "Ana Has left", "Save"] { tab.click(button) }
+    expect result_in(tab) == with_ana
   })
 }
 

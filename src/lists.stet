@@ -62,9 +62,7 @@ export mutation save(
   claim succeeds
     == (may_change(old db, seen.value) and every id in listed {
       (old db).is_listed(callout_id, id)
-        or (old tx.members.get(id) is some(member)
-          and member.role >= Role.volunteer.rank()
-          and not member.disabled)
+        or (old tx.members.get(id) is some(member) and member.role >= Role.volunteer.rank())
     })
 
   claim if succeeds { saves_just(old db, db, callout_id, listed) }

@@ -122,6 +122,46 @@ test "someone who leaves stays listed until they're unticked, and can't be added
   })
 }
 
+type Event = let_in | make_captain | make_wait | disable | enable | tick | untick
+
+type Events = List<Event> where it.size <= 12
+
+test "whatever happens to an account, it's offered and accepted just if it's let in or listed" (
+  events: Events,
+) with scenarios {
+  set_time_limit(2m)
+  play(() => {
+    (captain, _, id) = (signed_in("captain"), joined("Mal"), recorded("2027-02-10 14:30"))
+    mal = id_of(captain, "Mal")
+    var is_let_in = false, is_disabled = false, is_listed = false
+    first: List<Event> = each([:disable], [:let_in, :disable])
+    for event in first + events + [Event.tick] {
+      reply = captain.post_call(match event {
+        :let_in => Server.people.let_in(mal)
+        :make_captain => Server.people.set_role(mal, :captain)
+        :make_wait => Server.people.set_role(mal, :waiting)
+        :disable | :enable => Server.people.set_disabled(mal, event is :disable)
+        :tick => Server.lists.save(sheet(id), Set.of([copy mal]))
+        :untick => Server.lists.save(sheet(id), Set())
+      })
+
+      expect (reply.status() == 200) == (event is not :tick or is_let_in or is_listed)
+      match event {
+        :let_in | :make_captain | :make_wait => is_let_in = event is not :make_wait
+        :disable | :enable => is_disabled = event is :disable
+        :tick => is_listed = is_listed or is_let_in
+        :untick => is_listed = false
+      }
+
+      checklist = captain.send(Server.lists.of_callout(id))
+      offered = checklist.people.first_where(it => it.id == mal)
+      expect (checklist.sheet.listed?.has(mal) == true) == is_listed
+      expect (offered is not none) == (is_let_in or is_listed)
+      if offered is some(shown) { expect shown.has_left == (is_disabled or not is_let_in) }
+    }
+  })
+}
+
 test "someone whose invitation is withdrawn stays listed, under their name" with scenarios {
   play(() => {
     (captain, id) = (signed_in("captain"), recorded("2027-02-10 14:30"))

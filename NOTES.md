@@ -41,7 +41,8 @@
 
 ### The attendance list
 - A captain ticks who came on the callout's page, and can change or remove that list. An empty list means that nobody came, which differs from having no list.
-- Only people on the roster can be added. Someone who leaves stays listed until they're unticked. That includes someone whose invitation is withdrawn, who then keeps their name and qualifications.
+- People on the roster can be added, and so can those whose account was disabled while they were on it. Those are offered after the roster, with "Has left". Nobody who is waiting to be let in can be added, disabled or not. One who is let in while disabled, as from an old screen, counts as having left.
+- Someone who leaves stays listed until they're unticked. That includes someone whose invitation is withdrawn, who then keeps their name and qualifications, and can't be added again.
 - Saving or removing is refused if the list or the callout's details differ from when the captain opened it, until they open it again. An answer that came meanwhile doesn't get it refused.
 - A list isn't an answer. Anyone may still answer, and an arrival counts whether it's listed or not.
 - Someone listed who has no saved arrival is *awaited*, even if they've left or said "I didn't go".

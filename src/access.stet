@@ -29,14 +29,22 @@ pub fn as_captain(captain: Staff) -> Viewer { Viewer { id: captain.id, is_captai
 
 // ## People
 
-// Someone who is disabled, or waiting to be let in, or who has no account, isn't in the company.
-pub fn is_on_roster(account: Member?) -> Bool {
-  account is some(member) and member.role >= Role.volunteer.rank() and not member.disabled
+// Disabling an account keeps its role, so this is still true of someone who has left that way.
+pub fn is_let_in(account: Member?) -> Bool {
+  account is some(member) and member.role >= Role.volunteer.rank()
 }
+
+// Someone who is disabled, or waiting to be let in, or who has no account, isn't in the company.
+pub fn is_on_roster(account: Member?) -> Bool { is_let_in(account) and account?.disabled == false }
 
 // The ids of those who are in the company now.
 pub fn volunteer_ids(accounts: Members, _viewer: Viewer) -> List<Text> {
   accounts.list().items.filter(it => is_on_roster(it)).map(it => it.id)
+}
+
+// The same, and those who were disabled while they were in it.
+pub fn let_in_ids(accounts: Members, _viewer: Viewer) -> List<Text> {
+  accounts.list().items.filter(it => is_let_in(it)).map(it => it.id)
 }
 
 pub fn history(db: State, _viewer: Viewer, id: Str) -> History {

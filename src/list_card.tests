@@ -57,7 +57,7 @@ test "a captain whose list has changed is refused until they open it again"
   })
 }
 
-test "someone who has left is offered only while they're listed, and a mark locks the list"
+test "someone who has left is offered after the roster, listed or not, and a mark locks the list"
     with scenarios, test_tabs {
   play(() => {
     (company, id) = (station(), recorded("2027-02-10 14:30"))
@@ -70,7 +70,8 @@ test "someone who has left is offered only while they're listed, and a mark lock
       tab.click(button)
     }
 
-    expect tab.texts(css(".ticks label")) == ["Ana", "Bo", "Captain", "Cy", "Eva", "Lia"]
+    expect tab.texts(css(".ticks label"))
+      == ["Ana", "Bo", "Captain", "Cy", "Eva", "Lia", "Dan Has left"]
 
     set_mark(id, true)
     tab.reload()
@@ -87,7 +88,7 @@ test "the list, its refusals and what follows from it are in Spanish too"
     tab.click("Español")
     tab.visit("/callouts/{id}")
     for button in ["Anotar la asistencia", "Cy"] { tab.click(button) }
-    company.captain.send(Server.people.set_disabled(company.ids["Cy"], true))
+    company.captain.send(Server.people.set_role(company.ids["Cy"], :waiting))
     tab.click("Guardar")
     expect tab.has_text(css("dialog"), "Solo se puede agregar a la lista a quienes")
     company.lists(id, "Dan")

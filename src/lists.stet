@@ -17,14 +17,16 @@ pub data Sheet { entry: Entry, listed: Set<Text>? }
 
 pub data Person { key id: Text, name: Text, has_left: Bool }
 
-// `people` are those who can be ticked: the roster, and anyone who has left and is still listed.
+// `people` are those who can be ticked: everyone who has been let in, even if they're now disabled,
+// and anyone else who is still listed.
 pub data Checklist { sheet: Sheet, people: List<Person> }
 
 export query of_callout(captain: Staff, id: Text) -> Checklist {
   (viewer, db) = (access.as_captain(captain), database.state())
   Callout { details, listed, .. } = access.callout(db, viewer, id)
   roster = Set.of(access.volunteer_ids(database.members(), viewer))
-  people = roster.union(listed else Set()).map(user_id => person(db, roster, user_id))
+  let_in = Set.of(access.let_in_ids(database.members(), viewer))
+  people = let_in.union(listed else Set()).map(user_id => person(db, roster, user_id))
   Checklist { sheet: Sheet { entry: Entry { id, details }, listed }, people }
 }
 
@@ -68,8 +70,10 @@ export mutation save(
   claim if succeeds { saves_just(old db, db, callout_id, listed) }
 
   saved = still_as_seen(db, access.as_captain(captain), seen)
-  if not listed.all(id => saved.lists(id) or access.is_on_roster(tx.members.get(id))) {
-    fail calls.invalid("Only people on the roster can be added to a list.")
+  if not listed.all(id => saved.lists(id) or access.is_let_in(tx.members.get(id))) {
+    fail calls.invalid(
+      "Only people on the roster, or who were on it when their account was disabled, can be added to a list."
+    )
   }
 
   db.callouts.put(seen.value.entry.id, Private(state.company, Callout { ..saved, listed }))

@@ -69,7 +69,7 @@ pub fn Station.says_absent(self, id: Str, name: Str) {
 pub const has_changed =
   "The list or the callout has changed since you opened it. Close the list and open it again."
 
-const not_on_roster = "Only people on the roster can be added to a list."
+const not_let_in = "Only people on the roster, or who were on it when their account was disabled, can be added to a list."
 
 test "a list is saved, changed, emptied and removed, and lasts through a restart" with scenarios {
   play(() => {
@@ -98,24 +98,27 @@ test "a volunteer can't save, remove or read a list" with scenarios {
   })
 }
 
-test "someone who leaves stays listed until they're unticked, and can't be added again"
+test "someone who is made to wait stays listed until they're unticked, and no outsider is added"
     with scenarios {
   play(() => {
     (company, id) = (station(), recorded("2027-02-10 14:30"))
     company.lists(id, "Ana Dan")
     dan = company.ids["Dan"]
-    company.captain.send(
-      each(Server.people.set_disabled(dan, true), Server.people.set_role(dan, :waiting))
-    )
+    company.captain.send(Server.people.set_role(dan, :waiting))
+    is_disabled = each(false, true)
+    company.captain.send(Server.people.set_disabled(dan, is_disabled))
 
     company.lists(id, "Ana Cy Dan")
     company.lists(id, "Ana")
-    expect company.lists(id, "Ana Dan") fails e and e.message == not_on_roster
+    expect company.lists(id, "Ana Dan") fails e and e.message == not_let_in
 
     _ = joined("Mal")
-    for outsider in [id_of(company.captain, "Mal"), "nobody"] {
+    mal = id_of(company.captain, "Mal")
+    company.captain.send(Server.people.set_disabled(mal, is_disabled))
+    expect not company.captain.send(Server.lists.of_callout(id)).people.any(it => it.id == mal)
+    for outsider in [mal, "nobody"] {
       saving = Server.lists.save(sheet(id), Set.of([outsider]))
-      expect company.captain.send(saving) fails e and e.message == not_on_roster
+      expect company.captain.send(saving) fails e and e.message == not_let_in
     }
 
     expect sheet(id).value.listed == company.ids_of("Ana")

@@ -344,7 +344,7 @@
   "text: There have been too many attempts. Try again later.": "Hubo demasiados intentos. Inténtalo más tarde.",
   "text: There's already a callout at that date and time.": "Ya hay un llamado con esa fecha y hora.",
   "text: There's no such callout. It may have been deleted.": "Ese llamado no existe. Puede que lo hayan eliminado.",
-  "text: Only people on the roster can be added to a list.": "Solo se puede agregar a la lista a quienes están en la compañía.",
+  "text: Only people on the roster, or who were on it when their account was disabled, can be added to a list.": "Solo se puede agregar a la lista a quienes están en la compañía, o lo estaban cuando se desactivó su cuenta.",
   "text: The list or the callout has changed since you opened it. Close the list and open it again.": "La lista o el llamado cambió desde que la abriste. Cierra la lista y ábrela de nuevo.",
   "text: This callout was recorded by mistake, so its list can't be changed.": "Este llamado se registró por error, así que su lista no se puede cambiar.",
   "text: There's nothing here.": "Aquí no hay nada.",

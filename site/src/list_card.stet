@@ -46,7 +46,7 @@ fn describe(checklist: Checklist) -> Text {
 
 view ListDialog(checklist: Checklist, on.close) {
   live sheet = checklist.sheet
-  live people = by_name(checklist.people)
+  live people = roster_first(checklist.people)
 
   // allow(unchecked-edit): this is the copy that was opened, which no refresh changes.
   live seen = Seen.of(@sheet)
@@ -107,7 +107,7 @@ pub view LeftBadge(person: Person) {
   if person.has_left { " " <span class="badge">{translate("Has left")}</span> }
 }
 
-fn by_name(take people: List<Person>) -> List<Person> {
+fn roster_first(take people: List<Person>) -> List<Person> {
   locale.sort_by(edit people, person => person.name)
-  people
+  people.sorted_by(person => person.has_left)
 }

@@ -13,10 +13,10 @@ import ./people
 
 const today = "2027-03-01 05:00"
 
-const certain = "It had no crew, for certain."
+pub const certain = "It had no crew, for certain."
 
 // Reads the verdict, the status and its reason, and then any best case and certainty.
-fn result_in(tab: BrowserTab) -> List<Text> {
+pub fn result_in(tab: BrowserTab) -> List<Text> {
   tab.reload()
   tab.texts(css(".verdict h2, .outlook p:first-child > span, .outlook strong"))
 }
@@ -27,9 +27,9 @@ const one_awaited = "1 person on the attendance list is awaited."
 
 const two_awaited = "2 people on the attendance list are awaited."
 
-const none_awaited = "Nobody on the attendance list is awaited."
+pub const none_awaited = "Nobody on the attendance list is awaited."
 
-const three_at_best = "Best case: a full crew in 3 minutes."
+pub const three_at_best = "Best case: a full crew in 3 minutes."
 
 const five_at_best = "Best case: a full crew in 5 minutes."
 

@@ -86,56 +86,64 @@ pub fn awaited(callout: Callout, came: [(Text, Arrival)]) -> List<Text> {
 
 // ## What follows from the claim
 
-// A callout is confirmed just while it has a list, and everyone on that has an arrival.
-pub proof fn confirmed_means_all_arrived(db: State, id: Str, shown: Outlook?) {
+// A callout is confirmed just while it has a list, everyone on that has an arrival, and nobody's
+// arrival is out of date.
+pub proof fn confirmed_means_settled(db: State, id: Str, shown: Outlook?) {
   require is_outlook_of(db, id, shown), not db.is_marked(id)
   claim (status_of(shown) is :confirmed)
     == (db.saved_list(id) is not none and every user_id: Text {
-      if db.is_listed(id, user_id) { db.saved_arrival(id, user_id) is not none }
+      not db.is_outdated(id, user_id)
+        and if db.is_listed(id, user_id) { db.saved_arrival(id, user_id) is not none }
     })
 }
 
-// Whether all that has happened is that some of those awaited have reported, with any minutes.
-// answers.report claims that a new arrival gets the record's qualifications.
-spec fn only_awaited_reported(before: State, after: State, id: Str) -> Bool {
+// Whether all that has happened is that some of those awaited have reported, with any minutes, and
+// some who arrived have accepted the record. answers.report and answers.accept_record claim that
+// each gives an arrival the record's qualifications.
+spec fn only_reported_or_accepted(before: State, after: State, id: Str) -> Bool {
   identical(before.callouts, after.callouts)
     and identical(before.records, after.records)
     and every user_id: Text {
-      latest = after.saved_arrival(id, user_id)
-      latest == before.saved_arrival(id, user_id)
-        or (before.is_awaited(id, user_id)
-          and latest?.qualifications == before.on_record(id, user_id))
+      (earlier, latest) = (before.saved_arrival(id, user_id), after.saved_arrival(id, user_id))
+      latest == earlier
+        or (latest?.qualifications == before.on_record(id, user_id)
+          and (before.is_awaited(id, user_id) or latest?.minutes == earlier?.minutes))
     }
 }
 
-// Whatever those awaited report, the minute lands between the best case and the present one, and
-// a certain "no crew" stays so.
-pub proof fn reports_land_between(
-  before: State,
-  after: State,
-  id: Str,
-  was: Summary,
-  now: Summary,
-) {
+spec fn nobody_accepted(before: State, after: State, id: Str) -> Bool {
+  every (user_id, arrival) in before.saved_arrivals(id) {
+    after.saved_arrival(id, user_id) == arrival
+  }
+}
+
+// Whatever those awaited report and whoever accepts the record, no minute beats the best case, and
+// a certain "no crew" stays so. Reports alone never make the minute later.
+pub proof fn best_case_holds(before: State, after: State, id: Str, was: Summary, now: Summary) {
   require is_verdict_of(before, id, was.verdict), is_outlook_of(before, id, was.outlook)
   require is_verdict_of(after, id, now.verdict), is_outlook_of(after, id, now.outlook)
-  require only_awaited_reported(before, after, id)
+  require only_reported_or_accepted(before, after, id)
 
   // These only leave out callouts with more people than a list in memory can hold.
   require best_turnout(before, id).size <= Size.max_items()
   require best_turnout(after, id).size <= Size.max_items()
-  claim crew.is_no_later(now.verdict.minute, was.verdict.minute)
   claim if was.outlook is some(known) { crew.is_no_later(known.best_case, now.verdict.minute) }
   claim if is_certain(was.outlook) { is_certain(now.outlook) and now.verdict.minute is none }
+  claim if nobody_accepted(before, after, id) {
+    crew.is_no_later(now.verdict.minute, was.verdict.minute)
+  }
 
   (came, came_since) = (before.saved_arrivals(id), after.saved_arrivals(id))
-  crew.more_is_no_later(
-    unnamed(came),
-    unnamed(came_since),
-    places_in(came_since, came),
-    was.verdict.minute,
-    now.verdict.minute,
-  )
+  if nobody_accepted(before, after, id) {
+    crew.more_is_no_later(
+      unnamed(came),
+      unnamed(came_since),
+      places_in(came_since, came),
+      was.verdict.minute,
+      now.verdict.minute,
+    )
+  }
+
   if was.outlook is some(earlier) and now.outlook is some(later) {
     (best, best_since) = (best_turnout(before, id), best_turnout(after, id))
     crew.more_is_no_later(

@@ -103,6 +103,12 @@ pub spec fn State.on_record(self, callout_id: Str, user_id: Str) -> Qualificatio
   (@records.row(user_id)?.history else History {}).held_on(day)
 }
 
+// Whether someone's arrival was saved with other qualifications than those.
+pub spec fn State.is_outdated(self, callout_id: Str, user_id: Str) -> Bool {
+  @saved_arrival(callout_id, user_id) is some(arrival)
+    and @on_record(callout_id, user_id) != arrival.qualifications
+}
+
 // Whether a list has each of this callout's saved arrivals, each person once, and nothing else.
 pub spec fn State.has_just_these_arrivals(self, callout_id: Str, came: [(Text, Arrival)]) -> Bool {
   are_saved = every (user_id, arrival) in came { @saved_arrival(callout_id, user_id) == arrival }

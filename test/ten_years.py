@@ -331,8 +331,9 @@ def check_asking(captain, callouts):
     assert shown == expected
 
 
-def check_late_reports(volunteers, callouts, dice):
-    """Has most of those awaited report. This compares the server only with what it said before."""
+def check_late_answers(volunteers, callouts, dice):
+    """Has most of those awaited report, and then half of those who arrived accept the record. This
+    compares the server only with what it said before."""
 
     def or_never(shown, name):
         return float("inf") if shown.get(name) is None else shown[name]
@@ -353,6 +354,15 @@ def check_late_reports(volunteers, callouts, dice):
     assert after != before
     for id, (best, present) in before.items():
         assert best <= after[id][0] <= after[id][1] <= present, (before[id], after[id])
+
+    for callout in callouts:
+        for volunteer in volunteers:
+            if volunteer.id in callout.arrivals and dice.random() < 0.5:
+                answer(volunteer, callout, "accept_record", None)
+    accepted = bounds()
+    assert accepted != after
+    for id, (best, _) in after.items():
+        assert best <= accepted[id][0] <= accepted[id][1], (after[id], accepted[id])
 
 
 def check_training(captain, volunteers, callouts):
@@ -409,7 +419,7 @@ def check(log_path, restart):
         actions = ["report", "report", "accept_record", "say_absent", "withdraw"]
         all_answer(volunteers, callouts, dice, 0.12, actions)
     check_list(volunteers[4], callouts)
-    check_late_reports(volunteers, callouts[::3], dice)
+    check_late_answers(volunteers, callouts[::3], dice)
 
     restart()
     eventually(lambda: captain.call("account/me"))

@@ -6,7 +6,7 @@
 ## Who may see and do what
 - **A visitor** can sign in, or ask to join.
 - **Someone who is waiting to be let in** sees only their own account.
-- **A volunteer** sees the callouts, the chart, who arrived when, how many are awaited, and who is qualified. They report, correct and withdraw their own answers.
+- **A volunteer** sees the callouts, the chart, who arrived when, how many are awaited or out of date, and who is qualified. They report, correct and withdraw their own answers.
 - **A captain** is a volunteer who also records callouts and qualifications, keeps the attendance lists, marks a callout as recorded by mistake, lets people in, and sees email addresses, who is listed and who said that they didn't go.
 
 ## Rules that must always hold
@@ -23,7 +23,7 @@
 11. Nobody outside the company sees its callouts, its answers or its members.
 12. A callout that has an arrival is never marked, whoever acts first. That includes the arrival of someone who has left.
 13. Marking and unmarking change nobody's answer, and tell no volunteer who didn't go.
-14. Whatever minutes those awaited report, with nothing else changed, the callout's minute lands between its best case and its present one, and a certain "no crew" stays so.
+14. A certain "no crew" stays so, and no minute beats its best case, whatever those awaited report and whoever accepts the record, with nothing else changed. Their reports alone never make the minute later.
 15. A list never fills a seat, or changes an answer, a minute or a color.
 16. A volunteer can't tell another's "I didn't go" from no answer.
 17. Nothing done in the app makes two people on the roster newly share a name, even if they act at the same moment.
@@ -51,8 +51,11 @@
 - What stays private is the answer "I didn't go", and the screens promise no more. A volunteer may work out who came, or who is listed, from a confirmed callout, a best case or their own reminders.
 
 ### Confirmed or provisional
-- A callout is "Confirmed" while it has a list and nobody is awaited. Otherwise it's "Provisional". Its page and the log say which, and the log filters by it.
-- A callout with a list has a *best case*: the first minute with a full crew if everyone awaited had been there at minute 0, with the qualifications that the record now gives them for that day. Saved arrivals count as saved. Its page shows this while anyone is awaited.
+- An arrival is *out of date* while its saved qualifications differ from the record for the callout's day, whether it's listed or not, and even if its volunteer has left. The minute, seats and color still go by the saved ones, and it doesn't make anyone awaited.
+- A callout is "Confirmed" while it has a list, nobody is awaited and no arrival is out of date. Otherwise it's "Provisional". Its page and the log say which, and the log filters by it.
+- A callout with a list has a *best case*: the first minute with a full crew if everyone awaited had been there at minute 0, with the qualifications that the record now gives them for that day. An arrival keeps its minutes, and has each qualification that either it or the record gives.
+- While a callout with a list is provisional, its page shows everyone the best case, and how many arrivals are out of date, if any are.
+- The roll call names everyone whose arrival is out of date, leavers included, with or without a list.
 - If even the best case has no crew, it had no crew *for certain*. One with no list is never certain.
 - Both kinds are on the chart and in every figure. A provisional dot is striped, and has its usual place, color and shape.
 - "Callouts" says how many are confirmed, and "Never had a full crew" how many are certain.

@@ -230,18 +230,19 @@ pub spec fn is_no_later(minute: Minutes?, other: Minutes?) -> Bool {
   minute is some(found) and found <= limit
 }
 
-// `more` has each of `people` at their own one of `places`, with the same qualifications and no
-// later.
+// `more` has each of `people` at their own one of `places`, no later, and with all of their
+// qualifications.
 pub spec fn are_among(people: [Arrival], more: [Arrival], places: [Int]) -> Bool {
   places.size == people.size and every i, place in places {
     0 <= place < more.size
       and more[place].minutes <= people[i].minutes
-      and more[place].qualifications == people[i].qualifications
+      and (more[place].qualifications.can_drive or not people[i].qualifications.can_drive)
+      and (more[place].qualifications.can_lead or not people[i].qualifications.can_lead)
       and every j in 0..i { places[j] != place }
   }
 }
 
-// More people, or earlier ones, never make a crew later.
+// More people, or earlier or better qualified ones, never make a crew later.
 pub proof fn more_is_no_later(
   people: [Arrival],
   more: [Arrival],

@@ -7,6 +7,10 @@ pub type Skill = driver | leader
 // What one person could do on one day.
 pub data Qualifications { can_drive: Bool = false, can_lead: Bool = false }
 
+pub fn Qualifications.plus(self, other: Qualifications) -> Qualifications {
+  Qualifications { can_drive: @can_drive or other.can_drive, can_lead: @can_lead or other.can_lead }
+}
+
 // A stretch of days on which someone held a skill. It includes `from` and `until`, and goes on for
 // good if it has no `until`. The id only tells the rows of a form apart.
 pub data Period { key id: Int, skill: Skill, from: Day, until: Day? }

@@ -151,3 +151,24 @@ test "in the best case an arrival has what it or the record gives, and still fil
     expect result_in(tab) == ["No full crew", "Provisional", "There's no attendance list yet."]
   })
 }
+
+test "what's out of date is said in Spanish too, and fits a phone" with scenarios, test_tabs {
+  set_time_limit(2m)
+  play(() => {
+    (company, id) = late_driver()
+    tab = company.captain.open_tab("/account")
+    is_spanish = each(false, true)
+    if is_spanish { tab.click("Español") }
+    tab.resize(360, 800)
+    for screen in ["", "callouts/{id}"] {
+      tab.visit("/{screen}")
+      expect not tab.overflows_horizontally(css("html, .outlook, .roll-call, .status-legend"))
+    }
+
+    if is_spanish {
+      expect tab.is_visible("Hay 1 llegada desactualizada.")
+      expect tab.has_text(css(".outlook"), "En el mejor caso, tiene las suyas y las del registro.")
+      expect tab.is_visible("Desactualizados hasta que acepten el registro (1)")
+    }
+  })
+}

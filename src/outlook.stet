@@ -1,5 +1,6 @@
-// What a callout's attendance list adds to its verdict: who is awaited, and how soon there could
-// have been a crew. The verdict itself never looks at the list.
+// What a callout's attendance list adds to its verdict: who is awaited, whose arrival is out of
+// date, and how soon there could have been a crew. The verdict itself never looks at the list, or
+// at the captain's record.
 import time
 import server/store
 import ./access
@@ -27,10 +28,28 @@ spec fn at_minute_0(db: State, id: Str, user_id: Str) -> Arrival {
   Arrival { minutes: 0, qualifications: db.on_record(id, user_id) else Qualifications {} }
 }
 
-// The saved arrivals as they're saved, and then everyone who is awaited.
+// An arrival keeps its minutes, and has each qualification that either it or the record gives.
+spec fn at_its_best(db: State, id: Str, user_id: Str, saved: Arrival) -> Arrival {
+  recorded = db.on_record(id, user_id) else Qualifications {}
+  Arrival {
+    minutes: saved.minutes,
+    qualifications: Qualifications {
+      can_drive: saved.qualifications.can_drive or recorded.can_drive,
+      can_lead: saved.qualifications.can_lead or recorded.can_lead,
+    },
+  }
+}
+
+// The saved arrivals, and then everyone who is awaited.
 spec fn best_arrivals(db: State, id: Str) -> [Arrival] {
-  db.saved_arrivals(id).map(((_, arrival)) => arrival)
+  db.saved_arrivals(id).map(((user_id, saved)) => at_its_best(db, id, user_id, saved))
     + awaited_ids(db, id).map(user_id => at_minute_0(db, id, user_id))
+}
+
+spec fn outdated_ids(db: State, id: Str) -> [Text] {
+  db.saved_arrivals(id)
+    .filter(((user_id, _)) => db.is_outdated(id, user_id))
+    .map(((user_id, _)) => user_id)
 }
 
 pub spec fn is_outlook_of(db: State, id: Str, shown: Outlook?) -> Bool {
@@ -39,6 +58,7 @@ pub spec fn is_outlook_of(db: State, id: Str, shown: Outlook?) -> Bool {
   if db.saved_list(id) is none or db.is_marked(id) { return shown is none }
   shown is some(known)
     and known.awaited == awaited_ids(db, id).size
+    and known.outdated == outdated_ids(db, id).size
     and crew.is_first_minute(best_arrivals(db, id), known.best_case)
 }
 
@@ -55,25 +75,46 @@ pub fn of_callout(db: State, viewer: Viewer, id: Str, callout: Callout) -> Outlo
     identical(missing, awaited_ids(db, id))
   }
 
-  arrivals = with_missing(came, missing, db.records, callout.details.date)
+  arrivals = at_best(came, missing, db.records, callout.details.date)
   prove if identical(db.saved_callout(id), some(callout)) {
     identical(arrivals, best_arrivals(db, id))
   }
 
-  Outlook { awaited: missing.size, best_case: crew.outcome(arrivals).departure?.minute }
+  stale = outdated(came, db.records, callout.details.date)
+  prove if identical(db.saved_callout(id), some(callout)) { identical(stale, outdated_ids(db, id)) }
+
+  best_case = crew.outcome(arrivals).departure?.minute
+  Outlook { awaited: missing.size, outdated: stale.size, best_case }
 }
 
-// This takes just the records, so that privacy.stet's proof needn't look inside it.
-fn with_missing(
+// These take just the records, so that privacy.stet's proof needn't look inside them.
+type Records = store.Table<Text, ServiceRecord>
+
+fn on_record(records: Records, user_id: Str, day: time.Date) -> Qualifications {
+  (records.get(user_id)?.history else History {}).held_on(day)
+}
+
+fn at_best(
   came: [(Text, Arrival)],
   missing: [Text],
-  records: store.Table<Text, ServiceRecord>,
+  records: Records,
   day: time.Date,
 ) -> List<Arrival> {
-  came.map(((_, arrival)) => arrival) + missing.map(user_id => {
-    history = records.get(user_id)?.history else History {}
-    Arrival { minutes: 0, qualifications: history.held_on(day) }
+  arrived = came.map(((user_id, saved)) => {
+    Arrival { ..saved, qualifications: saved.qualifications.plus(on_record(records, user_id, day)) }
   })
+
+  arrived + missing.map(user_id => Arrival {
+    minutes: 0,
+    qualifications: on_record(records, user_id, day),
+  })
+}
+
+// The ids of those whose arrival is out of date, whether or not they're listed or have left.
+pub fn outdated(came: [(Text, Arrival)], records: Records, day: time.Date) -> List<Text> {
+  came
+    .filter(((user_id, saved)) => saved.qualifications != on_record(records, user_id, day))
+    .map(((user_id, _)) => user_id)
 }
 
 // The ids of those who are listed and have no arrival. A marked callout awaits nobody. This goes
@@ -146,13 +187,8 @@ pub proof fn best_case_holds(before: State, after: State, id: Str, was: Summary,
 
   if was.outlook is some(earlier) and now.outlook is some(later) {
     (best, best_since) = (best_turnout(before, id), best_turnout(after, id))
-    crew.more_is_no_later(
-      unnamed(came_since),
-      unnamed(best_since),
-      places_in(best_since, came_since),
-      now.verdict.minute,
-      later.best_case,
-    )
+    best_case_is_no_later(after, id, now.verdict.minute, later.best_case)
+    stays_among_the_best(before, after, id)
     crew.more_is_no_later(
       unnamed(best_since),
       unnamed(best),
@@ -160,6 +196,37 @@ pub proof fn best_case_holds(before: State, after: State, id: Str, was: Summary,
       later.best_case,
       earlier.best_case,
     )
+  }
+}
+
+proof fn best_case_is_no_later(db: State, id: Str, minute: Minutes?, best_case: Minutes?) {
+  require crew.is_first_minute(unnamed(db.saved_arrivals(id)), minute)
+  require crew.is_first_minute(best_arrivals(db, id), best_case)
+  require best_arrivals(db, id).size <= Size.max_items()
+  claim crew.is_no_later(best_case, minute)
+
+  came = unnamed(db.saved_arrivals(id))
+  crew.more_is_no_later(came, best_arrivals(db, id), range_list(0, came.size), minute, best_case)
+}
+
+// Nobody who reports or accepts the record does better than the best case supposed.
+proof fn stays_among_the_best(before: State, after: State, id: Str) {
+  require only_reported_or_accepted(before, after, id)
+
+  spec best = best_turnout(before, id)
+  spec best_since = best_turnout(after, id)
+  claim crew.are_among(unnamed(best_since), unnamed(best), places_in(best, best_since))
+
+  prove every user_id: Text {
+    before.on_record(id, user_id) == after.on_record(id, user_id)
+  }
+
+  prove every (user_id, _) in best_since {
+    any (listed, _) in best { listed == user_id }
+  }
+
+  prove every i, place in places_in(best, best_since) {
+    0 <= place < best.size and best[place].0 == best_since[i].0
   }
 }
 
@@ -180,7 +247,8 @@ spec fn best_turnout(db: State, id: Str) -> [(Text, Arrival)] {
     if db.is_awaited(id, user_id) {
       arrival == at_minute_0(db, id, user_id)
     } else {
-      db.saved_arrival(id, user_id) == arrival
+      db.saved_arrival(id, user_id) is some(saved)
+        and arrival == at_its_best(db, id, user_id, saved)
     }
   }
 
@@ -194,7 +262,7 @@ spec fn best_turnout(db: State, id: Str) -> [(Text, Arrival)] {
     every j in 0..i { result[i].0 != result[j].0 }
   }
 
-  db.saved_arrivals(id)
+  db.saved_arrivals(id).map(((user_id, saved)) => (user_id, at_its_best(db, id, user_id, saved)))
     + awaited_ids(db, id).map(user_id => (user_id, at_minute_0(db, id, user_id)))
 }
 
@@ -225,6 +293,11 @@ pub proof fn goes_by_arrivals(
     unfold awaited_ids(other_db, id)
   }
 
+  prove every user_id: Text {
+    db.is_outdated(id, user_id) == other_db.is_outdated(id, user_id)
+  }
+
+  prove identical(outdated_ids(db, id), outdated_ids(other_db, id))
   prove identical(best_arrivals(db, id), best_arrivals(other_db, id))
 
   if shown is some(known) and other is some(other_known) {

@@ -94,14 +94,16 @@ test "the best case goes by the record for the callout's day, and gives nobody t
   })
 }
 
-test "in the best case, a saved arrival keeps the qualifications that it was saved with"
+test "a best case counts both those awaited and an arrival that's out of date"
     with scenarios, test_tabs {
   play(() => {
     (company, id) = (station(), recorded(today))
     company.reports(id, "Ana:2 Bo:3 Lia:5")
     company.lists(id, "Ana Cy")
-    qualify(company.ids["Ana"], [period(:driver, "2020-01-01")])
     expect result_in(company.page_of(id)).last() == certain
+    qualify(company.ids["Ana"], [period(:driver, "2020-01-01")])
+    expect result_in(company.page_of(id))
+      == ["No full crew", "Provisional", one_awaited, "1 arrival is out of date.", five_at_best]
   })
 }
 

@@ -50,6 +50,11 @@ fn Model.awaited(self) -> Int? {
   if (try @lists_ana) and @reply is not :arrived(_) { 1 } else { 0 }
 }
 
+fn Model.outdated(self) -> Int? {
+  if @is_marked or @lists_ana is none { return none }
+  if @drove is some(drove) and drove != @drives_that_day() { 1 } else { 0 }
+}
+
 // Takes a step from a screen that shows `seen`, and returns whether it's accepted.
 fn Model.accepts(edit self, step: Step, seen: Model) -> Bool {
   is_same_callout = @day is not none and @day == seen.day
@@ -179,7 +184,7 @@ fn Station.read_back(self) -> Model {
     drove: own?.saved?.can_drive,
   }
 
-  expect first?.outlook?.awaited == saved.awaited()
+  expect first?.outlook?.awaited == saved.awaited() and first?.outlook?.outdated == saved.outdated()
   saved
 }
 

@@ -5,9 +5,8 @@ import ./account
 import ./outlook
 import ./state { database }
 
-// Each is a list of names. The first three are people on the roster, and those in `outdated`
-// arrived, and their record has changed since. The rest set the answers beside the attendance list,
-// if there is one, and include people who have left.
+// Each is a list of names. The first two are people on the roster, and the rest include those who
+// have left. The last three set the answers beside the attendance list, if there is one.
 pub data RollCall {
   silent: List<Text> = [],
   absent: List<Text> = [],
@@ -23,16 +22,18 @@ export query of_callout(captain: Staff, id: Text) -> RollCall {
   var roll = RollCall {}
   for user_id in access.volunteer_ids(database.members(), viewer) {
     name = account.name_of(db, user_id)
-    recorded = access.history(db, viewer, user_id).held_on(callout.details.date)
     match access.answer(db, viewer, id, user_id) {
       none => roll.silent.push(name)
-      some(answer) if answer.arrival is none => roll.absent.push(name)
-      some(answer) => if answer.arrival?.qualifications != recorded { roll.outdated.push(name) }
+      some(answer) => if answer.arrival is none { roll.absent.push(name) }
     }
   }
 
-  if callout.listed is none { return roll }
   came = access.arrivals(db, viewer, id)
+  for user_id in outlook.outdated(came, db.records, callout.details.date) {
+    roll.outdated.push(account.name_of(db, user_id))
+  }
+
+  if callout.listed is none { return roll }
   for user_id in outlook.awaited(callout, came) {
     name = account.name_of(db, user_id)
     roll.awaited.push(name)

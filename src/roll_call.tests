@@ -23,7 +23,7 @@ test "the captain sees who hasn't answered and who didn't go, and a volunteer do
 
     tab = captain.open_tab("/callouts/{id}")
     expect tab.texts(css(".roll-call dt"))
-      == ["Haven't answered (3)", "Didn't go (1)", "Need to accept a corrected record (1)"]
+      == ["Haven't answered (3)", "Didn't go (1)", "Out of date until they accept the record (1)"]
     expect tab.texts(css(".roll-call dd")) == ["Ana, Bo, and Captain", "Cy", "Dan"]
 
     expect not company.bo.open_tab("/callouts/{id}").has_text(css("main"), "Cy")

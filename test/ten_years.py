@@ -80,12 +80,16 @@ def awaited(callout):
     return [it for it in callout.listed or [] if it.id not in callout.arrivals]
 
 
-def outlook(callout):
-    """How many are awaited, and the best case."""
+def outlook(volunteers, callout):
+    """How many are awaited, how many arrivals are out of date, and the best case."""
     if callout.listed is None or callout.is_mistake:
         return None
-    at_once = [Arrival(0, it.skills_on(callout.details["date"])) for it in awaited(callout)]
-    return len(at_once), first_minute([*callout.arrivals.values(), *at_once])
+    on_record = {it.id: it.skills_on(callout.details["date"]) for it in volunteers}
+    saved = callout.arrivals.items()
+    at_once = [Arrival(0, on_record[it.id]) for it in awaited(callout)]
+    at_best = [Arrival(it.minutes, it.skills | on_record[id]) for id, it in saved]
+    outdated = sum(it.skills != on_record[id] for id, it in saved)
+    return len(at_once), outdated, first_minute(at_best + at_once)
 
 
 def training_gain(callouts, volunteer, skill):
@@ -277,17 +281,17 @@ def read_verdict(shown):
 
 
 def read_outlook(shown):
-    return shown and (shown["awaited"], shown.get("best_case"))
+    return shown and (shown["awaited"], shown["outdated"], shown.get("best_case"))
 
 
-def check_list(volunteer, callouts):
+def check_list(volunteers, volunteer, callouts):
     summaries = timed(volunteer.client, "callouts/list", span="all_time")
     by_alarm = sorted(callouts, key=lambda it: (it.details["date"], it.details["time"]))
     assert [it["id"] for it in summaries] == [it.id for it in reversed(by_alarm)]
     for summary, callout in zip(summaries, reversed(by_alarm)):
         assert read_verdict(summary["verdict"]) == verdict(callout), (summary, callout)
         assert summary.get("is_mistake", False) == callout.is_mistake, (summary, callout)
-        assert read_outlook(summary.get("outlook")) == outlook(callout), (summary, callout)
+        assert read_outlook(summary.get("outlook")) == outlook(volunteers, callout), summary
 
     def is_to_do(callout):
         if volunteer.id not in callout.arrivals:
@@ -300,7 +304,7 @@ def check_list(volunteer, callouts):
 
 def check_page(volunteers, callout):
     page = volunteers[0].client.call("callouts/one", id=callout.id)
-    assert read_outlook(page.get("outlook")) == outlook(callout), (page, callout)
+    assert read_outlook(page.get("outlook")) == outlook(volunteers, callout), (page, callout)
     shown = page["attendance"]
     assert read_verdict(shown["verdict"]) == verdict(callout), (shown, callout)
 
@@ -394,23 +398,23 @@ def check(log_path, restart):
     # Every fiftieth callout goes unanswered.
     answered = [it for number, it in enumerate(callouts) if number % 50 > 0]
     all_answer(volunteers, answered, dice, 0.6, ["report"] * 5 + ["say_absent"])
-    check_list(volunteers[0], callouts)
+    check_list(volunteers, volunteers[0], callouts)
 
     take_attendance(captain, volunteers, callouts, dice)
-    check_list(volunteers[5], callouts)
+    check_list(volunteers, volunteers[5], callouts)
 
     # The captain tries to mark every callout. Some have only been answered with "I didn't go".
     all_answer(volunteers, callouts[::100], dice, 0.3, ["say_absent"])
     for callout in callouts:
         set_mark(captain, callout, True)
-    check_list(volunteers[3], callouts)
+    check_list(volunteers, volunteers[3], callouts)
 
     # Nothing that the captain does changes a saved arrival.
     for volunteer in volunteers[::2]:
         qualify(captain, volunteer, dice)
     for number in range(0, CALLOUTS, 7):
         move(captain, callouts[number], details_at(number, days_later=-200))
-    check_list(volunteers[2], callouts)
+    check_list(volunteers, volunteers[2], callouts)
 
     take_attendance(captain, volunteers, callouts[::4], dice)
     for callout in callouts[::150]:
@@ -418,12 +422,12 @@ def check(log_path, restart):
     for _ in range(2):
         actions = ["report", "report", "accept_record", "say_absent", "withdraw"]
         all_answer(volunteers, callouts, dice, 0.12, actions)
-    check_list(volunteers[4], callouts)
+    check_list(volunteers, volunteers[4], callouts)
     check_late_answers(volunteers, callouts[::3], dice)
 
     restart()
     eventually(lambda: captain.call("account/me"))
-    check_list(volunteers[1], callouts)
+    check_list(volunteers, volunteers[1], callouts)
     for callout in callouts:
         check_page(volunteers, callout)
     check_training(captain, volunteers, callouts)
@@ -434,8 +438,8 @@ def check(log_path, restart):
     assert len(kinds) == 11, kinds
     assert {bool(it.absent) for it in callouts if it.is_mistake} == {True, False}
     assert any(it.listed for it in callouts if it.is_mistake)
-    outlooks = filter(None, map(outlook, callouts))
-    assert len({(count == 0, best is None) for count, best in outlooks}) == 4
+    outlooks = filter(None, (outlook(volunteers, it) for it in callouts))
+    assert len({(count == 0, stale == 0, best is None) for count, stale, best in outlooks}) == 8
 
 
 def main():

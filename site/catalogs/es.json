@@ -55,6 +55,7 @@
   "site/src/people_screen.Say.let_in: Let {name} in": "Aceptar a {name}",
   "site/src/people_screen.Say.promote: Make {name} a captain?": "¿Dar a {name} el rol de capitán?",
   "site/src/status_views.Say.awaited: {count, plural, one {# person on the attendance list is} other {# people on the attendance list are}} awaited.": "{count, plural, one {Hay # persona pendiente} other {Hay # personas pendientes}} en la lista de asistencia.",
+  "site/src/status_views.Say.outdated: {count, plural, one {# arrival is} other {# arrivals are}} out of date.": "{count, plural, one {Hay # llegada desactualizada} other {Hay # llegadas desactualizadas}}.",
   "site/src/status_views.Say.best_case: Best case: a full crew in {minutes, plural, one {# minute} other {# minutes}}.": "En el mejor caso: dotación completa en {minutes, plural, one {# minuto} other {# minutos}}.",
   "site/src/training_card.Say.as_driver: {name}, as a driver": "{name}, para conducir",
   "site/src/training_card.Say.as_leader: {name}, as a leader": "{name}, para ir a cargo",
@@ -217,7 +218,7 @@
   "text: Minutes to a full crew, by weekday and time of day": "Minutos hasta completar la dotación, por día y hora",
   "text: Each mark is a callout, and opens it. Those that would overlap are moved a little apart. The night is shaded.": "Cada marca es un llamado: tócala para abrirlo. Las que se taparían se separan un poco. La noche está sombreada.",
   "text: Solid: confirmed by the attendance list": "Liso: confirmado por la lista de asistencia",
-  "text: Striped: provisional, with no list yet or someone awaited": "Rayado: provisorio, aún sin lista o con alguien pendiente",
+  "text: Striped: provisional, with no list yet, someone awaited or an arrival out of date": "Rayado: provisorio, aún sin lista, con alguien pendiente o con una llegada desactualizada",
   "text: The strong and weak hours": "Las horas fuertes y las débiles",
   "text: The time within which half had a crew, and who was most often missing.": "El tiempo en que la mitad tuvo dotación, y quién faltó más seguido.",
   "text: Period": "Período",
@@ -271,7 +272,7 @@
   "text: Arrived unlisted": "Llegaron sin estar en la lista",
   "text: Haven't answered": "No han respondido",
   "text: Didn't go": "No asistieron",
-  "text: Need to accept a corrected record": "Deben aceptar una corrección",
+  "text: Out of date until they accept the record": "Desactualizados hasta que acepten el registro",
   "text: Attendance list": "Lista de asistencia",
   "text: Take attendance": "Anotar la asistencia",
   "text: Change the list": "Cambiar la lista",
@@ -289,6 +290,7 @@
   "text: Provisional": "Provisorio",
   "text: Best case: no full crew.": "En el mejor caso: sin dotación.",
   "text: That's if everyone awaited was already at the station.": "Eso es si todos los pendientes ya estaban en el cuartel.",
+  "text: An arrival is out of date while its qualifications differ from the captain's record. In the best case, it has all that either gives.": "Una llegada está desactualizada mientras sus habilitaciones difieran del registro del capitán. En el mejor caso, tiene las suyas y las del registro.",
   "text: It had no crew, for certain.": "No tuvo dotación, con certeza.",
   "text: There's no attendance list yet.": "Aún no hay lista de asistencia.",
   "text: Nobody on the attendance list is awaited.": "No queda nadie pendiente en la lista de asistencia.",

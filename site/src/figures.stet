@@ -35,7 +35,9 @@ pub fn count_without_crew(summaries: [Summary]) -> Int {
 }
 
 pub fn count_confirmed(summaries: [Summary]) -> Int {
-  claim result == summaries.count(it => it.outlook is some(known) and known.awaited == 0)
+  claim result == summaries.count(
+    it => it.outlook is some(known) and known.awaited == 0 and known.outdated == 0
+  )
 
   summaries.count(it => status_of(it.outlook) is :confirmed)
 }

@@ -22,7 +22,7 @@ pub view RollCallCard(callout_id: Text) {
         <Names label={translate("Arrived unlisted")} names={roll.unlisted}/>
         <Names label={translate("Haven't answered")} names={roll.silent}/>
         <Names label={translate("Didn't go")} names={roll.absent}/>
-        <Names label={translate("Need to accept a corrected record")} names={roll.outdated}/>
+        <Names label={translate("Out of date until they accept the record")} names={roll.outdated}/>
       </dl>
       if not roll.awaited.is_empty() { <a href="/ask">{translate("Whom to ask")}</a> }
     </div>

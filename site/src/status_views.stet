@@ -16,8 +16,11 @@ pub view StatusBadge(status: Status) {
 // This goes beside the verdict.
 pub view OutlookNote(outlook: Outlook?) {
   <div class="outlook">
-    <p><StatusBadge status={status_of(outlook)}/> " " <span>{reason(outlook)}</span></p>
-    if outlook is some(known) and known.awaited > 0 {
+    <p>
+      <StatusBadge status={status_of(outlook)}/>
+      for sentence in reasons(outlook) { " " <span>{sentence}</span> }
+    </p>
+    if outlook is some(known) and status_of(outlook) is :provisional {
       <p>
         <strong>
           if known.best_case is some(minute) {
@@ -26,10 +29,7 @@ pub view OutlookNote(outlook: Outlook?) {
             {translate("Best case: no full crew.")}
           }
         </strong>
-        " "
-        <span class="muted">
-          {translate("That's if everyone awaited was already at the station.")}
-        </span>
+        for sentence in suppositions(known) { " " <span class="muted">{sentence}</span> }
       </p>
     }
     if is_certain(outlook) {
@@ -38,17 +38,38 @@ pub view OutlookNote(outlook: Outlook?) {
   </div>
 }
 
-fn reason(outlook: Outlook?) -> Text {
-  count = outlook?.awaited else return translate("There's no attendance list yet.")
-  if count == 0 {
+fn reasons(outlook: Outlook?) -> List<Text> {
+  known = outlook else return [translate("There's no attendance list yet.")]
+  awaited = if known.awaited == 0 {
     translate("Nobody on the attendance list is awaited.")
   } else {
-    say(:awaited(count))
+    say(:awaited(known.awaited))
   }
+
+  if known.outdated == 0 { [awaited] } else { [awaited, say(:outdated(known.outdated))] }
+}
+
+// What the best case supposes.
+fn suppositions(outlook: Outlook) -> List<Text> {
+  var sentences = List<Text>()
+  if outlook.awaited > 0 {
+    sentences.push(translate("That's if everyone awaited was already at the station."))
+  }
+
+  if outlook.outdated > 0 {
+    sentences.push(
+      translate(
+        "An arrival is out of date while its qualifications differ from the captain's record. In the best case, it has all that either gives."
+      )
+    )
+  }
+
+  sentences
 }
 
 table Say                 | text: Literal? {
   awaited(count: Int)     | `{count, plural, one {# person on the attendance list is} other {# people on the attendance list are}} awaited.`
+  outdated(count: Int)    | `{count, plural, one {# arrival is} other {# arrivals are}} out of date.`
   best_case(minutes: Int) | `Best case: a full crew in {minutes, plural, one {# minute} other {# minutes}}.`
 }
 

@@ -60,7 +60,9 @@ view StatusLegend() {
     <li><span class="sample"></span>{translate("Solid: confirmed by the attendance list")}</li>
     <li>
       <span class="sample provisional"></span>
-      {translate("Striped: provisional, with no list yet or someone awaited")}
+      {translate(
+        "Striped: provisional, with no list yet, someone awaited or an arrival out of date"
+      )}
     </li>
   </ul>
 }

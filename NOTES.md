@@ -102,6 +102,7 @@
 - Up to one callout in twenty may be slower than the top of the chart's axis, which goes no higher than two hours. It's drawn at the top, which then reads as "20+ min".
 - On the axis, a dot that would hide another is moved to the nearest free place in its panel, by up to two and a half dots' widths. Only where there's none do they overlap. Those with no crew are stacked, however many there are.
 - A block of the grid is weak if most of its callouts had no crew. It's then filled in red, whoever was missing.
+- Back, Forward and a reload keep the log's search, filters, order and page, which are in its address. If that page no longer exists, it shows the last. Opening it from the menu starts afresh. The company's table does the same.
 - On a phone, a callout takes three lines of the log, so a long place is cut short there.
 - "Half had a crew within" counts a callout with no crew as the slowest. That includes one that nobody has answered yet.
 - "Whom to train next" ranks by callouts that would have gained a crew, and then by minutes saved. It leaves out skills that someone holds today.

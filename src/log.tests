@@ -18,7 +18,7 @@ fn november(first: Int, last: Int) -> List<Text> {
 fn expect_place(tab: BrowserTab, page: Int, days: List<Text>) {
   expect tab.value("Search") == "Plaza" and tab.is_visible("Filter by Result (1)")
   expect tab.texts(css("th[aria-sort=ascending]")) == ["Alarm"] and days_in(tab) == days
-  expect tab.texts(css("main [aria-current=page]")) == if page > 1 { ["{page}"] } else { [] }
+  expect tab.texts(css("main [aria-current=page]")) == ["{page}"]
 }
 
 fn save_empty_list(tab: BrowserTab, row: Int) {
@@ -72,5 +72,18 @@ test "the company's table keeps its search and order too" with scenarios, test_t
     for button in ["Name", "Chart"] { tab.click(button) }
     tab.back()
     expect tab.texts(css(".person .name")) == ["Bo Soto", "Ana Soto"]
+  })
+}
+
+test "an address that asks for a page past the end gets the last, and nonsense is ignored"
+    with scenarios, test_tabs {
+  play(() => {
+    for day in 1..=27 { _ = recorded("2026-11-{day.zero_pad(2)} 10:00") }
+    tab = signed_in("captain").open_tab("/callouts?page=9")
+    expect days_in(tab) == ["Nov 2", "Nov 1"]
+    for query in ["page=-1", "page=x", "page_size=0", "sort=-x", "filter=x:y"] {
+      tab.visit("/callouts?{query}")
+      expect days_in(tab).first() == "Nov 27"
+    }
   })
 }

@@ -1,7 +1,7 @@
 // The log of every callout, to search, filter and sort.
 import fields
 import messages { translate }
-import extra/data_table { DataTable, FilterOption, column }
+import extra/data_table { DataTable, FilterOption, Query, column }
 import ../../share/callout { Kind }
 import ../../share/summary { Status, Summary, status_of }
 import ../../src/callouts
@@ -61,11 +61,33 @@ fn log_columns() -> List<data_table.Column> {
   ]
 }
 
-view CalloutsScreen() at "/callouts" in Shell {
+// The table's place is in the address, so that Back and a reload keep it.
+view CalloutsScreen(
+  edit search: Text = "",
+  edit filter: Text = "",
+  edit sort: Text = "",
+  edit page: Int = 1,
+  edit page_size: Int = 25,
+) at "/callouts" in Shell {
   live summaries = await Server.callouts.list()
   live rows = @summaries.map(summary => LogRow(summary))
   live columns = log_columns()
-  live table = data_table.table(@rows, row => row.id, @columns, default_sort: "-alarm")
+  live query = Query {
+    search: @search,
+    filter: @filter,
+    sort: @sort,
+    page: @page,
+    page_size: @page_size,
+  }
+
+  live table = data_table.table(
+    @rows,
+    row => row.id,
+    @columns,
+    @query,
+    default_sort: "-alarm",
+    on.query: (@search, @filter, @sort, @page, @page_size) = value.parts(),
+  )
 
   <title>{translate("Callouts")}</title>
   <main class="flow log">

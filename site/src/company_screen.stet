@@ -4,7 +4,7 @@ import icons { Icon }
 import locale
 import messages { translate }
 import time
-import extra/data_table { DataTable, column }
+import extra/data_table { DataTable, Query, column }
 import ../../share/qualifications { History, Period, Skill }
 import ../../src/roster
 import ./layout { Shell }
@@ -21,12 +21,32 @@ fn roster_columns(may_edit: Bool) -> List<data_table.Column> {
   columns
 }
 
-view CompanyScreen() at "/company" in Shell {
+view CompanyScreen(
+  edit search: Text = "",
+  edit filter: Text = "",
+  edit sort: Text = "",
+  edit page: Int = 1,
+  edit page_size: Int = 25,
+) at "/company" in Shell {
   live company = await Server.roster.everyone()
   live volunteers = @company.volunteers
   live columns = roster_columns(@company.may_edit)
-  live table =
-    data_table.table(@volunteers, volunteer => volunteer.id, @columns, default_sort: "name")
+  live query = Query {
+    search: @search,
+    filter: @filter,
+    sort: @sort,
+    page: @page,
+    page_size: @page_size,
+  }
+
+  live table = data_table.table(
+    @volunteers,
+    volunteer => volunteer.id,
+    @columns,
+    @query,
+    default_sort: "name",
+    on.query: (@search, @filter, @sort, @page, @page_size) = value.parts(),
+  )
   var editing_id: Text? = none
 
   <title>{translate("Company")}</title>

@@ -5,22 +5,15 @@ attendance, and marks callouts as mistakes. After each stage, and after a crash,
 callout against a search of all the possible crews."""
 import collections
 import datetime
-import http.client
 import itertools
-import json
-import os
 import random
-import re
-import subprocess
-import tempfile
 import time
-import uuid
 from concurrent.futures import ThreadPoolExecutor
 from dataclasses import dataclass, field
 
+from served import Client, Server, eventually
+
 CALLOUTS, VOLUNTEERS = 2000, 12
-PORT = int(os.environ["PORT"])
-PASSWORD = "a-long-password"
 SKILLS = {"driver": "can_drive", "leader": "can_lead"}
 
 # ## The plain model, which shares nothing with the server
@@ -42,7 +35,7 @@ class Callout:
 class Volunteer:
     id: str
     name: str
-    client: "Client"
+    client: Client
     periods: list = field(default_factory=list)
 
     def skills_on(self, day):
@@ -111,52 +104,9 @@ def training_gain(callouts, volunteer, skill):
 # ## What people do, to both the server and the model
 
 
-class Client:
-    def __init__(self):
-        self.cookie = ""
-
-    def call(self, export, refusal=None, **arguments):
-        connection = http.client.HTTPConnection("127.0.0.1", PORT, timeout=60)
-        headers = {
-            "content-type": "application/json",
-            "origin": f"http://127.0.0.1:{PORT}",
-            "idempotency-key": str(uuid.uuid4()),
-            "cookie": self.cookie,
-        }
-        connection.request("POST", f"/_calls/{export}", json.dumps(arguments), headers)
-        reply = connection.getresponse()
-        body = reply.read()
-        connection.close()
-        if refusal:
-            assert 400 <= reply.status < 500 and refusal in body.decode(), (export, body)
-            return None
-        assert reply.status == 200, (export, reply.status, body)
-        self.cookie = (reply.getheader("set-cookie") or self.cookie).split(";")[0]
-        return json.loads(body)
-
-
-def eventually(attempt):
-    for _ in range(600):
-        try:
-            return attempt()
-        except (ConnectionError, IndexError):
-            time.sleep(0.05)
-    return attempt()
-
-
-def signed_in(email):
-    client = Client()
-    client.call("account/sign_in", email=email, password=PASSWORD)
-    return client
-
-
-def add_volunteer(captain, number, log_path):
-    name, email = f"Volunteer {number}", f"v{number}@example.com"
-    captain.call("people/invite", name=name, email=email)
-    code = eventually(lambda: re.findall(r"/reset#([\w.-]+)", open(log_path).read())[number])
-    Client().call("reset/set_password", code=code, password=PASSWORD)
-    person = next(it for it in captain.call("people/list") if it["email"] == email)
-    return Volunteer(person["id"], name, signed_in(email))
+def add_volunteer(server, captain, name):
+    id, client = server.invite(captain, name)
+    return Volunteer(id, name, client)
 
 
 def details_at(number, days_later=0):
@@ -381,10 +331,10 @@ def check_training(captain, volunteers, callouts):
     assert [(it["name"], it["skill"], it["gain"]) for it in shown] == best, (shown, best)
 
 
-def check(log_path, restart):
+def check(server):
     dice = random.Random(1851)
-    captain = eventually(lambda: signed_in("captain@example.com"))
-    volunteers = [add_volunteer(captain, number, log_path) for number in range(VOLUNTEERS)]
+    captain = server.captain()
+    volunteers = [add_volunteer(server, captain, f"Volunteer {it}") for it in range(VOLUNTEERS)]
     for volunteer in volunteers:
         qualify(captain, volunteer, dice)
 
@@ -425,7 +375,7 @@ def check(log_path, restart):
     check_list(volunteers, volunteers[4], callouts)
     check_late_answers(volunteers, callouts[::3], dice)
 
-    restart()
+    server.restart()
     eventually(lambda: captain.call("account/me"))
     check_list(volunteers, volunteers[1], callouts)
     for callout in callouts:
@@ -442,34 +392,5 @@ def check(log_path, restart):
     assert len({(count == 0, stale == 0, best is None) for count, stale, best in outlooks}) == 8
 
 
-def main():
-    with tempfile.TemporaryDirectory() as folder:
-        log_path = f"{folder}/log"
-        settings = {
-            "DATA": f"{folder}/data",
-            "SMTP": "log",
-            "ADMIN_EMAIL": "captain@example.com",
-            "ADMIN_PASSWORD": PASSWORD,
-        }
-
-        def start():
-            with open(log_path, "a") as log:
-                return subprocess.Popen(
-                    [os.environ["PROGRAM"]], env=os.environ | settings, stdout=log, stderr=log
-                )
-
-        def restart():
-            nonlocal server
-            server.kill()
-            server.wait()
-            server = start()
-
-        server = start()
-        try:
-            check(log_path, restart)
-        finally:
-            server.terminate()
-            server.wait()
-
-
-main()
+with Server() as running:
+    check(running)

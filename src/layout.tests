@@ -7,7 +7,7 @@ import ./account { joined, signed_in }
 import ./answers { report_as }
 import ./attendance { small_company }
 import ./callouts { recorded, set_mark }
-import ./lists { station }
+import ./lists { one_crew, station }
 import ./main { play }
 import ./people { id_of, invited }
 import ./roster { qualify }
@@ -91,6 +91,40 @@ test "dots at the same minute and hour are apart, and each opens its own callout
       tab.click(css("a.dot[href='/callouts/{id}']"))
       expect tab.address().ends_with(id)
       tab.back()
+    }
+  })
+}
+
+// Each callout has its weekday, from Monday as 1.
+const close_pairs: [([(Str, Int); 2], Str)] = [
+  ([("2026-12-07 23:50", 1), ("2026-12-08 00:40", 2)], "Ana:5 Bo:2 Cy:3 Dan:4"),
+  ([("2026-12-07 10:00", 1), ("2026-12-14 12:00", 1)], "Bo:2"),
+  ([("2026-12-08 10:00", 2), ("2026-12-15 12:20", 2)], "Ana:5 Bo:2 Cy:3 Dan:4"),
+]
+
+test "at any width, two close dots are apart and in their own days, and each opens its own callout"
+    with scenarios, test_tabs {
+  set_time_limit(4m)
+  play(() => {
+    (company, (alarms, turnout)) = (one_crew(), each(close_pairs))
+    ids = alarms.map(((when, _)) => recorded(when))
+    for id in ids { company.reports(id, turnout) }
+    tab = company.captain.open_tab("/")
+    for width in [820, 360, 390, 768, 801, 900, 1024, 1280] {
+      tab.resize(width, 800)
+      marks = tab.bounding_boxes(css("a.dot .mark"))
+      (x, y) = (marks[0].x - marks[1].x, marks[0].y - marks[1].y)
+      expect (x * x + y * y).sqrt() >= marks[0].width
+      for i, (_, weekday) in alarms {
+        day = tab.bounding_box(css(".day:nth-child({weekday})"))
+        expect day.x <= marks[i].x and marks[i].x + marks[i].width <= day.x + day.width
+      }
+
+      for id in ids {
+        tab.click(css("a.dot[href='/callouts/{id}']"))
+        expect tab.address().ends_with(id)
+        tab.back()
+      }
     }
   })
 }

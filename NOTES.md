@@ -28,6 +28,7 @@
 16. A volunteer can't tell another's "I didn't go" from no answer.
 17. Nothing done in the app makes two people on the roster newly share a name, even if they act at the same moment.
 18. Nobody is renamed, or loses their place on the roster, because someone else wants their name.
+19. Every charted callout can be seen and opened, unless its panel is full there.
 
 ## Other rules
 ### Names
@@ -100,7 +101,8 @@
 - A volunteer can answer that they didn't go. To the other volunteers that looks the same as no answer.
 - An arrival is a whole number of minutes, from 0 for someone who was at the station, up to a day.
 - Up to one callout in twenty may be slower than the top of the chart's axis, which goes no higher than two hours. It's drawn at the top, which then reads as "20+ min".
-- On the axis, a dot that would hide another is moved to the nearest free place in its panel, by up to two and a half dots' widths. Only where there's none do they overlap. Those with no crew are stacked, however many there are.
+- At every width from 360 px up, the days' panels are apart, each dot is in its own, and a dot's middle opens its callout. Below 1,024 px and on paper, each day has a row to itself.
+- On the axis, a dot that would hide another is moved to the nearest free place in its panel, by up to two and a half dots' widths. Only where there's none do they overlap, and then they leave each other's middles clear if there's room for that. Those with no crew are stacked, however many there are.
 - A block of the grid is weak if most of its callouts had no crew. It's then filled in red, whoever was missing.
 - Back, Forward and a reload keep the log's search, filters, order and page, which are in its address. If that page no longer exists, it shows the last. Opening it from the menu starts afresh. The company's table does the same.
 - On a phone, a callout takes three lines of the log, so a long place is cut short there.

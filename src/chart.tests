@@ -45,8 +45,8 @@ test "each callout is charted at its weekday, time and minutes, in its cause's c
       "cause-driver --across:37.5% --up:50%",
       "cause-leader --across:75% --up:25%",
     ]
-    expect dots_in(tab, "Sunday", "plot") == ["cause-others --across:99.9% --up:20%"]
-    expect dots_in(tab, "Wednesday", "lane") == ["cause-driver --across:43.8% --up:0%"]
+    expect dots_in(tab, "Sunday", "plot") == ["cause-others --across:99.93% --up:20%"]
+    expect dots_in(tab, "Wednesday", "lane") == ["cause-driver --across:43.75% --up:0%"]
     expect dots_in(tab, "Monday", "lane") == ["cause-no_arrivals --across:0% --up:0%"]
 
     tab.click(css("[aria-label=Wednesday] .lane a.dot"))

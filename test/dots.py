@@ -81,7 +81,8 @@ def faults_in(days, summaries, may_be_full):
             is_within = box["left"] <= x - half and x + half <= box["right"]
             if not (is_within and box["top"] - 0.1 <= y <= box["bottom"] + 0.1):
                 yield "a dot is outside its panel"
-            if math.dist(dot["at"], place) > 2.6 * dot["size"] if has_crew else abs(x - place[0]) > 1:
+            is_near = math.dist(dot["at"], place) <= 2.6 * dot["size"]
+            if not (is_near if has_crew else abs(x - place[0]) <= 1):
                 yield "a dot is too far from its place"
 
             is_crowded = overlaps(dot, day["in_lane"] + day["in_plot"])
@@ -103,12 +104,24 @@ def check(company, browser, widths, may_be_full=False, font_size=16):
     assert not faults, faults
 
 
+def check_paper(browser):
+    browser.visit("/", "a.dot")
+    browser.run(f"""matchMedia("print").addEventListener("change", it => {{
+        if (it.matches) window.printed = {READ_DAYS}
+    }})""")
+    for is_landscape in [False, True]:
+        browser.send("Page.printToPDF", landscape=is_landscape)
+        dots = [it for day in browser.run("printed") for it in day["in_lane"] + day["in_plot"]]
+        assert len(dots) == 300 and not any(overlaps(it, dots) for it in dots)
+
+
 with Server() as server:
     dice, company = random.Random(1851), Company(server)
     company.attend_a_year(300, dice)
     with Browser(company.captain) as browser:
         check(company, browser, WIDTHS + dice.sample(range(360, 1400), 20))
         check(company, browser, [390, 1280], font_size=20)
+        check_paper(browser)
 
         # These fill a corner of Sunday's panel, and pile up in Monday's lane.
         for minute in range(1, 41):

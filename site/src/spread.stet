@@ -1,61 +1,104 @@
-// Moves dots that would hide each other a little apart. Everything here is in pixels, from the
-// bottom left corner of a day's plot.
+// Moves dots that would hide each other a little apart. Everything here is in pixels at the usual
+// size of text, from the bottom left corner of a day's plot.
 
-// About how large week_chart.css draws a day's plot. In a larger one, dots are only further apart.
-pub table Plot | width: Int | height: Int {
-  wide         | 135        | 304
-  phone        | 235        | 112
-}
+// Where a dot's middle may be. One that left its plot would seem to be another day's, or to have
+// had no crew.
+pub data Plot { width: Int, height: Int }
 
 pub data Point { x: Int, y: Int }
 
 // A dot is this wide.
-const gap = 13
+pub const gap = 13
+
+// Dots that are this far apart overlap, but leave each other's middles clear.
+const narrow_gap = 8
 
 // No dot is moved further than this, so that it still tells its time and its minutes.
 const reach = 32
 
-const stay = Point { x: 0, y: 0 }
-
-// Returns how far to move each dot. One stays unless it would hide an earlier one, and then it
-// takes the nearest place that's clear of all the others, if there's one within reach.
-pub fn shifts(points: [Point], plot: Plot) -> List<Point> {
+// Returns where to draw each dot. One that overlaps another takes the nearest place that's clear of
+// all the rest, if there's one within reach, or else the nearest that leaves their middles clear.
+// The later dots give way first.
+pub fn places(points: [Point], plot: Plot) -> List<Point> {
+  var found: List<Point> = copy points
+  var crowds = [Crowd(points, plot, gap), Crowd(points, plot, narrow_gap)]
   moves = moves_in(plot)
-  var places: List<Point> = copy points, found = List<Point>()
-  for i, point in points {
-    var shift = stay
-    if places[..i].any(other => are_within(gap, point, other)) {
-      near = (places[..i] + places[i + 1..]).filter(other => are_within(reach + gap, point, other))
-      shift = moves.first_where(move => is_free(point.plus(move), near, plot)) else stay
+
+  // A move may make room for a dot that had none. Each one leaves fewer middles hidden, or as many
+  // and fewer overlaps, so this ends.
+  loop {
+    var has_moved = false
+    for i in reverse 0..points.size {
+      for level in 0..crowds.size {
+        place = crowds[level].way_out(found[i], points[i], moves) else continue
+        for edit crowd in crowds {
+          crowd.add(found[i], -1)
+          crowd.add(place, 1)
+        }
+
+        found[i] = place
+        has_moved = true
+      }
     }
 
-    places[i] = point.plus(shift)
-    found.push(shift)
+    if not has_moved { return found }
   }
-
-  found
 }
 
-// The shortest come first. Of those, the ones along the plot's longer side mislead least.
+// The shortest come first, to the pixel. Of those, the straight ones along the plot's longer side
+// mislead least.
 fn moves_in(plot: Plot) -> List<Point> {
-  steps = [0, 7, -7, 14, -14, 21, -21, 28, -28]
+  disc(reach).sorted_by(move => {
+    (across, up) = (move.x.abs(), move.y.abs())
+    (
+      F64(move.length_squared()).sqrt().ceil().to_int() else never,
+      across * up,
+      across * plot.height + up * plot.width,
+    )
+  })
+}
+
+// The steps that are shorter than `radius`.
+fn disc(radius: Int) -> List<Point> {
+  steps = List.filled_by(2 * radius + 1, i => radius - i)
   steps
     .flat_map(x => steps.map(y => Point { x, y }))
-    .filter(move => are_within(reach, move, stay))
-    .sorted_by(move => {
-      (move.x * move.x + move.y * move.y, move.x.abs() * plot.height + move.y.abs() * plot.width)
-    })
+    .filter(step => step.length_squared() < radius * radius)
 }
 
-// A dot that left its plot would seem to be another day's, or to have had no crew.
-fn is_free(place: Point, others: [Point], plot: Plot) -> Bool {
-  0 <= place.x <= plot.width
-    and 0 <= place.y <= plot.height
-    and not others.any(other => are_within(gap, place, other))
+// How many dots are nearer than `distance` to each pixel of a plot.
+type Crowd { plot: Plot, distance: Int, around: List<Point>, counts: List<Int> }
+
+fn Crowd.new(points: [Point], plot: Plot, distance: Int) -> Crowd {
+  counts = List.filled((plot.width + 1) * (plot.height + 1), 0)
+  var crowd = Crowd { plot, distance, around: disc(distance), counts }
+  for point in points { crowd.add(point, 1) }
+  crowd
 }
 
-fn are_within(distance: Int, a: Point, b: Point) -> Bool {
-  (a.x - b.x) * (a.x - b.x) + (a.y - b.y) * (a.y - b.y) < distance * distance
+fn Crowd.add(edit self, dot: Point, count: Int) {
+  for step in @around {
+    if @plot.index_of(dot.x + step.x, dot.y + step.y) is some(at) { @counts[at] += count }
+  }
 }
 
-fn Point.plus(self, shift: Point) -> Point { Point { x: @x + shift.x, y: @y + shift.y } }
+// If the dot at `dot` has another too near it, gives the nearest place to `home` that has none.
+fn Crowd.way_out(self, dot: Point, home: Point, moves: [Point]) -> Point? {
+  if @is_clear(dot.x, dot.y, dot) { return none }
+  move = try moves.first_where(it => @is_clear(home.x + it.x, home.y + it.y, dot))
+  Point { x: home.x + move.x, y: home.y + move.y }
+}
+
+// Whether a pixel is in the plot, and near no dot but `own`.
+fn Crowd.is_clear(self, x: Int, y: Int, own: Point) -> Bool {
+  count = @counts[@plot.index_of(x, y) else return false]
+  count == 0
+    or (count == 1
+      and Point { x: x - own.x, y: y - own.y }.length_squared() < @distance * @distance)
+}
+
+fn Plot.index_of(self, x: Int, y: Int) -> Int? {
+  if 0 <= x <= @width and 0 <= y <= @height { y * (@width + 1) + x } else { none }
+}
+
+fn Point.length_squared(self) -> Int { @x * @x + @y * @y }

@@ -21,9 +21,6 @@ pub fn scale_for(summaries: [Summary]) -> Scale {
 // lifts a dot off those that it would hide. On the axis, spread.stet moves them apart.
 pub data Dot { summary: Summary, across: F64, up: F64?, layer: Int }
 
-// A dot is about as wide as this many minutes of the day.
-const dot_width = 120
-
 // A dot is as far across as its alarm was through the day. It's as high as its minute, up to the
 // top, or in the lane if it had no crew.
 spec fn is_in_place(dot: Dot, scale: Scale) -> Bool {
@@ -33,8 +30,9 @@ spec fn is_in_place(dot: Dot, scale: Scale) -> Bool {
   is_across and identical(dot.up, some(F64(min(minute, scale.top)) * 100.0 / F64(scale.top)))
 }
 
-// Monday is 1. Gives a dot for each of that weekday's callouts, from midnight on.
-pub fn dots_on(weekday: Int, summaries: [Summary], scale: Scale) -> List<Dot> {
+// Monday is 1. Gives a dot for each of that weekday's callouts, from midnight on. A dot is as wide
+// as `dot_width` minutes of the day.
+pub fn dots_on(weekday: Int, summaries: [Summary], scale: Scale, dot_width: Int) -> List<Dot> {
   claim is_permutation(
     result.map(dot => dot.summary),
     summaries.filter(it => it.details.date.weekday() == weekday),
@@ -51,7 +49,11 @@ pub fn dots_on(weekday: Int, summaries: [Summary], scale: Scale) -> List<Dot> {
       summary,
       across: F64(minute_of_day(summary)) * 100.0 / 1440.0,
       up: height.map(minutes => F64(minutes) * 100.0 / F64(scale.top)),
-      layer: if height is none { take_layer(edit lane, minute_of_day(summary)) } else { 0 },
+      layer: if height is none {
+        take_layer(edit lane, minute_of_day(summary), dot_width)
+      } else {
+        0
+      },
     })
   }
 
@@ -63,7 +65,7 @@ fn minute_of_day(summary: Summary) -> Int {
 }
 
 // `layers` has the time of the latest dot in each layer. Takes the lowest that has room.
-fn take_layer(edit layers: List<Int>, minute: Int) -> Int {
+fn take_layer(edit layers: List<Int>, minute: Int, dot_width: Int) -> Int {
   if layers.find_where(latest => minute - latest >= dot_width) is some(free) {
     layers[free] = minute
     return free

@@ -23,7 +23,7 @@ test "the axis fits every callout, unless it's one in twenty" {
 }
 
 test "a callout that's slower than the top of the axis is drawn at the top" {
-  expect dots_on(1, [summary_at("10:00", 900)], :two_hours)[0].up == 100.0
+  expect dots_on(1, [summary_at("10:00", 900)], :two_hours, 120)[0].up == 100.0
 }
 
 test "dots in the lane that would hide each other are put in layers" {
@@ -35,5 +35,6 @@ test "dots in the lane that would hide each other are put in layers" {
     summary_at("10:40", 4),
   ]
 
-  expect dots_on(1, summaries, :ten).map(dot => dot.layer) == [0, 0, 1, 0, 0]
+  expect dots_on(1, summaries, :ten, 120).map(dot => dot.layer) == [0, 0, 1, 0, 0]
+  expect dots_on(1, summaries, :ten, 131).map(dot => dot.layer) == [0, 0, 1, 0, 2]
 }

@@ -31,12 +31,20 @@
   grid-template-columns: repeat(7, minmax(0, 1fr));
   column-gap: 0.6rem;
   padding-inline-start: 3.6rem;
+
+  /* A panel has this much beyond each midnight, so that no dot sticks out of it. */
+  --edge: 0.45rem;
 }
-.day { display: grid; grid-row: span 4; grid-template-rows: subgrid }
+.day { display: grid; grid-row: span 4; grid-template: subgrid / minmax(0, 1fr) }
 .day h3 { margin: 0 0 0.4rem; font-size: 0.9rem; text-align: center }
 .day h3::first-letter { text-transform: uppercase }
 
-.lane, .plot { position: relative; print-color-adjust: exact }
+.lane, .plot {
+  position: relative;
+  isolation: isolate;
+  border-inline: var(--edge) solid transparent;
+  print-color-adjust: exact;
+}
 .lane {
   min-height: max(2.4rem, calc(var(--layers) * 0.9rem + 1rem));
   margin-bottom: 0.9rem;
@@ -44,13 +52,15 @@
   background: var(--destructive-soft);
 }
 
-/* The night, from 20:00 to 08:00, is shaded. spread.stet has this plot's two sizes. */
+/* The night, from 20:00 to 08:00, is shaded. */
 .plot {
   --night: light-dark(var(--muted), rgb(0 0 0 / 35%));
   height: 19rem;
   background: linear-gradient(to right, var(--night) 33.3%, transparent 33.3% 83.3%, var(--night) 83.3%);
+  background-clip: padding-box;
+  border-color: var(--night);
 }
-.level { position: absolute; inset-inline: 0; border-top: 1px solid var(--border) }
+.level { position: absolute; inset-inline: calc(-1 * var(--edge)); border-top: 1px solid var(--border) }
 
 .axis, .hours { font-size: 0.75rem; color: var(--muted-foreground) }
 .axis {
@@ -62,38 +72,43 @@
   line-height: 1.15;
   text-align: end;
 }
-.lane .axis { color: var(--destructive); font-weight: 600 }
-.hours { display: grid; grid-template-columns: repeat(4, 1fr) }
+.lane .axis { margin-right: var(--edge); color: var(--destructive); font-weight: 600 }
+.hours { display: grid; grid-template-columns: repeat(4, minmax(0, 1fr)); margin-inline: var(--edge) }
 .hours span { padding: 0.3rem 0 0 0.15rem; border-left: 1px solid var(--border) }
 
+/* A dot isn't a layer of its own, so every face is above every dot's margin for a finger. */
 .dot {
   position: absolute;
-  left: calc(var(--across) + var(--wide-across));
+  left: calc(var(--across) + var(--shift-across));
+  margin: -0.4rem;
+  border-radius: 50%;
+}
+.plot .dot { bottom: calc(var(--up) + var(--shift-up)) }
+.lane .dot { bottom: calc(0.95rem + var(--layer) * 0.9rem) }
+.dot::before { content: ""; position: absolute; inset: -2px; border-radius: 50% }
+.face {
+  position: relative;
+  z-index: 1;
   display: grid;
-  padding: 2px;
   border-radius: 50%; /* so that a dot's corners don't take its neighbors' taps */
-  translate: -50% 50%;
   filter: drop-shadow(0 0 0.6px var(--card)) drop-shadow(0 0 0.6px var(--card));
   transition: opacity 0.15s;
 }
-.plot .dot { bottom: calc(var(--up) + var(--wide-up)) }
-.lane .dot { bottom: calc(0.95rem + var(--layer) * 0.9rem) }
-.dot:hover, .dot:focus-visible { z-index: 1 }
+.dot:hover .face, .dot:focus-visible .face { z-index: 2 }
 
-/* Only the mark grows, since the whole link would cover its neighbors. */
-.dot :global(.mark) { transition: scale 0.15s }
+/* Only the mark grows, and it takes no taps, since it would cover its neighbors. */
+.dot :global(.mark) { pointer-events: none; transition: scale 0.15s }
 .dot:hover :global(.mark), .dot:focus-visible :global(.mark) { scale: 1.4 }
-.dot.faded { opacity: 0.15 }
+.dot.faded .face { opacity: 0.15 }
 
-@media (min-width: 50.01rem) {
+@media screen and (width >= 64rem) {
   .day:not(:first-child) .axis { display: none }
 }
 
-/* On a phone, each day gets the whole width. */
-@media (max-width: 50rem) {
+/* Where seven panels would be too narrow for their hours, each day gets the whole width. */
+@media print, (width < 64rem) {
   .week { grid-template-columns: minmax(0, 1fr); padding-inline-start: 3.3rem }
   .day h3 { margin-top: 1rem; text-align: start }
   .plot { height: 7rem }
-  .dot { left: calc(var(--across) + var(--phone-across)); padding: 6px }
-  .plot .dot { bottom: calc(var(--up) + var(--phone-up)) }
+  .dot::before { inset: -6px }
 }

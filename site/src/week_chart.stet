@@ -1,5 +1,6 @@
 // The chart of the week: a panel for each weekday, with the time of day across and the minutes to a
 // full crew going up. Callouts that never had one are in a lane above.
+import browser
 import locale
 import messages { translate }
 import ../../share/summary { Summary, status_of }
@@ -21,19 +22,51 @@ pub view WeekChart(summaries: List<Summary>) {
     none
   }
 
+  var on_screen: Plot? = none
+  var is_printing = false
+  live plot = if @is_printing { on_paper } else { @on_screen else on_paper }
+  live dot_width = (spread.gap * 1440).ceil_div(@plot.width)
+
+  // The first measurement comes before anything is painted, so there's no need to place dots twice.
+  live placed = if @is_printing or @on_screen is not none { summaries } else { [] }
+
+  // The plots are all one size.
+  fn follow_size(panels: HTMLElement) {
+    first = panels.query_selector(".plot") else panic("there are seven")
+    ResizeObserver(entries => @on_screen = size_of(entries[0].content_rect)).observe(first)
+    window.on_beforeprint(_ => @is_printing = true)
+    window.on_afterprint(_ => @is_printing = false)
+  }
+
   <Legend summaries={summaries} highlighted={@shown} on.pick={@highlighted = value}/>
   <StatusLegend/>
-  <div class="week">
+  <div class="week" on.mount={follow_size(element)}>
     for weekday in 1..=7 {
       <DayPanel
         weekday={weekday}
-        dots={week.dots_on(weekday, summaries, @scale)}
+        dots={week.dots_on(weekday, @placed, @scale, @dot_width)}
+        plot={@plot}
         scale={@scale}
         is_capped={@is_capped}
         highlighted={@shown}
       />
     }
   </div>
+}
+
+// Nothing can be measured while a page is being printed. This fits on small paper, and on a larger
+// sheet dots are only further apart.
+const on_paper = Plot { width: 360, height: 112 }
+
+// A plot's size inside its borders. Dots grow with the text, so this is in sixteenths of a rem.
+fn size_of(plot: DOMRectReadOnly) -> Plot {
+  font_size = window.get_computed_style(document.document_element).font_size
+  rem = font_size.strip_suffix("px")?.to_float() else panic("a computed size is in pixels")
+  (width, height) = (plot.width * 16.0 / rem, plot.height * 16.0 / rem)
+  Plot {
+    width: width.floor().to_int_clamped(1, 9999),
+    height: height.floor().to_int_clamped(1, 9999),
+  }
 }
 
 view Legend(summaries: List<Summary>, highlighted: Cause?, on.pick: Cause?) {
@@ -67,11 +100,17 @@ view StatusLegend() {
   </ul>
 }
 
-view DayPanel(weekday: Int, dots: List<Dot>, scale: Scale, is_capped: Bool, highlighted: Cause?) {
+view DayPanel(
+  weekday: Int,
+  dots: List<Dot>,
+  plot: Plot,
+  scale: Scale,
+  is_capped: Bool,
+  highlighted: Cause?,
+) {
   live lane = dots.filter(dot => dot.up is none)
   live plotted = dots.filter(dot => dot.up is not none)
-  live wide_shifts = shifts_in(:wide, @plotted)
-  live phone_shifts = shifts_in(:phone, @plotted)
+  live shifts = shifts_in(plot, @plotted)
 
   <div class="day" role="group" aria-label={locale.weekday_name(weekday)}>
     <h3>{locale.weekday_name(weekday)}</h3>
@@ -92,12 +131,7 @@ view DayPanel(weekday: Int, dots: List<Dot>, scale: Scale, is_capped: Bool, high
         </div>
       }
       for i, dot in @plotted key dot.summary.id {
-        <DotLink
-          dot={dot}
-          highlighted={highlighted}
-          wide={@wide_shifts[i]}
-          phone={@phone_shifts[i]}
-        />
+        <DotLink dot={dot} highlighted={highlighted} shift={@shifts[i]}/>
       }
     </div>
     <div class="hours" aria-hidden="true">
@@ -116,12 +150,14 @@ fn shifts_in(plot: Plot, dots: [Dot]) -> List<Shift> {
     y: ((dot.up else panic("it's on the axis")) * height / 100.0).to_int_clamped(0, plot.height),
   })
 
-  spread.shifts(points, plot)
-    .map(it => Shift { across: F64(it.x) * 100.0 / width, up: F64(it.y) * 100.0 / height })
+  drawn = spread.places(points, plot)
+  List.filled_by(dots.size, i => Shift {
+    across: F64(drawn[i].x) * 100.0 / width - dots[i].across,
+    up: F64(drawn[i].y) * 100.0 / height - (dots[i].up else 0.0),
+  })
 }
 
-// The style sheet picks the shift that suits the window.
-view DotLink(dot: Dot, highlighted: Cause?, wide: Shift = Shift {}, phone: Shift = Shift {}) {
+view DotLink(dot: Dot, highlighted: Cause?, shift: Shift = Shift {}) {
   live cause = cause_of(dot.summary.verdict)
   live status = status_of(dot.summary.outlook)
   live lines = [
@@ -139,14 +175,12 @@ view DotLink(dot: Dot, highlighted: Cause?, wide: Shift = Shift {}, phone: Shift
     href="/callouts/{dot.summary.id}"
     aria-label={@lines.join(". ")}
     data-tip={@lines.join("\n")}
-    style.--across="{dot.across.round_to(1)}%"
-    style.--up="{(dot.up else 0.0).round_to(1)}%"
+    style.--across="{dot.across.round_to(2)}%"
+    style.--up="{(dot.up else 0.0).round_to(2)}%"
     style.--layer="{dot.layer}"
-    style.--wide-across="{wide.across.round_to(1)}%"
-    style.--wide-up="{wide.up.round_to(1)}%"
-    style.--phone-across="{phone.across.round_to(1)}%"
-    style.--phone-up="{phone.up.round_to(1)}%"
+    style.--shift-across="{shift.across.round_to(2)}%"
+    style.--shift-up="{shift.up.round_to(2)}%"
   >
-    <Mark cause={@cause}/>
+    <span class="face"><Mark cause={@cause}/></span>
   </a>
 }

@@ -120,3 +120,17 @@ class Browser:
     def picture(self):
         """The window, as a PNG."""
         return base64.b64decode(self.send("Page.captureScreenshot")["data"])
+
+    def pixels(self, box):
+        """The rows of a box of the window, with each pixel's red, green and blue."""
+        clip = dict(zip(["x", "y", "width", "height"], box), scale=1)
+        png = self.send("Page.captureScreenshot", clip=clip)["data"]
+        width, values = self.run(f"""(async () => {{
+            const bytes = Uint8Array.from(atob({png!r}), it => it.charCodeAt(0))
+            const image = await createImageBitmap(new Blob([bytes]))
+            const canvas = new OffscreenCanvas(image.width, image.height).getContext("2d")
+            canvas.drawImage(image, 0, 0)
+            return [image.width, [...canvas.getImageData(0, 0, image.width, image.height).data]]
+        }})()""")
+        colors = [tuple(values[at : at + 3]) for at in range(0, len(values), 4)]
+        return [colors[at : at + width] for at in range(0, len(colors), width)]

@@ -1,5 +1,4 @@
 """Drives Chromium, for what a scene can't do: forced colors, pixels, and what's under a point."""
-import base64
 import fcntl
 import json
 import os
@@ -11,8 +10,24 @@ import tempfile
 
 from served import PORT, eventually
 
-# Resolves once the page has drawn whatever the last step changed.
-SETTLED = "(async () => { for (let i = 0; i < 4; i++) await new Promise(requestAnimationFrame) })()"
+# The request that follows other people's changes never ends, so it isn't counted.
+COUNT_REQUESTS = """{
+  const send = fetch
+  window.requests = 0
+  window.fetch = (address, options) => {
+    const count = String(address).endsWith("/_calls/live") ? 0 : 1
+    requests += count
+    return send(address, options).finally(() => { requests -= count })
+  }
+}"""
+
+# Resolves once the page has drawn whatever the last step changed, and nothing more is on its way.
+SETTLED = """(async () => {
+  for (let quiet = 0; quiet < 4; quiet++) {
+    await new Promise(requestAnimationFrame)
+    if (window.requests || document.getAnimations().some(it => it.playState == "running")) quiet = 0
+  }
+})()"""
 
 
 def find_chromium():
@@ -56,6 +71,7 @@ class Browser:
         tab = self.send("Target.createTarget", url="about:blank")
         self.session = self.send("Target.attachToTarget", flatten=True, **tab)["sessionId"]
         self.send("Page.enable")
+        self.send("Page.addScriptToEvaluateOnNewDocument", source=COUNT_REQUESTS)
         name, value = self.client.cookie.split("=", 1)
         self.send("Network.setCookie", name=name, value=value, url=f"http://127.0.0.1:{PORT}")
         return self
@@ -111,26 +127,22 @@ class Browser:
         }
         settings = [{"name": name, "value": value} for name, value in features.items()]
         self.send("Emulation.setEmulatedMedia", features=settings)
+        self.run(SETTLED)
 
     def boxes(self, selector):
         """Where each match is in the window, as its x, y, width and height."""
         return self.run(f"""[...document.querySelectorAll({selector!r})]
             .map(it => it.getBoundingClientRect()).map(it => [it.x, it.y, it.width, it.height])""")
 
-    def picture(self):
-        """The window, as a PNG."""
-        return base64.b64decode(self.send("Page.captureScreenshot")["data"])
-
     def pixels(self, box):
-        """The rows of a box of the window, with each pixel's red, green and blue."""
+        """The red, green and blue of each pixel in a box of the window, row by row."""
         clip = dict(zip(["x", "y", "width", "height"], box), scale=1)
         png = self.send("Page.captureScreenshot", clip=clip)["data"]
-        width, values = self.run(f"""(async () => {{
+        values = self.run(f"""(async () => {{
             const bytes = Uint8Array.from(atob({png!r}), it => it.charCodeAt(0))
             const image = await createImageBitmap(new Blob([bytes]))
             const canvas = new OffscreenCanvas(image.width, image.height).getContext("2d")
             canvas.drawImage(image, 0, 0)
-            return [image.width, [...canvas.getImageData(0, 0, image.width, image.height).data]]
+            return [...canvas.getImageData(0, 0, image.width, image.height).data]
         }})()""")
-        colors = [tuple(values[at : at + 3]) for at in range(0, len(values), 4)]
-        return [colors[at : at + width] for at in range(0, len(colors), width)]
+        return [tuple(values[at : at + 3]) for at in range(0, len(values), 4)]

@@ -105,6 +105,7 @@
 - On the axis, a dot that would hide another is moved to the nearest free place in its panel, by up to two and a half dots' widths. Only where there's none do they overlap, and then they leave each other's middles clear if there's room for that. Those with no crew are stacked, however many there are.
 - A block of the grid is weak if most of its callouts had no crew. It's then filled in red, whoever was missing.
 - Back, Forward and a reload keep the log's search, filters, order and page, which are in its address. If that page no longer exists, it shows the last. Opening it from the menu starts afresh. The company's table does the same.
+- With forced colors, each cause keeps its shape and a stronger shade of its color, and "No wait" is a cross. Stripes and the night's shading stay. A weak block is filled with the color of text, and so are the crew's bars, while other bars are hollow.
 - On a phone, a callout takes three lines of the log, so a long place is cut short there.
 - "Half had a crew within" counts a callout with no crew as the slowest. That includes one that nobody has answered yet.
 - "Whom to train next" ranks by callouts that would have gained a crew, and then by minutes saved. It leaves out skills that someone holds today.

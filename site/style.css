@@ -82,6 +82,18 @@ h1, h2, #notices { overflow-wrap: anywhere }
   border-radius: 50%;
   background: var(--card);
 }
+
+/* Forced colors take away every fill, so each one that means something opts out. A mark keeps its
+   hue, but leans to the color of text. "No wait" gets a shape that doesn't rest on its size. */
+@media (forced-colors: active) {
+  .mark { forced-color-adjust: none; background: color-mix(in srgb, var(--cause) 70%, CanvasText) }
+  .mark.cause-no_arrivals { border-color: CanvasText; background: Canvas }
+  .cause-nobody {
+    --shape: polygon(32% 0, 68% 0, 68% 32%, 100% 32%, 100% 68%, 68% 68%, 68% 100%, 32% 100%,
+      32% 68%, 0 68%, 0 32%, 32% 32%);
+  }
+}
+
 .cause-label { display: inline-flex; align-items: center; gap: 0.5rem }
 
 .language {

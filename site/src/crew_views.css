@@ -50,3 +50,8 @@
   .seats { grid-template-columns: 1fr 1fr }
   .timeline { grid-template-columns: minmax(0, 1.3fr) minmax(4rem, 1fr) auto; column-gap: 0.6rem }
 }
+
+@media (forced-colors: active) {
+  .bar { forced-color-adjust: none; border: 1px solid CanvasText; background: none }
+  .rides .bar { background: CanvasText }
+}

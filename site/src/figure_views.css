@@ -55,3 +55,9 @@
   .blocks th, .blocks td { padding-inline: 0.3rem; font-size: 0.8rem }
   .blocks tr > :first-child { width: 2rem }
 }
+
+@media (forced-colors: active) {
+  .blocks tbody td { outline: 1px solid CanvasText; outline-offset: -1px }
+  .blocks tbody td.weak { forced-color-adjust: none; color: Canvas; background: CanvasText }
+  .weak [role=img] { background: Canvas }
+}

@@ -112,3 +112,19 @@
   .plot { height: 7rem }
   .dot::before { inset: -6px }
 }
+
+@media (forced-colors: active) {
+  /* The look would fill a pressed button, and hide its mark. */
+  .legend [aria-pressed=true] {
+    color: CanvasText;
+    background: Canvas;
+    box-shadow: inset 0 0 0 3px Highlight;
+  }
+  .sample, .plot, .lane { forced-color-adjust: none }
+  .axis, .dot { forced-color-adjust: auto }
+  .sample { background: CanvasText }
+  .plot { --night: color-mix(in srgb, CanvasText 18%, Canvas) }
+  .level { border-color: color-mix(in srgb, CanvasText 45%, Canvas) }
+  .lane { background: none; outline: 1px solid CanvasText; outline-offset: -1px }
+  .face { --card: Canvas }
+}

@@ -1,7 +1,7 @@
 # Notes
 
 ## Open questions
-- **Should someone outside the company be told that a name is taken?** The ticket refuses a taken name wherever one is entered. But anyone with an email address can join, and could then try names until they knew who is in the company, which rule 11 forbids. So for now, someone who is joining or waiting may enter any name, and it's the captain who is refused on letting them in. Refusing them too would take an exception to rule 11.
+There are none.
 
 ## Who may see and do what
 - **A visitor** can sign in, or ask to join.
@@ -89,6 +89,7 @@
 
 ### The rest
 - An account is one person.
+- The log's search doesn't find "No full crew", and its "Full crew in" order puts those callouts last.
 - Someone who is waiting to be let in gets no quota of their own.
 - The station's clock is Santiago's.
 - Correcting a callout's date or time leaves everyone's minutes as they reported them.

@@ -1,4 +1,5 @@
 # Reviews
+Both bugs below have been fixed. So have the first review's question 1, and the second's 1 and 7. The owner has settled the rest as the app stands, and README.md warns a captain of those that could hurt.
 
 ## 2027-01-09, at 4c061c3
 One bug, in how the chart is drawn on a tablet. I saw no wrong minute or figure, lost data, leak or panic.

@@ -1,7 +1,7 @@
 // What an arrival that's out of date does to its callout's result, on every screen.
 import calls { Seen }
 import test_tabs { css }
-import server/scenarios
+import server/scenarios { kill, start }
 import ../share/qualifications { period }
 import ./answers
 import ./callouts { recorded }
@@ -149,6 +149,31 @@ test "in the best case an arrival has what it or the record gives, and still fil
 
     company.captain.send(Server.lists.remove(sheet(id)))
     expect result_in(tab) == ["No full crew", "Provisional", "There's no attendance list yet."]
+  })
+}
+
+// Being out of date isn't saved, so this is also how an earlier release's data opens.
+test "saved callouts open as they were, and stay confirmed unless an arrival is out of date"
+    with scenarios, test_tabs {
+  play(() => {
+    company = one_crew()
+    (early, late) = (recorded("2027-02-09 14:30"), attended(company))
+    company.reports(early, "Ana:2 Bo:3 Cy:4 Dan:5")
+    company.lists(early, "Ana Bo Cy Dan")
+    before = [early, late].map(
+      id => (company.captain.send(Server.callouts.one(id)).attendance, sheet(id).value)
+    )
+
+    qualify(company.ids["Ana"], [period(:driver, "2000-01-01", "2027-02-09")])
+    kill()
+    start([])
+    for i, id in [early, late] {
+      expect (company.captain.send(Server.callouts.one(id)).attendance, sheet(id).value)
+        == before[i]
+    }
+
+    expect seen_by_cy(company, early)[1] == "Confirmed"
+      and seen_by_cy(company, late)[1] == "Provisional"
   })
 }
 

@@ -103,7 +103,7 @@ There are none.
 - An arrival is a whole number of minutes, from 0 for someone who was at the station, up to a day.
 - Up to one callout in twenty may be slower than the top of the chart's axis, which goes no higher than two hours. It's drawn at the top, which then reads as "20+ min".
 - At every width from 360 px up, the days' panels are apart, each dot is in its own, and a dot's middle opens its callout. Below 1,024 px and on paper, each day has a row to itself.
-- On the axis, a dot that would hide another is moved to the nearest free place in its panel, by up to two and a half dots' widths. Only where there's none do they overlap, and then they leave each other's middles clear if there's room for that. Those with no crew are stacked, however many there are.
+- On the axis, a dot that would hide another is moved to the nearest free place in its panel, by up to two and a half dots' widths. Only where there's none do they overlap, and then they leave each other's middles clear if there's room for that. A neighbor may be moved to make room. Those with no crew are stacked, however many there are.
 - A block of the grid is weak if most of its callouts had no crew. It's then filled in red, whoever was missing.
 - Back, Forward and a reload keep the log's search, filters, order and page, which are in its address. If that page no longer exists, it shows the last. Opening it from the menu starts afresh. The company's table does the same.
 - With forced colors, each cause keeps its shape and a stronger shade of its color, and "No wait" is a cross. Stripes and the night's shading stay. A weak block is filled with the color of text, and so are the crew's bars, while other bars are hollow.

@@ -20,8 +20,13 @@ const reach = 32
 // all the rest, if there's one within reach, or else the nearest that leaves their middles clear.
 // The later dots give way first.
 pub fn places(points: [Point], plot: Plot) -> List<Point> {
+  places_with(points, plot, [gap, narrow_gap])
+}
+
+// Tries each of `gaps` in turn, so the widest comes first.
+fn places_with(points: [Point], plot: Plot, gaps: [Int]) -> List<Point> {
   var found: List<Point> = copy points
-  var crowds = [Crowd(points, plot, gap), Crowd(points, plot, narrow_gap)]
+  var crowds = gaps.map(distance => Crowd(points, plot, distance))
   moves = moves_in(plot)
 
   // A move may make room for a dot that had none. Each one leaves fewer middles hidden, or as many

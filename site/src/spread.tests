@@ -30,7 +30,23 @@ test "a few more than there's room for still leave each other's middles clear" {
   for i, place in drawn { expect not is_taken(drawn, i, place, 8.0) }
 }
 
+test "a dot that hid nothing gives way to a neighbor that has no room" {
+  points = List.filled(8, Point { x: 0, y: 0 }) + [Point { x: 13, y: 0 }]
+  drawn = places(points, tall)
+  expect drawn[8] != points[8] and not overlaps(drawn, 8)
+}
+
 type Pixel = Int where 0 <= it <= 112
+
+test "until dots have to squeeze in, one only moves off another, and then to a clear place" (
+  pairs: List<(Pixel, Pixel)>,
+) {
+  points = pairs.map(((x, y)) => Point { x, y })
+  drawn = places_with(points, each(tall, long), [gap])
+  for i, place in drawn {
+    if place != points[i] { expect overlaps(points, i) and not overlaps(drawn, i) }
+  }
+}
 
 test "a dot stays near and in the plot, and only overlaps another if no place in reach is free" (
   pairs: List<(Pixel, Pixel)>,
@@ -43,7 +59,6 @@ test "a dot stays near and in the plot, and only overlaps another if no place in
   for i, place in drawn {
     expect distance(place, points[i]) <= 32.0
     expect 0 <= place.x <= plot.width and 0 <= place.y <= plot.height
-    if not is_crowded and place != points[i] { expect overlaps(points, i) }
     for limit in [13.0, 8.0] {
       if not is_taken(drawn, i, place, limit) { continue }
       for x in 0..=plot.width {

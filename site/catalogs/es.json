@@ -357,7 +357,6 @@
   "text: Those details don't match an account.": "Esos datos no corresponden a ninguna cuenta.",
   "text: You don't have enough storage left for that.": "No te queda espacio suficiente para eso.",
   "text: You don't have permission to do that.": "No tienes permiso para hacer eso.",
-  "text: You need an invitation to join.": "Necesitas una invitación para inscribirte.",
   "text: You sign in with your organization's account, so you can't add another way to sign in.": "Entras con la cuenta de tu organización, así que no puedes agregar otra forma de iniciar sesión.",
   "text: You've already been invited. To choose a password, open the link in your invitation. If that's lost or has expired, ask to be invited again.": "Ya tienes una invitación. Para elegir una contraseña, abre su enlace. Si se perdió o venció, pide que te inviten de nuevo.",
   "text: You've joined. Now ask your captain to let you in.": "Ya te inscribiste. Ahora pide a tu capitán que te acepte.",

@@ -1,6 +1,6 @@
 // Reads arrivals such as "D3 L5 DL7 9", where D can drive, L can lead, and the number is the
 // minute.
-pub fn arrivals_in(text: Str) -> List<Arrival> {
+fn arrivals_in(text: Str) -> List<Arrival> {
   text.words().list().map(word => Arrival {
     minutes: word.replace("D", "").replace("L", "").to_int() else panic("no minute"),
     qualifications: Qualifications { can_drive: word.has('D'), can_lead: word.has('L') },

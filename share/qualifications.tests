@@ -1,10 +1,4 @@
-pub fn day(text: Str) -> Day { time.Date.parse(text) else panic("not a date") }
-
-// The id is the first day's number, so two periods that a test puts in one history differ.
-pub fn period(skill: Skill, from: Str, until: Str? = none) -> Period {
-  id = day(from).day_number() * 2 + Int(skill)
-  Period { id, skill, from: day(from), until: until.map(text => day(text)) }
-}
+import ./samples { day, period }
 
 test "a qualification counts from its first day through its last, and again if it's renewed" {
   history = History {

@@ -2,12 +2,15 @@ import calls { Edit, Seen }
 import server/access_test { Customer }
 import server/scenarios { TestClient, anonymous }
 import server/two_worlds
-import ./account { joined, signed_in }
-import ./answers { OwnAnswer, question, report_as }
-import ./callouts { Entry, alarm, recorded, set_mark }
-import ./lists { Sheet, sheet }
+import ../share/samples { alarm }
+import ./account
+import ./answers { OwnAnswer }
+import ./callouts { Entry }
+import ./lists { Sheet }
 import ./main { play }
-import ./people { id_of, invited }
+import ./people
+import ./test_accounts { id_of, invited, joined, signed_in }
+import ./test_calls { question, recorded, report_as, set_mark, sheet }
 
 // This fails if a user can see or change what's another's, or use what's only for a captain. It
 // finds each export by itself, and the list says what the company shares on purpose.

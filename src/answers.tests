@@ -3,22 +3,13 @@ import sim
 import tasks
 import test_tabs { css, in_row }
 import server/scenarios { TestClient, kill, move_clock, start, wait }
-import ../share/qualifications { period }
-import ./account { joined, signed_in }
-import ./attendance { minutes_field }
-import ./callouts { alarm, recorded, set_mark }
-import ./lists { sheet, station }
+import ../share/samples { alarm, period }
+import ./lists { station }
 import ./main { play }
-import ./people { invited }
-import ./roster { qualify }
-
-pub fn question(volunteer: TestClient, id: Str) -> Seen<Question> {
-  Seen.of(volunteer.send(Server.answers.one(id)).question)
-}
-
-pub fn report_as(volunteer: TestClient, id: Str, minutes: Minutes) {
-  volunteer.send(Server.answers.report(question(volunteer, id), minutes))
-}
+import ./people
+import ./test_accounts { invited, joined, signed_in }
+import ./test_calls { qualify, question, recorded, report_as, set_mark, sheet }
+import ./test_screens { minutes_field }
 
 fn reply_of(volunteer: TestClient, id: Str) -> Reply { question(volunteer, id).value.reply }
 

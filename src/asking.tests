@@ -3,15 +3,12 @@ import calls { Edit, Seen }
 import test_tabs { BrowserTab, css }
 import server/scenarios
 import ./account
-import ./callouts { recorded, set_mark }
-import ./lists { sheet, station }
+import ./callouts
+import ./lists { station }
 import ./main { name_as_earlier_release, play }
 import ./people
-
-fn asked_in(tab: BrowserTab) -> List<Text> {
-  tab.reload()
-  tab.texts(css(".asking hgroup"))
-}
+import ./test_calls { recorded, set_mark, sheet }
+import ./test_screens { asked_in, reloaded }
 
 test "those with the most callouts come first, and a marked or deleted one doesn't count"
     with scenarios, test_tabs {
@@ -25,17 +22,17 @@ test "those with the most callouts come first, and a marked or deleted one doesn
     for i, names in ["Dan Bo", "Dan Ana", "Dan Lia"] { company.lists(ids[i], names) }
     all_three: List<Text> = ["Dan 3 callouts", "Ana 1 callout", "Bo 1 callout", "Lia 1 callout"]
     first_two: List<Text> = ["Dan 2 callouts", "Ana 1 callout", "Bo 1 callout"]
-    expect asked_in(tab) == all_three
+    expect asked_in(reloaded(tab)) == all_three
     expect tab.texts(css(".asking > :first-child a"))
       == ["Fri, Feb 12, 2027 · 09:00", "Wed, Feb 10, 2027 · 14:30", "Sat, Jun 1, 2019 · 03:00"]
     expect tab.attribute(css(".asking > :nth-child(2) a"), "href") == "/callouts/{ids[1]}"
 
     set_mark(ids[2], true)
-    expect asked_in(tab) == first_two
+    expect asked_in(reloaded(tab)) == first_two
     set_mark(ids[2], false)
-    expect asked_in(tab) == all_three
+    expect asked_in(reloaded(tab)) == all_three
     company.captain.send(Server.callouts.delete(Seen.of(sheet(ids[2]).value.entry)))
-    expect asked_in(tab) == first_two
+    expect asked_in(reloaded(tab)) == first_two
   })
 }
 
@@ -55,7 +52,7 @@ test "it shows who has left, and where someone said they didn't go, until they r
       == ["Wed, Feb 10, 2027 · 14:30 Building fire Says they didn't go"]
 
     for id in [early, late] { company.reports(id, "Dan:8") }
-    expect asked_in(tab) == ["Bo Has left 1 callout"]
+    expect asked_in(reloaded(tab)) == ["Bo Has left 1 callout"]
   })
 }
 

@@ -2,15 +2,12 @@ import calls { Seen }
 import test_tabs { css, in_row }
 import server/scenarios { TestClient, becomes_true, kill, start, wait }
 import ../share/crew { Minutes }
-import ../share/qualifications { period }
-import ./answers { report_as }
-import ./callouts { recorded }
+import ../share/samples { period, utc }
+import ./callouts
 import ./main { play }
-import ./people { invited }
-import ./roster { qualify }
-import ./station_clock { utc }
-
-pub const minutes_field = "Minutes from the alarm to the station"
+import ./test_accounts { invited }
+import ./test_calls { qualify, recorded, report_as }
+import ./test_screens { minutes_field }
 
 // Ana drives and leads, Dan drives, Lia leads, and Bo and Cy do neither.
 pub data Company {

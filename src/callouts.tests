@@ -2,33 +2,11 @@
 import sim
 import tasks
 import test_tabs { css }
-import time
 import server/scenarios { anonymous, kill, move_clock, start }
-import ./account { signed_in }
+import ../share/samples { alarm }
 import ./main { play }
-import ./people { invited }
-
-// `when` is written as in "2027-02-10 14:30".
-pub fn alarm(when: Str, place: Str = "") -> Details {
-  Details {
-    date: time.Date.parse(when[..10]) else panic("not a date"),
-    time: time.TimeOfDay.parse(when[11..]) else panic("not a time"),
-    kind: :building_fire,
-    place,
-  }
-}
-
-// Has the captain record a callout, and returns its id.
-pub fn recorded(when: Str, place: Str = "") -> Text {
-  signed_in("captain").send(Server.callouts.record(alarm(when, place)))
-}
-
-// Has the captain mark a callout as recorded by mistake, or take the mark off.
-pub fn set_mark(id: Str, is_mistake: Bool) {
-  captain = signed_in("captain")
-  seen = Seen.of(captain.send(Server.callouts.one(id)).entry)
-  captain.send(Server.callouts.set_mistake(seen, is_mistake))
-}
+import ./test_accounts { invited, signed_in }
+import ./test_calls { recorded }
 
 test "a callout is recorded once, even if it's sent again after a restart" with scenarios {
   play(() => {

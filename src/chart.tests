@@ -1,12 +1,12 @@
 // Reads the first screen back, and compares it with answers that were worked out by hand.
 import test_tabs { BrowserTab, css }
 import server/scenarios
-import ./account { signed_in }
 import ./attendance { Company, small_company }
-import ./callouts { recorded }
-import ./lists { sheet, station }
+import ./lists { station }
 import ./main { play }
-import ./people { invited }
+import ./test_accounts { invited, signed_in }
+import ./test_calls { recorded, sheet }
+import ./test_screens { counts_in, most_often_in, reloaded }
 
 // The first four are on Wednesdays, the fifth is on a Sunday, and the last is on a Monday.
 fn attend_six(company: Company) {
@@ -108,12 +108,6 @@ test "the figures count the callouts that never had a crew" with scenarios, test
   })
 }
 
-// Reads how many callouts there are and are confirmed, and how many had no crew and are certain.
-pub fn counts_in(tab: BrowserTab) -> List<Text> {
-  tab.reload()
-  tab.texts(css(".stats > :nth-child(odd) dd"))
-}
-
 test "an empty list is confirmed and certain, and having no list is neither"
     with scenarios, test_tabs {
   play(() => {
@@ -126,7 +120,7 @@ test "an empty list is confirmed and certain, and having no list is neither"
     expect tab.attribute(css("a.dot:not(.provisional)"), "href") == "/callouts/{ids[0]}"
 
     company.captain.send(Server.lists.remove(sheet(ids[0])))
-    expect counts_in(tab) == ["3", "0 confirmed", "3 100%", "0 for certain"]
+    expect counts_in(reloaded(tab)) == ["3", "0 confirmed", "3 100%", "0 for certain"]
     expect tab.count(css("a.dot.provisional")) == 3
   })
 }
@@ -145,11 +139,11 @@ test "a list changes only the new counts, and which dots are striped" with scena
     unlisted = tab.texts(others)
 
     company.lists(ids[0], "Ana Bo Lia Dan")
-    expect counts_in(tab) == ["3", "0 confirmed", "2 67%", "0 for certain"]
+    expect counts_in(reloaded(tab)) == ["3", "0 confirmed", "2 67%", "0 for certain"]
     company.lists(ids[2], "Ana Bo Cy Eva")
-    expect counts_in(tab) == ["3", "0 confirmed", "2 67%", "1 for certain"]
+    expect counts_in(reloaded(tab)) == ["3", "0 confirmed", "2 67%", "1 for certain"]
     company.lists(ids[1], "Ana Bo Lia Dan")
-    expect counts_in(tab) == ["3", "1 confirmed", "2 67%", "1 for certain"]
+    expect counts_in(reloaded(tab)) == ["3", "1 confirmed", "2 67%", "1 for certain"]
 
     expect dots_in(tab, "Wednesday", "plot") == plot and dots_in(tab, "Wednesday", "lane") == lane
     expect tab.texts(others) == unlisted
@@ -158,9 +152,6 @@ test "a list changes only the new counts, and which dots are striped" with scena
     expect tab.has_text(css(".status-legend"), "Striped: provisional")
   })
 }
-
-// Reads "Most often waiting for", as its causes and then their count.
-pub fn most_often(tab: BrowserTab) -> List<Text> { tab.texts(css(".causes > *")) }
 
 // Reads the names of the marks in the grid.
 fn grid_marks(tab: BrowserTab) -> List<Text> {
@@ -184,7 +175,7 @@ test "every missing driver counts in the figure and the grid, and the legend kee
     }
 
     tab = company.bo.open_tab("/")
-    expect most_often(tab) == ["A driver", "6 of 10"] and grid_marks(tab) == ["A driver"]
+    expect most_often_in(tab) == ["A driver", "6 of 10"] and grid_marks(tab) == ["A driver"]
     expect tab.count(css(".blocks tbody tr:nth-child(1) td:nth-of-type(3).cause-driver")) == 1
     expect tab.texts(css(".legend button span:not(.mark)"))
       == ["A driver", "A driver and a leader", "More hands"]
@@ -202,8 +193,7 @@ test "a driver and a leader tie if both were always missing, and no wait has no 
     expect tab.texts(css(".causes")) == ["–"] and grid_marks(tab) == []
 
     _ = company.attends("2027-02-01 13:00", "Cy:2")
-    tab.reload()
-    expect most_often(tab) == ["A driver", "A leader", "1 of 2"]
+    expect most_often_in(reloaded(tab)) == ["A driver", "A leader", "1 of 2"]
     expect grid_marks(tab) == ["A driver", "A leader"]
   })
 }

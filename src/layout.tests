@@ -2,15 +2,14 @@
 import calls { Edit }
 import test_tabs { css }
 import server/scenarios
-import ../share/qualifications { period }
-import ./account { joined, signed_in }
-import ./answers { report_as }
+import ../share/samples { period }
+import ./account
 import ./attendance { small_company }
-import ./callouts { recorded, set_mark }
 import ./lists { one_crew, station }
 import ./main { play }
-import ./people { id_of, invited }
-import ./roster { qualify }
+import ./people
+import ./test_accounts { id_of, invited, joined, signed_in }
+import ./test_calls { qualify, recorded, report_as, set_mark }
 
 test "every screen fits, even with the longest names and place" with scenarios, test_tabs {
   set_time_limit(2m)

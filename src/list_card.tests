@@ -1,10 +1,12 @@
 // Taking attendance on a callout's page.
 import test_tabs { BrowserTab, css }
 import server/scenarios { wait }
-import ./callouts { recorded, set_mark }
-import ./lists { has_changed, sheet, station }
+import ./lists { station }
 import ./main { play }
-import ./people { invited }
+import ./people
+import ./test_accounts { invited }
+import ./test_calls { recorded, set_mark, sheet }
+import ./test_screens { has_changed }
 
 fn listed(tab: BrowserTab) -> List<Text> { tab.texts(css(".listed")) }
 

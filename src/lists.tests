@@ -2,13 +2,13 @@ import calls { Edit }
 import sim
 import tasks
 import server/scenarios { TestClient, kill, start }
-import ../share/qualifications { period }
-import ./account { email_of, joined, signed_in }
-import ./answers { question, report_as }
-import ./callouts { alarm, recorded, set_mark }
+import ../share/samples { alarm, period }
+import ./answers
 import ./main { play }
-import ./people { id_of, invited }
-import ./roster { qualify }
+import ./people
+import ./test_accounts { email_of, id_of, invited, joined, signed_in }
+import ./test_calls { qualify, question, recorded, report_as, set_mark, sheet }
+import ./test_screens { has_changed }
 
 pub data Station { captain: TestClient, clients: Map<Text, TestClient>, ids: Map<Text, Text> }
 
@@ -46,10 +46,6 @@ pub fn Station.ids_of(self, names: Str) -> Set<Text> {
   Set.of(names.words().list().map(name => copy @ids[name]))
 }
 
-pub fn sheet(id: Str) -> Seen<Sheet> {
-  Seen.of(signed_in("captain").send(Server.lists.of_callout(id)).sheet)
-}
-
 pub fn Station.lists(self, id: Str, names: Str) {
   @captain.send(Server.lists.save(sheet(id), @ids_of(names)))
 }
@@ -65,9 +61,6 @@ pub fn Station.reports(self, id: Str, turnout: Str) {
 pub fn Station.says_absent(self, id: Str, name: Str) {
   @clients[name].send(Server.answers.say_absent(question(@clients[name], id)))
 }
-
-pub const has_changed =
-  "The list or the callout has changed since you opened it. Close the list and open it again."
 
 const not_let_in = "Only people on the roster, or who were on it when their account was disabled, can be added to a list."
 

@@ -1,10 +1,9 @@
 // The log keeps a captain's place while they work through old callouts.
 import test_tabs { BrowserTab, css }
 import server/scenarios
-import ./account { signed_in }
-import ./callouts { recorded }
 import ./main { play }
-import ./people { invited }
+import ./test_accounts { invited, signed_in }
+import ./test_calls { recorded }
 
 // Reads the day of each row on the table's present page, as in "Nov 26".
 fn days_in(tab: BrowserTab) -> List<Text> {

@@ -3,13 +3,14 @@
 import calls { Seen }
 import test_tabs { BrowserTab, css }
 import server/scenarios { kill, start, wait }
-import ./account { signed_in }
-import ./answers { question, report_as }
-import ./attendance { Company, minutes_field, small_company }
-import ./callouts { recorded, set_mark }
-import ./chart { most_often }
+import ./answers
+import ./attendance { Company, small_company }
+import ./callouts
 import ./main { play }
-import ./people { id_of }
+import ./people
+import ./test_accounts { id_of, signed_in }
+import ./test_calls { question, recorded, report_as, set_mark }
+import ./test_screens { minutes_field, most_often_in, reloaded }
 
 const mark = "Mark as recorded by mistake"
 
@@ -223,15 +224,13 @@ test "marking unanswered callouts puts the main shortage back as it was" with sc
     company = small_company()
     for day in 1..=2 { _ = company.attends("2027-02-0{day} 10:00", "Cy:2") }
     tab = company.bo.open_tab("/")
-    expect most_often(tab) == ["A driver", "A leader", "2 of 2"]
+    expect most_often_in(tab) == ["A driver", "A leader", "2 of 2"]
 
     unanswered = [3, 4, 5].map(day => recorded("2027-02-0{day} 10:00"))
-    tab.reload()
-    expect most_often(tab) == ["No arrivals reported", "3 of 5"]
+    expect most_often_in(reloaded(tab)) == ["No arrivals reported", "3 of 5"]
 
     for id in unanswered { set_mark(id, true) }
-    tab.reload()
-    expect most_often(tab) == ["A driver", "A leader", "2 of 2"]
+    expect most_often_in(reloaded(tab)) == ["A driver", "A leader", "2 of 2"]
     expect left_out(tab) == ["3 entries are left out, since they were recorded by mistake."]
   })
 }
@@ -265,6 +264,6 @@ test "the mark, its refusals and the figures are in Spanish too" with scenarios,
 
     tab.visit("/")
     expect left_out(tab) == ["1 llamado queda fuera, porque se registró por error."]
-    expect most_often(tab) == ["Conductor", "1 de 1"]
+    expect most_often_in(tab) == ["Conductor", "1 de 1"]
   })
 }

@@ -4,11 +4,12 @@ import calls { Edit }
 import sim
 import tasks
 import server/scenarios { Reply, TestClient }
-import ./account { email_of, joined, signed_in }
+import ./account
 import ./main { name_as_earlier_release, play }
-import ./people { id_of, invited }
+import ./people
 import ./roles { Role }
 import ./roster
+import ./test_accounts { email_of, id_of, invited, joined, signed_in }
 
 // Spellings that have the same number are the same name.
 table Name   | typed: Str    | number: Int {

@@ -3,13 +3,13 @@ import sim
 import tasks
 import test_tabs { css }
 import server/scenarios { TestClient, anonymous, checkpoint, consistently, start }
-import ./account { joined, mailed_code, signed_in }
-import ./answers { report_as }
-import ./callouts { recorded }
-import ./lists { sheet }
+import ./callouts
+import ./lists
 import ./main { name_as_earlier_release, play }
-import ./people { id_of, invited }
+import ./people
 import ./reset
+import ./test_accounts { id_of, invited, joined, mailed_code, signed_in }
+import ./test_calls { recorded, report_as, sheet }
 
 test plain {
   "Ana"                         => "ana"
@@ -21,8 +21,7 @@ test plain {
   "AnaRuiz"                     => "anaruiz"
 }
 
-pub const is_taken =
-  "Someone in the company already has that name. Add a second surname or an initial."
+const is_taken = "Someone in the company already has that name. Add a second surname or an initial."
 
 data Company { captain: TestClient, ana: TestClient, ana_id: Text, bo: TestClient, bo_id: Text }
 
@@ -170,7 +169,7 @@ test "an invitation's refusal is beside the name's field" with scenarios, test_t
 
 // ## Putting someone on the roster
 
-pub fn must_change(name: Str) -> Text {
+fn must_change(name: Str) -> Text {
   "Someone in the company already has the name “{name}”. One of the two must change it first."
 }
 

@@ -2,15 +2,16 @@
 import calls { Seen }
 import test_tabs { css }
 import server/scenarios { kill, start }
-import ../share/qualifications { period }
+import ../share/samples { period }
 import ./answers
-import ./callouts { recorded }
-import ./chart { counts_in }
-import ./lists { Station, one_crew, sheet }
+import ./callouts
+import ./lists { Station, one_crew }
 import ./main { play }
-import ./outlook { certain, none_awaited, result_in, three_at_best }
 import ./people
-import ./roster { qualify }
+import ./test_calls { qualify, recorded, sheet }
+import ./test_screens {
+  certain, counts_in, none_awaited, reloaded, result_in, roll_in, three_at_best,
+}
 
 const one_outdated = "1 arrival is out of date."
 
@@ -103,10 +104,9 @@ test "an arrival stays out of date if its volunteer leaves or is unticked, and i
     expect result_in(tab) == maybe_in_three
 
     named = "Out of date until they accept the record (1) Ana"
-    expect tab.texts(css(".roll-call > div")).has(named)
+    expect roll_in(tab).has(named)
     company.captain.send(Server.lists.remove(sheet(id)))
-    tab.reload()
-    expect tab.texts(css(".roll-call > div")).has(named)
+    expect roll_in(reloaded(tab)).has(named)
   })
 }
 
@@ -127,7 +127,7 @@ test "a driver whom the record no longer has keeps her seat until she accepts th
     expect tab.texts(css(".seats li:first-child > *")) == ["Driver", "Ana"]
 
     ana_accepts(company, id)
-    expect result_in(tab) == certainly_none
+    expect result_in(reloaded(tab)) == certainly_none
   })
 }
 
@@ -143,12 +143,13 @@ test "in the best case an arrival has what it or the record gives, and still fil
       == ["Provisional", none_awaited, one_outdated, "Best case: no full crew.", certain]
 
     qualify(company.ids["Cy"], [period(:driver, "1851-01-01")])
-    expect result_in(tab)
+    expect result_in(reloaded(tab))
       == ["No full crew", "Provisional", none_awaited, "2 arrivals are out of date.", three_at_best]
     expect tab.is_visible("The truck was waiting for a leader.")
 
     company.captain.send(Server.lists.remove(sheet(id)))
-    expect result_in(tab) == ["No full crew", "Provisional", "There's no attendance list yet."]
+    expect result_in(reloaded(tab))
+      == ["No full crew", "Provisional", "There's no attendance list yet."]
   })
 }
 

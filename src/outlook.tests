@@ -2,34 +2,22 @@
 import calls { Edit }
 import test_tabs { BrowserTab, css }
 import server/scenarios { kill, start }
-import ../share/qualifications { period }
-import ./answers { question }
-import ./callouts { alarm, recorded, set_mark }
-import ./chart { counts_in }
+import ../share/samples { alarm, period }
+import ./answers
+import ./callouts
 import ./lists { Station, one_crew, station }
 import ./main { play }
-import ./roster { qualify }
 import ./people
+import ./test_calls { qualify, question, recorded, set_mark }
+import ./test_screens { certain, counts_in, none_awaited, reloaded, result_in, three_at_best }
 
 const today = "2027-03-01 05:00"
-
-pub const certain = "It had no crew, for certain."
-
-// Reads the verdict, the status and its reason, and then any best case and certainty.
-pub fn result_in(tab: BrowserTab) -> List<Text> {
-  tab.reload()
-  tab.texts(css(".verdict h2, .outlook p:first-child > span, .outlook strong"))
-}
 
 fn Station.page_of(self, id: Str) -> BrowserTab { @clients["Ana"].open_tab("/callouts/{id}") }
 
 const one_awaited = "1 person on the attendance list is awaited."
 
 const two_awaited = "2 people on the attendance list are awaited."
-
-pub const none_awaited = "Nobody on the attendance list is awaited."
-
-pub const three_at_best = "Best case: a full crew in 3 minutes."
 
 const five_at_best = "Best case: a full crew in 5 minutes."
 
@@ -46,7 +34,7 @@ test "a callout is confirmed just while everyone listed has an arrival" with sce
       start([])
     }
 
-    expect result_in(tab) == ["No full crew", "Provisional", one_awaited, five_at_best]
+    expect result_in(reloaded(tab)) == ["No full crew", "Provisional", one_awaited, five_at_best]
     expect tab.is_visible("The truck was waiting for a driver.")
     expect not tab.received_text().contains(company.ids["Dan"])
 
@@ -56,13 +44,14 @@ test "a callout is confirmed just while everyone listed has an arrival" with sce
     expect tab.screen() == before
 
     company.reports(id, "Dan:8")
-    expect result_in(tab) == ["Full crew in 8 minutes", "Confirmed", none_awaited]
+    expect result_in(reloaded(tab)) == ["Full crew in 8 minutes", "Confirmed", none_awaited]
     company.reports(id, "Eva:1")
-    expect result_in(tab) == ["Full crew in 5 minutes", "Confirmed", none_awaited]
+    expect result_in(reloaded(tab)) == ["Full crew in 5 minutes", "Confirmed", none_awaited]
 
     bo = company.clients["Bo"]
     bo.send(Server.answers.withdraw(question(bo, id)))
-    expect result_in(tab) == ["Full crew in 8 minutes", "Provisional", one_awaited, five_at_best]
+    expect result_in(reloaded(tab))
+      == ["Full crew in 8 minutes", "Provisional", one_awaited, five_at_best]
   })
 }
 
@@ -80,15 +69,15 @@ test "the best case goes by the record for the callout's day, and gives nobody t
       "Best case: no full crew.",
       certain,
     ]
-    expect result_in(tab) == hopeless
+    expect result_in(reloaded(tab)) == hopeless
     verdict = tab.texts(css(".verdict hgroup"))
 
     qualify(company.ids["Cy"], [period(:leader, "2026-12-02")])
-    expect result_in(tab) == hopeless
+    expect result_in(reloaded(tab)) == hopeless
 
     moving = Edit.of(alarm("2026-12-01 14:30"), alarm("2026-12-02 14:30"))
     _ = company.captain.send(Server.callouts.correct(id, moving))
-    expect result_in(tab)[1..]
+    expect result_in(reloaded(tab))[1..]
       == ["Provisional", two_awaited, "Best case: a full crew in 3 minutes."]
     expect tab.texts(css(".verdict hgroup")) == verdict
   })
@@ -116,9 +105,9 @@ test "someone who has left is awaited until they're unticked" with scenarios, te
     tab = company.page_of(id)
     expect result_in(tab)[1..] == ["Provisional", one_awaited, five_at_best]
     company.lists(id, "Ana Bo Lia Dan Cy")
-    expect result_in(tab)[1..] == ["Provisional", two_awaited, five_at_best]
+    expect result_in(reloaded(tab))[1..] == ["Provisional", two_awaited, five_at_best]
     company.lists(id, "Ana Bo Lia")
-    expect result_in(tab) == ["No full crew", "Confirmed", none_awaited, certain]
+    expect result_in(reloaded(tab)) == ["No full crew", "Confirmed", none_awaited, certain]
   })
 }
 
@@ -133,15 +122,15 @@ test "a driver who came, never reported and has left can be listed, so it isn't 
     expect tab.texts(css(".ticks label")) == ["Bo", "Captain", "Cy", "Dan", "Ana Has left"]
     for name in ["Ana Has left", "Bo", "Cy", "Dan", "Save"] { tab.click(name) }
     with_ana: List<Text> = ["No full crew", "Provisional", one_awaited, three_at_best]
-    expect result_in(tab) == with_ana
+    expect result_in(reloaded(tab)) == with_ana
     expect counts_in(company.captain.open_tab("/"))
       == ["1", "0 confirmed", "1 100%", "0 for certain"]
     expect company.captain.open_tab("/ask").texts(css(".asking h2")) == ["Ana Has left"]
 
     for button in ["Change the list", "Ana Has left", "Save"] { tab.click(button) }
-    expect result_in(tab) == ["No full crew", "Confirmed", none_awaited, certain]
+    expect result_in(reloaded(tab)) == ["No full crew", "Confirmed", none_awaited, certain]
     for button in ["Change the list", "Ana Has left", "Save"] { tab.click(button) }
-    expect result_in(tab) == with_ana
+    expect result_in(reloaded(tab)) == with_ana
   })
 }
 
@@ -161,10 +150,10 @@ test "a list fills no seat, and a marked callout is neither confirmed nor provis
     expect tab.count(css(".seats, .timeline")) == 0
 
     set_mark(id, true)
-    expect result_in(tab) == ["Recorded by mistake"]
+    expect result_in(reloaded(tab)) == ["Recorded by mistake"]
     expect company.captain.send(Server.callouts.list())[0].outlook is none
     set_mark(id, false)
-    expect result_in(tab) == unmarked
+    expect result_in(reloaded(tab)) == unmarked
   })
 }
 

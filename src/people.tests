@@ -2,27 +2,11 @@ import sim
 import tasks
 import test_tabs { css, open_tab }
 import server/scenarios { TestClient, anonymous, becomes_true, checkpoint, wait }
-import ./account { email_of, join_by_form, joined, mailed_code, signed_in }
+import ./callouts
 import ./main { play }
 import ./people
 import ./reset
-import ./roles { Role }
-import ./callouts
-
-// Returns someone whom the first captain has invited, and their account's id.
-pub fn invited(name: Str, role: Role = :volunteer) -> (TestClient, Text) {
-  (captain, since) = (signed_in("captain"), checkpoint())
-  captain.send(Server.people.invite(name, email_of(name)))
-  anonymous().send(Server.reset.set_password(mailed_code(name, since), "a-password"))
-  id = id_of(captain, name)
-  if role is not :volunteer { captain.send(Server.people.set_role(id, role)) }
-  (signed_in(name), id)
-}
-
-pub fn id_of(captain: TestClient, name: Str) -> Text {
-  everyone = captain.send(Server.people.list())
-  copy (everyone.first_where(it => it.name == name) else panic("not listed")).id
-}
+import ./test_accounts { id_of, invited, join_by_form, joined, mailed_code, signed_in }
 
 test "a newcomer sees nothing until the captain lets them in" with scenarios, test_tabs {
   play(() => {

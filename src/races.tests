@@ -3,14 +3,17 @@
 import calls { Edit, Seen }
 import tasks
 import server/scenarios { TestClient }
-import ../share/qualifications { History, Qualifications, period }
-import ./account { signed_in }
+import ../share/qualifications { History, Qualifications }
+import ../share/samples { alarm, period }
+import ./account
 import ./answers { OwnAnswer, Question, Reply }
-import ./callouts { Entry, alarm, recorded }
+import ./callouts { Entry }
 import ./lists { Sheet }
 import ./main { play }
-import ./people { invited }
+import ./people
 import ./roster
+import ./test_accounts { invited, signed_in }
+import ./test_calls { recorded }
 
 // Ana takes the first five, as if from several devices, and the captain takes the rest.
 type Step =

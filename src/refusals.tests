@@ -2,10 +2,10 @@
 // them up.
 import calls { CallError }
 import server/scenarios { TestClient, anonymous }
-import ./account { email_of, joined, signed_in }
 import ./main { play }
-import ./people { id_of, invited }
+import ./people
 import ./roles { Role }
+import ./test_accounts { email_of, id_of, invited, joined, signed_in }
 
 const spanish: Str = embed "../site/catalogs/es.json"
 

@@ -1,14 +1,14 @@
 import test_tabs { BrowserTab, css }
 import server/scenarios
-import ../share/qualifications { period }
-import ./account { signed_in }
-import ./answers { question }
+import ../share/samples { period }
+import ./answers
 import ./attendance { small_company }
-import ./callouts { recorded, set_mark }
 import ./lists { station }
 import ./main { play }
-import ./people { id_of }
-import ./roster { qualify }
+import ./people
+import ./test_accounts { id_of, signed_in }
+import ./test_calls { qualify, question, recorded, set_mark }
+import ./test_screens { reloaded, roll_in }
 
 test "the captain sees who hasn't answered and who didn't go, and a volunteer doesn't"
     with scenarios, test_tabs {
@@ -31,11 +31,6 @@ test "the captain sees who hasn't answered and who didn't go, and a volunteer do
   })
 }
 
-fn roll_in(tab: BrowserTab) -> List<Text> {
-  tab.reload()
-  tab.texts(css(".roll-call > div"))
-}
-
 test "the roll call sets the answers beside the list" with scenarios, test_tabs {
   play(() => {
     (company, id) = (station(), recorded("2027-02-10 14:30"))
@@ -52,7 +47,7 @@ test "the roll call sets the answers beside the list" with scenarios, test_tabs 
     ]
 
     company.reports(id, "Dan:8 Eva:1")
-    expect roll_in(tab)
+    expect roll_in(reloaded(tab))
       == ["Arrived unlisted (1) Eva", "Haven't answered (1) Captain", "Didn't go (1) Cy"]
   })
 }
@@ -71,12 +66,12 @@ test "the roll call names those who have left, and a marked callout awaits nobod
 
     tab = company.captain.open_tab("/callouts/{id}")
     if is_marked {
-      expect roll_in(tab) == ["Haven't answered (1) Captain"]
+      expect roll_in(reloaded(tab)) == ["Haven't answered (1) Captain"]
       return
     }
 
     tab.click("I didn't go")
-    expect roll_in(tab)[..3] == [
+    expect roll_in(reloaded(tab))[..3] == [
       "Awaited (2) Bo and Dan",
       "Listed, but say they didn't go (1) Bo",
       "Arrived unlisted (1) Eva",

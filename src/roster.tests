@@ -1,17 +1,11 @@
 import test_tabs { css, in_row }
 import server/scenarios { wait }
-import ../share/qualifications { Period, period }
-import ./account { joined, signed_in }
+import ../share/qualifications { Period }
+import ../share/samples { period }
 import ./main { play }
-import ./people { invited }
-
-// Has the captain replace what's recorded for someone.
-pub fn qualify(id: Str, periods: List<Period>) {
-  captain = signed_in("captain")
-  everyone = captain.send(Server.roster.everyone()).volunteers
-  was = (everyone.first_where(it => it.id == id) else panic("not listed")).history
-  _ = captain.send(Server.roster.set_qualifications(id, Edit.of(was, History { periods })))
-}
+import ./people
+import ./test_accounts { invited, joined, signed_in }
+import ./test_calls { qualify }
 
 test "the roster counts who is qualified today, and leaves out those who aren't in the company"
     with scenarios, test_tabs {

@@ -1,8 +1,8 @@
 // These tests break each rule in `State.rules` on purpose. The mutations never do, so nothing else
 // would notice if a rule were weakened or removed.
 
-import ../share/qualifications { Qualifications, period }
-import ./callouts { alarm }
+import ../share/qualifications { Qualifications }
+import ../share/samples { alarm, period }
 
 // The edits are made at noon on 1 March 2027, by the station's clock.
 const noon = Moment.from_ms(1_803_913_200_000)

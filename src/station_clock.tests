@@ -1,4 +1,4 @@
-pub fn utc(text: Str) -> Moment { time.parse(text) else panic("not a timestamp") }
+import ../share/samples { utc }
 
 fn reading(date: Str, time_of_day: Str) -> Moment {
   moment_of(time.Date.parse(date) else never, time.TimeOfDay.parse(time_of_day) else never)

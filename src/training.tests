@@ -1,12 +1,11 @@
 import test_tabs { css }
 import server/scenarios
-import ../share/qualifications { period }
-import ./account { signed_in }
-import ./answers { report_as }
+import ../share/samples { period }
 import ./attendance { small_company }
 import ./main { play }
-import ./people { id_of, invited }
-import ./roster { qualify }
+import ./people
+import ./test_accounts { id_of, invited, signed_in }
+import ./test_calls { qualify, report_as }
 
 test "the captain is told whose training would have helped most" with scenarios, test_tabs {
   play(() => {

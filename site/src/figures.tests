@@ -1,6 +1,6 @@
 import ../../share/crew { Lack }
+import ../../share/samples { summary_at }
 import ../../share/summary { Verdict }
-import ./week { summary_at }
 
 fn median_of(minutes: List<Minutes?>) -> Minutes? {
   median(minutes.map(minute => summary_at("10:00", minute)))

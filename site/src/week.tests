@@ -1,19 +1,4 @@
-import time
-import ../../share/callout { Details }
-import ../../share/summary { Verdict }
-import ../../share/crew { Lack, Minutes }
-
-// A callout on Monday 1 March 2027.
-pub fn summary_at(clock: Str, minute: Minutes?, lack: Lack = :driver) -> Summary {
-  details = Details {
-    date: time.Date.of(2027, 3, 1) else never,
-    time: time.TimeOfDay.parse(clock) else panic("not a time"),
-    kind: :rescue,
-    place: "",
-  }
-
-  Summary { id: clock, details, verdict: Verdict { minute, lack, turnout: 4 } }
-}
+import ../../share/samples { summary_at }
 
 test "the axis fits every callout, unless it's one in twenty" {
   expect scale_for([]).top == 10

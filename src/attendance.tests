@@ -6,63 +6,28 @@ import ../share/samples { period, utc }
 import ./callouts
 import ./main { play }
 import ./test_accounts { invited }
-import ./test_calls { qualify, recorded, report_as }
+import ./test_calls { qualify, recorded }
+import ./test_company { new_company }
 import ./test_screens { minutes_field }
-
-// Ana drives and leads, Dan drives, Lia leads, and Bo and Cy do neither.
-pub data Company {
-  ana: TestClient,
-  dan: TestClient,
-  lia: TestClient,
-  bo: TestClient,
-  cy: TestClient,
-}
-
-pub fn small_company() -> Company {
-  ((ana, ana_id), (dan, dan_id), (lia, lia_id)) = (invited("Ana"), invited("Dan"), invited("Lia"))
-  qualify(ana_id, [period(:driver, "2020-01-01"), period(:leader, "2020-01-01")])
-  qualify(dan_id, [period(:driver, "2020-01-01")])
-  qualify(lia_id, [period(:leader, "2020-01-01")])
-  Company { ana, dan, lia, bo: invited("Bo").0, cy: invited("Cy").0 }
-}
-
-// Records a callout, and has those in `turnout` report. It's written as in "Ana:3 Bo:5".
-pub fn Company.attends(self, when: Str, turnout: Str) -> Text {
-  id = recorded(when)
-  for word in turnout.words() {
-    (name, minutes) = word.cut(':')
-    volunteer = match name {
-      "Ana" => @ana
-      "Dan" => @dan
-      "Lia" => @lia
-      "Bo" => @bo
-      else => @cy
-    }
-
-    report_as(volunteer, id, minutes?.to_int() else panic("no minutes"))
-  }
-
-  id
-}
 
 test "a callout shows its first crew, and everyone's arrival" with scenarios, test_tabs {
   play(() => {
-    company = small_company()
-    id = company.attends("2027-02-10 23:55", "Lia:20 Dan:9 Bo:2 Ana:1 Cy:5")
-    tab = company.bo.open_tab("/callouts/{id}")
+    company = new_company("Ana Bo Cy Dan Lia")
+    id = company.attends("2027-02-10 23:55", "Bo:20 Ana:9 Cy:2 Lia:1 Dan:5")
+    tab = company.clients["Cy"].open_tab("/callouts/{id}")
     expect tab.texts(css(".verdict h2")) == ["Full crew in 9 minutes"]
     expect tab.has_text(css(".verdict"), "waiting for a second driver or leader")
     expect tab.is_visible("It could have left at 00:04, with:")
     expect tab.texts(css(".seats small")) == ["Driver", "Leader", "Firefighter", "Firefighter"]
-    expect tab.texts(css(".seats strong")) == ["Dan", "Ana", "Bo", "Cy"]
+    expect tab.texts(css(".seats strong")) == ["Ana", "Lia", "Cy", "Dan"]
 
-    expect tab.texts(css(".timeline .name")) == ["Ana", "Bo", "Cy", "Dan", "Lia"]
+    expect tab.texts(css(".timeline .name")) == ["Lia", "Cy", "Dan", "Ana", "Bo"]
     expect tab.texts(css(".timeline .number")) == ["1 min", "2 min", "5 min", "9 min", "20 min"]
     expect tab.texts(css(".timeline .badge")) == ["Driver", "Leader", "Driver", "Leader"]
     expect tab.texts(css(".timeline li:last-child .badge")) == ["Leader"]
-    expect tab.texts(css(".rides .name")) == ["Ana", "Bo", "Cy", "Dan"]
-    expect tab.attribute(in_row("Cy", css(".bar")), "style")?.contains("25%") == true
-    expect tab.attribute(in_row("Cy", css(".complete")), "style")?.contains("45%") == true
+    expect tab.texts(css(".rides .name")) == ["Lia", "Cy", "Dan", "Ana"]
+    expect tab.attribute(in_row("Dan", css(".bar")), "style")?.contains("25%") == true
+    expect tab.attribute(in_row("Dan", css(".complete")), "style")?.contains("45%") == true
   })
 }
 
@@ -71,9 +36,10 @@ test "the time that the truck could have left is the station's, even if the cloc
   play(() => {
     // At midnight they went forward an hour in September, and back an hour in April.
     (when, left) = each(("2026-09-05 23:55", "02:05"), ("2026-04-04 22:55", "23:05"))
-    company = small_company()
-    id = company.attends(when, "Lia:1 Bo:2 Cy:3 Dan:70")
-    expect company.bo.open_tab("/callouts/{id}").is_visible("It could have left at {left}, with:")
+    company = new_company()
+    id = company.attends(when, "Bo:1 Cy:2 Dan:3 Ana:70")
+    tab = company.clients["Cy"].open_tab("/callouts/{id}")
+    expect tab.is_visible("It could have left at {left}, with:")
   })
 }
 
@@ -92,32 +58,32 @@ test "the truck could have left at what the clock showed that long after the ala
   play(() => {
     morning = utc(if is_september { "2026-09-06T06:00:00Z" } else { "2026-04-05T05:00:00Z" })
     alarm_time = morning - 1m * minutes_to_morning
-    company = small_company()
-    id = company.attends(shown_at(alarm_time), "Lia:0 Bo:0 Cy:0 Dan:{took}")
+    company = new_company()
+    id = company.attends(shown_at(alarm_time), "Bo:0 Cy:0 Dan:0 Ana:{took}")
 
     // An alarm in the hour that the clock showed twice is read as the second.
     is_repeated = shown_at(alarm_time) == shown_at(alarm_time + 1h)
     left = shown_at(alarm_time + 1m * took + if is_repeated { 1h } else { 0h })[11..]
-    expect company.bo.open_tab("/callouts/{id}").is_visible("It could have left at {left}, with:")
+    tab = company.clients["Cy"].open_tab("/callouts/{id}")
+    expect tab.is_visible("It could have left at {left}, with:")
   })
 }
 
 test "the verdict follows other people's reports, and one's own" with scenarios, test_tabs {
   play(() => {
-    company = small_company()
+    company = new_company()
     id = company.attends("2027-02-10 14:30", "")
-    tab = company.cy.open_tab("/callouts/{id}")
+    tab = company.clients["Dan"].open_tab("/callouts/{id}")
     expect tab.is_visible("No full crew") and tab.is_visible("Nobody has reported arriving.")
 
-    report_as(company.lia, id, 3)
-    report_as(company.bo, id, 4)
+    company.reports(id, "Bo:3 Cy:4")
     expect becomes_true(
       15s,
       () => tab.is_visible("2 people have reported arriving. A crew is four."),
     )
     expect tab.is_visible("The truck was waiting for a driver.")
 
-    report_as(company.dan, id, 6)
+    company.reports(id, "Ana:6")
     tab.type(minutes_field, "8")
     tab.click("Report")
     expect tab.is_visible("You took 8 minutes.") and tab.is_visible("Full crew in 8 minutes")
@@ -165,14 +131,13 @@ test "a report is saved once, whatever the network does" with scenarios, test_ta
 test "a new record changes an old verdict only when its volunteer accepts it"
     with scenarios, test_tabs {
   play(() => {
-    company = small_company()
-    id = company.attends("2027-02-10 14:30", "Lia:1 Bo:2 Cy:3 Dan:9")
-    bo_id = company.bo.send(Server.callouts.one(id)).attendance.attendees[1].id
-    qualify(bo_id, [period(:driver, "2019-05-01")])
+    company = new_company()
+    id = company.attends("2027-02-10 14:30", "Bo:1 Cy:2 Dan:3 Ana:9")
+    qualify(company.ids["Cy"], [period(:driver, "2019-05-01")])
     kill()
     start([])
 
-    tab = company.bo.open_tab("/callouts/{id}")
+    tab = company.clients["Cy"].open_tab("/callouts/{id}")
     expect tab.is_visible("The truck was waiting for a driver.")
     expect tab.has_text(
       css(".alert"),
@@ -185,10 +150,10 @@ test "a new record changes an old verdict only when its volunteer accepts it"
 
 test "the log gives each callout's turnout, time and cause" with scenarios, test_tabs {
   play(() => {
-    company = small_company()
-    _ = company.attends("2027-02-10 14:30", "Lia:7 Dan:2 Bo:3 Cy:4 Ana:12")
-    _ = company.attends("2027-02-11 03:00", "Lia:7 Bo:3")
-    tab = company.bo.open_tab("/callouts")
+    company = new_company("Ana Bo Cy Dan Lia")
+    _ = company.attends("2027-02-10 14:30", "Bo:7 Ana:2 Cy:3 Dan:4 Lia:12")
+    _ = company.attends("2027-02-11 03:00", "Bo:7 Cy:3")
+    tab = company.clients["Cy"].open_tab("/callouts")
     expect tab.texts(css("tbody td:nth-child(n+3)"))
       == ["2", "No full crew", "A driver", "Provisional", "5", "7 min", "A leader", "Provisional"]
   })
@@ -207,9 +172,9 @@ test "a callout that someone has answered can't be deleted" with scenarios, test
 
 test "a volunteer switches to Spanish, for refusals too" with scenarios, test_tabs {
   play(() => {
-    company = small_company()
-    id = company.attends("2027-03-01 05:45", "Lia:1 Dan:9 Cy:3 Ana:2")
-    tab = company.bo.open_tab("/account")
+    company = new_company("Ana Bo Cy Dan Lia")
+    id = company.attends("2027-03-01 05:45", "Bo:1 Ana:9 Dan:3 Lia:2")
+    tab = company.clients["Cy"].open_tab("/account")
     tab.click("Español")
     tab.visit("/callouts/{id}")
     expect tab.is_visible("Dotación completa en 9 minutos")

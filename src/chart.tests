@@ -1,20 +1,20 @@
 // Reads the first screen back, and compares it with answers that were worked out by hand.
 import test_tabs { BrowserTab, css }
 import server/scenarios
-import ./attendance { Company, small_company }
 import ./lists { station }
 import ./main { play }
 import ./test_accounts { invited, signed_in }
 import ./test_calls { recorded, sheet }
+import ./test_company { Company, new_company }
 import ./test_screens { counts_in, most_often_in, reloaded }
 
 // The first four are on Wednesdays, the fifth is on a Sunday, and the last is on a Monday.
 fn attend_six(company: Company) {
-  _ = company.attends("2027-02-10 06:00", "Lia:1 Bo:2 Cy:3 Dan:15")
-  _ = company.attends("2027-02-17 09:00", "Lia:1 Bo:2 Cy:3 Dan:10 Ana:19")
-  _ = company.attends("2027-02-24 10:30", "Lia:1 Bo:2 Cy:3")
-  _ = company.attends("2026-11-25 18:00", "Dan:1 Bo:2 Cy:3 Lia:5")
-  _ = company.attends("2027-02-14 23:59", "Dan:1 Lia:2 Bo:3 Cy:4")
+  _ = company.attends("2027-02-10 06:00", "Bo:1 Cy:2 Dan:3 Ana:15")
+  _ = company.attends("2027-02-17 09:00", "Bo:1 Cy:2 Dan:3 Ana:10 Lia:19")
+  _ = company.attends("2027-02-24 10:30", "Bo:1 Cy:2 Dan:3")
+  _ = company.attends("2026-11-25 18:00", "Ana:1 Cy:2 Dan:3 Bo:5")
+  _ = company.attends("2027-02-14 23:59", "Ana:1 Bo:2 Cy:3 Dan:4")
   _ = company.attends("2026-02-16 00:00", "")
 }
 
@@ -33,9 +33,9 @@ fn dots_in(tab: BrowserTab, weekday: Str, part: Str) -> List<Text> {
 test "each callout is charted at its weekday, time and minutes, in its cause's color"
     with scenarios, test_tabs {
   play(() => {
-    company = small_company()
+    company = new_company("Ana Bo Cy Dan Lia")
     attend_six(company)
-    tab = company.bo.open_tab("/")
+    tab = company.clients["Cy"].open_tab("/")
     expect tab.count(css("a.dot")) == 6
     expect tab.texts(css("[aria-label=Monday] .level"))
       == ["0 min", "5 min", "10 min", "15 min", "20 min"]
@@ -56,9 +56,9 @@ test "each callout is charted at its weekday, time and minutes, in its cause's c
 
 test "a callout that's off the axis is drawn at its top, which says so" with scenarios, test_tabs {
   play(() => {
-    company = small_company()
-    _ = company.attends("2027-02-10 06:00", "Lia:1 Bo:2 Cy:3 Dan:300")
-    tab = company.bo.open_tab("/")
+    company = new_company()
+    _ = company.attends("2027-02-10 06:00", "Bo:1 Cy:2 Dan:3 Ana:300")
+    tab = company.clients["Cy"].open_tab("/")
     expect dots_in(tab, "Wednesday", "plot") == ["cause-driver --across:25% --up:100%"]
     expect tab.texts(css("[aria-label=Monday] .level")).last() == "120+ min"
     expect tab.name_of(css("a.dot")).contains("Full crew in 300 minutes")
@@ -68,9 +68,9 @@ test "a callout that's off the axis is drawn at its top, which says so" with sce
 test "the legend counts each cause and picks one out, within the period that's chosen"
     with scenarios, test_tabs {
   play(() => {
-    company = small_company()
+    company = new_company("Ana Bo Cy Dan Lia")
     attend_six(company)
-    tab = company.bo.open_tab("/")
+    tab = company.clients["Cy"].open_tab("/")
     expect tab.texts(css(".legend button span:not(.mark)"))
       == ["A driver", "A leader", "More hands", "No arrivals reported"]
     expect tab.texts(css(".legend strong")) == ["3", "1", "1", "1"]
@@ -86,9 +86,9 @@ test "the legend counts each cause and picks one out, within the period that's c
 
 test "the figures count the callouts that never had a crew" with scenarios, test_tabs {
   play(() => {
-    company = small_company()
+    company = new_company("Ana Bo Cy Dan Lia")
     attend_six(company)
-    tab = company.bo.open_tab("/")
+    tab = company.clients["Cy"].open_tab("/")
 
     // In order, the times are 4, 5, 10, 15, never and never.
     expect tab.texts(css(".stats dd"))
@@ -164,17 +164,17 @@ fn grid_marks(tab: BrowserTab) -> List<Text> {
 test "every missing driver counts in the figure and the grid, and the legend keeps them apart"
     with scenarios, test_tabs {
   play(() => {
-    company = small_company()
+    company = new_company()
     for hour in 12..15 {
-      _ = company.attends("2027-02-01 {hour}:00", "Dan:9 Lia:2 Bo:2 Cy:2")
-      _ = company.attends("2027-02-08 {hour}:30", "Dan:9 Lia:9 Bo:2 Cy:2")
+      _ = company.attends("2027-02-01 {hour}:00", "Ana:9 Bo:2 Cy:2 Dan:2")
+      _ = company.attends("2027-02-08 {hour}:30", "Ana:9 Bo:9 Cy:2 Dan:2")
     }
 
     for hour in 14..18 {
-      _ = company.attends("2027-02-15 {hour}:59", "Dan:2 Lia:2 Bo:9 Cy:2")
+      _ = company.attends("2027-02-15 {hour}:59", "Ana:2 Bo:2 Cy:9 Dan:2")
     }
 
-    tab = company.bo.open_tab("/")
+    tab = company.clients["Cy"].open_tab("/")
     expect most_often_in(tab) == ["A driver", "6 of 10"] and grid_marks(tab) == ["A driver"]
     expect tab.count(css(".blocks tbody tr:nth-child(1) td:nth-of-type(3).cause-driver")) == 1
     expect tab.texts(css(".legend button span:not(.mark)"))
@@ -187,12 +187,12 @@ test "every missing driver counts in the figure and the grid, and the legend kee
 test "a driver and a leader tie if both were always missing, and no wait has no count"
     with scenarios, test_tabs {
   play(() => {
-    company = small_company()
-    _ = company.attends("2027-02-01 12:00", "Dan:0 Lia:0 Bo:0 Cy:0")
-    tab = company.bo.open_tab("/")
+    company = new_company()
+    _ = company.attends("2027-02-01 12:00", "Ana:0 Bo:0 Cy:0 Dan:0")
+    tab = company.clients["Cy"].open_tab("/")
     expect tab.texts(css(".causes")) == ["–"] and grid_marks(tab) == []
 
-    _ = company.attends("2027-02-01 13:00", "Cy:2")
+    _ = company.attends("2027-02-01 13:00", "Dan:2")
     expect most_often_in(reloaded(tab)) == ["A driver", "A leader", "1 of 2"]
     expect grid_marks(tab) == ["A driver", "A leader"]
   })
@@ -227,24 +227,24 @@ test "a callout with no crew is drawn on any day and at any hour" with scenarios
 
 // A turnout, and the color, name and explanation of its cause.
 const each_cause: [(Str, Str, Str, Str)] = [
-  ("Lia:1 Bo:2 Cy:3 Dan:4", "driver", "A driver", "waiting for a driver."),
-  ("Dan:1 Bo:2 Cy:3 Lia:4", "leader", "A leader", "waiting for a leader."),
-  ("Bo:1 Cy:2 Dan:4 Lia:4", "driver_and_leader", "A driver and a leader", "waiting for both"),
-  ("Ana:1 Bo:2 Cy:3 Dan:4", "driver_or_leader", "A second driver or leader", "can't do both"),
-  ("Dan:1 Lia:2 Bo:3 Cy:4", "others", "More hands", "waiting for more hands."),
-  ("Dan:0 Lia:0 Bo:0 Cy:0", "nobody", "No wait", "already at the station."),
+  ("Bo:1 Cy:2 Dan:3 Ana:4", "driver", "A driver", "waiting for a driver."),
+  ("Ana:1 Cy:2 Dan:3 Bo:4", "leader", "A leader", "waiting for a leader."),
+  ("Cy:1 Dan:2 Ana:4 Bo:4", "driver_and_leader", "A driver and a leader", "waiting for both"),
+  ("Lia:1 Cy:2 Dan:3 Ana:4", "driver_or_leader", "A second driver or leader", "can't do both"),
+  ("Ana:1 Bo:2 Cy:3 Dan:4", "others", "More hands", "waiting for more hands."),
+  ("Ana:0 Bo:0 Cy:0 Dan:0", "nobody", "No wait", "already at the station."),
   ("", "no_arrivals", "No arrivals reported", "Nobody has reported"),
 ]
 
 test "each cause has the same color and words on the chart and on its callout's page"
     with scenarios, test_tabs {
   play(() => {
-    company = small_company()
+    company = new_company("Ana Bo Cy Dan Lia")
     ids = List.filled_by(
       each_cause.size,
       i => company.attends("2027-02-1{i} 10:00", each_cause[i].0),
     )
-    tab = company.bo.open_tab("/")
+    tab = company.clients["Cy"].open_tab("/")
     for i, (_, color, name, explanation) in each_cause {
       expect tab.texts(css(".legend button:has(.cause-{color}) span:not(.mark)")) == [name]
       dot = css("a.dot[href='/callouts/{ids[i]}']:has(.cause-{color})")

@@ -4,29 +4,29 @@ import test_tabs { css }
 import server/scenarios
 import ../share/samples { period }
 import ./account
-import ./attendance { small_company }
 import ./lists { one_crew, station }
 import ./main { play }
 import ./people
-import ./test_accounts { id_of, invited, joined, signed_in }
+import ./test_accounts { invited, joined, signed_in }
 import ./test_calls { qualify, recorded, report_as, set_mark }
+import ./test_company { new_company }
 
 test "every screen fits, even with the longest names and place" with scenarios, test_tabs {
   set_time_limit(2m)
   play(() => {
-    (company, captain) = (small_company(), signed_in("captain"))
+    company = new_company("Ana Bo Cy Dan Lia")
     id = recorded("2027-02-10 14:30", "W".repeat(120))
-    for minutes, volunteer in [company.lia, company.bo, company.cy, captain, company.dan] {
-      report_as(volunteer, id, minutes)
-    }
+    company.reports(id, "Bo:0 Cy:1 Dan:2 Ana:4")
+    report_as(company.captain, id, 3)
 
-    qualify(id_of(captain, "Dan"), [period(:leader, "2020-01-01")])
-    for person in [company.ana, company.bo, company.dan, joined("Mal"), captain] {
+    qualify(company.ids["Ana"], [period(:leader, "2020-01-01")])
+    volunteers = ["Ana", "Cy", "Lia"].map(name => copy company.clients[name])
+    for person in volunteers + [joined("Mal"), copy company.captain] {
       name = person.send(Server.account.me()).name
       _ = person.send(Server.account.rename(Edit.of(name, name.pad_end(100, 'W'))))
     }
 
-    tab = captain.open_tab("/")
+    tab = company.captain.open_tab("/")
     var too_wide = List<Text>()
     for width in [360, 800, 1280] {
       tab.resize(width, 800)
@@ -44,13 +44,13 @@ test "a marked callout and a tie of every cause fit a phone, in both languages"
     with scenarios, test_tabs {
   set_time_limit(2m)
   play(() => {
-    company = small_company()
-    turnouts = ["Bo:1", "Ana:1 Bo:2", "Dan:1 Lia:2", ""]
+    company = new_company("Ana Bo Cy Dan Lia")
+    turnouts = ["Cy:1", "Lia:1 Cy:2", "Ana:1 Bo:2", ""]
     ids = List.filled_by(turnouts.size, i => company.attends("2027-02-10 1{i + 2}:00", turnouts[i]))
     marked = recorded("2027-02-10 17:00")
     set_mark(marked, true)
 
-    tab = signed_in("captain").open_tab("/account")
+    tab = company.captain.open_tab("/account")
     if each(false, true) { tab.click("Español") }
     tab.resize(360, 800)
     tab.visit("/")
@@ -70,12 +70,12 @@ test "dots at the same minute and hour are apart, and each opens its own callout
     with scenarios, test_tabs {
   set_time_limit(2m)
   play(() => {
-    company = small_company()
+    company = new_company()
     ids = List.filled_by(
       7,
-      i => company.attends("2027-02-10 14:{10 + i * 3}", "Lia:1 Bo:2 Cy:3 Dan:7"),
+      i => company.attends("2027-02-10 14:{10 + i * 3}", "Bo:1 Cy:2 Dan:3 Ana:7"),
     )
-    tab = company.bo.open_tab("/")
+    tab = company.clients["Cy"].open_tab("/")
     tab.resize(each(360, 768, 1280), 800)
     marks = tab.bounding_boxes(css("a.dot .mark"))
     expect marks.size == 7

@@ -9,9 +9,7 @@ import ./lists { Station, one_crew }
 import ./main { play }
 import ./people
 import ./test_calls { qualify, recorded, sheet }
-import ./test_screens {
-  certain, counts_in, none_awaited, reloaded, result_in, roll_in, three_at_best,
-}
+import ./test_screens { certain, counts_in, none_awaited, reloaded, result_in, roll_in, three_at_best }
 
 const one_outdated = "1 arrival is out of date."
 

@@ -1,33 +1,32 @@
 import test_tabs { BrowserTab, css }
 import server/scenarios
 import ../share/samples { period }
-import ./answers
-import ./attendance { small_company }
 import ./lists { station }
 import ./main { play }
 import ./people
-import ./test_accounts { id_of, signed_in }
-import ./test_calls { qualify, question, recorded, set_mark }
+import ./test_calls { qualify, recorded, set_mark }
+import ./test_company { new_company }
 import ./test_screens { reloaded, roll_in }
 
 test "the captain sees who hasn't answered and who didn't go, and a volunteer doesn't"
     with scenarios, test_tabs {
   play(() => {
-    (company, captain) = (small_company(), signed_in("captain"))
-    id = company.attends("2027-02-10 14:30", "Dan:4 Lia:5")
-    company.cy.send(Server.answers.say_absent(question(company.cy, id)))
-    qualify(id_of(captain, "Dan"), [])
+    company = new_company("Lia Dan Cy Bo Ana")
+    id = company.attends("2027-02-10 14:30", "Ana:4 Bo:5")
+    company.says_absent(id, "Dan")
+    qualify(company.ids["Ana"], [])
 
-    // Lia still led on the day, so her arrival needs nothing.
-    qualify(id_of(captain, "Lia"), [period(:leader, "2020-01-01", "2027-02-10")])
+    // Bo still led on the day, so his arrival needs nothing.
+    qualify(company.ids["Bo"], [period(:leader, "2020-01-01", "2027-02-10")])
 
-    tab = captain.open_tab("/callouts/{id}")
+    tab = company.captain.open_tab("/callouts/{id}")
     expect tab.texts(css(".roll-call dt"))
       == ["Haven't answered (3)", "Didn't go (1)", "Out of date until they accept the record (1)"]
-    expect tab.texts(css(".roll-call dd")) == ["Ana, Bo, and Captain", "Cy", "Dan"]
+    expect tab.texts(css(".roll-call dd")) == ["Captain, Cy, and Lia", "Dan", "Ana"]
 
-    expect not company.bo.open_tab("/callouts/{id}").has_text(css("main"), "Cy")
-    expect company.bo.send(Server.roll_call.of_callout(id)) fails e and e.kind is :forbidden
+    expect not company.clients["Cy"].open_tab("/callouts/{id}").has_text(css("main"), "Dan")
+    expect company.clients["Cy"].send(Server.roll_call.of_callout(id)) fails e
+      and e.kind is :forbidden
   })
 }
 

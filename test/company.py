@@ -2,7 +2,7 @@
 import datetime
 from concurrent.futures import ThreadPoolExecutor
 
-SKILLS = {"Ana": ["driver"], "Bo": ["leader"], "Cy": [], "Dan": [], "Eva": ["driver", "leader"]}
+SKILLS = {"Ana": ["driver"], "Bo": ["leader"], "Cy": [], "Dan": [], "Lia": ["driver", "leader"]}
 
 
 class Company:

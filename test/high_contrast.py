@@ -11,10 +11,10 @@ PIXEL_RATIO = 2
 
 # One for each cause.
 TURNOUTS = {
-    "driver": {"Bo": 1, "Cy": 2, "Dan": 3, "Ana": 4, "Eva": 9},
+    "driver": {"Bo": 1, "Cy": 2, "Dan": 3, "Ana": 4, "Lia": 9},
     "leader": {"Ana": 1},
     "driver_and_leader": {"Cy": 1},
-    "driver_or_leader": {"Eva": 1},
+    "driver_or_leader": {"Lia": 1},
     "others": {"Ana": 1, "Bo": 2, "Cy": 3, "Dan": 7},
     "nobody": {"Ana": 0, "Bo": 0, "Cy": 0, "Dan": 0},
     "no_arrivals": {},

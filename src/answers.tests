@@ -4,11 +4,12 @@ import tasks
 import test_tabs { css, in_row }
 import server/scenarios { TestClient, kill, move_clock, start, wait }
 import ../share/samples { alarm, period }
-import ./lists { station }
+import ./lists
 import ./main { play }
 import ./people
 import ./test_accounts { invited, joined, signed_in }
 import ./test_calls { qualify, question, recorded, report_as, set_mark, sheet }
+import ./test_company { new_company }
 import ./test_screens { minutes_field }
 
 fn reply_of(volunteer: TestClient, id: Str) -> Reply { question(volunteer, id).value.reply }
@@ -194,45 +195,45 @@ fn asked_of(name: Str) -> List<Text> {
 
 test "a callout with a list asks only those listed who haven't answered" with scenarios {
   play(() => {
-    (company, id) = (station(), recorded("2027-03-01 05:00"))
-    company.reports(id, "Ana:2 Bo:3 Lia:5")
-    expect asked_of("Dan") == [id] and asked_of("Eva") == [id]
+    (company, id) = (new_company("Ana Bo Cy Dan Lia"), recorded("2027-03-01 05:00"))
+    company.reports(id, "Cy:2 Dan:3 Bo:5")
+    expect asked_of("Ana") == [id] and asked_of("Lia") == [id]
 
-    company.lists(id, "Ana Bo Lia Dan")
+    company.lists(id, "Ana Bo Cy Dan")
     kill()
     start([])
-    expect asked_of("Dan") == [id] and asked_of("Eva") == [] and asked_of("Ana") == []
-    company.says_absent(id, "Dan")
-    expect asked_of("Dan") == []
+    expect asked_of("Ana") == [id] and asked_of("Lia") == [] and asked_of("Cy") == []
+    company.says_absent(id, "Ana")
+    expect asked_of("Ana") == []
 
     company.captain.send(Server.lists.remove(sheet(id)))
-    expect asked_of("Eva") == [id]
+    expect asked_of("Lia") == [id]
   })
 }
 
 test "a list goes on asking after 30 days, unless its callout is marked" with scenarios {
   play(() => {
-    company = station()
+    company = new_company("Ana Bo Cy Dan Gus")
     ids = [1, 2, 3].map(hour => recorded("2027-03-01 0{hour}:00"))
     company.lists(ids[0], "")
-    company.lists(ids[2], "Ana Bo Dan Lia")
-    expect asked_of("Ana") == [ids[2], ids[1]]
+    company.lists(ids[2], "Ana Bo Cy Dan")
+    expect asked_of("Cy") == [ids[2], ids[1]]
     move_clock(24h * 31)
-    expect asked_of("Ana") == [ids[2]] and asked_of("Cy") == []
+    expect asked_of("Cy") == [ids[2]] and asked_of("Gus") == []
 
     set_mark(ids[2], true)
-    expect asked_of("Lia") == []
+    expect asked_of("Bo") == []
     set_mark(ids[2], false)
-    expect asked_of("Lia") == [ids[2]]
+    expect asked_of("Bo") == [ids[2]]
   })
 }
 
 test "someone who arrived unlisted is still asked to accept a corrected record" with scenarios {
   play(() => {
-    (company, id) = (station(), recorded("2027-03-01 05:00"))
+    (company, id) = (new_company(), recorded("2027-03-01 05:00"))
     company.lists(id, "")
-    company.reports(id, "Dan:4")
-    qualify(company.ids["Dan"], [])
-    expect company.clients["Dan"].send(Server.answers.mine()).outdated.size == 1
+    company.reports(id, "Ana:4")
+    qualify(company.ids["Ana"], [])
+    expect company.clients["Ana"].send(Server.answers.mine()).outdated.size == 1
   })
 }

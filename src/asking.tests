@@ -4,16 +4,17 @@ import test_tabs { BrowserTab, css }
 import server/scenarios
 import ./account
 import ./callouts
-import ./lists { station }
+import ./lists
 import ./main { name_as_earlier_release, play }
 import ./people
 import ./test_calls { recorded, set_mark, sheet }
+import ./test_company { new_company }
 import ./test_screens { asked_in, reloaded }
 
 test "those with the most callouts come first, and a marked or deleted one doesn't count"
     with scenarios, test_tabs {
   play(() => {
-    company = station()
+    company = new_company("Ana Bo Cy Dan Lia")
     tab = company.captain.open_tab("/callouts")
     tab.click("Whom to ask")
     expect tab.is_visible("Nobody is awaited.")
@@ -39,7 +40,7 @@ test "those with the most callouts come first, and a marked or deleted one doesn
 test "it shows who has left, and where someone said they didn't go, until they report"
     with scenarios, test_tabs {
   play(() => {
-    company = station()
+    company = new_company()
     (early, late) = (recorded("2027-02-10 14:30"), recorded("2027-02-11 14:30"))
     for id in [early, late] { company.lists(id, "Bo Dan") }
     company.says_absent(early, "Dan")
@@ -59,7 +60,7 @@ test "it shows who has left, and where someone said they didn't go, until they r
 test "ties go by the alphabet, accents and all, and a long backlog unfolds"
     with scenarios, test_tabs {
   play(() => {
-    company = station()
+    company = new_company("Ana Bo Cy Dan Lia")
     _ = company.clients["Lia"].send(Server.account.rename(Edit.of("Lia", "Álvaro")))
     name_as_earlier_release(company.ids["Cy"], "Bo")
     for day in 10..16 { company.lists(recorded("2027-02-{day} 14:30"), "Dan") }
@@ -75,7 +76,7 @@ test "ties go by the alphabet, accents and all, and a long backlog unfolds"
 
 test "a volunteer sees how many are awaited, and can't open it" with scenarios, test_tabs {
   play(() => {
-    (company, id) = (station(), recorded("2027-02-10 14:30"))
+    (company, id) = (new_company(), recorded("2027-02-10 14:30"))
     company.reports(id, "Ana:4")
     company.lists(id, "Ana Bo Dan")
     bo = company.clients["Bo"]

@@ -1,7 +1,7 @@
 // Reads the first screen back, and compares it with answers that were worked out by hand.
 import test_tabs { BrowserTab, css }
 import server/scenarios
-import ./lists { station }
+import ./lists
 import ./main { play }
 import ./test_accounts { invited, signed_in }
 import ./test_calls { recorded, sheet }
@@ -111,11 +111,11 @@ test "the figures count the callouts that never had a crew" with scenarios, test
 test "an empty list is confirmed and certain, and having no list is neither"
     with scenarios, test_tabs {
   play(() => {
-    company = station()
+    company = new_company()
     ids = [1, 2, 3].map(hour => recorded("2027-03-01 0{hour}:00"))
     company.lists(ids[0], "")
-    company.lists(ids[2], "Ana Bo Dan Lia")
-    tab = company.clients["Ana"].open_tab("/")
+    company.lists(ids[2], "Ana Bo Cy Dan")
+    tab = company.clients["Cy"].open_tab("/")
     expect counts_in(tab) == ["3", "1 confirmed", "3 100%", "1 for certain"]
     expect tab.attribute(css("a.dot:not(.provisional)"), "href") == "/callouts/{ids[0]}"
 
@@ -127,22 +127,22 @@ test "an empty list is confirmed and certain, and having no list is neither"
 
 test "a list changes only the new counts, and which dots are striped" with scenarios, test_tabs {
   play(() => {
-    company = station()
+    company = new_company("Ana Bo Cy Dan Gus Lia")
     ids = [10, 14, 18].map(hour => recorded("2027-02-10 {hour}:00"))
-    company.reports(ids[0], "Ana:2 Bo:3 Lia:5")
-    company.reports(ids[1], "Ana:2 Bo:3 Lia:5 Dan:8")
-    company.reports(ids[2], "Ana:2 Bo:3")
-    tab = company.clients["Ana"].open_tab("/")
+    company.reports(ids[0], "Cy:2 Dan:3 Bo:5")
+    company.reports(ids[1], "Cy:2 Dan:3 Bo:5 Ana:8")
+    company.reports(ids[2], "Cy:2 Dan:3")
+    tab = company.clients["Cy"].open_tab("/")
     expect counts_in(tab) == ["3", "0 confirmed", "2 67%", "0 for certain"]
     (plot, lane) = (dots_in(tab, "Wednesday", "plot"), dots_in(tab, "Wednesday", "lane"))
     others = css(".stats > :nth-child(even), .legend, .blocks")
     unlisted = tab.texts(others)
 
-    company.lists(ids[0], "Ana Bo Lia Dan")
+    company.lists(ids[0], "Ana Bo Cy Dan")
     expect counts_in(reloaded(tab)) == ["3", "0 confirmed", "2 67%", "0 for certain"]
-    company.lists(ids[2], "Ana Bo Cy Eva")
+    company.lists(ids[2], "Cy Dan Gus Lia")
     expect counts_in(reloaded(tab)) == ["3", "0 confirmed", "2 67%", "1 for certain"]
-    company.lists(ids[1], "Ana Bo Lia Dan")
+    company.lists(ids[1], "Ana Bo Cy Dan")
     expect counts_in(reloaded(tab)) == ["3", "1 confirmed", "2 67%", "1 for certain"]
 
     expect dots_in(tab, "Wednesday", "plot") == plot and dots_in(tab, "Wednesday", "lane") == lane

@@ -4,7 +4,6 @@ import test_tabs { css }
 import server/scenarios
 import ../share/samples { period }
 import ./account
-import ./lists { one_crew, station }
 import ./main { play }
 import ./people
 import ./test_accounts { invited, joined, signed_in }
@@ -105,7 +104,7 @@ test "at any width, two close dots are apart and in their own days, and each ope
     with scenarios, test_tabs {
   set_time_limit(4m)
   play(() => {
-    (company, (alarms, turnout)) = (one_crew(), each(close_pairs))
+    (company, (alarms, turnout)) = (new_company(), each(close_pairs))
     ids = alarms.map(((when, _)) => recorded(when))
     for id in ids { company.reports(id, turnout) }
     tab = company.captain.open_tab("/")
@@ -132,10 +131,10 @@ test "on a phone a callout takes three lines of the log, in both languages"
     with scenarios, test_tabs {
   set_time_limit(2m)
   play(() => {
-    company = station()
+    company = new_company("Ana Bo Cy Dan Gus Lia")
     company.lists(recorded("2026-09-30 20:00", "W".repeat(120)), "")
-    company.reports(recorded("2027-02-10 14:30", "Plaza"), "Eva:1 Bo:2")
-    company.reports(recorded("2027-02-11 14:30"), "Eva:1 Bo:2 Cy:3 Dan:1440")
+    company.reports(recorded("2027-02-10 14:30", "Plaza"), "Lia:1 Dan:2")
+    company.reports(recorded("2027-02-11 14:30"), "Lia:1 Dan:2 Gus:3 Ana:1440")
     set_mark(recorded("2027-02-12 14:30"), true)
 
     tab = company.captain.open_tab("/account")
@@ -160,12 +159,13 @@ test "the list, its dialog and whom to ask fit a phone with the longest name, in
     with scenarios, test_tabs {
   set_time_limit(2m)
   play(() => {
-    (company, id) = (station(), recorded("2027-02-10 14:30", "W".repeat(120)))
-    company.lists(id, "Ana Dan")
-    company.says_absent(id, "Dan")
-    company.reports(id, "Eva:3")
-    _ = company.clients["Dan"].send(Server.account.rename(Edit.of("Dan", "W".repeat(100))))
-    company.captain.send(Server.people.set_disabled(company.ids["Dan"], true))
+    company = new_company("Ana Bo Cy Dan Lia")
+    id = recorded("2027-02-10 14:30", "W".repeat(120))
+    company.lists(id, "Ana Cy")
+    company.says_absent(id, "Ana")
+    company.reports(id, "Lia:3")
+    _ = company.clients["Ana"].send(Server.account.rename(Edit.of("Ana", "W".repeat(100))))
+    company.captain.send(Server.people.set_disabled(company.ids["Ana"], true))
 
     tab = company.captain.open_tab("/account")
     if each(false, true) { tab.click("Español") }

@@ -1,11 +1,11 @@
 // Taking attendance on a callout's page.
 import test_tabs { BrowserTab, css }
 import server/scenarios { wait }
-import ./lists { station }
 import ./main { play }
 import ./people
 import ./test_accounts { invited }
 import ./test_calls { recorded, set_mark, sheet }
+import ./test_company { new_company }
 import ./test_screens { has_changed }
 
 fn listed(tab: BrowserTab) -> List<Text> { tab.texts(css(".listed")) }
@@ -13,11 +13,11 @@ fn listed(tab: BrowserTab) -> List<Text> { tab.texts(css(".listed")) }
 test "a captain ticks who came, changes the list, empties it and removes it"
     with scenarios, test_tabs {
   play(() => {
-    (company, id) = (station(), recorded("2027-02-10 14:30"))
+    (company, id) = (new_company("Ana Bo Cy Dan Gus Lia"), recorded("2027-02-10 14:30"))
     tab = company.captain.open_tab("/callouts/{id}")
     expect listed(tab) == ["There's no list yet."]
     tab.click("Take attendance")
-    expect tab.texts(css(".ticks label")) == ["Ana", "Bo", "Captain", "Cy", "Dan", "Eva", "Lia"]
+    expect tab.texts(css(".ticks label")) == ["Ana", "Bo", "Captain", "Cy", "Dan", "Gus", "Lia"]
     expect not tab.is_visible("Remove the list")
     for name in ["Dan", "Ana", "Save"] { tab.click(name) }
     expect listed(tab) == ["Ana and Dan"] and sheet(id).value.listed == company.ids_of("Ana Dan")
@@ -36,7 +36,7 @@ test "a captain ticks who came, changes the list, empties it and removes it"
 test "a captain whose list has changed is refused until they open it again"
     with scenarios, test_tabs {
   play(() => {
-    (company, id) = (station(), recorded("2027-02-10 14:30"))
+    (company, id) = (new_company(), recorded("2027-02-10 14:30"))
     first = company.captain.open_tab("/callouts/{id}")
     second = invited("Zoe", :captain).0.open_tab("/callouts/{id}")
     for tab in [first, second] { tab.click("Take attendance") }
@@ -62,7 +62,7 @@ test "a captain whose list has changed is refused until they open it again"
 test "someone who has left is offered after the roster, listed or not, and a mark locks the list"
     with scenarios, test_tabs {
   play(() => {
-    (company, id) = (station(), recorded("2027-02-10 14:30"))
+    (company, id) = (new_company("Ana Bo Cy Dan Gus Lia"), recorded("2027-02-10 14:30"))
     company.lists(id, "Ana Dan")
     company.captain.send(Server.people.set_disabled(company.ids["Dan"], true))
     tab = company.captain.open_tab("/callouts/{id}")
@@ -73,7 +73,7 @@ test "someone who has left is offered after the roster, listed or not, and a mar
     }
 
     expect tab.texts(css(".ticks label"))
-      == ["Ana", "Bo", "Captain", "Cy", "Eva", "Lia", "Dan Has left"]
+      == ["Ana", "Bo", "Captain", "Cy", "Gus", "Lia", "Dan Has left"]
 
     set_mark(id, true)
     tab.reload()
@@ -84,16 +84,16 @@ test "someone who has left is offered after the roster, listed or not, and a mar
 test "the list, its refusals and what follows from it are in Spanish too"
     with scenarios, test_tabs {
   play(() => {
-    (company, id) = (station(), recorded("2027-02-10 14:30"))
-    company.reports(id, "Ana:2 Bo:3 Lia:5")
+    (company, id) = (new_company("Ana Bo Cy Dan Gus"), recorded("2027-02-10 14:30"))
+    company.reports(id, "Cy:2 Dan:3 Bo:5")
     tab = company.captain.open_tab("/account")
     tab.click("Español")
     tab.visit("/callouts/{id}")
-    for button in ["Anotar la asistencia", "Cy"] { tab.click(button) }
-    company.captain.send(Server.people.set_role(company.ids["Cy"], :waiting))
+    for button in ["Anotar la asistencia", "Gus"] { tab.click(button) }
+    company.captain.send(Server.people.set_role(company.ids["Gus"], :waiting))
     tab.click("Guardar")
     expect tab.has_text(css("dialog"), "Solo se puede agregar a la lista a quienes")
-    company.lists(id, "Dan")
+    company.lists(id, "Ana")
     tab.click("Guardar")
     expect tab.has_text(css("dialog"), "Cierra la lista y ábrela de nuevo.")
 
@@ -103,7 +103,7 @@ test "the list, its refusals and what follows from it are in Spanish too"
     expect tab.is_visible("Hay 1 persona pendiente en la lista de asistencia.")
     expect tab.is_visible("En el mejor caso: dotación completa en 5 minutos.")
     tab.click("A quién preguntar")
-    expect tab.texts(css(".asking hgroup")) == ["Dan 1 llamado"]
+    expect tab.texts(css(".asking hgroup")) == ["Ana 1 llamado"]
     tab.visit("/")
     expect tab.is_visible("0 confirmados") and tab.is_visible("0 con certeza")
   })

@@ -2,71 +2,19 @@ import calls { Edit }
 import sim
 import tasks
 import server/scenarios { TestClient, kill, start }
-import ../share/samples { alarm, period }
-import ./answers
+import ../share/samples { alarm }
 import ./main { play }
 import ./people
 import ./test_accounts { email_of, id_of, invited, joined, signed_in }
-import ./test_calls { qualify, question, recorded, report_as, set_mark, sheet }
+import ./test_calls { recorded, set_mark, sheet }
+import ./test_company { new_company }
 import ./test_screens { has_changed }
-
-pub data Station { captain: TestClient, clients: Map<Text, TestClient>, ids: Map<Text, Text> }
-
-// Dan drives, Lia leads, Eva does both, and Ana, Bo and Cy do neither.
-pub fn station() -> Station {
-  made = station_of("Ana Bo Cy Dan Eva Lia")
-  (driving, leading) = (period(:driver, "2020-01-01"), period(:leader, "2020-01-01"))
-  qualify(made.ids["Dan"], [driving])
-  qualify(made.ids["Lia"], [leading])
-  qualify(made.ids["Eva"], [driving, leading])
-  made
-}
-
-// Just enough for one crew: Ana drives, Bo leads, and Cy and Dan do neither.
-pub fn one_crew() -> Station {
-  made = station_of("Ana Bo Cy Dan")
-  qualify(made.ids["Ana"], [period(:driver, "2000-01-01")])
-  qualify(made.ids["Bo"], [period(:leader, "2000-01-01")])
-  made
-}
-
-fn station_of(names: Str) -> Station {
-  var made = Station { captain: signed_in("captain"), clients: Map(), ids: Map() }
-  for name in names.words() {
-    (client, id) = invited(name)
-    made.clients[name] = client
-    made.ids[name] = id
-  }
-
-  made
-}
-
-// `names` is written as in "Ana Bo".
-pub fn Station.ids_of(self, names: Str) -> Set<Text> {
-  Set.of(names.words().list().map(name => copy @ids[name]))
-}
-
-pub fn Station.lists(self, id: Str, names: Str) {
-  @captain.send(Server.lists.save(sheet(id), @ids_of(names)))
-}
-
-// `turnout` is written as in "Ana:3 Bo:5".
-pub fn Station.reports(self, id: Str, turnout: Str) {
-  for word in turnout.words() {
-    (name, minutes) = word.cut(':')
-    report_as(@clients[name], id, minutes?.to_int() else panic("no minutes"))
-  }
-}
-
-pub fn Station.says_absent(self, id: Str, name: Str) {
-  @clients[name].send(Server.answers.say_absent(question(@clients[name], id)))
-}
 
 const not_let_in = "Only people on the roster, or who were on it when their account was disabled, can be added to a list."
 
 test "a list is saved, changed, emptied and removed, and lasts through a restart" with scenarios {
   play(() => {
-    (company, id) = (station(), recorded("2027-02-10 14:30"))
+    (company, id) = (new_company(), recorded("2027-02-10 14:30"))
     expect sheet(id).value.listed is none
     for names in ["Ana Bo", "Dan Bo", ""] {
       company.lists(id, names)
@@ -82,7 +30,7 @@ test "a list is saved, changed, emptied and removed, and lasts through a restart
 
 test "a volunteer can't save, remove or read a list" with scenarios {
   play(() => {
-    (company, id) = (station(), recorded("2027-02-10 14:30"))
+    (company, id) = (new_company(), recorded("2027-02-10 14:30"))
     company.lists(id, "Ana Bo")
     bo = company.clients["Bo"]
     expect bo.send(Server.lists.save(sheet(id), Set())) fails e and e.kind is :forbidden
@@ -94,7 +42,7 @@ test "a volunteer can't save, remove or read a list" with scenarios {
 test "someone who is made to wait stays listed until they're unticked, and no outsider is added"
     with scenarios {
   play(() => {
-    (company, id) = (station(), recorded("2027-02-10 14:30"))
+    (company, id) = (new_company(), recorded("2027-02-10 14:30"))
     company.lists(id, "Ana Dan")
     dan = company.ids["Dan"]
     company.captain.send(Server.people.set_role(dan, :waiting))
@@ -173,7 +121,7 @@ test "someone whose invitation is withdrawn stays listed, under their name" with
 test "a change to the list or the details refuses a save and a removal, and an answer doesn't"
     with scenarios {
   play(() => {
-    (company, id) = (station(), recorded("2027-02-10 14:30"))
+    (company, id) = (new_company(), recorded("2027-02-10 14:30"))
     had_list = each(false, true)
     if had_list { company.lists(id, "Ana") }
     seen = sheet(id)
@@ -215,7 +163,7 @@ test "of two captains who save a list at once, one is refused" (_seed: sim.Seed)
 test "a list is kept through a correction and a mark, which locks it, and doesn't stop a deletion"
     with scenarios {
   play(() => {
-    (company, id) = (station(), recorded("2027-02-10 14:30"))
+    (company, id) = (new_company(), recorded("2027-02-10 14:30"))
     company.lists(id, "Ana Dan")
     set_mark(id, true)
     moving = Edit.of(alarm("2027-02-10 14:30"), alarm("2027-02-11 14:30"))

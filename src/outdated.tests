@@ -5,11 +5,14 @@ import server/scenarios { kill, start }
 import ../share/samples { period }
 import ./answers
 import ./callouts
-import ./lists { Station, one_crew }
+import ./lists
 import ./main { play }
 import ./people
 import ./test_calls { qualify, recorded, sheet }
-import ./test_screens { certain, counts_in, none_awaited, reloaded, result_in, roll_in, three_at_best }
+import ./test_company { Company, new_company }
+import ./test_screens {
+  certain, counts_in, none_awaited, reloaded, result_in, roll_in, three_at_best,
+}
 
 const one_outdated = "1 arrival is out of date."
 
@@ -24,7 +27,7 @@ const maybe_in_three: List<Text> = [
 ]
 
 // All four report and are listed.
-fn attended(company: Station, turnout: Str = "Ana:3 Bo:3 Cy:3 Dan:3") -> Text {
+fn attended(company: Company, turnout: Str = "Ana:3 Bo:3 Cy:3 Dan:3") -> Text {
   id = recorded("2027-02-10 14:30")
   company.reports(id, turnout)
   company.lists(id, "Ana Bo Cy Dan")
@@ -32,8 +35,8 @@ fn attended(company: Station, turnout: Str = "Ana:3 Bo:3 Cy:3 Dan:3") -> Text {
 }
 
 // The captain records that Ana has driven since 2000, but only once she has reported.
-fn late_driver() -> (Station, Text) {
-  company = one_crew()
+fn late_driver() -> (Company, Text) {
+  company = new_company()
   qualify(company.ids["Ana"], [])
   id = attended(company)
   expect seen_by_cy(company, id) == certainly_none
@@ -41,11 +44,11 @@ fn late_driver() -> (Station, Text) {
   (company, id)
 }
 
-fn seen_by_cy(company: Station, id: Str) -> List<Text> {
+fn seen_by_cy(company: Company, id: Str) -> List<Text> {
   result_in(company.clients["Cy"].open_tab("/callouts/{id}"))
 }
 
-fn ana_accepts(company: Station, id: Str) {
+fn ana_accepts(company: Company, id: Str) {
   ana = company.clients["Ana"]
   ana.send(Server.answers.accept_record(Seen.of(ana.send(Server.answers.one(id)))))
 }
@@ -111,7 +114,7 @@ test "an arrival stays out of date if its volunteer leaves or is unticked, and i
 test "a driver whom the record no longer has keeps her seat until she accepts that"
     with scenarios, test_tabs {
   play(() => {
-    company = one_crew()
+    company = new_company()
     id = attended(company, "Ana:2 Bo:3 Cy:4 Dan:5")
     qualify(company.ids["Ana"], [])
     tab = company.clients["Cy"].open_tab("/callouts/{id}")
@@ -132,7 +135,7 @@ test "a driver whom the record no longer has keeps her seat until she accepts th
 test "in the best case an arrival has what it or the record gives, and still fills one place"
     with scenarios, test_tabs {
   play(() => {
-    company = one_crew()
+    company = new_company()
     qualify(company.ids["Bo"], [])
     id = attended(company)
     qualify(company.ids["Ana"], [period(:leader, "2000-01-01")])
@@ -155,7 +158,7 @@ test "in the best case an arrival has what it or the record gives, and still fil
 test "saved callouts open as they were, and stay confirmed unless an arrival is out of date"
     with scenarios, test_tabs {
   play(() => {
-    company = one_crew()
+    company = new_company()
     (early, late) = (recorded("2027-02-09 14:30"), attended(company))
     company.reports(early, "Ana:2 Bo:3 Cy:4 Dan:5")
     company.lists(early, "Ana Bo Cy Dan")

@@ -5,15 +5,17 @@ import server/scenarios { kill, start }
 import ../share/samples { alarm, period }
 import ./answers
 import ./callouts
-import ./lists { Station, one_crew, station }
 import ./main { play }
 import ./people
 import ./test_calls { qualify, question, recorded, set_mark }
+import ./test_company { Company, new_company }
 import ./test_screens { certain, counts_in, none_awaited, reloaded, result_in, three_at_best }
 
 const today = "2027-03-01 05:00"
 
-fn Station.page_of(self, id: Str) -> BrowserTab { @clients["Ana"].open_tab("/callouts/{id}") }
+fn page_of(company: Company, id: Str) -> BrowserTab {
+  company.clients["Cy"].open_tab("/callouts/{id}")
+}
 
 const one_awaited = "1 person on the attendance list is awaited."
 
@@ -23,12 +25,12 @@ const five_at_best = "Best case: a full crew in 5 minutes."
 
 test "a callout is confirmed just while everyone listed has an arrival" with scenarios, test_tabs {
   play(() => {
-    (company, id) = (station(), recorded(today))
-    company.reports(id, "Ana:2 Bo:3 Lia:5")
-    tab = company.page_of(id)
+    (company, id) = (new_company("Ana Bo Cy Dan Lia"), recorded(today))
+    company.reports(id, "Cy:2 Dan:3 Bo:5")
+    tab = page_of(company, id)
     expect result_in(tab) == ["No full crew", "Provisional", "There's no attendance list yet."]
 
-    company.lists(id, "Ana Bo Lia Dan")
+    company.lists(id, "Ana Bo Cy Dan")
     if each(false, true) {
       kill()
       start([])
@@ -36,20 +38,20 @@ test "a callout is confirmed just while everyone listed has an arrival" with sce
 
     expect result_in(reloaded(tab)) == ["No full crew", "Provisional", one_awaited, five_at_best]
     expect tab.is_visible("The truck was waiting for a driver.")
-    expect not tab.received_text().contains(company.ids["Dan"])
+    expect not tab.received_text().contains(company.ids["Ana"])
 
     before = tab.screen()
-    company.says_absent(id, "Dan")
+    company.says_absent(id, "Ana")
     tab.reload()
     expect tab.screen() == before
 
-    company.reports(id, "Dan:8")
+    company.reports(id, "Ana:8")
     expect result_in(reloaded(tab)) == ["Full crew in 8 minutes", "Confirmed", none_awaited]
-    company.reports(id, "Eva:1")
+    company.reports(id, "Lia:1")
     expect result_in(reloaded(tab)) == ["Full crew in 5 minutes", "Confirmed", none_awaited]
 
-    bo = company.clients["Bo"]
-    bo.send(Server.answers.withdraw(question(bo, id)))
+    dan = company.clients["Dan"]
+    dan.send(Server.answers.withdraw(question(dan, id)))
     expect result_in(reloaded(tab))
       == ["Full crew in 8 minutes", "Provisional", one_awaited, five_at_best]
   })
@@ -58,10 +60,10 @@ test "a callout is confirmed just while everyone listed has an arrival" with sce
 test "the best case goes by the record for the callout's day, and gives nobody two places"
     with scenarios, test_tabs {
   play(() => {
-    (company, id) = (station(), recorded("2026-12-01 14:30"))
-    company.reports(id, "Ana:2 Bo:3")
-    company.lists(id, "Ana Bo Cy Eva")
-    tab = company.page_of(id)
+    (company, id) = (new_company("Ana Bo Cy Dan Gus Lia"), recorded("2026-12-01 14:30"))
+    company.reports(id, "Cy:2 Dan:3")
+    company.lists(id, "Cy Dan Gus Lia")
+    tab = page_of(company, id)
     hopeless: List<Text> = [
       "No full crew",
       "Provisional",
@@ -72,7 +74,7 @@ test "the best case goes by the record for the callout's day, and gives nobody t
     expect result_in(reloaded(tab)) == hopeless
     verdict = tab.texts(css(".verdict hgroup"))
 
-    qualify(company.ids["Cy"], [period(:leader, "2026-12-02")])
+    qualify(company.ids["Gus"], [period(:leader, "2026-12-02")])
     expect result_in(reloaded(tab)) == hopeless
 
     moving = Edit.of(alarm("2026-12-01 14:30"), alarm("2026-12-02 14:30"))
@@ -86,27 +88,27 @@ test "the best case goes by the record for the callout's day, and gives nobody t
 test "a best case counts both those awaited and an arrival that's out of date"
     with scenarios, test_tabs {
   play(() => {
-    (company, id) = (station(), recorded(today))
-    company.reports(id, "Ana:2 Bo:3 Lia:5")
-    company.lists(id, "Ana Cy")
-    expect result_in(company.page_of(id)).last() == certain
-    qualify(company.ids["Ana"], [period(:driver, "2020-01-01")])
-    expect result_in(company.page_of(id))
+    (company, id) = (new_company("Ana Bo Cy Dan Gus"), recorded(today))
+    company.reports(id, "Cy:2 Dan:3 Bo:5")
+    company.lists(id, "Cy Gus")
+    expect result_in(page_of(company, id)).last() == certain
+    qualify(company.ids["Cy"], [period(:driver, "2020-01-01")])
+    expect result_in(page_of(company, id))
       == ["No full crew", "Provisional", one_awaited, "1 arrival is out of date.", five_at_best]
   })
 }
 
 test "someone who has left is awaited until they're unticked" with scenarios, test_tabs {
   play(() => {
-    (company, id) = (station(), recorded(today))
-    company.reports(id, "Ana:2 Bo:3 Lia:5")
-    company.lists(id, "Ana Bo Lia Dan")
-    company.captain.send(Server.people.set_disabled(company.ids["Dan"], true))
-    tab = company.page_of(id)
+    (company, id) = (new_company("Ana Bo Cy Dan Gus"), recorded(today))
+    company.reports(id, "Cy:2 Dan:3 Bo:5")
+    company.lists(id, "Ana Bo Cy Dan")
+    company.captain.send(Server.people.set_disabled(company.ids["Ana"], true))
+    tab = page_of(company, id)
     expect result_in(tab)[1..] == ["Provisional", one_awaited, five_at_best]
-    company.lists(id, "Ana Bo Lia Dan Cy")
+    company.lists(id, "Ana Bo Cy Dan Gus")
     expect result_in(reloaded(tab))[1..] == ["Provisional", two_awaited, five_at_best]
-    company.lists(id, "Ana Bo Lia")
+    company.lists(id, "Bo Cy Dan")
     expect result_in(reloaded(tab)) == ["No full crew", "Confirmed", none_awaited, certain]
   })
 }
@@ -114,7 +116,7 @@ test "someone who has left is awaited until they're unticked" with scenarios, te
 test "a driver who came, never reported and has left can be listed, so it isn't certain"
     with scenarios, test_tabs {
   play(() => {
-    (company, id) = (one_crew(), recorded(today))
+    (company, id) = (new_company(), recorded(today))
     company.reports(id, "Bo:3 Cy:3 Dan:3")
     company.captain.send(Server.people.set_disabled(company.ids["Ana"], true))
     tab = company.captain.open_tab("/callouts/{id}")
@@ -137,9 +139,9 @@ test "a driver who came, never reported and has left can be listed, so it isn't 
 test "a list fills no seat, and a marked callout is neither confirmed nor provisional"
     with scenarios, test_tabs {
   play(() => {
-    (company, id) = (station(), recorded(today))
-    company.lists(id, "Ana Bo Dan Lia")
-    tab = company.page_of(id)
+    (company, id) = (new_company(), recorded(today))
+    company.lists(id, "Ana Bo Cy Dan")
+    tab = page_of(company, id)
     unmarked = result_in(tab)
     expect unmarked == [
       "No full crew",
@@ -159,13 +161,13 @@ test "a list fills no seat, and a marked callout is neither confirmed nor provis
 
 test "the log says which callouts are confirmed, and filters by it" with scenarios, test_tabs {
   play(() => {
-    company = station()
+    company = new_company()
     ids = [1, 2, 3, 4].map(hour => recorded("2027-03-01 0{hour}:00", "Street {hour}"))
     company.lists(ids[0], "")
-    company.lists(ids[2], "Ana Bo Dan Lia")
+    company.lists(ids[2], "Ana Bo Cy Dan")
     company.lists(ids[3], "")
     set_mark(ids[3], true)
-    tab = company.clients["Ana"].open_tab("/callouts")
+    tab = company.clients["Cy"].open_tab("/callouts")
     expect tab.texts(css("tbody td:last-child")) == ["–", "Provisional", "Provisional", "Confirmed"]
 
     (choice, found) = each(("Confirmed 1", "Street 1"), ("Provisional 2", "Street 3, Street 2"))

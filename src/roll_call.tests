@@ -1,7 +1,6 @@
 import test_tabs { BrowserTab, css }
 import server/scenarios
 import ../share/samples { period }
-import ./lists { station }
 import ./main { play }
 import ./people
 import ./test_calls { qualify, recorded, set_mark }
@@ -32,7 +31,7 @@ test "the captain sees who hasn't answered and who didn't go, and a volunteer do
 
 test "the roll call sets the answers beside the list" with scenarios, test_tabs {
   play(() => {
-    (company, id) = (station(), recorded("2027-02-10 14:30"))
+    (company, id) = (new_company("Ana Bo Cy Dan Gus Lia"), recorded("2027-02-10 14:30"))
     company.reports(id, "Ana:2 Bo:3 Lia:5")
     company.lists(id, "Ana Bo Lia Dan")
     company.says_absent(id, "Dan")
@@ -41,24 +40,24 @@ test "the roll call sets the answers beside the list" with scenarios, test_tabs 
     expect roll_in(tab) == [
       "Awaited (1) Dan",
       "Listed, but say they didn't go (1) Dan",
-      "Haven't answered (2) Captain and Eva",
+      "Haven't answered (2) Captain and Gus",
       "Didn't go (2) Cy and Dan",
     ]
 
-    company.reports(id, "Dan:8 Eva:1")
+    company.reports(id, "Dan:8 Gus:1")
     expect roll_in(reloaded(tab))
-      == ["Arrived unlisted (1) Eva", "Haven't answered (1) Captain", "Didn't go (1) Cy"]
+      == ["Arrived unlisted (1) Gus", "Haven't answered (1) Captain", "Didn't go (1) Cy"]
   })
 }
 
 test "the roll call names those who have left, and a marked callout awaits nobody"
     with scenarios, test_tabs {
   play(() => {
-    (company, id) = (station(), recorded("2027-02-10 14:30"))
+    (company, id) = (new_company("Ana Bo Cy Dan Gus Lia"), recorded("2027-02-10 14:30"))
     company.lists(id, "Bo Dan")
     company.says_absent(id, "Bo")
     is_marked = each(false, true)
-    if is_marked { set_mark(id, true) } else { company.reports(id, "Eva:1") }
+    if is_marked { set_mark(id, true) } else { company.reports(id, "Gus:1") }
     for _, user_id in company.ids {
       company.captain.send(Server.people.set_disabled(user_id, true))
     }
@@ -73,7 +72,7 @@ test "the roll call names those who have left, and a marked callout awaits nobod
     expect roll_in(reloaded(tab))[..3] == [
       "Awaited (2) Bo and Dan",
       "Listed, but say they didn't go (1) Bo",
-      "Arrived unlisted (1) Eva",
+      "Arrived unlisted (1) Gus",
     ]
     expect not tab.is_visible("Everyone has answered.")
   })

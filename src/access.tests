@@ -10,7 +10,10 @@ import ./lists { Sheet }
 import ./main { play }
 import ./people
 import ./test_accounts { id_of, invited, joined, signed_in }
-import ./test_calls { question, recorded, report_as, set_mark, sheet }
+import ./test_calls {
+  accept_record_as, disable, question, recorded, report_as, say_absent_as, set_mark, sheet,
+  withdraw_as,
+}
 
 // This fails if a user can see or change what's another's, or use what's only for a captain. It
 // finds each export by itself, and the list says what the company shares on purpose.
@@ -150,9 +153,9 @@ test "trying a name doesn't tell an outsider who is in the company" with scenari
 // two_worlds can't make up these calls' arguments, so an outsider sends them in the scene.
 fn try_each_write(volunteer: TestClient, id: Str) {
   report_as(volunteer, id, 4)
-  volunteer.send(Server.answers.accept_record(Seen.of(volunteer.send(Server.answers.one(id)))))
-  volunteer.send(Server.answers.say_absent(question(volunteer, id)))
-  volunteer.send(Server.answers.withdraw(question(volunteer, id)))
+  accept_record_as(volunteer, id)
+  say_absent_as(volunteer, id)
+  withdraw_as(volunteer, id)
   try_captains_writes(volunteer, question(volunteer, id).value.entry)
 }
 
@@ -189,7 +192,7 @@ fn set_up_users(name: Str) -> Customer {
   (stranger, signed_out) = (joined("new-{name}"), joined("old-{name}"))
   expect signed_out.post("/_calls/sign_out", "").status() == 204
   (leaver, leaver_id) = invited("left-{name}", :captain)
-  captain.send(Server.people.set_disabled(leaver_id, true))
+  disable(leaver_id)
   _ = captain.send(Server.callouts.record(alarm("2027-02-{name.size + 10} 14:30", name)))
   captain.send(Server.people.invite("typo-{name}", "typo-{name}@example.com"))
   captain.send(Server.people.withdraw(id_of(captain, "typo-{name}")))

@@ -4,11 +4,12 @@ import tasks
 import test_tabs { css, in_row }
 import server/scenarios { TestClient, kill, move_clock, start, wait }
 import ../share/samples { alarm, period }
-import ./lists
 import ./main { play }
 import ./people
 import ./test_accounts { invited, joined, signed_in }
-import ./test_calls { qualify, question, recorded, report_as, set_mark, sheet }
+import ./test_calls {
+  disable, qualify, question, recorded, report_as, say_absent_as, set_mark, withdraw_as,
+}
 import ./test_company { new_company }
 import ./test_screens { minutes_field }
 
@@ -24,9 +25,9 @@ test "a volunteer's answers don't touch anyone else's" with scenarios {
     report_as(ana, id, 7)
     expect captain.send(Server.answers.withdraw(question(ana, id))) fails _
     report_as(captain, id, 3)
-    captain.send(Server.answers.say_absent(question(captain, id)))
+    say_absent_as(captain, id)
     expect reply_of(captain, id) is :absent
-    captain.send(Server.answers.withdraw(question(captain, id)))
+    withdraw_as(captain, id)
     expect reply_of(captain, id) is :unanswered and reply_of(ana, id) == :arrived(7)
 
     stranger = joined("Mal")
@@ -46,7 +47,7 @@ test "a captain can't take over or remove a volunteer's account, and disabling i
     expect captain.send(Server.people.withdraw(ana_id)) fails e and e.kind is :invalid
     expect reply_of(ana, id) == :arrived(7)
 
-    captain.send(Server.people.set_disabled(ana_id, true))
+    disable(ana_id)
     attendees = captain.send(Server.callouts.one(id)).attendance.attendees
     expect attendees.map(it => "{it.name} {it.arrival.minutes}") == ["Ana 7"]
   })
@@ -54,21 +55,19 @@ test "a captain can't take over or remove a volunteer's account, and disabling i
 
 test "a late report gets the qualifications of the callout's day, and not today's" with scenarios {
   play(() => {
-    ((ana, ana_id), (bo, bo_id), id) = (invited("Ana"), invited("Bo"), recorded("2027-02-10 23:30"))
-    qualify(ana_id, [period(:driver, "2020-01-01", "2027-02-10")])
-    qualify(bo_id, [period(:driver, "2027-02-11")])
-    report_as(ana, id, 45)
-    report_as(bo, id, 45)
-    expect drove(ana, id) and not drove(bo, id)
+    company = new_company("Ana Cy")
+    qualify(company.ids["Ana"], [period(:driver, "2020-01-01", "2027-02-10")])
+    qualify(company.ids["Cy"], [period(:driver, "2027-02-11")])
+    id = company.attends("2027-02-10 23:30", "Ana:45 Cy:45")
+    expect drove(company.clients["Ana"], id) and not drove(company.clients["Cy"], id)
   })
 }
 
 test "an arrival keeps its qualifications until its volunteer accepts a new record" with scenarios {
   play(() => {
-    ((ana, ana_id), id) = (invited("Ana"), recorded("2027-02-10 14:30"))
-    qualify(ana_id, [period(:driver, "2020-01-01")])
-    report_as(ana, id, 4)
-    qualify(ana_id, [])
+    company = new_company("Ana")
+    (ana, id) = (company.clients["Ana"], company.attends("2027-02-10 14:30", "Ana:4"))
+    qualify(company.ids["Ana"], [])
     report_as(ana, id, 5)
     accepting = Server.answers.accept_record(Seen.of(ana.send(Server.answers.one(id))))
     expect signed_in("captain").send(accepting) fails _
@@ -170,18 +169,19 @@ test "a callout is asked about for 30 days from when it's recorded, and can be a
 test "a volunteer accepts a corrected record for just the days that it covers"
     with scenarios, test_tabs {
   play(() => {
-    (ana, ana_id) = invited("Ana")
+    company = new_company("Cy")
+    cy = company.clients["Cy"]
     ids = ["2027-02-09 10:00", "2027-02-10 10:00", "2027-02-11 10:00"].map(when => recorded(when))
-    for id in ids { report_as(ana, id, 5) }
-    qualify(ana_id, [period(:driver, "2027-02-10")])
+    for id in ids { report_as(cy, id, 5) }
+    qualify(company.ids["Cy"], [period(:driver, "2027-02-10")])
 
-    tab = ana.open_tab("/answers")
+    tab = cy.open_tab("/answers")
     expect tab.count(css("#outdated li")) == 2 and tab.texts(css("nav .count")) == ["2"]
     expect not tab.has_text(css("main"), "You're up to date.")
     tab.click("Update them all")
     expect tab.has_text(css("main"), "You're up to date.")
     expect tab.count(css("#outdated li")) == 0 and tab.count(css("#latest li")) == 3
-    expect ids.map(id => drove(ana, id)) == [false, true, true]
+    expect ids.map(id => drove(cy, id)) == [false, true, true]
   })
 }
 
@@ -206,7 +206,7 @@ test "a callout with a list asks only those listed who haven't answered" with sc
     company.says_absent(id, "Ana")
     expect asked_of("Ana") == []
 
-    company.captain.send(Server.lists.remove(sheet(id)))
+    company.removes_list(id)
     expect asked_of("Lia") == [id]
   })
 }

@@ -6,7 +6,6 @@ import ./account
 import ./callouts
 import ./lists
 import ./main { name_as_earlier_release, play }
-import ./people
 import ./test_calls { recorded, set_mark, sheet }
 import ./test_company { new_company }
 import ./test_screens { asked_in, reloaded }
@@ -45,7 +44,7 @@ test "it shows who has left, and where someone said they didn't go, until they r
     for id in [early, late] { company.lists(id, "Bo Dan") }
     company.says_absent(early, "Dan")
     company.reports(late, "Bo:3")
-    company.captain.send(Server.people.set_disabled(company.ids["Bo"], true))
+    company.disables("Bo")
 
     tab = company.captain.open_tab("/ask")
     expect asked_in(tab) == ["Dan 2 callouts", "Bo Has left 1 callout"]

@@ -1,10 +1,9 @@
 // Reads the first screen back, and compares it with answers that were worked out by hand.
 import test_tabs { BrowserTab, css }
 import server/scenarios
-import ./lists
 import ./main { play }
 import ./test_accounts { invited, signed_in }
-import ./test_calls { recorded, sheet }
+import ./test_calls { recorded }
 import ./test_company { Company, new_company }
 import ./test_screens { counts_in, most_often_in, reloaded }
 
@@ -119,7 +118,7 @@ test "an empty list is confirmed and certain, and having no list is neither"
     expect counts_in(tab) == ["3", "1 confirmed", "3 100%", "1 for certain"]
     expect tab.attribute(css("a.dot:not(.provisional)"), "href") == "/callouts/{ids[0]}"
 
-    company.captain.send(Server.lists.remove(sheet(ids[0])))
+    company.removes_list(ids[0])
     expect counts_in(reloaded(tab)) == ["3", "0 confirmed", "3 100%", "0 for certain"]
     expect tab.count(css("a.dot.provisional")) == 3
   })

@@ -5,7 +5,6 @@ import server/scenarios
 import ../share/samples { period }
 import ./account
 import ./main { play }
-import ./people
 import ./test_accounts { invited, joined, signed_in }
 import ./test_calls { qualify, recorded, report_as, set_mark }
 import ./test_company { new_company }
@@ -165,7 +164,7 @@ test "the list, its dialog and whom to ask fit a phone with the longest name, in
     company.says_absent(id, "Ana")
     company.reports(id, "Lia:3")
     _ = company.clients["Ana"].send(Server.account.rename(Edit.of("Ana", "W".repeat(100))))
-    company.captain.send(Server.people.set_disabled(company.ids["Ana"], true))
+    company.disables("Ana")
 
     tab = company.captain.open_tab("/account")
     if each(false, true) { tab.click("Español") }

@@ -64,7 +64,7 @@ test "someone who has left is offered after the roster, listed or not, and a mar
   play(() => {
     (company, id) = (new_company("Ana Bo Cy Dan Gus Lia"), recorded("2027-02-10 14:30"))
     company.lists(id, "Ana Dan")
-    company.captain.send(Server.people.set_disabled(company.ids["Dan"], true))
+    company.disables("Dan")
     tab = company.captain.open_tab("/callouts/{id}")
     for button in ["Change the list", "Cy", "Save"] { tab.click(button) }
     expect listed(tab) == ["Ana, Cy, and Dan"]

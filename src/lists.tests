@@ -23,7 +23,7 @@ test "a list is saved, changed, emptied and removed, and lasts through a restart
       expect sheet(id).value.listed == company.ids_of(names)
     }
 
-    company.captain.send(Server.lists.remove(sheet(id)))
+    company.removes_list(id)
     expect sheet(id).value.listed is none
   })
 }

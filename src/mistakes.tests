@@ -2,10 +2,8 @@
 import calls { Seen }
 import test_tabs { BrowserTab, css }
 import server/scenarios { kill, start, wait }
-import ./answers
 import ./callouts
 import ./main { play }
-import ./people
 import ./test_accounts { signed_in }
 import ./test_calls { question, recorded, set_mark }
 import ./test_company { Company, new_company }
@@ -74,11 +72,8 @@ test "an arrival keeps a callout from being marked, even a leaver's" with scenar
     tab.click(mark)
     expect tab.has_text(css("body"), has_arrival) and headline(tab) == ["Full crew in 8 minutes"]
 
-    for volunteer in [company.clients["Dan"], company.clients["Cy"], company.clients["Bo"]] {
-      volunteer.send(Server.answers.withdraw(question(volunteer, real)))
-    }
-
-    company.captain.send(Server.people.set_disabled(company.ids["Ana"], true))
+    for name in ["Bo", "Cy", "Dan"] { company.withdraws(real, name) }
+    company.disables("Ana")
     expect set_mark(real, true) fails e and e.message == has_arrival
   })
 }
@@ -163,7 +158,7 @@ test "an arrival that beats the mark stays, and once all is withdrawn the callou
     expect tab.has_text(css("body"), has_arrival)
     expect question(company.clients["Dan"], double).value.reply == :arrived(4)
 
-    company.clients["Dan"].send(Server.answers.withdraw(question(company.clients["Dan"], double)))
+    company.withdraws(double, "Dan")
     tab.click(mark)
     expect headline(tab) == ["Recorded by mistake"] and not tab.is_visible("Delete")
 

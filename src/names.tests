@@ -10,6 +10,7 @@ import ./people
 import ./reset
 import ./test_accounts { id_of, invited, joined, mailed_code, signed_in }
 import ./test_calls { recorded, report_as, sheet }
+import ./test_company { Company, new_company }
 
 test plain {
   "Ana"                         => "ana"
@@ -23,13 +24,11 @@ test plain {
 
 const is_taken = "Someone in the company already has that name. Add a second surname or an initial."
 
-data Company { captain: TestClient, ana: TestClient, ana_id: Text, bo: TestClient, bo_id: Text }
-
 // The roster is the captain, Ana, Bo and José Peña.
-fn new_company() -> Company {
-  (captain, (ana, ana_id), (bo, bo_id)) = (signed_in("captain"), invited("Ana"), invited("Bo"))
-  rename(invited("Pepe").0, "José Peña")
-  Company { captain, ana, ana_id, bo, bo_id }
+fn company_with_jose() -> Company {
+  company = new_company("Ana Bo Gus")
+  rename(company.clients["Gus"], "José Peña")
+  company
 }
 
 fn own_name(person: TestClient) -> Text { person.send(Server.account.me()).name }
@@ -47,7 +46,7 @@ fn cannot_take(person: TestClient, name: Str) {
 
 test "a taken name is refused, however it's typed, but ñ isn't n" with scenarios {
   play(() => {
-    bo = new_company().bo
+    bo = company_with_jose().clients["Bo"]
     for name in ["Ana", "ANA", " ana ", "jose  peña", "captain"] { cannot_take(bo, name) }
     for name in ["José Pena", "José Peña Soto", " Bo  Díaz "] { rename(bo, name) }
   })
@@ -55,7 +54,7 @@ test "a taken name is refused, however it's typed, but ñ isn't n" with scenario
 
 test "the refusal is beside the name's field, in both languages" with scenarios, test_tabs {
   play(() => {
-    tab = new_company().bo.open_tab("/account")
+    tab = company_with_jose().clients["Bo"].open_tab("/account")
     tab.type("Name", "Ana")
     tab.click("Save name")
     expect tab.texts(css("fieldset:has([autocomplete=name]) .field-error")) == [is_taken]
@@ -75,7 +74,8 @@ test "the refusal is beside the name's field, in both languages" with scenarios,
 
 test "someone respells their own name, and frees it by taking another" with scenarios {
   play(() => {
-    Company { ana, bo, .. } = new_company()
+    company = company_with_jose()
+    (ana, bo) = (company.clients["Ana"], company.clients["Bo"])
     rename(ana, "ANA")
     cannot_take(bo, "Ana")
     rename(ana, "Ana Ruiz")
@@ -86,7 +86,8 @@ test "someone respells their own name, and frees it by taking another" with scen
 test "of two who ask for a name at once, one gets it and the other keeps theirs" (_seed: sim.Seed)
     with scenarios {
   play(() => {
-    Company { ana, bo, .. } = new_company()
+    company = company_with_jose()
+    (ana, bo) = (company.clients["Ana"], company.clients["Bo"])
     asking = [(ana, "Ana"), (bo, "Bo")]
     replies = simulate(only: [], () => tasks.map(asking, ((person, name)) => {
       person.post_call(Server.account.rename(Edit.of(name, "Cy")))
@@ -102,42 +103,42 @@ test "of two who ask for a name at once, one gets it and the other keeps theirs"
 
 // ## Inviting
 
-fn Company.invite_eva(self, name: Str) {
-  @captain.send(Server.people.invite(name, "eva@example.com"))
+fn invite_eva(company: Company, name: Str) {
+  company.captain.send(Server.people.invite(name, "eva@example.com"))
 }
 
-fn Company.cannot_invite_eva(self, name: Str) {
-  (before, since) = (@captain.send(Server.people.list()), checkpoint())
-  expect @invite_eva(name) fails e and e.message == is_taken and e.field == "name"
-  expect @captain.send(Server.people.list()) == before
+fn cannot_invite_eva(company: Company, name: Str) {
+  (before, since) = (company.captain.send(Server.people.list()), checkpoint())
+  expect invite_eva(company, name) fails e and e.message == is_taken and e.field == "name"
+  expect company.captain.send(Server.people.list()) == before
   expect consistently(30s, () => since.outgoing_calls("MAIL").is_empty())
 }
 
 // Returns the code in her link, once that has been mailed.
-fn Company.mail_eva(self, name: Str) -> Text {
+fn mail_eva(company: Company, name: Str) -> Text {
   since = checkpoint()
-  @invite_eva(name)
+  invite_eva(company, name)
   mailed_code("Eva", since)
 }
 
 test "nobody is invited under a taken name, and an invitation holds one until it's withdrawn"
     with scenarios {
   play(() => {
-    company = new_company()
-    company.cannot_invite_eva("JOSÉ PEÑA")
-    for _ in 0..2 { _ = company.mail_eva("Eva") }
-    company.cannot_invite_eva("Bo")
-    cannot_take(company.bo, "Eva")
+    company = company_with_jose()
+    cannot_invite_eva(company, "JOSÉ PEÑA")
+    for _ in 0..2 { _ = mail_eva(company, "Eva") }
+    cannot_invite_eva(company, "Bo")
+    cannot_take(company.clients["Bo"], "Eva")
     company.captain.send(Server.people.withdraw(id_of(company.captain, "Eva")))
-    rename(company.bo, "Eva")
+    rename(company.clients["Bo"], "Eva")
   })
 }
 
 test "a refused invitation leaves the earlier link working" with scenarios {
   play(() => {
-    company = new_company()
-    code = company.mail_eva("Eva")
-    company.cannot_invite_eva("Bo")
+    company = company_with_jose()
+    code = mail_eva(company, "Eva")
+    cannot_invite_eva(company, "Bo")
     anonymous().send(Server.reset.set_password(code, "a-password"))
     expect own_name(signed_in("Eva")) == "Eva"
   })
@@ -146,19 +147,19 @@ test "a refused invitation leaves the earlier link working" with scenarios {
 test "an invitation doesn't bring someone back under a name that was taken meanwhile"
     with scenarios {
   play(() => {
-    company = new_company()
-    _ = company.mail_eva("Eva")
+    company = company_with_jose()
+    _ = mail_eva(company, "Eva")
     company.captain.send(Server.people.set_role(id_of(company.captain, "Eva"), :waiting))
-    rename(company.bo, "Eva")
-    company.cannot_invite_eva("Eva")
-    company.invite_eva("Eva Soto")
-    cannot_take(company.bo, "Eva Soto")
+    rename(company.clients["Bo"], "Eva")
+    cannot_invite_eva(company, "Eva")
+    invite_eva(company, "Eva Soto")
+    cannot_take(company.clients["Bo"], "Eva Soto")
   })
 }
 
 test "an invitation's refusal is beside the name's field" with scenarios, test_tabs {
   play(() => {
-    office = new_company().captain.open_tab("/people")
+    office = company_with_jose().captain.open_tab("/people")
     office.type("Their name", "ana")
     office.type("Their email", "eva@example.com")
     office.click("Invite")
@@ -175,9 +176,9 @@ fn must_change(name: Str) -> Text {
 
 test "someone who is waiting holds no name, and isn't let in while theirs is taken" with scenarios {
   play(() => {
-    (Company { captain, bo, .. }, lia) = (new_company(), joined("Lia"))
+    (Company { captain, clients, .. }, lia) = (company_with_jose(), joined("Lia"))
     id = id_of(captain, "Lia")
-    rename(bo, "Lia")
+    rename(clients["Bo"], "Lia")
     admitting = each(
       Server.people.let_in(id),
       Server.people.set_role(id, :volunteer),
@@ -194,9 +195,10 @@ test "someone who is waiting holds no name, and isn't let in while theirs is tak
 
 test "someone who has left holds no name, and isn't enabled while theirs is taken" with scenarios {
   play(() => {
-    (Company { captain, ana, ana_id, bo, .. }, id) = (new_company(), recorded("2027-02-10 14:30"))
-    report_as(ana, id, 2)
-    captain.send(Server.people.set_disabled(ana_id, true))
+    company = company_with_jose()
+    (captain, ana_id, bo) = (company.captain, company.ids["Ana"], company.clients["Bo"])
+    id = company.attends("2027-02-10 14:30", "Ana:2")
+    company.disables("Ana")
     expect arrivals(id) == [(copy ana_id, 2)]
     rename(bo, "Ana")
     expect captain.send(Server.people.set_disabled(ana_id, false)) fails e
@@ -217,12 +219,12 @@ fn arrivals(callout_id: Str) -> List<(Text, Int)> {
 test "the captain is told whose name it is, by a button or the menu, in both languages"
     with scenarios, test_tabs {
   play(() => {
-    Company { captain, ana_id, bo, .. } = new_company()
+    company = company_with_jose()
     _ = joined("Jose Peña")
-    captain.send(Server.people.set_disabled(ana_id, true))
-    rename(bo, "ANA")
+    company.disables("Ana")
+    rename(company.clients["Bo"], "ANA")
 
-    office = captain.open_tab("/people")
+    office = company.captain.open_tab("/people")
     office.click("Let Jose Peña in")
     expect office.is_visible(must_change("Jose Peña"))
     office.visit("/people?lang=es")
@@ -239,7 +241,7 @@ test "the captain is told whose name it is, by a button or the menu, in both lan
 test "two who already share a name can do all that they could, until one gives it up"
     with scenarios {
   play(() => {
-    captain = new_company().captain
+    captain = company_with_jose().captain
     ((father, father_id), (son, son_id)) = (invited("Dan"), invited("Junior"))
     name_as_earlier_release(son_id, "Dan")
     expect own_name(father) == "Dan" and own_name(son) == "Dan"
@@ -259,16 +261,16 @@ test "two who already share a name can do all that they could, until one gives i
 
 test "an invited person who already shares a name can be sent a new link" with scenarios {
   play(() => {
-    company = new_company()
-    company.invite_eva("Eva")
-    name_as_earlier_release(company.bo_id, "Eva")
-    company.invite_eva("Éva")
+    company = company_with_jose()
+    invite_eva(company, "Eva")
+    name_as_earlier_release(company.ids["Bo"], "Eva")
+    invite_eva(company, "Éva")
   })
 }
 
 test "the settings add a captain even if \"Captain\" is taken" with scenarios {
   play(() => {
-    first = new_company().captain
+    first = company_with_jose().captain
     start(["ADMIN_EMAIL=second@example.com"])
     for captain in [first, signed_in("second")] {
       me = captain.send(Server.account.me())

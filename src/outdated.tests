@@ -7,7 +7,6 @@ import ./answers
 import ./callouts
 import ./lists
 import ./main { play }
-import ./people
 import ./test_calls { qualify, recorded, sheet }
 import ./test_company { Company, new_company }
 import ./test_screens {
@@ -48,11 +47,6 @@ fn seen_by_cy(company: Company, id: Str) -> List<Text> {
   result_in(company.clients["Cy"].open_tab("/callouts/{id}"))
 }
 
-fn ana_accepts(company: Company, id: Str) {
-  ana = company.clients["Ana"]
-  ana.send(Server.answers.accept_record(Seen.of(ana.send(Server.answers.one(id)))))
-}
-
 test "a callout isn't confirmed or certain against the captain's own record"
     with scenarios, test_tabs {
   play(() => {
@@ -82,7 +76,7 @@ test "it's confirmed once the volunteer accepts the record, or the record agrees
   play(() => {
     (company, id) = late_driver()
     if each(false, true) {
-      ana_accepts(company, id)
+      company.accepts_record(id, "Ana")
       expect seen_by_cy(company, id) == ["Full crew in 3 minutes", "Confirmed", none_awaited]
     } else {
       qualify(company.ids["Ana"], each([], [period(:driver, "2027-02-11")]))
@@ -96,17 +90,14 @@ test "an arrival stays out of date if its volunteer leaves or is unticked, and i
   play(() => {
     (company, id) = late_driver()
     (leaves, is_unticked) = each((true, false), (false, true), (true, true))
-    if leaves {
-      company.captain.send(Server.people.set_disabled(company.ids["Ana"], true))
-    }
-
+    if leaves { company.disables("Ana") }
     if is_unticked { company.lists(id, "Bo Cy Dan") }
     tab = company.captain.open_tab("/callouts/{id}")
     expect result_in(tab) == maybe_in_three
 
     named = "Out of date until they accept the record (1) Ana"
     expect roll_in(tab).has(named)
-    company.captain.send(Server.lists.remove(sheet(id)))
+    company.removes_list(id)
     expect roll_in(reloaded(tab)).has(named)
   })
 }
@@ -127,7 +118,7 @@ test "a driver whom the record no longer has keeps her seat until she accepts th
     ]
     expect tab.texts(css(".seats li:first-child > *")) == ["Driver", "Ana"]
 
-    ana_accepts(company, id)
+    company.accepts_record(id, "Ana")
     expect result_in(reloaded(tab)) == certainly_none
   })
 }
@@ -148,7 +139,7 @@ test "in the best case an arrival has what it or the record gives, and still fil
       == ["No full crew", "Provisional", none_awaited, "2 arrivals are out of date.", three_at_best]
     expect tab.is_visible("The truck was waiting for a leader.")
 
-    company.captain.send(Server.lists.remove(sheet(id)))
+    company.removes_list(id)
     expect result_in(reloaded(tab))
       == ["No full crew", "Provisional", "There's no attendance list yet."]
   })

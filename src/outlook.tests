@@ -3,11 +3,9 @@ import calls { Edit }
 import test_tabs { BrowserTab, css }
 import server/scenarios { kill, start }
 import ../share/samples { alarm, period }
-import ./answers
 import ./callouts
 import ./main { play }
-import ./people
-import ./test_calls { qualify, question, recorded, set_mark }
+import ./test_calls { qualify, recorded, set_mark }
 import ./test_company { Company, new_company }
 import ./test_screens { certain, counts_in, none_awaited, reloaded, result_in, three_at_best }
 
@@ -50,8 +48,7 @@ test "a callout is confirmed just while everyone listed has an arrival" with sce
     company.reports(id, "Lia:1")
     expect result_in(reloaded(tab)) == ["Full crew in 5 minutes", "Confirmed", none_awaited]
 
-    dan = company.clients["Dan"]
-    dan.send(Server.answers.withdraw(question(dan, id)))
+    company.withdraws(id, "Dan")
     expect result_in(reloaded(tab))
       == ["Full crew in 8 minutes", "Provisional", one_awaited, five_at_best]
   })
@@ -103,7 +100,7 @@ test "someone who has left is awaited until they're unticked" with scenarios, te
     (company, id) = (new_company("Ana Bo Cy Dan Gus"), recorded(today))
     company.reports(id, "Cy:2 Dan:3 Bo:5")
     company.lists(id, "Ana Bo Cy Dan")
-    company.captain.send(Server.people.set_disabled(company.ids["Ana"], true))
+    company.disables("Ana")
     tab = page_of(company, id)
     expect result_in(tab)[1..] == ["Provisional", one_awaited, five_at_best]
     company.lists(id, "Ana Bo Cy Dan Gus")
@@ -118,7 +115,7 @@ test "a driver who came, never reported and has left can be listed, so it isn't 
   play(() => {
     (company, id) = (new_company(), recorded(today))
     company.reports(id, "Bo:3 Cy:3 Dan:3")
-    company.captain.send(Server.people.set_disabled(company.ids["Ana"], true))
+    company.disables("Ana")
     tab = company.captain.open_tab("/callouts/{id}")
     tab.click("Take attendance")
     expect tab.texts(css(".ticks label")) == ["Bo", "Captain", "Cy", "Dan", "Ana Has left"]

@@ -2,8 +2,7 @@ import test_tabs { BrowserTab, css }
 import server/scenarios
 import ../share/samples { period }
 import ./main { play }
-import ./people
-import ./test_calls { qualify, recorded, set_mark }
+import ./test_calls { disable, qualify, recorded, set_mark }
 import ./test_company { new_company }
 import ./test_screens { reloaded, roll_in }
 
@@ -58,9 +57,7 @@ test "the roll call names those who have left, and a marked callout awaits nobod
     company.says_absent(id, "Bo")
     is_marked = each(false, true)
     if is_marked { set_mark(id, true) } else { company.reports(id, "Gus:1") }
-    for _, user_id in company.ids {
-      company.captain.send(Server.people.set_disabled(user_id, true))
-    }
+    for _, user_id in company.ids { disable(user_id) }
 
     tab = company.captain.open_tab("/callouts/{id}")
     if is_marked {

@@ -3,9 +3,8 @@ import server/scenarios { wait }
 import ../share/qualifications { Period }
 import ../share/samples { period }
 import ./main { play }
-import ./people
 import ./test_accounts { invited, joined, signed_in }
-import ./test_calls { qualify }
+import ./test_calls { disable, qualify }
 
 test "the roster counts who is qualified today, and leaves out those who aren't in the company"
     with scenarios, test_tabs {
@@ -16,7 +15,7 @@ test "the roster counts who is qualified today, and leaves out those who aren't 
     qualify(bo_id, [period(:driver, "2020-01-01", "2027-03-01"), period(:leader, "2027-03-02")])
     qualify(cy_id, [period(:leader, "2020-01-01", "2027-02-28")])
     qualify(leaver_id, [period(:driver, "2020-01-01")])
-    signed_in("captain").send(Server.people.set_disabled(leaver_id, true))
+    disable(leaver_id)
 
     tab = ana.open_tab("/company")
     expect tab.texts(css(".stats dd")) == ["4", "2", "1"]

@@ -8,6 +8,7 @@ import ../share/samples { alarm }
 import ./answers { Question }
 import ./callouts
 import ./lists { Sheet }
+import ./people
 import ./roster
 import ./test_accounts { signed_in }
 
@@ -31,6 +32,11 @@ pub fn qualify(id: Str, periods: List<Period>) {
   _ = captain.send(Server.roster.set_qualifications(id, Edit.of(was, History { periods })))
 }
 
+// Has the captain disable someone's account.
+pub fn disable(id: Str) {
+  signed_in("captain").send(Server.people.set_disabled(id, true))
+}
+
 // A callout and its list, as the captain would open them.
 pub fn sheet(id: Str) -> Seen<Sheet> {
   Seen.of(signed_in("captain").send(Server.lists.of_callout(id)).sheet)
@@ -43,4 +49,16 @@ pub fn question(volunteer: TestClient, id: Str) -> Seen<Question> {
 
 pub fn report_as(volunteer: TestClient, id: Str, minutes: Minutes) {
   volunteer.send(Server.answers.report(question(volunteer, id), minutes))
+}
+
+pub fn say_absent_as(volunteer: TestClient, id: Str) {
+  volunteer.send(Server.answers.say_absent(question(volunteer, id)))
+}
+
+pub fn withdraw_as(volunteer: TestClient, id: Str) {
+  volunteer.send(Server.answers.withdraw(question(volunteer, id)))
+}
+
+pub fn accept_record_as(volunteer: TestClient, id: Str) {
+  volunteer.send(Server.answers.accept_record(Seen.of(volunteer.send(Server.answers.one(id)))))
 }

@@ -2,10 +2,11 @@
 import server/scenarios { TestClient }
 import ../share/qualifications { Skill }
 import ../share/samples { period }
-import ./answers
 import ./lists
 import ./test_accounts { invited, signed_in }
-import ./test_calls { qualify, question, recorded, report_as, sheet }
+import ./test_calls {
+  accept_record_as, disable, qualify, recorded, report_as, say_absent_as, sheet, withdraw_as,
+}
 
 // A name stands for the same qualifications in every company, as it does in test/company.py.
 table skills_of(name: Str) -> List<Skill> {
@@ -57,6 +58,12 @@ pub fn Company.lists(self, id: Str, names: Str) {
   @captain.send(Server.lists.save(sheet(id), @ids_of(names)))
 }
 
-pub fn Company.says_absent(self, id: Str, name: Str) {
-  @clients[name].send(Server.answers.say_absent(question(@clients[name], id)))
-}
+pub fn Company.removes_list(self, id: Str) { @captain.send(Server.lists.remove(sheet(id))) }
+
+pub fn Company.says_absent(self, id: Str, name: Str) { say_absent_as(@clients[name], id) }
+
+pub fn Company.withdraws(self, id: Str, name: Str) { withdraw_as(@clients[name], id) }
+
+pub fn Company.accepts_record(self, id: Str, name: Str) { accept_record_as(@clients[name], id) }
+
+pub fn Company.disables(self, name: Str) { disable(@ids[name]) }

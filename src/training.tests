@@ -2,7 +2,6 @@ import test_tabs { css }
 import server/scenarios
 import ../share/samples { period }
 import ./main { play }
-import ./people
 import ./test_accounts { id_of }
 import ./test_calls { qualify, report_as }
 import ./test_company { new_company }
@@ -30,7 +29,7 @@ test "the captain is told whose training would have helped most" with scenarios,
     // Last year's callout had only Lia to drive and to lead, so either skill would have completed
     // it.
     qualify(company.ids["Cy"], [period(:driver, "2027-03-01")])
-    company.captain.send(Server.people.set_disabled(company.ids["Gus"], true))
+    company.disables("Gus")
     tab.click("All time")
     expect tab.texts(css(".training strong"))
       == ["Dan, as a driver", "Cy, as a leader", "Dan, as a leader"]

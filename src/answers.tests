@@ -1,7 +1,7 @@
 import calls { Edit }
 import sim
 import tasks
-import test_tabs { css, in_row }
+import test_tabs { BrowserTab, css, in_row }
 import server/scenarios { TestClient, kill, move_clock, start, wait }
 import ../share/samples { alarm, period }
 import ./main { play }
@@ -11,7 +11,7 @@ import ./test_calls {
   disable, qualify, question, recorded, report_as, say_absent_as, set_mark, withdraw_as,
 }
 import ./test_company { new_company }
-import ./test_screens { minutes_field }
+import ./test_screens { minutes_field, reloaded }
 
 fn reply_of(volunteer: TestClient, id: Str) -> Reply { question(volunteer, id).value.reply }
 
@@ -182,6 +182,36 @@ test "a volunteer accepts a corrected record for just the days that it covers"
     expect tab.has_text(css("main"), "You're up to date.")
     expect tab.count(css("#outdated li")) == 0 and tab.count(css("#latest li")) == 3
     expect ids.map(id => drove(cy, id)) == [false, true, true]
+  })
+}
+
+// Those days of November 2026 at 10:00, as the page writes them, latest first.
+fn november(first: Int, last: Int) -> List<Text> {
+  List.filled_by(last - first + 1, i => "Nov {last - i}, 2026 · 10:00")
+}
+
+fn days_under(tab: BrowserTab, section: Str) -> List<Text> {
+  tab.texts(css("{section} hgroup p")).map(when => Text(when["Sun, ".size..]))
+}
+
+test "the latest twelve answers are shown, apart from one that's out of date"
+    with scenarios, test_tabs {
+  play(() => {
+    company = new_company()
+    for day in 1..=14 {
+      _ = company.attends("2026-11-{day.zero_pad(2)} 10:00", "Cy:{day}")
+    }
+
+    tab = company.clients["Cy"].open_tab("/answers")
+    expect days_under(tab, "#latest") == november(3, 14) and days_under(tab, "#outdated") == []
+    expect tab.texts(css(".own-reply")) == List.filled_by(12, i => "You took {14 - i} minutes.")
+
+    qualify(company.ids["Cy"], [period(:leader, "2026-11-14")])
+    expect days_under(reloaded(tab), "#outdated") == november(14, 14)
+    expect days_under(tab, "#latest") == november(2, 13)
+    expect tab.texts(css("section h2"))
+      == ["Your qualifications were corrected", "Your latest answers"]
+    expect tab.count(css("#outdated .alert")) == 1 and tab.count(css("#latest .alert")) == 0
   })
 }
 

@@ -6,7 +6,8 @@ import server/scenarios { anonymous, kill, move_clock, start }
 import ../share/samples { alarm }
 import ./main { play }
 import ./test_accounts { invited, signed_in }
-import ./test_calls { recorded }
+import ./test_calls { question, recorded }
+import ./test_company { new_company }
 
 test "a callout is recorded once, even if it's sent again after a restart" with scenarios {
   play(() => {
@@ -150,5 +151,42 @@ test "a place that's one long word fits a phone" with scenarios, test_tabs {
     tab = signed_in("captain").open_tab("/callouts/{id}")
     tab.resize(390, 800)
     expect not tab.overflows_horizontally(css("html"))
+  })
+}
+
+test "the dialog refuses a year before 1851 and a place of over 120 characters together"
+    with scenarios, test_tabs {
+  play(() => {
+    tab = signed_in("captain").open_tab("/callouts")
+    tab.click("Record a callout")
+    tab.type("Date", "1850-12-31")
+    tab.type("Time of the alarm", "10:00")
+    tab.type("Place", "ñ".repeat(121))
+    tab.click("Record")
+    expect tab.texts(css("dialog .field-error"))
+      == ["Check the year.", "Keep the place to 120 characters."]
+
+    tab.type("Date", "1851-01-01")
+    tab.type("Place", "ñ".repeat(120))
+    tab.click("Record")
+    expect tab.texts(css("header hgroup > *"))
+      == ["Building fire: {"ñ".repeat(120)}", "Wed, Jan 1, 1851 · 10:00"]
+  })
+}
+
+test "a correction may put saved arrivals in the future, but a volunteer can't report one there"
+    with scenarios {
+  play(() => {
+    company = new_company()
+    id = company.attends("2026-12-07 10:00", "Ana:600 Bo:600 Cy:600 Dan:600")
+    moving = Edit.of(alarm("2026-12-07 10:00"), alarm("2027-03-01 05:50"))
+    _ = company.captain.send(Server.callouts.correct(id, moving))
+    expect company.captain.send(Server.callouts.list())[0].verdict.minute == 600
+
+    expect company.reports(id, "Cy:599") fails e
+      and e.message == "It hasn't been that long since the alarm."
+    company.reports(id, "Cy:5")
+    expect question(company.clients["Cy"], id).value.reply == :arrived(5)
+    expect company.captain.send(Server.callouts.list())[0].verdict.minute == 600
   })
 }

@@ -1,9 +1,11 @@
-// The log keeps a captain's place while they work through old callouts.
+// The log's order, and that it keeps a captain's place while they work through old callouts.
 import test_tabs { BrowserTab, css }
 import server/scenarios
 import ./main { play }
 import ./test_accounts { invited, signed_in }
 import ./test_calls { recorded }
+import ./test_company { new_company }
+import ./test_screens { result_in }
 
 // Reads the day of each row on the table's present page, as in "Nov 26".
 fn days_in(tab: BrowserTab) -> List<Text> {
@@ -84,5 +86,25 @@ test "an address that asks for a page past the end gets the last, and nonsense i
       tab.visit("/callouts?{query}")
       expect days_in(tab).first() == "Nov 27"
     }
+  })
+}
+
+test "sorting by the minutes puts a callout with no crew last, whichever way it goes"
+    with scenarios, test_tabs {
+  play(() => {
+    company = new_company()
+    for (day, minutes) in [(1, 9), (3, 0), (4, 4)] {
+      turnout = "Ana:{minutes} Bo:{minutes} Cy:{minutes} Dan:{minutes}"
+      _ = company.attends("2026-12-0{day} 10:00", turnout)
+    }
+
+    _ = recorded("2026-12-02 10:00")
+    tab = company.captain.open_tab("/callouts")
+    tab.click("Full crew in")
+    expect days_in(tab) == ["Dec 3", "Dec 4", "Dec 1", "Dec 2"]
+    tab.click("Full crew in")
+    expect days_in(tab) == ["Dec 1", "Dec 4", "Dec 3", "Dec 2"]
+    tab.click("Thu, Dec 3, 2026 · 10:00")
+    expect result_in(tab)[0] == "Full crew at once"
   })
 }

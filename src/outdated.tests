@@ -145,8 +145,7 @@ test "in the best case an arrival has what it or the record gives, and still fil
   })
 }
 
-// Being out of date isn't saved, so this is also how an earlier release's data opens.
-test "saved callouts open as they were, and stay confirmed unless an arrival is out of date"
+test "a restart keeps arrivals and lists, and a callout stays confirmed unless it's out of date"
     with scenarios, test_tabs {
   play(() => {
     company = new_company()

@@ -5,9 +5,13 @@ import server/scenarios { kill, start }
 import ../share/samples { alarm, period }
 import ./callouts
 import ./main { play }
+import ./people
+import ./test_accounts { id_of }
 import ./test_calls { qualify, recorded, set_mark }
 import ./test_company { Company, new_company }
-import ./test_screens { certain, counts_in, none_awaited, reloaded, result_in, three_at_best }
+import ./test_screens {
+  asked_in, certain, counts_in, none_awaited, reloaded, result_in, three_at_best,
+}
 
 const today = "2027-03-01 05:00"
 
@@ -171,5 +175,32 @@ test "the log says which callouts are confirmed, and filters by it" with scenari
     tab.click("Filter by Result")
     tab.click(css("label", text: choice))
     expect tab.texts(css("td small")).join(", ") == found
+  })
+}
+
+test "an invitee who is renamed and then withdrawn counts in the best case until they're unticked"
+    with scenarios, test_tabs {
+  play(() => {
+    company = new_company()
+    company.captain.send(Server.people.invite("Eva", "eva@example.com"))
+    eva = id_of(company.captain, "Eva")
+    qualify(eva, [period(:driver, "2000-01-01")])
+    id = company.attends(today, "Bo:3 Cy:3 Dan:3")
+    tab = company.captain.open_tab("/callouts/{id}")
+    for button in ["Take attendance", "Bo", "Cy", "Dan", "Eva", "Save"] { tab.click(button) }
+
+    company.captain.send(Server.people.invite("Fede", "eva@example.com"))
+    expect result_in(reloaded(tab)).last() == three_at_best
+    expect asked_in(company.captain.open_tab("/ask")) == ["Fede 1 callout"]
+
+    company.captain.send(Server.people.withdraw(eva))
+    expect result_in(reloaded(tab)).last() == three_at_best
+    expect asked_in(company.captain.open_tab("/ask")) == ["Fede Has left 1 callout"]
+
+    for button in ["Change the list", "Fede Has left", "Save", "Change the list"] {
+      tab.click(button)
+    }
+
+    expect tab.texts(css(".ticks label")) == ["Ana", "Bo", "Captain", "Cy", "Dan"]
   })
 }

@@ -6,7 +6,8 @@ import ./callouts
 import ./main { play }
 import ./people
 import ./reset
-import ./test_accounts { id_of, invited, join_by_form, joined, mailed_code, signed_in }
+import ./test_accounts { email_of, id_of, invited, join_by_form, joined, mailed_code, signed_in }
+import ./test_company { new_company }
 
 test "a newcomer sees nothing until the captain lets them in" with scenarios, test_tabs {
   play(() => {
@@ -116,5 +117,20 @@ test "if two captains disable or demote each other at once, one of them is left"
     }))
 
     expect captains.count(it => it.post_call(Server.people.list()).status() == 200) == 1
+  })
+}
+
+test "those who are waiting come first and the disabled last, who aren't counted as waiting"
+    with scenarios, test_tabs {
+  play(() => {
+    company = new_company()
+    for name in ["Bo", "Dan"] {
+      company.captain.send(Server.people.set_role(company.ids[name], :waiting))
+    }
+
+    for name in ["Ana", "Bo"] { company.disables(name) }
+    office = company.captain.open_tab("/people")
+    expect office.texts(css(".list small")) == ["Dan", "Captain", "Cy", "Bo", "Ana"].map(email_of)
+    expect office.texts(css("nav [href='/people'] .count")) == ["1"]
   })
 }

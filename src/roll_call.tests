@@ -2,9 +2,9 @@ import test_tabs { BrowserTab, css }
 import server/scenarios
 import ../share/samples { period }
 import ./main { play }
-import ./test_calls { disable, qualify, recorded, set_mark }
+import ./test_calls { disable, qualify, recorded, say_absent_as, set_mark, withdraw_as }
 import ./test_company { new_company }
-import ./test_screens { reloaded, roll_in }
+import ./test_screens { reloaded, result_in, roll_in }
 
 test "the captain sees who hasn't answered and who didn't go, and a volunteer doesn't"
     with scenarios, test_tabs {
@@ -72,5 +72,25 @@ test "the roll call names those who have left, and a marked callout awaits nobod
       "Arrived unlisted (1) Gus",
     ]
     expect not tab.is_visible("Everyone has answered.")
+  })
+}
+
+test "everyone has answered once the last says that he didn't go, though he's still awaited"
+    with scenarios, test_tabs {
+  play(() => {
+    company = new_company()
+    id = company.attends("2027-02-10 14:30", "Ana:3 Bo:3 Cy:3")
+    say_absent_as(company.captain, id)
+    company.lists(id, "Ana Bo Cy Dan")
+    tab = company.captain.open_tab("/callouts/{id}")
+    expect roll_in(tab)[0] == "Awaited (1) Dan" and not tab.is_visible("Everyone has answered.")
+
+    company.says_absent(id, "Dan")
+    expect roll_in(reloaded(tab))[0] == "Awaited (1) Dan"
+    expect tab.is_visible("Everyone has answered.") and result_in(tab)[1] == "Provisional"
+
+    // That takes everyone on the roster, whether or not they're listed.
+    withdraw_as(company.captain, id)
+    expect not reloaded(tab).is_visible("Everyone has answered.")
   })
 }

@@ -10,7 +10,10 @@ import ./lists { Sheet }
 import ./main { play }
 import ./people
 import ./test_accounts { id_of, invited, joined, signed_in }
-import ./test_calls { accept_record_as, disable, question, recorded, report_as, say_absent_as, set_mark, sheet, withdraw_as }
+import ./test_calls {
+  accept_record_as, disable, question, recorded, report_as, say_absent_as, set_mark, sheet,
+  withdraw_as,
+}
 
 // This fails if a user can see or change what's another's, or use what's only for a captain. It
 // finds each export by itself, and the list says what the company shares on purpose.

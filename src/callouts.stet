@@ -9,6 +9,7 @@ import ./access
 import ./access { Viewer }
 import ./attendance { Attendance }
 import ./outlook
+import ./outlook_spec { is_outlook_of }
 import ./roles { Role }
 import ./state { Callout, State }
 import ./station_clock
@@ -81,7 +82,7 @@ export query list(user: User, db: State, now: Now, span: Span = :all_time) -> Li
       db.saved_callout(summary.id)?.details == summary.details
         and summary.is_mistake == db.is_marked(summary.id)
         and attendance.is_verdict_of(db, summary.id, summary.verdict)
-        and outlook.is_outlook_of(db, summary.id, summary.outlook)
+        and is_outlook_of(db, summary.id, summary.outlook)
     }
   }
 
@@ -102,7 +103,7 @@ export query one(user: User, db: State, id: Text) -> FullCallout {
       and db.saved_callout(id)?.details == result.entry.details
       and result.is_mistake == db.is_marked(id)
       and attendance.is_attendance_of(db, id, result.attendance)
-      and outlook.is_outlook_of(db, id, result.outlook)
+      and is_outlook_of(db, id, result.outlook)
   }
 
   viewer = access.viewer(user)

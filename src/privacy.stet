@@ -3,10 +3,11 @@
 import calls { CallError }
 import error
 import server/backend { Now, User }
+import ../share/crew
 import ../share/summary { Outlook, Summary }
 import ./answers { OwnAnswer, OwnAnswers }
 import ./callouts { FullCallout, Span }
-import ./outlook
+import ./outlook_spec { awaited_ids, best_arrivals, is_outlook_of, outdated_ids, unnamed }
 import ./roles { Role }
 import ./state { Answer, State }
 
@@ -89,13 +90,13 @@ inline fn hides(
   prove every id: Text {
     every shown: Outlook? {
       every other: Outlook? {
-        if outlook.is_outlook_of(was, id, shown) and outlook.is_outlook_of(db, id, other) {
+        if is_outlook_of(was, id, shown) and is_outlook_of(db, id, other) {
           identical(shown, other)
         }
       }
     }
   } by {
-    outlook.goes_by_arrivals(was, db, id, shown, other)
+    goes_by_arrivals(was, db, id, shown, other)
   }
 
   after = reply_to(query, user, db, now)
@@ -163,4 +164,44 @@ proof fn has_same_arrivals(db: State, other_db: State, id: Str) {
   prove every came in these { those.has(came) }
   prove every came in those { these.has(came) }
   same_members_sorted(these, those, (a, b) => a.0 < b.0)
+}
+
+// Only the callouts, the records and the arrivals decide an outlook.
+proof fn goes_by_arrivals(db: State, other_db: State, id: Str, shown: Outlook?, other: Outlook?) {
+  require identical(db.callouts, other_db.callouts), identical(db.records, other_db.records)
+  require every user_id: Text {
+    db.saved_arrival(id, user_id) == other_db.saved_arrival(id, user_id)
+  }
+
+  require identical(db.saved_arrivals(id), other_db.saved_arrivals(id))
+  claim if is_outlook_of(db, id, shown) and is_outlook_of(other_db, id, other) {
+    identical(shown, other)
+  }
+
+  prove every user_id: Text {
+    db.is_awaited(id, user_id) == other_db.is_awaited(id, user_id)
+  }
+
+  prove identical(awaited_ids(db, id), awaited_ids(other_db, id)) by {
+    unfold awaited_ids(db, id)
+    unfold awaited_ids(other_db, id)
+  }
+
+  prove every user_id: Text {
+    db.is_outdated(id, user_id) == other_db.is_outdated(id, user_id)
+  }
+
+  prove identical(outdated_ids(db, id), outdated_ids(other_db, id))
+  prove identical(best_arrivals(db, id), best_arrivals(other_db, id)) by {
+    unfold best_arrivals(db, id)
+    unfold best_arrivals(other_db, id)
+  }
+
+  if shown is some(known) and other is some(other_known) {
+    crew.has_one_first_minute(
+      unnamed(best_arrivals(db, id)),
+      known.best_case,
+      other_known.best_case,
+    )
+  }
 }

@@ -4,7 +4,9 @@ import ../share/qualifications { Skill }
 import ../share/samples { period }
 import ./lists
 import ./test_accounts { invited, signed_in }
-import ./test_calls { accept_record_as, disable, qualify, recorded, report_as, say_absent_as, sheet, withdraw_as }
+import ./test_calls {
+  accept_record_as, disable, qualify, recorded, report_as, say_absent_as, sheet, withdraw_as,
+}
 
 // A name stands for the same qualifications in every company, as it does in test/company.py.
 table skills_of(name: Str) -> List<Skill> {

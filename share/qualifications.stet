@@ -11,6 +11,10 @@ pub fn Qualifications.plus(self, other: Qualifications) -> Qualifications {
   Qualifications { can_drive: @can_drive or other.can_drive, can_lead: @can_lead or other.can_lead }
 }
 
+// An arrival is out of date while the qualifications that it was saved with differ from those that
+// the captain's record now gives for its day.
+pub fn is_outdated(saved: Qualifications, recorded: Qualifications) -> Bool { saved != recorded }
+
 // A stretch of days on which someone held a skill. It includes `from` and `until`, and goes on for
 // good if it has no `until`. The id only tells the rows of a form apart.
 pub data Period { key id: Int, skill: Skill, from: Day, until: Day? }

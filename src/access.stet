@@ -1,10 +1,11 @@
 // Who may see what. Queries and mutations get their rows from these functions, and don't test the
 // user themselves.
 import calls
+import time
 import server/backend { Staff, User }
 import server/members { Member, Members }
 import server/private_rows { Private }
-import ../share/qualifications { History }
+import ../share/qualifications { History, Qualifications }
 import ../share/crew { Arrival }
 import ./roles { Role }
 import ./state { Answer, Callout, State }
@@ -49,6 +50,11 @@ pub fn let_in_ids(accounts: Members, _viewer: Viewer) -> List<Text> {
 
 pub fn history(db: State, _viewer: Viewer, id: Str) -> History {
   db.records.get(id)?.history else History {}
+}
+
+// What the captain's record now gives for someone on that day.
+pub fn on_record(db: State, asker: Viewer, id: Str, day: time.Date) -> Qualifications {
+  history(db, asker, id).held_on(day)
 }
 
 // ## Callouts

@@ -2,7 +2,7 @@
 // call here takes a person's id, so none can be aimed at someone else.
 import calls { Seen }
 import server/backend { Now, Tx, User }
-import ../share/qualifications { Qualifications }
+import ../share/qualifications { Qualifications, is_outdated }
 import ./access
 import ./access { Viewer }
 import ./callouts { Entry }
@@ -102,7 +102,7 @@ fn sort_answers(answers: [(OwnAnswer, Bool)]) -> OwnAnswers {
 
     if answer.question.reply is :unanswered {
       if is_asked { own.unanswered.push(answer) }
-    } else if answer.saved is some(saved) and saved != answer.recorded {
+    } else if answer.saved is some(saved) and is_outdated(saved, answer.recorded) {
       own.outdated.push(answer)
     } else if own.latest.size < latest_count {
       own.latest.push(answer)
@@ -122,7 +122,7 @@ fn answer_to(db: State, viewer: Viewer, callout_id: Str, callout: Callout) -> Ow
   OwnAnswer {
     question: Question { entry: Entry { id: callout_id, details }, reply: reply_in(answer) },
     saved: answer?.arrival?.qualifications,
-    recorded: access.history(db, viewer, viewer.id).held_on(details.date),
+    recorded: access.on_record(db, viewer, viewer.id, details.date),
     is_mistake,
   }
 }

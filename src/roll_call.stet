@@ -29,7 +29,7 @@ export query of_callout(captain: Staff, id: Text) -> RollCall {
   }
 
   came = access.arrivals(db, viewer, id)
-  for user_id in outlook.outdated(came, db.records, callout.details.date) {
+  for user_id in outlook.outdated(db, viewer, came, callout.details.date) {
     roll.outdated.push(account.name_of(db, user_id))
   }
 

@@ -1,7 +1,7 @@
 // Where a volunteer gives, changes or withdraws their own answer for one callout.
 import calls
 import messages { translate }
-import ../../share/qualifications { Qualifications }
+import ../../share/qualifications { Qualifications, is_outdated }
 import ../../src/answers { OwnAnswer, Question }
 import ./layout { Field }
 
@@ -27,7 +27,7 @@ pub view AnswerPanel(answer: OwnAnswer) {
         {translate("Withdraw")}
       </button>
     </div>
-    if answer.saved is some(saved) and saved != answer.recorded {
+    if answer.saved is some(saved) and is_outdated(saved, answer.recorded) {
       <ChangedRecord answer={answer} saved={saved}/>
     }
   }

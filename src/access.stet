@@ -38,8 +38,8 @@ pub fn is_let_in(account: Member?) -> Bool {
 // Someone who is disabled, or waiting to be let in, or who has no account, isn't in the company.
 pub fn is_on_roster(account: Member?) -> Bool { is_let_in(account) and account?.disabled == false }
 
-// The ids of those who are in the company now.
-pub fn volunteer_ids(accounts: Members, _viewer: Viewer) -> List<Text> {
+// The ids of those who are in the company now, captains included.
+pub fn roster_ids(accounts: Members, _viewer: Viewer) -> List<Text> {
   accounts.list().items.filter(it => is_on_roster(it)).map(it => it.id)
 }
 
@@ -81,7 +81,7 @@ pub fn callouts(db: State, asker: Viewer) -> List<(Text, Callout)> {
   claim every (id, found) in result { identical(db.saved_callout(id), some(found)) }
   claim every id: Text {
     if db.saved_callout(id) is not none {
-      any (listed, _) in result { listed == id }
+      any (other, _) in result { other == id }
     }
   }
 
@@ -129,7 +129,7 @@ pub fn arrivals(db: State, asker: Viewer, callout_id: Str) -> List<(Text, Arriva
     invariant every user_id: Text {
       is_passed = _rest.rows_left().get((callout_id, user_id)) is none
       if is_passed and db.saved_arrival(callout_id, user_id) is not none {
-        any (listed, _) in found { listed == user_id }
+        any (other, _) in found { other == user_id }
       }
     }
 

@@ -48,8 +48,8 @@ test "a captain can't take over or remove a volunteer's account, and disabling i
     expect reply_of(ana, id) == :arrived(7)
 
     disable(ana_id)
-    attendees = captain.send(Server.callouts.one(id)).attendance.attendees
-    expect attendees.map(it => "{it.name} {it.arrival.minutes}") == ["Ana 7"]
+    responders = captain.send(Server.callouts.one(id)).turnout.responders
+    expect responders.map(it => "{it.name} {it.arrival.minutes}") == ["Ana 7"]
   })
 }
 

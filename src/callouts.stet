@@ -1,5 +1,6 @@
 // The company's callouts, which the captain records after they've happened.
 import calls { Edit, Seen }
+import json { Json }
 import time
 import server/backend { Now, Staff, Tx, User }
 import server/private_rows { Private }
@@ -7,7 +8,7 @@ import ../share/callout { Details }
 import ../share/summary { Outlook, Summary }
 import ./access
 import ./access { Viewer }
-import ./attendance { Attendance }
+import ./turnout { Turnout }
 import ./outlook
 import ./outlook_spec { is_outlook_of }
 import ./roles { Role }
@@ -19,13 +20,16 @@ pub data Entry { key id: Text, details: Details }
 
 pub data FullCallout {
   entry: Entry,
-  attendance: Attendance,
+  turnout: Turnout,
   outlook: Outlook?,
   ready_at: time.TimeOfDay?,  // What the station's clock showed when the crew was complete.
   is_mistake: Bool,
   is_captain: Bool,
   may_delete: Bool,
 }
+
+// A page that's already open would be refused if the field's name changed in the reply.
+pub FullCallout is Json { turnout as "attendance" }
 
 // How far back to look.
 pub type Span = three_months | twelve_months | all_time
@@ -81,7 +85,7 @@ export query list(user: User, db: State, now: Now, span: Span = :all_time) -> Li
     every summary in result {
       db.saved_callout(summary.id)?.details == summary.details
         and summary.is_mistake == db.is_marked(summary.id)
-        and attendance.is_verdict_of(db, summary.id, summary.verdict)
+        and turnout.is_verdict_of(db, summary.id, summary.verdict)
         and is_outlook_of(db, summary.id, summary.outlook)
     }
   }
@@ -90,7 +94,7 @@ export query list(user: User, db: State, now: Now, span: Span = :all_time) -> Li
   within(db, viewer, span, now).map(((id, callout)) => Summary {
     id,
     details: callout.details,
-    verdict: attendance.verdict(db, viewer, id),
+    verdict: turnout.verdict(db, viewer, id),
     is_mistake: callout.is_mistake,
     outlook: outlook.of_callout(db, viewer, id, callout),
   })
@@ -102,17 +106,17 @@ export query one(user: User, db: State, id: Text) -> FullCallout {
     result.entry.id == id
       and db.saved_callout(id)?.details == result.entry.details
       and result.is_mistake == db.is_marked(id)
-      and attendance.is_attendance_of(db, id, result.attendance)
+      and turnout.is_turnout_of(db, id, result.turnout)
       and is_outlook_of(db, id, result.outlook)
   }
 
   viewer = access.viewer(user)
   saved = access.callout(db, viewer, id)
   Callout { details, is_mistake, .. } = saved
-  came = attendance.in_full(db, viewer, id)
+  came = turnout.in_full(db, viewer, id)
   FullCallout {
     entry: Entry { id, details },
-    attendance: came,
+    turnout: came,
     outlook: outlook.of_callout(db, viewer, id, saved),
     ready_at: came.verdict.minute.map(minute => station_clock.reading_after(details, minute)),
     is_mistake,

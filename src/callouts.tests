@@ -33,8 +33,8 @@ test "a callout can't be later than the station's clock" with scenarios {
 test "a period includes its first day" with scenarios {
   play(() => {
     (_, inside) = (recorded("2026-11-30 23:59"), recorded("2026-12-01 00:00"))
-    listed = signed_in("captain").send(Server.callouts.list(:three_months))
-    expect listed.map(summary => summary.id) == [inside]
+    summaries = signed_in("captain").send(Server.callouts.list(:three_months))
+    expect summaries.map(summary => summary.id) == [inside]
   })
 }
 
@@ -45,8 +45,8 @@ test "a period that would begin on a day that its month lacks begins on the mont
 
     // It's now 23:00 on 31 May at the station, and already June in UTC.
     move_clock(24h * 91 + 18h)
-    listed = signed_in("captain").send(Server.callouts.list(:three_months))
-    expect listed.map(summary => summary.id) == [inside]
+    summaries = signed_in("captain").send(Server.callouts.list(:three_months))
+    expect summaries.map(summary => summary.id) == [inside]
   })
 }
 

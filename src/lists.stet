@@ -24,7 +24,7 @@ pub data Checklist { sheet: Sheet, people: List<Person> }
 export query of_callout(captain: Staff, id: Text) -> Checklist {
   (viewer, db) = (access.as_captain(captain), database.state())
   Callout { details, listed, .. } = access.callout(db, viewer, id)
-  roster = Set.of(access.volunteer_ids(database.members(), viewer))
+  roster = Set.of(access.roster_ids(database.members(), viewer))
   let_in = Set.of(access.let_in_ids(database.members(), viewer))
   people = let_in.union(listed else Set()).map(user_id => person(db, roster, user_id))
   Checklist { sheet: Sheet { entry: Entry { id, details }, listed }, people }
@@ -113,7 +113,7 @@ pub data Awaited { person: Person, gaps: List<Gap> }
 // The page ranks these, since the order of names depends on its language.
 export query whom_to_ask(captain: Staff, request: Request) -> List<Awaited> {
   viewer = access.as_captain(captain)
-  roster = Set.of(access.volunteer_ids(database.members(), viewer))
+  roster = Set.of(access.roster_ids(database.members(), viewer))
   database.read(request, db => {
     gaps_by_person(db, viewer).map((id, gaps) => Awaited { person: person(db, roster, id), gaps })
   })

@@ -30,9 +30,9 @@ type Step =
 
 type Steps = List<Step> where it.size <= 16
 
-data Account { name: Name, role: Role = :volunteer, is_disabled: Bool = false }
+data ModelAccount { name: Name, role: Role = :volunteer, is_disabled: Bool = false }
 
-fn Account.is_on_roster(self) -> Bool { @role is not :waiting and not @is_disabled }
+fn ModelAccount.is_on_roster(self) -> Bool { @role is not :waiting and not @is_disabled }
 
 fn Step.who(self) -> Who {
   match self {
@@ -41,7 +41,7 @@ fn Step.who(self) -> Who {
 }
 
 // What the step makes of its account, or none if it's refused.
-fn outcome(accounts: [Account], step: Step) -> Account? {
+fn outcome(accounts: [ModelAccount], step: Step) -> ModelAccount? {
   (own, was) = (Int(step.who()), accounts[Int(step.who())])
   var now = was
   if step is :rename(:eva, _) | :let_in(_) and was.role is :waiting { now.role = :volunteer }
@@ -53,7 +53,7 @@ fn outcome(accounts: [Account], step: Step) -> Account? {
     :set_disabled(_, is_disabled) => now.is_disabled = is_disabled
   }
 
-  others = accounts[..own] + accounts[own + 1..] + [Account { name: :captain }]
+  others = accounts[..own] + accounts[own + 1..] + [ModelAccount { name: :captain }]
   is_taken = others.any(it => it.is_on_roster() and it.name.number == now.name.number)
   is_kept = was.is_on_roster() and was.name.number == now.name.number
   if now.is_on_roster() and is_taken and not is_kept { none } else { now }
@@ -69,7 +69,11 @@ test "names and the roster follow a plain model, even if two began with one name
     captain.send(Server.people.invite("José Pena", email_of("eva")))
     ids = [ana_id, bo_id, id_of(captain, "José Pena")]
     var clients = [ana, bo]
-    var model = [Account { name: :jose }, Account { name: :jose_again }, Account { name: :pena }]
+    var model = [
+      ModelAccount { name: :jose },
+      ModelAccount { name: :jose_again },
+      ModelAccount { name: :pena },
+    ]
     for i in 0..2 { name_as_earlier_release(ids[i], model[i].name.typed) }
 
     first: List<Step> = if is_shared { [] } else { [:set_role(:bo, :waiting)] }
@@ -94,9 +98,9 @@ test "names and the roster follow a plain model, even if two began with one name
         model[i] = now
       }
 
-      listed = captain.send(Server.people.list())
+      everyone = captain.send(Server.people.list())
       for at, account in model {
-        shown = listed.first_where(it => it.id == ids[at]) else panic("not listed")
+        shown = everyone.first_where(it => it.id == ids[at]) else panic("not listed")
         expect shown.name == account.name.typed and shown.role == account.role
         expect shown.is_disabled == account.is_disabled
       }

@@ -212,8 +212,8 @@ test "someone who has left holds no name, and isn't enabled while theirs is take
 }
 
 fn arrivals(callout_id: Str) -> List<(Text, Int)> {
-  attendees = signed_in("captain").send(Server.callouts.one(callout_id)).attendance.attendees
-  attendees.map(it => (copy it.id, Int(it.arrival.minutes)))
+  responders = signed_in("captain").send(Server.callouts.one(callout_id)).turnout.responders
+  responders.map(it => (copy it.id, Int(it.arrival.minutes)))
 }
 
 test "the captain is told whose name it is, by a button or the menu, in both languages"

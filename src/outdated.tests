@@ -153,15 +153,14 @@ test "a restart keeps arrivals and lists, and a callout stays confirmed unless i
     company.reports(early, "Ana:2 Bo:3 Cy:4 Dan:5")
     company.lists(early, "Ana Bo Cy Dan")
     before = [early, late].map(
-      id => (company.captain.send(Server.callouts.one(id)).attendance, sheet(id).value)
+      id => (company.captain.send(Server.callouts.one(id)).turnout, sheet(id).value)
     )
 
     qualify(company.ids["Ana"], [period(:driver, "2000-01-01", "2027-02-09")])
     kill()
     start([])
     for i, id in [early, late] {
-      expect (company.captain.send(Server.callouts.one(id)).attendance, sheet(id).value)
-        == before[i]
+      expect (company.captain.send(Server.callouts.one(id)).turnout, sheet(id).value) == before[i]
     }
 
     expect seen_by_cy(company, early)[1] == "Confirmed"

@@ -2,7 +2,7 @@
 // outlook_spec.stet. Nothing calls this code.
 import ../share/crew { Arrival, Minutes }
 import ../share/summary { Outlook, Summary, is_certain, status_of }
-import ./attendance { is_verdict_of }
+import ./turnout { is_verdict_of }
 import ./outlook_spec { best_arrivals, is_outlook_of, unnamed }
 import ./state { State }
 
@@ -102,7 +102,7 @@ proof fn stays_among_the_best(before: State, after: State, id: Str) {
   }
 
   prove every (user_id, _) in best_since {
-    any (listed, _) in best { listed == user_id }
+    any (other, _) in best { other == user_id }
   }
 
   prove every i, place in places_in(best, best_since) {

@@ -48,7 +48,7 @@ pub spec fn best_arrivals(db: State, id: Str) -> [(Text, Arrival)] {
 
   claim every user_id: Text {
     if db.is_awaited(id, user_id) or db.saved_arrival(id, user_id) is not none {
-      any (listed, _) in result { listed == user_id }
+      any (other, _) in result { other == user_id }
     }
   }
 

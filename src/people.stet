@@ -27,7 +27,7 @@ pub fn add_first_captain() {
   )
 }
 
-pub data Person {
+pub data Account {
   key id: Text,
   name: Text,
   email: Text,
@@ -37,8 +37,8 @@ pub data Person {
   may_change: Bool,
 }
 
-export query list(captain: Staff) -> List<Person> {
-  database.members().list().items.map(member => Person {
+export query list(captain: Staff) -> List<Account> {
+  database.members().list().items.map(member => Account {
     id: member.id,
     name: account.name_of(database.state(), member.id),
     email: member.name,

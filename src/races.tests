@@ -169,8 +169,8 @@ fn Target.read_back(self) -> Model {
   (captain, cy, cy_id) = (@company.captain, @company.clients["Cy"], @company.ids["Cy"])
   is_dismissed = cy.send(Server.account.me()).role is :waiting
   if is_dismissed { captain.send(Server.people.set_role(cy_id, :volunteer)) }
-  listed = cy.send(Server.callouts.list())
-  first = listed.first_where(it => it.id == @callout_id)
+  summaries = cy.send(Server.callouts.list())
+  first = summaries.first_where(it => it.id == @callout_id)
   own = if first is not none { cy.send(Server.answers.one(@callout_id)) } else { none }
   checklist = if first is not none {
     captain.send(Server.lists.of_callout(@callout_id))
@@ -182,7 +182,7 @@ fn Target.read_back(self) -> Model {
     day: first?.details.date.day,
     is_marked: first?.is_mistake == true,
     lists_cy: checklist?.sheet.listed?.has(cy_id),
-    has_other: listed.any(it => it.id != @callout_id),
+    has_other: summaries.any(it => it.id != @callout_id),
     is_driver: cy.send(Server.roster.everyone()).volunteers.any(it => it.can_drive),
     is_dismissed,
     reply: own?.question.reply else :unanswered,

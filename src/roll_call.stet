@@ -20,7 +20,7 @@ export query of_callout(captain: Staff, id: Text) -> RollCall {
   (viewer, db) = (access.as_captain(captain), database.state())
   callout = access.callout(db, viewer, id)
   var roll = RollCall {}
-  for user_id in access.volunteer_ids(database.members(), viewer) {
+  for user_id in access.roster_ids(database.members(), viewer) {
     name = account.name_of(db, user_id)
     match access.answer(db, viewer, id, user_id) {
       none => roll.silent.push(name)

@@ -21,7 +21,7 @@ export query everyone(user: User, now: Now) -> Roster {
   claim if user.role < Role.volunteer.rank() { fails }
 
   (viewer, db, today) = (access.viewer(user), database.state(), station_clock.today(now))
-  volunteers = access.volunteer_ids(database.members(), viewer).map(id => {
+  volunteers = access.roster_ids(database.members(), viewer).map(id => {
     history = access.history(db, viewer, id)
     Qualifications { can_drive, can_lead } = history.held_on(today)
     Volunteer { id, name: account.name_of(db, id), history, can_drive, can_lead }

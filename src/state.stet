@@ -114,7 +114,7 @@ pub spec fn State.has_just_these_arrivals(self, callout_id: Str, came: [(Text, A
   are_saved = every (user_id, arrival) in came { @saved_arrival(callout_id, user_id) == arrival }
   has_everyone = every user_id: Text {
     if @saved_arrival(callout_id, user_id) is not none {
-      any (listed, _) in came { listed == user_id }
+      any (other, _) in came { other == user_id }
     }
   }
 

@@ -27,12 +27,12 @@ export query suggestions(
   span: Span,
 ) -> List<Suggestion> {
   viewer = access.as_captain(captain)
-  volunteer_ids = access.volunteer_ids(database.members(), viewer)
+  roster_ids = access.roster_ids(database.members(), viewer)
   database.read(request, db => {
     today = station_clock.today(now)
     var found = List<Suggestion>()
     for (id, skill), gain in gains(db, viewer, span, now) {
-      if volunteer_ids.has(id) and not access.history(db, viewer, id).holds(skill, today) {
+      if roster_ids.has(id) and not access.history(db, viewer, id).holds(skill, today) {
         found.push(Suggestion { id, name: account.name_of(db, id), skill, gain })
       }
     }

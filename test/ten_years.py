@@ -258,17 +258,17 @@ def check_page(volunteers, callout):
     shown = page["attendance"]
     assert read_verdict(shown["verdict"]) == verdict(callout), (shown, callout)
 
-    names, listed, seats = {it.id: it.name for it in volunteers}, {}, []
+    names, came, seats = {it.id: it.name for it in volunteers}, {}, []
     for attendee in shown["attendees"]:
         held = attendee["arrival"]["qualifications"]
         skills = {skill for skill, name in SKILLS.items() if held.get(name)}
-        assert attendee["id"] not in listed and attendee["name"] == names[attendee["id"]]
-        listed[attendee["id"]] = Arrival(attendee["arrival"]["minutes"], skills)
+        assert attendee["id"] not in came and attendee["name"] == names[attendee["id"]]
+        came[attendee["id"]] = Arrival(attendee["arrival"]["minutes"], skills)
         if seat := attendee.get("seat"):
             assert seat in skills | {"other"}
             assert attendee["arrival"]["minutes"] <= shown["verdict"]["minute"]
             seats.append(seat)
-    assert listed == callout.arrivals, (shown, callout)
+    assert came == callout.arrivals, (shown, callout)
     has_crew = shown["verdict"].get("minute") is not None
     assert sorted(seats) == ["driver", "leader", "other", "other"] * has_crew
 

@@ -25,7 +25,7 @@ view CalloutScreen(id: Text) at "/callouts/{id}" in Shell {
       <hgroup><h1>{words.what(@details)}</h1><p>{words.when(@details)}</p></hgroup>
       if @callout.is_captain {
         <button on.click={@is_correcting = true}>{translate("Edit")}</button>
-        <MarkButton entry={@callout.entry} is_mistake={@callout.is_mistake}/>
+        <MistakeButton entry={@callout.entry} is_mistake={@callout.is_mistake}/>
       }
       if @callout.may_delete { <DeleteButton entry={@callout.entry}/> }
     </header>
@@ -34,7 +34,7 @@ view CalloutScreen(id: Text) at "/callouts/{id}" in Shell {
         <MistakeCard/>
       } else {
         <VerdictCard
-          attendance={@callout.attendance}
+          turnout={@callout.turnout}
           outlook={@callout.outlook}
           ready_at={@callout.ready_at}
         />
@@ -49,10 +49,10 @@ view CalloutScreen(id: Text) at "/callouts/{id}" in Shell {
           <RollCallCard callout_id={id}/>
         }
       </aside>
-      if @callout.attendance.verdict.turnout > 0 {
+      if @callout.turnout.verdict.turnout > 0 {
         <section class="card stack">
           <h2>{translate("Arrivals")}</h2>
-          <Timeline attendance={@callout.attendance}/>
+          <Timeline turnout={@callout.turnout}/>
         </section>
       }
     </div>
@@ -63,7 +63,7 @@ view CalloutScreen(id: Text) at "/callouts/{id}" in Shell {
 }
 
 // This is offered even if someone has arrived, so that the captain is told why it's refused.
-view MarkButton(entry: Entry, is_mistake: Bool) {
+view MistakeButton(entry: Entry, is_mistake: Bool) {
   live decision = calls.deciding_on(entry)
 
   if is_mistake {

@@ -54,10 +54,10 @@ pub fn explain(cause: Cause) -> Text {
   }
 }
 
-pub view Mark(cause: Cause) {
+pub view CauseMark(cause: Cause) {
   <span class="mark cause-{cause.name}" aria-hidden="true"></span>
 }
 
 pub view CauseLabel(cause: Cause) {
-  <span class="cause-label"><Mark cause={cause}/>{cause_name(cause)}</span>
+  <span class="cause-label"><CauseMark cause={cause}/>{cause_name(cause)}</span>
 }

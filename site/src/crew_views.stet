@@ -3,25 +3,25 @@ import messages { translate }
 import time
 import ../../share/qualifications { Qualifications }
 import ../../share/summary { Outlook }
-import ../../src/attendance { Attendance, Attendee, Seat }
-import ./causes { Mark, cause_of, explain }
+import ../../src/turnout { Turnout, Responder, Seat }
+import ./causes { CauseMark, cause_of, explain }
 import ./status_views { OutlookNote }
 import ./words
 
-pub view VerdictCard(attendance: Attendance, outlook: Outlook?, ready_at: time.TimeOfDay?) {
-  live verdict = attendance.verdict
+pub view VerdictCard(turnout: Turnout, outlook: Outlook?, ready_at: time.TimeOfDay?) {
+  live verdict = turnout.verdict
   live cause = cause_of(@verdict)
 
   <section class="card stack verdict cause-{@cause.name}">
     <hgroup>
       <h2>{words.headline(@verdict)}</h2>
-      <p><Mark cause={@cause}/>{explain(@cause)}</p>
+      <p><CauseMark cause={@cause}/>{explain(@cause)}</p>
     </hgroup>
     if ready_at is some(reading) {
       <p>{say(:could_leave(words.clock(reading)))}</p>
       <ol class="seats">
         for seat in Seat.all key seat {
-          for rider in attendance.attendees if rider.seat == seat {
+          for rider in turnout.responders if rider.seat == seat {
             <li><small>{seat_name(seat)}</small><strong>{rider.name}</strong></li>
           }
         }
@@ -52,27 +52,27 @@ fn seat_name(seat: Seat) -> Text {
 }
 
 // A bar for each person, as long as they took, and a line where the crew was complete.
-pub view Timeline(attendance: Attendance) {
-  live longest = max(attendance.attendees.last()?.arrival.minutes else 0, 1)
+pub view Timeline(turnout: Turnout) {
+  live longest = max(turnout.responders.last()?.arrival.minutes else 0, 1)
 
   <ol class="timeline">
-    for attendee in attendance.attendees {
-      <li class.rides={attendee.seat is not none}>
+    for responder in turnout.responders {
+      <li class.rides={responder.seat is not none}>
         <div class="who">
-          <span class="name">{attendee.name}</span>
-          <Badges held={attendee.arrival.qualifications}/>
+          <span class="name">{responder.name}</span>
+          <Badges held={responder.arrival.qualifications}/>
         </div>
         <div class="track">
-          <div class="bar" style.width="{attendee.arrival.minutes * 100 / @longest}%"></div>
-          if attendance.verdict.minute is some(minute) {
+          <div class="bar" style.width="{responder.arrival.minutes * 100 / @longest}%"></div>
+          if turnout.verdict.minute is some(minute) {
             <div class="complete" style.left="{minute * 100 / @longest}%"></div>
           }
         </div>
-        <span class="number">{words.minutes(attendee.arrival.minutes)}</span>
+        <span class="number">{words.minutes(responder.arrival.minutes)}</span>
       </li>
     }
   </ol>
-  if attendance.verdict.minute is not none {
+  if turnout.verdict.minute is not none {
     <p class="muted">
       {translate(
         "The dashed line is when the crew was complete, and the strong bars are its four people."

@@ -2,7 +2,7 @@
 import locale
 import messages { translate }
 import ../../share/summary { Summary }
-import ./causes { Cause, Mark, cause_name }
+import ./causes { Cause, CauseMark, cause_name }
 import ./figures { block_hours }
 import ./words
 
@@ -29,7 +29,9 @@ pub view Totals(summaries: List<Summary>) {
     <div>
       <dt>{translate("Most often waiting for")}</dt>
       <dd class="causes" class.tied={@causes.size > 1}>
-        for cause in @causes key cause { <span><Mark cause={cause}/>{cause_name(cause)}</span> }
+        for cause in @causes key cause {
+          <span><CauseMark cause={cause}/>{cause_name(cause)}</span>
+        }
         if @causes.is_empty() {
           "–"
         } else {
@@ -85,7 +87,7 @@ view Block(summaries: List<Summary>) {
         <strong>{median_text(summaries)}</strong>
         for cause in @causes key cause {
           <span role="img" aria-label={cause_name(cause)} data-tip={cause_name(cause)}>
-            <Mark cause={cause}/>
+            <CauseMark cause={cause}/>
           </span>
         }
       </div>

@@ -7,15 +7,15 @@ import ./causes { Cause, cause_of }
 // A period's callouts, apart from those that were recorded by mistake, which are only counted.
 pub data Charted { summaries: List<Summary>, left_out: Int }
 
-pub fn charted(listed: [Summary]) -> Charted {
-  claim identical(result.summaries, listed.filter(it => not it.is_mistake))
+pub fn charted(in_period: [Summary]) -> Charted {
+  claim identical(result.summaries, in_period.filter(it => not it.is_mistake))
 
   // Nothing vanishes quietly.
-  claim result.summaries.size + result.left_out == listed.size
+  claim result.summaries.size + result.left_out == in_period.size
 
   Charted {
-    summaries: listed.filter(it => not it.is_mistake),
-    left_out: listed.count(it => it.is_mistake),
+    summaries: in_period.filter(it => not it.is_mistake),
+    left_out: in_period.count(it => it.is_mistake),
   }
 }
 

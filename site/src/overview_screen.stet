@@ -13,10 +13,10 @@ import ./training_card { TrainingCard }
 import ./week_chart { WeekChart }
 
 view OverviewScreen(span: Span = :all_time) at "/" in Shell {
-  live listed = await Server.callouts.list(span)
+  live in_period = await Server.callouts.list(span)
   live me = await Server.account.me()
   live is_captain = @me.role is :captain
-  live charted = figures.charted(@listed)
+  live charted = figures.charted(@in_period)
   live summaries = @charted.summaries
 
   <main class="flow">

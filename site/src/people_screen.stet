@@ -7,7 +7,7 @@ import messages { translate }
 import widgets/dialog
 import widgets/menus { Menu, MenuItem }
 import widgets/toasts
-import ../../src/people { Person }
+import ../../src/people { Account }
 import ./layout { Field, Shell }
 
 view PeopleScreen() at "/people" in Shell {
@@ -25,16 +25,16 @@ view PeopleScreen() at "/people" in Shell {
     </hgroup>
     <div class="with-aside">
       <ul class="list">
-        for person in newcomers_first(@everyone) { <PersonRow person={person}/> }
+        for account in newcomers_first(@everyone) { <AccountRow account={account}/> }
       </ul>
       <aside><InvitationForm/></aside>
     </div>
   </main>
 }
 
-fn newcomers_first(take everyone: List<Person>) -> List<Person> {
-  locale.sort_by(edit everyone, person => person.name)
-  everyone.sorted_by(person => (person.is_disabled, person.role is not :waiting))
+fn newcomers_first(take everyone: List<Account>) -> List<Account> {
+  locale.sort_by(edit everyone, account => account.name)
+  everyone.sorted_by(account => (account.is_disabled, account.role is not :waiting))
 }
 
 view InvitationForm() {
@@ -53,55 +53,55 @@ view InvitationForm() {
   </form>
 }
 
-view PersonRow(person: Person) {
+view AccountRow(account: Account) {
   <li tabindex="-1">
-    <Avatar name={person.name}/>
-    <div>{person.name} <small>{person.email}</small></div>
-    if person.is_disabled {
+    <Avatar name={account.name}/>
+    <div>{account.name} <small>{account.email}</small></div>
+    if account.is_disabled {
       <span class="badge">{translate("Disabled")}</span>
-    } else if person.role is :waiting {
+    } else if account.role is :waiting {
       <button
-        aria-label={say(:let_in(person.name))}
-        on.click={await Server.people.let_in(person.id)}
+        aria-label={say(:let_in(account.name))}
+        on.click={await Server.people.let_in(account.id)}
       >
         {translate("Let in")}
       </button>
-    } else if person.is_invited {
+    } else if account.is_invited {
       <span class="badge warning">{translate("Invited")}</span>
-    } else if person.role is :captain {
+    } else if account.role is :captain {
       <span class="badge primary">{translate("Captain")}</span>
     }
-    if person.may_change { <AccountMenu person={person}/> }
+    if account.may_change { <AccountMenu account={account}/> }
   </li>
 }
 
-view AccountMenu(person: Person) {
+view AccountMenu(account: Account) {
   action promote() {
     skip if running
 
     detail = translate("A captain can demote or disable any other captain, including you.")
-    title = say(:promote(person.name))
+    title = say(:promote(account.name))
     if await dialog.confirm(title, detail: detail, accept: translate("Make captain")) {
-      await Server.people.set_role(person.id, :captain)
+      await Server.people.set_role(account.id, :captain)
     }
   }
 
-  <Menu class="ghost icon" aria-label={say(:change(person.name))}>
+  <Menu class="ghost icon" aria-label={say(:change(account.name))}>
     view label() { <Icon name={icons.ellipsis}/> }
-    match person.role {
+    match account.role {
       :waiting => {}
       :volunteer => <MenuItem on.click={promote()}>{translate("Make captain")}</MenuItem>
       :captain => {
-        <MenuItem on.click={Server.people.set_role(person.id, :volunteer)}>
+        <MenuItem on.click={Server.people.set_role(account.id, :volunteer)}>
           {translate("Make volunteer")}
         </MenuItem>
       }
     }
-    <MenuItem on.click={Server.people.set_disabled(person.id, not person.is_disabled)}>
-      if person.is_disabled { {translate("Enable")} } else { {translate("Disable")} }
+    <MenuItem on.click={Server.people.set_disabled(account.id, not account.is_disabled)}>
+      if account.is_disabled { {translate("Enable")} } else { {translate("Disable")} }
     </MenuItem>
-    if person.is_invited {
-      <MenuItem on.click={Server.people.withdraw(person.id)}>
+    if account.is_invited {
+      <MenuItem on.click={Server.people.withdraw(account.id)}>
         {translate("Withdraw the invitation")}
       </MenuItem>
     }

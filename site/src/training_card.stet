@@ -2,7 +2,7 @@
 import messages { translate }
 import ../../src/callouts { Span }
 import ../../src/training { Suggestion }
-import ./causes { Mark }
+import ./causes { CauseMark }
 
 pub view TrainingCard(span: Span) {
   live suggestions = Server.training.suggestions(span)
@@ -38,7 +38,7 @@ view SuggestionRow(suggestion: Suggestion) {
   live is_driver = suggestion.skill is :driver
 
   <li>
-    <Mark cause={if @is_driver { :driver } else { :leader }}/>
+    <CauseMark cause={if @is_driver { :driver } else { :leader }}/>
     <div>
       <strong>
         {say(if @is_driver { :as_driver(suggestion.name) } else { :as_leader(suggestion.name) })}

@@ -4,7 +4,7 @@ import browser
 import locale
 import messages { translate }
 import ../../share/summary { Summary, status_of }
-import ./causes { Cause, Mark, cause_name, cause_of, explain }
+import ./causes { Cause, CauseMark, cause_name, cause_of, explain }
 import ./spread { Plot, Point }
 import ./status_views { status_name }
 import ./week { Dot, Scale }
@@ -80,7 +80,7 @@ view Legend(summaries: List<Summary>, highlighted: Cause?, on.pick: Cause?) {
         aria-pressed={highlighted == cause}
         on.click={on.pick(if highlighted == cause { none } else { cause })}
       >
-        <Mark cause={cause}/>
+        <CauseMark cause={cause}/>
         <span>{cause_name(cause)}</span>
         <strong>{count}</strong>
       </button>
@@ -181,6 +181,6 @@ view DotLink(dot: Dot, highlighted: Cause?, shift: Shift = Shift {}) {
     style.--shift-across="{shift.across.round_to(2)}%"
     style.--shift-up="{shift.up.round_to(2)}%"
   >
-    <span class="face"><Mark cause={@cause}/></span>
+    <span class="face"><CauseMark cause={@cause}/></span>
   </a>
 }

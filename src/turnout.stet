@@ -1,4 +1,5 @@
-// Who came to a callout, and what that meant for the truck.
+// Who reported arriving at a callout, and what that meant for the truck.
+import json { Json }
 import server/store
 import ./access
 import ./access { Viewer }
@@ -9,9 +10,12 @@ import ./state { State, UserName }
 pub type Seat = driver | leader | other
 
 // `seat` is their place in the first full crew, if they had one.
-pub data Attendee { key id: Text, name: Text, arrival: Arrival, seat: Seat? }
+pub data Responder { key id: Text, name: Text, arrival: Arrival, seat: Seat? }
 
-pub data Attendance { verdict: Verdict, attendees: List<Attendee> }
+pub data Turnout { verdict: Verdict, responders: List<Responder> }
+
+// A page that's already open would be refused if the field's name changed in the reply.
+pub Turnout is Json { responders as "attendees" }
 
 // ## What the claims mean
 
@@ -26,31 +30,33 @@ spec fn is_verdict_for(came: [(Text, Arrival)], verdict: Verdict) -> Bool {
 }
 
 // Whether this shows everyone who came, under their own name, with the right verdict and seats.
-pub spec fn is_attendance_of(db: State, callout_id: Str, shown: Attendance) -> Bool {
-  came = shown.attendees.map(it => (it.id, it.arrival))
+pub spec fn is_turnout_of(db: State, callout_id: Str, shown: Turnout) -> Bool {
+  came = shown.responders.map(it => (it.id, it.arrival))
   db.has_just_these_arrivals(callout_id, came)
     and is_verdict_for(came, shown.verdict)
-    and are_seated(shown.attendees, shown.verdict.minute)
-    and every attendee in shown.attendees { attendee.name == (db.names.row(attendee.id) else "") }
+    and are_seated(shown.responders, shown.verdict.minute)
+    and every responder in shown.responders {
+      responder.name == (db.names.row(responder.id) else "")
+    }
 }
 
 // A crew has a driver, a leader and two others, who were all there by its minute. With no crew,
 // nobody has a seat.
-spec fn are_seated(attendees: [Attendee], first: Minutes?) -> Bool {
-  minute = first else return every attendee in attendees { attendee.seat is none }
-  count_in(attendees, :driver) == 1
-    and count_in(attendees, :leader) == 1
-    and count_in(attendees, :other) == 2
-    and every attendee in attendees {
-      Attendee { arrival, seat, .. } = attendee
+spec fn are_seated(responders: [Responder], first: Minutes?) -> Bool {
+  minute = first else return every responder in responders { responder.seat is none }
+  count_in(responders, :driver) == 1
+    and count_in(responders, :leader) == 1
+    and count_in(responders, :other) == 2
+    and every responder in responders {
+      Responder { arrival, seat, .. } = responder
       (seat is none or arrival.minutes <= minute)
         and (seat != :driver or arrival.qualifications.can_drive)
         and (seat != :leader or arrival.qualifications.can_lead)
     }
 }
 
-spec fn count_in(attendees: [Attendee], seat: Seat) -> Int {
-  attendees.count(it => it.seat == seat)
+spec fn count_in(responders: [Responder], seat: Seat) -> Int {
+  responders.count(it => it.seat == seat)
 }
 
 // ## Working it out
@@ -63,8 +69,8 @@ pub fn verdict(db: State, viewer: Viewer, callout_id: Str) -> Verdict {
 }
 
 // Lists people as they arrived, which also gives the seats to those who came first.
-pub fn in_full(db: State, viewer: Viewer, callout_id: Str) -> Attendance {
-  claim is_attendance_of(db, callout_id, result)
+pub fn in_full(db: State, viewer: Viewer, callout_id: Str) -> Turnout {
+  claim is_turnout_of(db, callout_id, result)
 
   in_order = access.arrivals(db, viewer, callout_id).sorted_by(((_, arrival)) => arrival.minutes)
   prove db.has_just_these_arrivals(callout_id, in_order)
@@ -72,32 +78,32 @@ pub fn in_full(db: State, viewer: Viewer, callout_id: Str) -> Attendance {
 }
 
 // This takes just the names, so that privacy.stet's proof needn't look inside it.
-fn seat_crew(in_order: [(Text, Arrival)], names: store.Table<Text, UserName>) -> Attendance {
-  claim identical(result.attendees.map(it => (it.id, it.arrival)), in_order)
+fn seat_crew(in_order: [(Text, Arrival)], names: store.Table<Text, UserName>) -> Turnout {
+  claim identical(result.responders.map(it => (it.id, it.arrival)), in_order)
   claim is_verdict_for(in_order, result.verdict)
-  claim are_seated(result.attendees, result.verdict.minute)
-  claim every attendee in result.attendees { attendee.name == (names.row(attendee.id) else "") }
+  claim are_seated(result.responders, result.verdict.minute)
+  claim every responder in result.responders { responder.name == (names.row(responder.id) else "") }
 
   outcome = crew.outcome(in_order.map(((_, arrival)) => arrival))
-  var attendees = List<Attendee>()
+  var responders = List<Responder>()
   for position, (id, arrival) in in_order {
-    invariant identical(attendees.map(it => (it.id, it.arrival)), in_order[..position])
-    invariant every i, attendee in attendees {
-      attendee.name == (names.row(attendee.id) else "")
-        and attendee.seat == seat_in(outcome.departure?.crew, i)
+    invariant identical(responders.map(it => (it.id, it.arrival)), in_order[..position])
+    invariant every i, responder in responders {
+      responder.name == (names.row(responder.id) else "")
+        and responder.seat == seat_in(outcome.departure?.crew, i)
     }
 
     invariant if outcome.departure?.crew is some(four) {
-      count_in(attendees, :driver) == Int(four.driver < position)
-        and count_in(attendees, :leader) == Int(four.leader < position)
-        and count_in(attendees, :other) == Int(four.third < position) + Int(four.fourth < position)
+      count_in(responders, :driver) == Int(four.driver < position)
+        and count_in(responders, :leader) == Int(four.leader < position)
+        and count_in(responders, :other) == Int(four.third < position) + Int(four.fourth < position)
     }
 
     seat = seat_in(outcome.departure?.crew, position)
-    attendees.push(Attendee { id, name: names.get(id) else "", arrival, seat })
+    responders.push(Responder { id, name: names.get(id) else "", arrival, seat })
   }
 
-  Attendance { verdict: verdict_from(outcome, attendees.size), attendees }
+  Turnout { verdict: verdict_from(outcome, responders.size), responders: responders }
 }
 
 fn verdict_from(outcome: Outcome, turnout: Size) -> Verdict {

@@ -115,6 +115,11 @@ pub fn answer(db: State, asker: Viewer, callout_id: Str, user_id: Str) -> Answer
   open_answer(asker, stored)
 }
 
+// Whether someone has answered "I didn't go", as far as the asker may know.
+pub fn says_absent(db: State, asker: Viewer, callout_id: Str, user_id: Str) -> Bool {
+  answer(db, asker, callout_id, user_id) is some(given) and given.arrival is none
+}
+
 // Everyone who arrived at a callout, with their user id.
 pub fn arrivals(db: State, asker: Viewer, callout_id: Str) -> List<(Text, Arrival)> {
   claim identical(result, db.saved_arrivals(callout_id))

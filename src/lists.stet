@@ -123,7 +123,7 @@ fn gaps_by_person(db: State, viewer: Viewer) -> Map<Text, List<Gap>> {
   var found = Map<Text, List<Gap>>()
   for (id, callout) in access.callouts(db, viewer) {
     for user_id in outlook.awaited(callout, access.arrivals(db, viewer, id)) {
-      says_absent = access.answer(db, viewer, id, user_id) is not none
+      says_absent = access.says_absent(db, viewer, id, user_id)
       gap = Gap { entry: Entry { id, details: callout.details }, says_absent }
       found.get_or_insert(user_id, []).push(gap)
     }

@@ -94,7 +94,7 @@ pub fn admit(captain: Staff, edit tx: Tx, id: Str) {
     ((old tx).members.get(changed_id)?.role else 0) < rank == Role.volunteer.rank()
   }
 
-  if tx.members.get(id) is some(member) and member.role >= Role.volunteer.rank() { return }
+  if access.is_let_in(tx.members.get(id)) { return }
   members.set_role(edit tx, id, Role.volunteer.rank(), members.as_staff(captain), database)
 }
 

@@ -21,8 +21,9 @@ data LogRow {
   place: Text,
   minute: Int?,
   turnout: Int,
+  is_mistake: Bool,
 
-  // A callout that was recorded by mistake has neither.
+  // A callout that was recorded by mistake has neither, so no search or filter finds it by them.
   cause: Cause?,
   status: Status?,
 }
@@ -38,8 +39,9 @@ fn LogRow.new(summary: Summary) -> LogRow {
     kind: details.kind,
     place: details.place,
     minute: summary.verdict.minute,
-    cause: if summary.is_mistake { none } else { cause_of(summary.verdict) },
     turnout: summary.verdict.turnout,
+    is_mistake: summary.is_mistake,
+    cause: if summary.is_mistake { none } else { cause_of(summary.verdict) },
     status: if summary.is_mistake { none } else { status_of(summary.outlook) },
   }
 }
@@ -107,7 +109,7 @@ view LogCell(row: LogRow, field: Str) {
     "alarm" => <a class="row-link" href="/callouts/{row.id}">{row.when}</a>
     "kind" => <div class="two-lines">{words.kind_name(row.kind)} <small>{row.place}</small></div>
     "turnout" => "{row.turnout}"
-    "minute" if row.cause is none => <span class="badge">{translate("Recorded by mistake")}</span>
+    "minute" if row.is_mistake => <span class="badge">{translate("Recorded by mistake")}</span>
     "minute" if row.minute is some(minute) => <strong>{words.minutes(minute)}</strong>
     "minute" => <span class="badge danger">{translate("No full crew")}</span>
     "cause" if row.cause is some(cause) => <CauseLabel cause={cause}/>

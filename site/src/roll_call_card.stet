@@ -12,8 +12,7 @@ pub view RollCallCard(callout_id: Text) {
         <h2>{translate("Roll call")}</h2>
         <p>{translate("Only captains see this.")}</p>
       </hgroup>
-      // Someone who has left may still be awaited.
-      if roll.silent.is_empty() and roll.awaited.size == roll.listed_absent.size {
+      if roll.has_everyone_answered {
         <p class="status success">{translate("Everyone has answered.")}</p>
       }
       <dl class="roll-call">

@@ -3,7 +3,6 @@ import calls { Edit, Seen }
 import json { Json }
 import time
 import server/backend { Now, Staff, Tx, User }
-import server/private_rows { Private }
 import ../share/callout { Details }
 import ../share/summary { Outlook, Summary }
 import ./access
@@ -149,7 +148,7 @@ export mutation record(_: Staff, edit db: State, edit tx: Tx, details: Details) 
 
   check_alarm(db, none, details, tx.now)
   id = tx.new_id()
-  db.callouts.insert(id, Private(state.company, Callout { details, recorded: tx.now }))
+  db.add_callout(id, Callout { details, recorded: tx.now })
   id
 }
 
@@ -177,7 +176,7 @@ export mutation correct(
   saved = access.callout(db, access.as_captain(captain), id)
   details = change.over(saved.details)
   check_alarm(db, id, details, tx.now)
-  db.callouts.put(id, Private(state.company, Callout { ..saved, details }))
+  db.set_callout(id, Callout { ..saved, details })
   details
 }
 
@@ -205,7 +204,7 @@ export mutation set_mistake(captain: Staff, edit db: State, seen: Seen<Entry>, i
     )
   }
 
-  db.callouts.put(id, Private(state.company, Callout { ..saved, is_mistake }))
+  db.set_callout(id, Callout { ..saved, is_mistake })
 }
 
 export mutation delete(captain: Staff, edit db: State, seen: Seen<Entry>) {

@@ -2,7 +2,6 @@
 import calls { Seen }
 import server/backend { Staff, Tx }
 import server/http { Request }
-import server/private_rows { Private }
 import ./access
 import ./access { Viewer }
 import ./account
@@ -76,7 +75,7 @@ export mutation save(
     )
   }
 
-  db.callouts.put(seen.value.entry.id, Private(state.company, Callout { ..saved, listed }))
+  db.set_callout(seen.value.entry.id, Callout { ..saved, listed })
 }
 
 export mutation remove(captain: Staff, edit db: State, seen: Seen<Sheet>) {
@@ -84,7 +83,7 @@ export mutation remove(captain: Staff, edit db: State, seen: Seen<Sheet>) {
   claim if succeeds { saves_just(old db, db, seen.value.entry.id, none) }
 
   saved = still_as_seen(db, access.as_captain(captain), seen)
-  db.callouts.put(seen.value.entry.id, Private(state.company, Callout { ..saved, listed: none }))
+  db.set_callout(seen.value.entry.id, Callout { ..saved, listed: none })
 }
 
 // The mark is tested first, since opening the list again wouldn't help.

@@ -57,6 +57,16 @@ pub type State {
 
 pub State is store.Tables
 
+// Panics if the id is in use, so a new callout never takes another's place.
+pub fn State.add_callout(edit self, id: Str, take callout: Callout) {
+  @callouts.insert(id, Private(company, callout))
+}
+
+// Unless this is inline, the prover can't show that a marked callout has no arrival.
+pub inline fn State.set_callout(edit self, id: Str, take callout: Callout) {
+  @callouts.put(id, Private(company, callout))
+}
+
 // Other files change an answer only through this, and main.stet lists who may call it.
 pub fn State.set_answer(edit self, callout_id: Str, user_id: Str, answer: Answer?) {
   if answer is some(given) {
@@ -157,9 +167,12 @@ pub State is saved_state.Stored {
 
   // This runs after every change, whichever mutation, job or sign-up made it. If a rule is broken,
   // nothing is saved. state.tests breaks each one on purpose.
+  //
+  // The longer tests are at the end of this file. Each `proved require` has to stay here, since in
+  // a helper it would have to hold for any two states, and not just for the server's changes.
   fn rules(before: State, after: State, edit tx: saved_state.Tx) {
     State { names, records, callouts, answers } = after
-    is_captain = tx.role >= Role.captain.rank()
+    (is_captain, is_let_in) = (tx.role >= Role.captain.rank(), tx.role >= Role.volunteer.rank())
 
     only_own_name = names.all_changes(before.names, (member_id, _, _) => member_id == tx.user_id)
     kept_own_name =
@@ -178,98 +191,48 @@ pub State is saved_state.Stored {
     )
     proved require kept_callouts
 
-    now = tx.now
-    have_happened = callouts.all_new_values(
-      before.callouts,
-      stored => stored.read(private_rows.read_as(company))?.details,
-      details => details is some(alarm) and station_clock.has_passed(alarm, 0, now),
-    )
-    kept_have_happened = tx.keeps_rule("a callout has already happened", have_happened)
+    kept_have_happened =
+      tx.keeps_rule("a callout has already happened", callouts_have_happened(before, after, tx.now))
     proved require kept_have_happened
 
-    only_own_answers = answers.all_changes(before.answers, ((_, user_id), _, stored) => {
-      user_id == tx.user_id and (stored?.owner else user_id) == user_id
-    })
-
-    kept_own_answers = tx.keeps_rule("nobody answers for anyone else", only_own_answers)
+    kept_own_answers =
+      tx.keeps_rule("nobody answers for anyone else", only_own_answers(before, after, tx.user_id))
     proved require kept_own_answers
 
     answers_unchanged = answers.all_changes(before.answers, (_, _, _) => false)
-    kept_only_volunteers = tx.keeps_rule(
-      "only someone in the company answers",
-      tx.role >= Role.volunteer.rank() or answers_unchanged,
-    )
+    kept_only_volunteers =
+      tx.keeps_rule("only someone in the company answers", is_let_in or answers_unchanged)
     proved require kept_only_volunteers
 
-    have_right_qualifications = answers.all_changes(
-      before.answers,
-      ((id, user_id), was, is_now) => {
-        own = private_rows.read_as(user_id)
-        given = is_now?.read(own)?.arrival?.qualifications else return true
-        day = callouts.get(id)?.read(private_rows.read_as(company))?.details.date else return false
-        history = records.get(user_id)?.history else History {}
-        given == history.held_on(day) or was?.read(own)?.arrival?.qualifications == given
-      },
-    )
     kept_qualifications = tx.keeps_rule(
       "an arrival gets the qualifications of the callout's day, or keeps those that it has",
-      have_right_qualifications,
+      have_right_qualifications(before, after),
     )
     proved require kept_qualifications
 
-    corrections_keep_qualifications = answers.all_changes(
-      before.answers,
-      ((_, user_id), was, is_now) => {
-        own = private_rows.read_as(user_id)
-        (some(earlier), some(later)) =
-          (was?.read(own)?.arrival, is_now?.read(own)?.arrival) else return true
-        later.minutes == earlier.minutes or later.qualifications == earlier.qualifications
-      },
-    )
     kept_corrections = tx.keeps_rule(
       "correcting an arrival's minutes keeps its qualifications",
-      corrections_keep_qualifications,
+      corrections_keep_qualifications(before, after),
     )
     proved require kept_corrections
 
-    have_arrived = answers.all_changes(before.answers, ((id, user_id), was, is_now) => {
-      own = private_rows.read_as(user_id)
-      minutes = is_now?.read(own)?.arrival?.minutes else return true
-      details = callouts.get(id)?.read(private_rows.read_as(company))?.details else return false
-      was?.read(own)?.arrival?.minutes == minutes or station_clock.has_passed(details, minutes, now)
-    })
-
-    kept_have_arrived = tx.keeps_rule("an arrival has already happened", have_arrived)
+    kept_have_arrived = tx.keeps_rule(
+      "an arrival has already happened",
+      arrivals_have_happened(before, after, tx.now),
+    )
     proved require kept_have_arrived
 
-    // With the next rule, this keeps a mark and an arrival apart, whichever comes first.
-    marked_have_no_arrivals = callouts.all_changes(before.callouts, (id, was, is_now) => {
-      reader = private_rows.read_as(company)
-      is_now?.read(reader)?.is_mistake != true
-        or was?.read(reader)?.is_mistake == true
-        or answers.all().under(id).values().all(stored => {
-          stored.read(private_rows.read_as(stored.owner))?.arrival is none
-        })
-    })
-
-    kept_no_arrivals =
-      tx.keeps_rule("a callout that has an arrival isn't marked", marked_have_no_arrivals)
+    kept_no_arrivals = tx.keeps_rule(
+      "a callout that has an arrival isn't marked",
+      marked_have_no_arrivals(before, after),
+    )
     proved require kept_no_arrivals
 
-    marked_take_no_answers = answers.all_changes(before.answers, ((id, _), _, is_now) => {
-      is_now is none or callouts.get(id)?.read(private_rows.read_as(company))?.is_mistake != true
-    })
-
-    kept_no_answers = tx.keeps_rule("a marked callout takes no new answer", marked_take_no_answers)
+    kept_no_answers =
+      tx.keeps_rule("a marked callout takes no new answer", marked_take_no_answers(before, after))
     proved require kept_no_answers
 
-    marked_keep_lists = callouts.all_changes(before.callouts, (_, was, is_now) => {
-      reader = private_rows.read_as(company)
-      (some(earlier), some(later)) = (was?.read(reader), is_now?.read(reader)) else return true
-      later.listed == earlier.listed or not (earlier.is_mistake or later.is_mistake)
-    })
-
-    kept_lists = tx.keeps_rule("a marked callout keeps its list", marked_keep_lists)
+    kept_lists = tx.keeps_rule("a marked callout keeps its list", marked_keep_lists(before, after))
     proved require kept_lists
   }
 
@@ -291,4 +254,78 @@ pub State is saved_state.Stored {
     kept_answered_stay = checks.keeps_rule("a callout that has answers stays", answered_stay)
     proved require kept_answered_stay
   }
+}
+
+// ## What the rules test
+// Each looks only at the rows that changed. A row is none before it's added, and once it's removed.
+
+fn callouts_have_happened(before: State, after: State, now: Moment) -> Bool {
+  after.callouts.all_new_values(
+    before.callouts,
+    stored => callout_in(stored)?.details,
+    details => details is some(alarm) and station_clock.has_passed(alarm, 0, now),
+  )
+}
+
+fn only_own_answers(before: State, after: State, caller_id: Str) -> Bool {
+  after.answers.all_changes(before.answers, ((_, user_id), _, stored) => {
+    user_id == caller_id and (stored?.owner else user_id) == user_id
+  })
+}
+
+fn have_right_qualifications(before: State, after: State) -> Bool {
+  after.answers.all_changes(before.answers, ((id, user_id), was, is_now) => {
+    given = arrival_in(is_now, user_id)?.qualifications else return true
+    day = callout_in(after.callouts.get(id))?.details.date else return false
+    history = after.records.get(user_id)?.history else History {}
+    given == history.held_on(day) or arrival_in(was, user_id)?.qualifications == given
+  })
+}
+
+fn corrections_keep_qualifications(before: State, after: State) -> Bool {
+  after.answers.all_changes(before.answers, ((_, user_id), was, is_now) => {
+    earlier = arrival_in(was, user_id) else return true
+    later = arrival_in(is_now, user_id) else return true
+    later.minutes == earlier.minutes or later.qualifications == earlier.qualifications
+  })
+}
+
+fn arrivals_have_happened(before: State, after: State, now: Moment) -> Bool {
+  after.answers.all_changes(before.answers, ((id, user_id), was, is_now) => {
+    minutes = arrival_in(is_now, user_id)?.minutes else return true
+    details = callout_in(after.callouts.get(id))?.details else return false
+    arrival_in(was, user_id)?.minutes == minutes or station_clock.has_passed(details, minutes, now)
+  })
+}
+
+// With the next, this keeps a mark and an arrival apart, whichever comes first.
+fn marked_have_no_arrivals(before: State, after: State) -> Bool {
+  after.callouts.all_changes(before.callouts, (id, was, is_now) => {
+    callout_in(is_now)?.is_mistake != true
+      or callout_in(was)?.is_mistake == true
+      or after.answers.all().under(id).values().all(it => arrival_in(it, it.owner) is none)
+  })
+}
+
+fn marked_take_no_answers(before: State, after: State) -> Bool {
+  after.answers.all_changes(before.answers, ((id, _), _, is_now) => {
+    is_now is none or callout_in(after.callouts.get(id))?.is_mistake != true
+  })
+}
+
+fn marked_keep_lists(before: State, after: State) -> Bool {
+  after.callouts.all_changes(before.callouts, (_, was, is_now) => {
+    earlier = callout_in(was) else return true
+    later = callout_in(is_now) else return true
+    later.listed == earlier.listed or not (earlier.is_mistake or later.is_mistake)
+  })
+}
+
+// The rules look inside private rows only by these two, and main.stet keeps other code from them.
+fn callout_in(stored: read Private<Callout>?) -> read Callout? {
+  stored?.read(private_rows.read_as(company))
+}
+
+fn arrival_in(stored: read Private<Answer>?, owner: Str) -> Arrival? {
+  stored?.read(private_rows.read_as(owner))?.arrival
 }

@@ -25,14 +25,17 @@ pub view RecordButton() {
   if @is_open { <RecordDialog on.close={@is_open = false}/> }
 }
 
+// This and CorrectDialog each need a form of their own, since a form's draft has to be declared in
+// its view, and the two drafts begin differently. They share what's inside it.
 view RecordDialog(on.close) {
+  live title = translate("Record a callout")
   var today = locale.local_date(Clock.now())
   var draft = Draft<Details>.blank().preset((edit new) => {
     new.kind.set(:building_fire)
     if @today is some(date) and Day.of(date) is some(day) { new.date.set(day) }
   })
 
-  <Dialog aria-label={translate("Record a callout")} on.close={on.close()}>
+  <Dialog aria-label={@title} on.close={on.close()}>
     <form
       edits={edit @draft}
       key={1}
@@ -42,20 +45,21 @@ view RecordDialog(on.close) {
         router.push("/callouts/{id}")
       }
     >
-      <h2>{translate("Record a callout")}</h2>
-      <CalloutFields details={edit @draft}/>
-      <footer>
-        <button type="button" on.click={on.close()}>{translate("Cancel")}</button>
-        <button class="primary">{translate("Record")}</button>
-      </footer>
+      <FormContents
+        title={@title}
+        submit={translate("Record")}
+        details={edit @draft}
+        on.cancel={on.close()}
+      />
     </form>
   </Dialog>
 }
 
 pub view CorrectDialog(entry: Entry, on.close) {
+  live title = translate("Correct this callout")
   var draft = Draft.of(entry.details)
 
-  <Dialog aria-label={translate("Correct this callout")} on.close={on.close()}>
+  <Dialog aria-label={@title} on.close={on.close()}>
     <form
       edits={edit @draft}
       key={entry.id}
@@ -64,17 +68,18 @@ pub view CorrectDialog(entry: Entry, on.close) {
         on.close()
       }
     >
-      <h2>{translate("Correct this callout")}</h2>
-      <CalloutFields details={edit @draft}/>
-      <footer>
-        <button type="button" on.click={on.close()}>{translate("Cancel")}</button>
-        <button class="primary">{translate("Save")}</button>
-      </footer>
+      <FormContents
+        title={@title}
+        submit={translate("Save")}
+        details={edit @draft}
+        on.cancel={on.close()}
+      />
     </form>
   </Dialog>
 }
 
-view CalloutFields(edit details: Draft<Details>) {
+view FormContents(title: Str, submit: Str, edit details: Draft<Details>, on.cancel) {
+  <h2>{title}</h2>
   <div class="columns" style.--column-width="9rem" style.--gap="1rem">
     <Field label={translate("Date")} type="date" value={edit @details.date} required/>
     <Field label={translate("Time of the alarm")} type="time" value={edit @details.time} required/>
@@ -90,4 +95,8 @@ view CalloutFields(edit details: Draft<Details>) {
     value={edit @details.place}
     placeholder={translate("Optional")}
   />
+  <footer>
+    <button type="button" on.click={on.cancel()}>{translate("Cancel")}</button>
+    <button class="primary">{submit}</button>
+  </footer>
 }

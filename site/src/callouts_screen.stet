@@ -1,10 +1,11 @@
 // The log of every callout, to search, filter and sort.
 import fields
 import messages { translate }
-import extra/data_table { DataTable, FilterOption, Query, column }
+import extra/data_table { FilterOption, column }
 import ../../share/callout { Kind }
 import ../../share/summary { Status, Summary, status_of }
 import ../../src/callouts
+import ./address_table { AddressTable }
 import ./asking_screen { AskingLink }
 import ./callout_forms { RecordButton }
 import ./causes { Cause, CauseLabel, cause_name, cause_of }
@@ -63,7 +64,6 @@ fn log_columns() -> List<data_table.Column> {
   ]
 }
 
-// The table's place is in the address, so that Back and a reload keep it.
 view CalloutsScreen(
   edit search: Text = "",
   edit filter: Text = "",
@@ -74,33 +74,25 @@ view CalloutsScreen(
   live summaries = await Server.callouts.list()
   live rows = @summaries.map(summary => LogRow(summary))
   live columns = log_columns()
-  live query = Query {
-    search: @search,
-    filter: @filter,
-    sort: @sort,
-    page: @page,
-    page_size: @page_size,
-  }
-
-  live table = data_table.table(
-    @rows,
-    row => row.id,
-    @columns,
-    @query,
-    default_sort: "-alarm",
-    on.query: (@search, @filter, @sort, @page, @page_size) = value.parts(),
-  )
 
   <title>{translate("Callouts")}</title>
   <main class="flow log">
     <header><h1>{translate("Callouts")}</h1><AskingLink/><RecordButton/></header>
-    <DataTable
-      table={@table}
+    <AddressTable
+      rows={@rows}
+      id_of={row => row.id}
+      columns={@columns}
+      default_sort="-alarm"
       label={translate("Callouts")}
       empty={translate("No callouts have been recorded yet.")}
+      search={edit @search}
+      filter={edit @filter}
+      sort={edit @sort}
+      page={edit @page}
+      page_size={edit @page_size}
     >
       view cell(row, field) { <LogCell row={row} field={field}/> }
-    </DataTable>
+    </AddressTable>
   </main>
 }
 

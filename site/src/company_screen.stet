@@ -4,9 +4,10 @@ import icons { Icon }
 import locale
 import messages { translate }
 import time
-import extra/data_table { DataTable, Query, column }
+import extra/data_table { column }
 import ../../share/qualifications { History, Period, Skill }
 import ../../src/roster
+import ./address_table { AddressTable }
 import ./layout { Shell }
 import ./qualifications_form { QualificationsDialog }
 
@@ -31,22 +32,6 @@ view CompanyScreen(
   live company = await Server.roster.everyone()
   live volunteers = @company.volunteers
   live columns = roster_columns(@company.may_edit)
-  live query = Query {
-    search: @search,
-    filter: @filter,
-    sort: @sort,
-    page: @page,
-    page_size: @page_size,
-  }
-
-  live table = data_table.table(
-    @volunteers,
-    volunteer => volunteer.id,
-    @columns,
-    @query,
-    default_sort: "name",
-    on.query: (@search, @filter, @sort, @page, @page_size) = value.parts(),
-  )
   var editing_id: Text? = none
 
   <title>{translate("Company")}</title>
@@ -68,7 +53,18 @@ view CompanyScreen(
         <dt>{translate("Can lead today")}</dt><dd>{@volunteers.count(it => it.can_lead)}</dd>
       </div>
     </dl>
-    <DataTable table={@table} label={translate("Company")}>
+    <AddressTable
+      rows={@volunteers}
+      id_of={volunteer => volunteer.id}
+      columns={@columns}
+      default_sort="name"
+      label={translate("Company")}
+      search={edit @search}
+      filter={edit @filter}
+      sort={edit @sort}
+      page={edit @page}
+      page_size={edit @page_size}
+    >
       view cell(volunteer, field) {
         match field {
           "name" => <span class="person">
@@ -95,7 +91,7 @@ view CompanyScreen(
           }
         }
       }
-    </DataTable>
+    </AddressTable>
   </main>
   if @volunteers.first_where(it => it.id == @editing_id) is some(volunteer) {
     <QualificationsDialog volunteer={volunteer} on.close={@editing_id = none}/>

@@ -68,6 +68,8 @@ h1, h2, #notices { overflow-wrap: anywhere }
 .cause-others { --cause: light-dark(#0a9371, #34d3a5); --shape: inset(8% round 12%) }
 .cause-nobody { --cause: light-dark(#78716c, #a8a29e); --shape: circle(36%) }
 .cause-no_arrivals { --cause: light-dark(#78716c, #a8a29e); --shape: circle(48%) }
+
+/* `gap` in spread.stet has to match this size. */
 .mark {
   display: inline-block;
   flex: none;

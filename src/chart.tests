@@ -17,7 +17,8 @@ fn attend_six(company: Company) {
   _ = company.attends("2026-02-16 00:00", "")
 }
 
-// Reads each dot in one part of a day's panel, as its cause and its place across and up.
+// Reads each dot in one part of a day's panel, as its cause, its place across, and its height or
+// layer.
 fn dots_in(tab: BrowserTab, weekday: Str, part: Str) -> List<Text> {
   selector = "[aria-label={weekday}] .{part} a.dot"
   List.filled_by(tab.count(css(selector)), i => {
@@ -45,8 +46,8 @@ test "each callout is charted at its weekday, time and minutes, in its cause's c
       "cause-leader --across:75% --up:25%",
     ]
     expect dots_in(tab, "Sunday", "plot") == ["cause-others --across:99.93% --up:20%"]
-    expect dots_in(tab, "Wednesday", "lane") == ["cause-driver --across:43.75% --up:0%"]
-    expect dots_in(tab, "Monday", "lane") == ["cause-no_arrivals --across:0% --up:0%"]
+    expect dots_in(tab, "Wednesday", "lane") == ["cause-driver --across:43.75% --layer:0"]
+    expect dots_in(tab, "Monday", "lane") == ["cause-no_arrivals --across:0% --layer:0"]
 
     tab.click(css("[aria-label=Wednesday] .lane a.dot"))
     expect tab.is_visible("Wed, Feb 24, 2027 · 10:30") and tab.is_visible("No full crew")

@@ -1,5 +1,5 @@
-// Moves dots that would hide each other a little apart. Everything here is in pixels at the usual
-// size of text, from the bottom left corner of a day's plot.
+// The search by which week.stet moves dots that would hide each other a little apart. It's all in
+// pixels at the usual size of text, 16 to a rem, from the bottom left corner of a day's plot.
 
 // Where a dot's middle may be. One that left its plot would seem to be another day's, or to have
 // had no crew.
@@ -7,7 +7,7 @@ pub data Plot { width: Int, height: Int }
 
 pub data Point { x: Int, y: Int }
 
-// A dot is this wide.
+// A dot is this wide, which has to match the 0.8rem that style.css gives `.mark`, rounded up.
 pub const gap = 13
 
 // Dots that are this far apart overlap, but leave each other's middles clear.

@@ -1,5 +1,7 @@
-// Where each callout goes on the chart of the week. Places are given in percent.
+// Where each callout's dot goes on the chart of the week, which week_chart.stet only draws. Places
+// are in percent of a day's panel, across from midnight and up from 0 minutes.
 import ../../share/summary { Summary }
+import ./spread { Plot, Point }
 
 // The vertical axis, in minutes.
 pub table Scale | top: Int | step: Int {
@@ -17,60 +19,102 @@ pub fn scale_for(summaries: [Summary]) -> Scale {
   Scale.all.first_where(scale => slowest <= scale.top) else :two_hours
 }
 
-// `up` is none for a callout that had no crew, which goes in the lane above the axis. There `layer`
-// lifts a dot off those that it would hide. On the axis, spread.stet moves them apart.
-pub data Dot { summary: Summary, across: F64, up: F64?, layer: Int }
-
-// A dot is as far across as its alarm was through the day. It's as high as its minute, up to the
-// top, or in the lane if it had no crew.
-spec fn is_in_place(dot: Dot, scale: Scale) -> Bool {
-  alarm = dot.summary.details.time
-  is_across = identical(dot.across, F64(alarm.hour * 60 + alarm.minute) * 100.0 / 1440.0)
-  minute = dot.summary.verdict.minute else return is_across and dot.up is none
-  is_across and identical(dot.up, some(F64(min(minute, scale.top)) * 100.0 / F64(scale.top)))
-}
-
-// Monday is 1. Gives a dot for each of that weekday's callouts, from midnight on. A dot is as wide
-// as `dot_width` minutes of the day.
-pub fn dots_on(weekday: Int, summaries: [Summary], scale: Scale, dot_width: Int) -> List<Dot> {
-  claim is_permutation(
-    result.map(dot => dot.summary),
-    summaries.filter(it => it.details.date.weekday() == weekday),
-  )
-  claim every dot in result { is_in_place(dot, scale) }
-
-  in_order = summaries.filter(it => it.details.date.weekday() == weekday).sorted_by(minute_of_day)
-  var dots = List<Dot>(), lane = List<Int>()
-  for done, summary in in_order {
-    invariant identical(dots.map(dot => dot.summary), in_order[..done])
-
-    height = summary.verdict.minute.map(minute => min(minute, scale.top))
-    dots.push(Dot {
-      summary,
-      across: F64(minute_of_day(summary)) * 100.0 / 1440.0,
-      up: height.map(minutes => F64(minutes) * 100.0 / F64(scale.top)),
-      layer: if height is none {
-        take_layer(edit lane, minute_of_day(summary), dot_width)
-      } else {
-        0
-      },
-    })
-  }
-
-  dots
+// A dot is as far across as its alarm was through the day.
+spec fn is_across(summary: Summary, across: F64) -> Bool {
+  alarm = summary.details.time
+  identical(across, F64(alarm.hour * 60 + alarm.minute) * 100.0 / 1440.0)
 }
 
 fn minute_of_day(summary: Summary) -> Int {
   summary.details.time.hour * 60 + summary.details.time.minute
 }
 
-// `layers` has the time of the latest dot in each layer. Takes the lowest that has room.
-fn take_layer(edit layers: List<Int>, minute: Int, dot_width: Int) -> Int {
-  if layers.find_where(latest => minute - latest >= dot_width) is some(free) {
+fn across_of(summary: Summary) -> F64 { F64(minute_of_day(summary)) * 100.0 / 1440.0 }
+
+// Monday is 1. Gives those that had a crew, or those that didn't, from midnight on.
+fn callouts_on(weekday: Int, summaries: [Summary], had_crew: Bool) -> List<Summary> {
+  summaries
+    .filter(
+      it => (it.verdict.minute is not none) == had_crew and it.details.date.weekday() == weekday
+    )
+    .sorted_by(minute_of_day)
+}
+
+// ## The lane above the axis, for callouts that had no crew
+
+// `layer` lifts a dot off those that it would hide.
+pub data LaneDot { summary: Summary, across: F64, layer: Int }
+
+pub fn lane_dots(weekday: Int, summaries: [Summary], plot: Plot) -> List<LaneDot> {
+  claim is_permutation(
+    result.map(dot => dot.summary),
+    summaries.filter(it => it.verdict.minute is none and it.details.date.weekday() == weekday),
+  )
+  claim every dot in result { is_across(dot.summary, dot.across) }
+
+  minutes_wide = (spread.gap * 1440).ceil_div(plot.width)
+  in_order = callouts_on(weekday, summaries, false)
+  var dots = List<LaneDot>(), layers = List<Int>()
+  for done, summary in in_order {
+    invariant identical(dots.map(dot => dot.summary), in_order[..done])
+
+    layer = take_layer(edit layers, minute_of_day(summary), minutes_wide)
+    dots.push(LaneDot { summary, across: across_of(summary), layer })
+  }
+
+  dots
+}
+
+// `layers` has the time of the latest dot in each layer. Takes the lowest that has room for a dot
+// that's as wide as that many minutes of the day.
+fn take_layer(edit layers: List<Int>, minute: Int, minutes_wide: Int) -> Int {
+  if layers.find_where(latest => minute - latest >= minutes_wide) is some(free) {
     layers[free] = minute
     return free
   }
 
   layers.push(minute)
   layers.size - 1
+}
+
+// ## The axis, for callouts that had one
+
+pub data AxisDot { summary: Summary, across: F64, up: F64 }
+
+// A dot is as high as its minute, up to the top.
+spec fn is_in_place(dot: AxisDot, scale: Scale) -> Bool {
+  minute = dot.summary.verdict.minute else return false
+  is_across(dot.summary, dot.across)
+    and identical(dot.up, F64(min(minute, scale.top)) * 100.0 / F64(scale.top))
+}
+
+pub fn axis_dots(weekday: Int, summaries: [Summary], scale: Scale) -> List<AxisDot> {
+  claim is_permutation(
+    result.map(dot => dot.summary),
+    summaries.filter(it => it.verdict.minute is not none and it.details.date.weekday() == weekday),
+  )
+  claim every dot in result { is_in_place(dot, scale) }
+
+  callouts_on(weekday, summaries, true).map(summary => {
+    height = min(summary.verdict.minute else never, scale.top)
+    AxisDot { summary, across: across_of(summary), up: F64(height) * 100.0 / F64(scale.top) }
+  })
+}
+
+// How far a dot is drawn off its place, so that it hides no neighbor.
+pub data Shift { across: F64, up: F64 }
+
+// Gives one for each dot. Whether two overlap depends on the plot's size, so this goes by pixels.
+pub fn shifts(dots: [AxisDot], plot: Plot) -> List<Shift> {
+  (width, height) = (F64(plot.width), F64(plot.height))
+  points = dots.map(dot => Point {
+    x: (dot.across * width / 100.0).to_int_clamped(0, plot.width),
+    y: (dot.up * height / 100.0).to_int_clamped(0, plot.height),
+  })
+
+  drawn = spread.places(points, plot)
+  List.filled_by(dots.size, i => Shift {
+    across: F64(drawn[i].x) * 100.0 / width - dots[i].across,
+    up: F64(drawn[i].y) * 100.0 / height - dots[i].up,
+  })
 }

@@ -8,7 +8,7 @@ test "the axis fits every callout, unless it's one in twenty" {
 }
 
 test "a callout that's slower than the top of the axis is drawn at the top" {
-  expect dots_on(1, [summary_at("10:00", 900)], :two_hours, 120)[0].up == 100.0
+  expect axis_dots(1, [summary_at("10:00", 900)], :two_hours)[0].up == 100.0
 }
 
 test "dots in the lane that would hide each other are put in layers" {
@@ -20,6 +20,10 @@ test "dots in the lane that would hide each other are put in layers" {
     summary_at("10:40", 4),
   ]
 
-  expect dots_on(1, summaries, :ten, 120).map(dot => dot.layer) == [0, 0, 1, 0, 0]
-  expect dots_on(1, summaries, :ten, 131).map(dot => dot.layer) == [0, 0, 1, 0, 2]
+  // A dot is as wide as 120 minutes in the first plot, and 131 in the second.
+  (wide, narrow) = (Plot { width: 156, height: 304 }, Plot { width: 143, height: 304 })
+  expect lane_dots(1, summaries, wide).map(dot => (dot.summary.id[..], dot.layer))
+    == [("10:00", 0), ("10:30", 1), ("12:10", 0)]
+  expect lane_dots(1, summaries, narrow).map(dot => dot.layer) == [0, 1, 2]
+  expect axis_dots(1, summaries, :ten).map(dot => dot.summary.id) == ["10:05", "10:40"]
 }

@@ -77,14 +77,9 @@
 .hours span { padding: 0.3rem 0 0 0.15rem; border-left: 1px solid var(--border) }
 
 /* A dot isn't a layer of its own, so every face is above every dot's margin for a finger. */
-.dot {
-  position: absolute;
-  left: calc(var(--across) + var(--shift-across));
-  margin: -0.4rem;
-  border-radius: 50%;
-}
-.plot .dot { bottom: calc(var(--up) + var(--shift-up)) }
-.lane .dot { bottom: calc(0.95rem + var(--layer) * 0.9rem) }
+.dot { position: absolute; margin: -0.4rem; border-radius: 50% }
+.plot .dot { left: calc(var(--across) + var(--shift-across)); bottom: calc(var(--up) + var(--shift-up)) }
+.lane .dot { left: var(--across); bottom: calc(0.95rem + var(--layer) * 0.9rem) }
 .dot::before { content: ""; position: absolute; inset: -2px; border-radius: 50% }
 .face {
   position: relative;
@@ -109,7 +104,7 @@
 @media print, (width < 64rem) {
   .week { grid-template-columns: minmax(0, 1fr); padding-inline-start: 3.3rem }
   .day h3 { margin-top: 1rem; text-align: start }
-  .plot { height: 7rem }
+  .plot { height: 7rem } /* `on_paper` in plot_size.stet has to match. */
   .dot::before { inset: -6px }
 }
 

@@ -186,7 +186,7 @@ test "a volunteer accepts a corrected record for just the days that it covers"
 }
 
 // Those days of November 2026 at 10:00, as the page writes them, latest first.
-fn november(first: Int, last: Int) -> List<Text> {
+fn november_alarms(first: Int, last: Int) -> List<Text> {
   List.filled_by(last - first + 1, i => "Nov {last - i}, 2026 · 10:00")
 }
 
@@ -203,12 +203,13 @@ test "the latest twelve answers are shown, apart from one that's out of date"
     }
 
     tab = company.clients["Cy"].open_tab("/answers")
-    expect days_under(tab, "#latest") == november(3, 14) and days_under(tab, "#outdated") == []
+    expect days_under(tab, "#latest") == november_alarms(3, 14)
+      and days_under(tab, "#outdated") == []
     expect tab.texts(css(".own-reply")) == List.filled_by(12, i => "You took {14 - i} minutes.")
 
     qualify(company.ids["Cy"], [period(:leader, "2026-11-14")])
-    expect days_under(reloaded(tab), "#outdated") == november(14, 14)
-    expect days_under(tab, "#latest") == november(2, 13)
+    expect days_under(reloaded(tab), "#outdated") == november_alarms(14, 14)
+    expect days_under(tab, "#latest") == november_alarms(2, 13)
     expect tab.texts(css("section h2"))
       == ["Your qualifications were corrected", "Your latest answers"]
     expect tab.count(css("#outdated .alert")) == 1 and tab.count(css("#latest .alert")) == 0
